@@ -1,0 +1,31 @@
+// A patch as its author wrote it: parts, and the sums that feed them. Everything here is in the
+// game's own units. Volts only come in when the patch is wired up.
+import ./fixed { Number, Scale }
+
+// `part` is a position in the patch's parts. A term with no part is a constant.
+pub data Term { gain: Number, part: Size? }
+
+pub data Sum { terms: List<Term> = [] }
+
+pub type Delay = Int where it >= 1  // in ticks
+
+pub type Kind =
+  | knob(start: Number)
+  | summer(Sum)
+  | integrator(input: Sum, start: Number, reset: Sum)
+  | comparator(greater: Sum, lesser: Sum)
+  | relay(pulled: Sum, released: Sum, coil: Sum, delay: Delay)
+
+pub data Part { name: Text, line: Int, kind: Kind, scale: Scale = 0 }
+
+pub data Patch { parts: List<Part> }
+
+pub fn Kind.word(self) -> Str {
+  match self {
+    :knob(_) => "knob"
+    :summer(_) => "summer"
+    :integrator(_, _, _) => "integrator"
+    :comparator(_, _) => "comparator"
+    :relay(_, _, _, _) => "relay"
+  }
+}
