@@ -7,7 +7,7 @@ pub data Term { gain: Number, part: Size? }
 
 pub data Sum { terms: List<Term> = [] }
 
-pub type Delay = Int where it >= 1  // in ticks
+pub type Delay = Size where it >= 1  // in ticks
 
 pub type Kind =
   | knob(start: Number)

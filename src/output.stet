@@ -1,0 +1,42 @@
+// A part's output, with its overload lamp. `drive` is the only way to change a voltage, so nothing
+// can go out of range without lighting the lamp.
+import ./fixed { max_value }
+
+pub type Volts = Int where -max_value <= it <= max_value
+pub type Swing = Int where 0 <= it <= max_value
+
+pub type Output {
+  pub readonly volts: Volts = 0,
+  pub readonly peak: Swing = 0,  // the furthest from zero that it has been
+  pub readonly rail: Swing,
+  pub readonly first_overload: Size? = none,
+}
+  // No voltage is ever beyond the rails.
+  claim -@peak <= @volts <= @peak and @peak <= @rail
+
+pub fn Output.new(rail: Swing) -> Output { Output { rail } }
+
+// Sets the voltage, which stops at the rail as a real amplifier's does.
+pub inline fn Output.drive(edit self, demand: i128, tick: Size) {
+  claim @rail == old @rail
+  claim @volts == max(-@rail, min(demand, @rail))
+  claim @peak == max(old @peak, @volts.abs())
+
+  // The lamp lights exactly when a voltage is first cut short, and it keeps that tick.
+  claim if old @first_overload is none and @volts != demand {
+    @first_overload == tick
+  } else {
+    @first_overload == old @first_overload
+  }
+
+  // A voltage that's within the peak so far is within the rails too, so one test covers both.
+  if -@peak <= demand <= @peak {
+    @volts = Int(demand)
+    return
+  }
+
+  volts = if demand > @rail { @rail } else if demand < -@rail { -@rail } else { Int(demand) }
+  @peak = volts.abs()
+  @volts = volts
+  if volts != demand and @first_overload is none { @first_overload = tick }
+}
