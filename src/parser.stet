@@ -101,7 +101,7 @@ fn Names.read_sum(self, edit line: Line) -> Sum {
   var terms = List<Term>(), is_negative = line.eat("-")
   loop {
     term = @read_term(edit line)
-    terms.push(if is_negative { Term { ..term, gain: -term.gain } } else { term })
+    terms.push(if is_negative { term.negated() } else { term })
     is_negative = line.eat("-")
     if not is_negative and not line.eat("+") { return Sum { terms } }
   }

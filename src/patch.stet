@@ -5,6 +5,8 @@ import ./fixed { Number, Scale }
 // `part` is a position in the patch's parts. A term with no part is a constant.
 pub data Term { gain: Number, part: Size? }
 
+pub fn Term.negated(self) -> Term { Term { gain: -@gain, part: @part } }
+
 pub data Sum { terms: List<Term> = [] }
 
 pub type Delay = Size where it >= 1  // in ticks

@@ -1,0 +1,116 @@
+// The inner loop. A tick has two halves. First the outputs settle, in the order of the evaluation
+// list. Then the integrators and relays advance, which changes no output, so they all see the same
+// instant.
+import ./armature { Armature }
+import ./fixed
+import ./output { Output, Swing }
+import ./wiring { Cord, Integrator, Junction, Wiring, charge_bits, gain_bits }
+
+// A coil or a reset is on when its sum is above one half, midway between a comparator's outputs.
+const threshold = (fixed.one / 2) << gain_bits
+
+pub type Machine {
+  pub readonly wiring: Wiring,
+  pub readonly outputs: List<Output>,  // each part's, in the patch's order, and then the reference
+  charges: List<i128>,
+  armatures: List<Armature>,
+}
+
+pub fn Machine.new(take wired: Wiring, rail: Swing = fixed.rail) -> Machine {
+  var outputs = List.filled(wired.steps.size + 1, Output(rail))
+  outputs[wired.steps.size].drive(fixed.one, 0)
+  charges = wired.integrators.map(integrator => integrator.start_charge)
+  armatures = List.filled(wired.relays.size, Armature {})
+  Machine { wiring: wired, outputs, charges, armatures }
+}
+
+// Runs a new machine from tick 0 through `last_tick`, and shows it to `watch` as each tick settles.
+pub fn Machine.run<E>(edit self, last_tick: Size, watch: fn(Machine, Size) fails E) {
+  for tick in 0..=last_tick {
+    @settle(tick)
+    watch(self, tick)
+    @advance()
+  }
+}
+
+fn Machine.settle(edit self, tick: Size) {
+  claim never allocates
+
+  for step in @wiring.steps {
+    demand: i128 = match step.action {
+      :knob(setting, scale) => rounded(setting, scale)
+      :summer(input) => rounded(total(input, @wiring.cords, @outputs), gain_bits)
+      :integrator(index) => rounded(@charges[index], charge_bits)
+      :comparator(difference, high) => if total(difference, @wiring.cords, @outputs) > 0 {
+        high
+      } else {
+        0
+      }
+      :relay(index, pulled, released) => {
+        contact = if @armatures[index].is_pulled { pulled } else { released }
+        rounded(total(contact, @wiring.cords, @outputs), gain_bits)
+      }
+    }
+
+    edit driven = @outputs[step.part]
+    driven.drive(demand, tick)
+
+    // An overloaded integrator loses the excess, so it leaves the rail as soon as its input turns.
+    if driven.volts != demand and step.action is :integrator(index) {
+      @charges[index] = i128(driven.volts) * (1 << charge_bits)
+    }
+  }
+}
+
+fn Machine.advance(edit self) {
+  claim never allocates
+
+  // Every integrator and relay advances from the voltages as they were before any of them moved.
+  claim identical(@outputs, old @outputs)
+  claim every index, integrator in @wiring.integrators {
+    @charges[index] == next_charge(integrator, (old @charges)[index], @wiring.cords, old @outputs)
+  }
+
+  claim every index, relay in @wiring.relays {
+    @armatures[index] == (old @armatures)[index].after_tick(
+      is_on(relay.coil, @wiring.cords, old @outputs),
+      relay.delay,
+    )
+  }
+
+  for index, integrator in @wiring.integrators {
+    @charges[index] = next_charge(integrator, @charges[index], @wiring.cords, @outputs)
+  }
+
+  for index, relay in @wiring.relays {
+    is_coil_on = is_on(relay.coil, @wiring.cords, @outputs)
+    @armatures[index] = @armatures[index].after_tick(is_coil_on, relay.delay)
+  }
+}
+
+inline fn next_charge(
+  integrator: Integrator,
+  charge: i128,
+  cords: [Cord],
+  outputs: [Output],
+) -> i128 {
+  if is_on(integrator.reset, cords, outputs) { return integrator.start_charge }
+  charge + total(integrator.input, cords, outputs)
+}
+
+inline fn is_on(junction: Junction, cords: [Cord], outputs: [Output]) -> Bool {
+  total(junction, cords, outputs) > threshold
+}
+
+// The exact sum at a junction, in volts with `gain_bits` more bits of fraction.
+inline fn total(junction: Junction, cords: [Cord], outputs: [Output]) -> i128 {
+  var sum: i128 = 0
+  for cord in cords[junction.start..junction.end] {
+    sum += i128(cord.gain) * outputs[cord.source].volts
+  }
+
+  sum
+}
+
+// Drops some bits of fraction, rounding to the nearest, and upward at a tie.
+inline fn rounded(exact: i128, bits: Size) -> i128 { (exact + ((1 << bits) >> 1)) >> bits }

@@ -1,0 +1,72 @@
+import ./fixed { one }
+import ./parser
+
+const second = 8192
+
+// Returns the first part's output at a tick.
+fn first_at(text: Str, tick: Size) -> Output {
+  var machine = Machine(Wiring(parser.parse(text)))
+  machine.run(tick, (_, _) => {})
+  machine.outputs[0]
+}
+
+fn volts_at(text: Str, tick: Size) -> Text { fixed.value_text(first_at(text, tick).volts, 2) }
+
+test "integrators follow the textbook's answers" {
+  expect volts_at("integrator y = v from 50\nintegrator v = -10", 2 * second) == "30.00"
+  expect volts_at("integrator x = -x from 100", second) == "36.79"                   // 100 / e
+  expect volts_at("integrator x = v from 50\nintegrator v = -x", second) == "27.02"  // 50 cos 1
+}
+
+test "two integrators that feed each other both see the same instant" {
+  // With a gain of 8192, each adds the other's whole value in one tick.
+  a = "integrator a = 8192 b from 1"
+  b = "integrator b = 8192 a from 10"
+  expect volts_at("{a}\n{b}", 1) == "11.00" and volts_at("{b}\n{a}", 1) == "11.00"
+}
+
+test "an input that's too small to show in one tick still adds up" {
+  expect first_at("integrator x = 0.000001", second).volts == 17
+  expect first_at("integrator x = -0.000001", second).volts == -17
+}
+
+test "a comparator is strict, and acts within the tick" {
+  text = "summer s = 5 c\ncomparator c = x > 1\nintegrator x = 1"
+  expect volts_at(text, second) == "0.00" and volts_at(text, second + 1) == "5.00"
+}
+
+test "a relay moves one delay after its coil" {
+  text = "relay r = 7 if 1 else -7 after 125ms"
+  expect volts_at(text, 1023) == "-7.00" and volts_at(text, 1024) == "7.00"
+  expect volts_at("relay r = 7 if 0.5", second) == "0.00"
+}
+
+test "a reset takes an integrator back to its start on the next tick" {
+  text = "integrator x = 1 from 2 reset c\ncomparator c = x > 3"
+  expect first_at(text, second + 1).volts > 3 * one and first_at(text, second + 2).volts == 2 * one
+}
+
+test "an overload has its first tick, whatever kind of part it's in" {
+  expect first_at("integrator x = 100", second).first_overload is none
+  expect first_at("integrator x = -100", 2 * second).first_overload == second + 1
+  expect first_at("integrator x = -8192 from 101", 9).first_overload == 0
+  expect first_at("knob k = 100.000001", 9).first_overload == 0
+  expect first_at("summer s = 2 x\nintegrator x = 100", second).first_overload == second / 2 + 1
+  expect first_at("relay r = 200 if 1 after 125ms", second).first_overload == 1024
+}
+
+test "an overloaded integrator leaves the rail as soon as its input turns" {
+  expect volts_at("integrator x = r\nrelay r = -10 if 1 else 100 after 2s", 3 * second) == "90.00"
+}
+
+test "a scale changes a part's volts, and not what other parts see of it" {
+  expect volts_at("knob k = 300\nscale k 1/4", 0) == "75.00"
+  expect volts_at("summer s = 0.1 k + 1\nknob k = 300\nscale k 1/4", 0) == "31.00"
+}
+
+test "the largest gains and values overload, and don't overflow" {
+  sum = "100000 k + ".repeat(1000)
+  output =
+    first_at("{each("summer", "integrator")} s = {sum} 1\nknob k = 100000\nscale k 1/1024", 9)
+  expect output.volts == fixed.rail and output.first_overload is not none
+}

@@ -1,0 +1,100 @@
+// Turns a patch, which is in the game's units, into flat lists that the machine runs in volts.
+import ./fixed { Number, Scale, fraction_bits, max_scale, tick_bits }
+import ./order
+import ./patch { Delay, Part, Patch, Term }
+
+// A gain has more fraction bits than a number does, so that no choice of scales has to round it.
+pub const gain_bits = fraction_bits + max_scale
+
+// An integrator adds up its input without rounding, so even the smallest one moves it in the end.
+pub const charge_bits = gain_bits + tick_bits
+
+const max_gain = (fixed.max_number * fixed.one) << (2 * max_scale)
+pub type Gain = Int where -max_gain <= it <= max_gain
+
+// A patch cord from an output. Constants come from a 1 V reference, whose output follows the
+// parts'.
+pub data Cord { gain: Gain, source: u32 }
+
+// A run of cords whose signals are added together.
+pub data Junction { start: u32, end: u32 }
+
+pub type Action =
+  | knob(setting: Number, scale: Scale)
+  | summer(Junction)
+  | integrator(index: u32)
+  | comparator(difference: Junction, high: u32)
+  | relay(index: u32, pulled: Junction, released: Junction)
+
+pub data Step { part: u32, action: Action }
+pub data Integrator { input: Junction, reset: Junction, start_charge: i128 }
+pub data Relay { coil: Junction, delay: Delay }
+
+pub type Wiring {
+  pub readonly steps: List<Step> = [],  // one for each part, in the order of evaluation
+  pub readonly cords: List<Cord> = [],
+  pub readonly integrators: List<Integrator> = [],
+  pub readonly relays: List<Relay> = [],
+}
+
+// Fails if the patch has a loop with no delay in it.
+pub fn Wiring.new(written: Patch) -> Wiring {
+  var wiring = Wiring {}
+  for part in order.evaluation_list(written.parts) {
+    action = wiring.add_part(written.parts, written.parts[part])
+    wiring.steps.push(Step { part, action })
+  }
+
+  wiring
+}
+
+// A junction that only decides something, such as a coil's, has scale 0, which is the game's units.
+fn Wiring.add_part(edit self, parts: [Part], part: Part) -> Action {
+  match part.kind {
+    :knob(start) => :knob(start, part.scale)
+    :summer(sum) => :summer(@join(parts, sum.terms, part.scale))
+    :integrator(input, start, reset) => {
+      integrator = Integrator {
+        input: @join(parts, input.terms, part.scale),
+        reset: @join(parts, reset.terms, 0),
+        start_charge: i128(start) * (1 << (charge_bits - part.scale)),
+      }
+
+      @integrators.push(integrator)
+      :integrator(u32(@integrators.size - 1))
+    }
+    :comparator(greater, lesser) => {
+      difference = greater.terms + lesser.terms.map(term => term.negated())
+      :comparator(@join(parts, difference, 0), u32(fixed.one >> part.scale))
+    }
+    :relay(pulled, released, coil, delay) => {
+      relay = Relay { coil: @join(parts, coil.terms, 0), delay }
+      @relays.push(relay)
+      index = u32(@relays.size - 1)
+      :relay(
+        index,
+        @join(parts, pulled.terms, part.scale),
+        @join(parts, released.terms, part.scale),
+      )
+    }
+  }
+}
+
+fn Wiring.join(edit self, parts: [Part], terms: [Term], scale: Scale) -> Junction {
+  start = u32(@cords.size)
+  for term in terms {
+    source_scale: Scale = if term.part is some(part) { parts[part].scale } else { 0 }
+    gain = scaled_gain(term.gain, source_scale, scale)
+    @cords.push(Cord { gain, source: u32(term.part else parts.size) })
+  }
+
+  Junction { start, end: u32(@cords.size) }
+}
+
+// The gain in volts, between two scaled parts, that has the effect of `gain` in the game's units.
+fn scaled_gain(gain: Number, source: Scale, target: Scale) -> Gain {
+  // Undoing the two scales gives exactly the gain that was written.
+  claim result * (1 << target) == gain * (1 << source) * (1 << (gain_bits - fraction_bits))
+
+  gain * (1 << (max_scale + source - target))
+}
