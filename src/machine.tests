@@ -1,5 +1,8 @@
+import random
 import ./fixed { one }
+import ./model { Model }
 import ./parser
+import ./samples
 
 const second = 8192
 
@@ -69,4 +72,36 @@ test "the largest gains and values overload, and don't overflow" {
   output =
     first_at("{each("summer", "integrator")} s = {sum} 1\nknob k = 100000\nscale k 1/1024", 9)
   expect output.volts == fixed.rail and output.first_overload is not none
+}
+
+test "every voltage, peak and first overload is the plain model's" (seed: u64) {
+  written = parser.parse(samples.patch_lines(seed).join("\n"))
+  var machine = Machine(Wiring(written)), plain = Model(written)
+  var firsts = Map<Int, Size>(), peaks = List.filled(written.parts.size, i128(0))
+  machine.run(60, (settled, tick) => {
+    for at in 0..written.parts.size {
+      volts = plain.volts(at)
+      peaks[at] = max(peaks[at], max(volts, -volts))
+      if plain.is_overloaded(at) and not firsts.has(at) { firsts[at] = tick }
+      expect settled.outputs[at].volts == volts and settled.outputs[at].peak == peaks[at]
+      expect settled.outputs[at].first_overload == firsts.get(at)
+    }
+
+    plain = plain.next()
+  })
+}
+
+fn outputs_by_name(patch_lines: [Text]) -> Map<Text, Output> {
+  written = parser.parse(patch_lines.join("\n"))
+  var machine = Machine(Wiring(written)), outputs = Map<Text, Output>()
+  machine.run(200, (_, _) => {})
+  for at, part in written.parts { outputs[part.name] = machine.outputs[at] }
+
+  outputs
+}
+
+test "shuffling a patch's lines changes nothing" (seed: u64, shuffle_seed: u64) {
+  var shuffled = samples.patch_lines(seed), rng = random.new(shuffle_seed)
+  rng.shuffle(edit shuffled)
+  expect outputs_by_name(shuffled) == outputs_by_name(samples.patch_lines(seed))
 }

@@ -1,0 +1,86 @@
+// A slow and plain analog computer, to check the machine against. It works in the game's units,
+// straight from the patch, with no evaluation list, no scaled gains and no shifts.
+import ./patch { Patch, Sum }
+
+const unit: i128 = 16_777_216
+const rate: i128 = 8192
+
+pub type Model {
+  written: Patch,
+  areas: List<i128>,        // under each integrator's input, in 1 / (unit * unit * rate)
+  coils: List<List<Bool>>,  // each relay's whole history
+  pulled: List<Bool>,
+}
+
+pub fn Model.new(written: Patch) -> Model {
+  areas = written.parts.map(part => {
+    if part.kind is :integrator(_, start, _) { start * unit * rate } else { i128(0) }
+  })
+
+  count = written.parts.size
+  Model {
+    written,
+    areas,
+    coils: List.filled(count, List<Bool>()),
+    pulled: List.filled(count, false),
+  }
+}
+
+fn nearest(numerator: i128, denominator: i128) -> i128 {
+  (top, bottom) = (2 * numerator + denominator, 2 * denominator)
+  if top % bottom < 0 { top / bottom - 1 } else { top / bottom }
+}
+
+fn Model.divisor(self, at: Int) -> i128 { 2.pow(@written.parts[at].scale) }
+
+fn Model.total(self, sum: Sum) -> i128 {
+  var total: i128 = 0
+  for term in sum.terms {
+    total += term.gain * if term.part is some(at) { @volts(at) * @divisor(at) } else { unit }
+  }
+
+  total
+}
+
+fn Model.is_on(self, sum: Sum) -> Bool { 2 * @total(sum) > unit * unit }
+
+// The volts that a part would give if it had no rails.
+fn Model.wanted(self, at: Int) -> i128 {
+  divisor = @divisor(at)
+  match @written.parts[at].kind {
+    :knob(start) => nearest(start, divisor)
+    :summer(sum) => nearest(@total(sum), unit * divisor)
+    :integrator(_, _, _) => nearest(@areas[at], unit * rate * divisor)
+    :comparator(greater, lesser) => if @total(greater) > @total(lesser) {
+      unit / divisor
+    } else {
+      0
+    }
+    :relay(on, off, _, _) => nearest(@total(if @pulled[at] { on } else { off }), unit * divisor)
+  }
+}
+
+pub fn Model.volts(self, at: Int) -> i128 { max(-100 * unit, min(@wanted(at), 100 * unit)) }
+
+pub fn Model.is_overloaded(self, at: Int) -> Bool { not -100 * unit <= @wanted(at) <= 100 * unit }
+
+// The next tick is a new value, so nothing that's worked out for it can affect this one.
+pub fn Model.next(self) -> Model {
+  var next = self
+  for at, part in @written.parts {
+    if part.kind is :integrator(input, start, reset) {
+      kept = if @is_overloaded(at) { @volts(at) * @divisor(at) * unit * rate } else { @areas[at] }
+      next.areas[at] = if @is_on(reset) { start * unit * rate } else { kept + @total(input) }
+    }
+
+    if part.kind is :relay(_, _, coil, delay) {
+      is_on = @is_on(coil)
+      next.coils[at].push(is_on)
+      if next.coils[at].last_items(delay).count(was_on => was_on == is_on) == delay {
+        next.pulled[at] = is_on
+      }
+    }
+  }
+
+  next
+}
