@@ -2,6 +2,7 @@
 // list. Then the integrators and relays advance, which changes no output, so they all see the same
 // instant.
 import ./armature { Armature }
+import ./controls { Controls, Knob }
 import ./fixed
 import ./output { Output, Swing }
 import ./wiring { Cord, Integrator, Junction, Wiring, charge_bits, gain_bits }
@@ -12,16 +13,18 @@ const threshold = (fixed.one / 2) << gain_bits
 pub type Machine {
   pub readonly wiring: Wiring,
   pub readonly outputs: List<Output>,  // each part's, in the patch's order, and then the reference
+  knobs: List<Knob>,
   charges: List<i128>,
   armatures: List<Armature>,
 }
 
-pub fn Machine.new(take wired: Wiring, rail: Swing = fixed.rail) -> Machine {
+pub fn Machine.new(take wired: Wiring, script: Controls, rail: Swing = fixed.rail) -> Machine {
   var outputs = List.filled(wired.steps.size + 1, Output(rail))
   outputs[wired.steps.size].drive(fixed.one, 0)
+  knobs = wired.dials.map(dial => script.knob(dial.part, dial.start))
   charges = wired.integrators.map(integrator => integrator.start_charge)
   armatures = List.filled(wired.relays.size, Armature {})
-  Machine { wiring: wired, outputs, charges, armatures }
+  Machine { wiring: wired, outputs, knobs, charges, armatures }
 }
 
 // Runs a new machine from tick 0 through `last_tick`, and shows it to `watch` as each tick settles.
@@ -38,7 +41,7 @@ fn Machine.settle(edit self, tick: Size) {
 
   for step in @wiring.steps {
     demand: i128 = match step.action {
-      :knob(setting, scale) => rounded(setting, scale)
+      :knob(index, scale) => rounded(@knobs[index].setting_at(tick), scale)
       :summer(input) => rounded(total(input, @wiring.cords, @outputs), gain_bits)
       :integrator(index) => rounded(@charges[index], charge_bits)
       :comparator(difference, high) => if total(difference, @wiring.cords, @outputs) > 0 {

@@ -8,7 +8,7 @@ const second = 8192
 
 // Returns the first part's output at a tick.
 fn first_at(text: Str, tick: Size) -> Output {
-  var machine = Machine(Wiring(parser.parse(text)))
+  var machine = Machine(Wiring(parser.parse(text)), Controls())
   machine.run(tick, (_, _) => {})
   machine.outputs[0]
 }
@@ -76,7 +76,7 @@ test "the largest gains and values overload, and don't overflow" {
 
 test "every voltage, peak and first overload is the plain model's" (seed: u64) {
   written = parser.parse(samples.patch_lines(seed).join("\n"))
-  var machine = Machine(Wiring(written)), plain = Model(written)
+  var machine = Machine(Wiring(written), Controls()), plain = Model(written)
   var firsts = Map<Int, Size>(), peaks = List.filled(written.parts.size, i128(0))
   machine.run(60, (settled, tick) => {
     for at in 0..written.parts.size {
@@ -93,7 +93,7 @@ test "every voltage, peak and first overload is the plain model's" (seed: u64) {
 
 fn outputs_by_name(patch_lines: [Text]) -> Map<Text, Output> {
   written = parser.parse(patch_lines.join("\n"))
-  var machine = Machine(Wiring(written)), outputs = Map<Text, Output>()
+  var machine = Machine(Wiring(written), Controls()), outputs = Map<Text, Output>()
   machine.run(200, (_, _) => {})
   for at, part in written.parts { outputs[part.name] = machine.outputs[at] }
 
@@ -104,4 +104,16 @@ test "shuffling a patch's lines changes nothing" (seed: u64, shuffle_seed: u64) 
   var shuffled = samples.patch_lines(seed), rng = random.new(shuffle_seed)
   rng.shuffle(edit shuffled)
   expect outputs_by_name(shuffled) == outputs_by_name(samples.patch_lines(seed))
+}
+
+test "a scripted knob acts on its own tick, and can overload" {
+  written = parser.parse("integrator x = 8192 button\nknob button = 0\nknob aim = 0\nscale aim 1/2")
+  script =
+    controls.parse("at 125ms press button for 1ms\nat 0s turn aim to 400 for 1s", written.parts)
+  var machine = Machine(Wiring(written), script)
+  machine.run(second, (settled, tick) => {
+    expect settled.outputs[0].volts == (tick - 1024).clamp(0, 9) * one
+  })
+
+  expect machine.outputs[2].first_overload == second / 2 + 1
 }

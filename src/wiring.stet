@@ -20,19 +20,21 @@ pub data Cord { gain: Gain, source: u32 }
 pub data Junction { start: u32, end: u32 }
 
 pub type Action =
-  | knob(setting: Number, scale: Scale)
+  | knob(index: u32, scale: Scale)
   | summer(Junction)
   | integrator(index: u32)
   | comparator(difference: Junction, high: u32)
   | relay(index: u32, pulled: Junction, released: Junction)
 
 pub data Step { part: u32, action: Action }
+pub data Dial { part: Size, start: Number }
 pub data Integrator { input: Junction, reset: Junction, start_charge: i128 }
 pub data Relay { coil: Junction, delay: Delay }
 
 pub type Wiring {
   pub readonly steps: List<Step> = [],  // one for each part, in the order of evaluation
   pub readonly cords: List<Cord> = [],
+  pub readonly dials: List<Dial> = [],
   pub readonly integrators: List<Integrator> = [],
   pub readonly relays: List<Relay> = [],
 }
@@ -41,7 +43,7 @@ pub type Wiring {
 pub fn Wiring.new(written: Patch) -> Wiring {
   var wiring = Wiring {}
   for part in order.evaluation_list(written.parts) {
-    action = wiring.add_part(written.parts, written.parts[part])
+    action = wiring.add_part(written.parts, part)
     wiring.steps.push(Step { part, action })
   }
 
@@ -49,9 +51,13 @@ pub fn Wiring.new(written: Patch) -> Wiring {
 }
 
 // A junction that only decides something, such as a coil's, has scale 0, which is the game's units.
-fn Wiring.add_part(edit self, parts: [Part], part: Part) -> Action {
+fn Wiring.add_part(edit self, parts: [Part], at: Size) -> Action {
+  part = parts[at]
   match part.kind {
-    :knob(start) => :knob(start, part.scale)
+    :knob(start) => {
+      @dials.push(Dial { part: at, start })
+      :knob(u32(@dials.size - 1), part.scale)
+    }
     :summer(sum) => :summer(@join(parts, sum.terms, part.scale))
     :integrator(input, start, reset) => {
       integrator = Integrator {

@@ -1,0 +1,114 @@
+// The players' controls: a script that says when each knob is set, turned or pressed.
+import ./fixed { Number }
+import ./lines { Line, Mistake }
+import ./patch { Part }
+
+// A knob goes steadily from wherever it is at tick `start`, and reaches `target` at tick `end`.
+pub data Move { start: Size, end: Size, target: Number } where start <= end
+
+// Each knob's moves, by its position among the parts. They're in order, and none overlap.
+pub type Controls { moves: Map<Size, List<Move>> = Map() }
+
+type Verb = set | turn | press
+
+// One line of a script, which has a hand on its knob from `start` until `end`.
+type Gesture { line: Int, knob: Size, verb: Verb, start: Size, end: Size, target: Number }
+
+// No hand touches any knob.
+pub fn Controls.new() -> Controls { Controls {} }
+
+pub fn parse(text: Str, parts: [Part]) -> Controls {
+  var knobs = Map<Text, Size>(), gestures = List<Gesture>()
+  for at, part in parts {
+    if part.kind is :knob(_) { knobs[part.name] = at }
+  }
+
+  var statements = lines.statements(text)
+  for edit line in statements { gestures.push(read_gesture(edit line, knobs)) }
+
+  gestures.sort_by(gesture => (gesture.knob, gesture.start, gesture.end))
+  var controls = Controls {}
+  for at, gesture in gestures {
+    if gestures.get(at - 1) is some(earlier) and clashes(earlier, gesture) {
+      message = "line {earlier.line} is moving `{parts[gesture.knob].name}` at the same time"
+      fail Mistake { line: gesture.line, message }
+    }
+
+    controls.moves.get_or_insert(gesture.knob, []).append(gesture.moves())
+  }
+
+  controls
+}
+
+fn read_gesture(edit line: Line, knobs: Map<Text, Size>) -> Gesture {
+  line.need("at")
+  start = line.read_time()
+  verb = Verb.all.first_where(each => line.peek_word() == each.name)
+    else fail line.expected("`set`, `turn` or `press`")
+  line.need(verb.name)
+  name = line.read_word("a knob's name")
+  knob = knobs.get(name) else fail line.mistake("there's no knob named `{name}`")
+
+  var target: Number = fixed.one, end = start
+  if verb is :set | :turn {
+    line.need("to")
+    target = line.read_number()
+  }
+
+  if verb is :turn | :press {
+    line.need("for")
+    end += line.read_time()
+    if end == start { fail line.mistake("a {verb.name} has to take some time") }
+  }
+
+  line.need_end()
+  Gesture { line: line.number, knob, verb, start, end, target }
+}
+
+// One gesture may begin just as another ends, but a knob can't be set twice at once.
+fn clashes(earlier: Gesture, later: Gesture) -> Bool {
+  earlier.knob == later.knob and (later.start < earlier.end or later.end == earlier.start)
+}
+
+fn Gesture.moves(self) -> List<Move> {
+  match @verb {
+    :set | :turn => [Move { start: @start, end: @end, target: @target }]
+    :press => [
+      Move { start: @start, end: @start, target: @target },
+      Move { start: @end, end: @end, target: 0 },
+    ]
+  }
+}
+
+// The tick at which the last hand leaves its knob.
+pub fn Controls.last_tick(self) -> Size {
+  var latest: Size = 0
+  for _, moves in @moves {
+    for move in moves { latest = max(latest, move.end) }
+  }
+
+  latest
+}
+
+// A knob, partway through its moves.
+pub type Knob { resting: Number, moves: List<Move>, finished: Size = 0 }
+
+pub fn Controls.knob(self, part: Size, start: Number) -> Knob {
+  Knob { resting: start, moves: @moves.get(part) else [] }
+}
+
+// Returns the knob's setting at a tick, which mustn't be earlier than the last one asked about.
+pub inline fn Knob.setting_at(edit self, tick: Size) -> Int {
+  while @moves.get(@finished) is some(move) and move.start <= tick {
+    if tick < move.end {
+      turned = (move.target - @resting).mul_div(tick - move.start, move.end - move.start, :down)
+        else panic("part of a turn is less than all of it")
+      return @resting + turned
+    }
+
+    @resting = move.target
+    @finished += 1
+  }
+
+  @resting
+}

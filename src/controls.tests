@@ -1,0 +1,51 @@
+import ./parser
+
+fn parse_script(text: Str) -> Controls {
+  parse(text, parser.parse("knob k = 0\nknob other = 0\nsummer s = k").parts)
+}
+
+// Returns the setting of k, which starts at 5, at each whole second.
+fn settings(script: Str) -> Text {
+  var knob = parse_script(script).knob(0, 5 * fixed.one)
+  List.filled_by(7, second => fixed.value_text(knob.setting_at(second * 8192), 1)).join(" ")
+}
+
+test settings {
+  ""                                        => "5.0 5.0 5.0 5.0 5.0 5.0 5.0"
+  "at 2s set k to -3\nat 2s set other to 9" => "5.0 5.0 -3.0 -3.0 -3.0 -3.0 -3.0"
+  "at 1s turn k to -1 for 4s"               => "5.0 5.0 3.5 2.0 0.5 -1.0 -1.0"
+  "at 1s press k for 2s"                    => "5.0 1.0 1.0 0.0 0.0 0.0 0.0"
+  "at 2s press k for 2s\nat 0s press k for 2s" => "1.0 1.0 1.0 1.0 0.0 0.0 0.0"
+  "at 1s turn k to 2 for 2s\nat 1s set k to 0" => "5.0 0.0 1.0 2.0 2.0 2.0 2.0"
+  "at 2s set k to 0\nat 0s turn k to 7 for 2s" => "5.0 6.0 0.0 0.0 0.0 0.0 0.0"
+}
+
+expect parse_script("at 3s set other to 1\nat 1s press k for 4s").last_tick() == 5 * 8192
+
+test "the longest and widest turn" {
+  var knob = parse_script("at 0s turn k to 100000 for 100000s").knob(0, -100_000 * fixed.one)
+  expect knob.setting_at(75_000 * 8192) == 50_000 * fixed.one
+}
+
+fn mistake_in(script: Str) -> Text {
+  _ = parse_script(script) catch mistake { return "{mistake.line}: {mistake.message}" }
+  "accepted"
+}
+
+test mistake_in {
+  "set k to 1"              => "1: expected `at`, but found `set`"
+  "at -1s set k to 1"       => "1: expected a time, such as 1.5s or 8ms, but found `-1s`"
+  "at 1s push k"            => "1: expected `set`, `turn` or `press`, but found `push`"
+  "at 1s set s to 1"        => "1: there's no knob named `s`"
+  "at 1s set k to 1 for 1s" => "1: expected the end of the line, but found `for`"
+  "at 1s press k for 0s"    => "1: a press has to take some time"
+}
+
+test "two hands can't be on one knob" {
+  script = each(
+    "at 1s set k to 1\nat 1s set k to 2",
+    "at 1s press k for 2s\nat 2s press k for 2s",
+    "at 1s turn k to 1 for 2s\nat 2s set k to 2",
+  )
+  expect mistake_in(script) == "2: line 1 is moving `k` at the same time"
+}
