@@ -1,5 +1,5 @@
 // These tests run the real main on a simulated machine.
-import server/scenarios { CommandResult, run_command }
+import server/scenarios { CommandResult, read_file, run_command }
 
 const fall = """
   comparator is_low = y < 0
@@ -16,6 +16,7 @@ fn with_tool(scene: fn()) {
       ("fall", fall),
       ("loop", "knob k = 1\nsummer a = k - b\nsummer b = 2 a"),
       ("typo", "summer a = b"),
+      ("moon", "at 0.5s set gravity to 0"),
     ],
     scene,
   )
@@ -45,5 +46,68 @@ test "a bad patch is refused, with its file and line" with scenarios {
     expect run_command("check typo") == refused("typo:1: there's no part named `b`")
     expect run_command("check missing") == refused("missing: no such file or folder")
     expect run_command("--help").stdout.contains("usage")
+  })
+}
+
+test "a run follows the controls, and prints the meters" with scenarios {
+  stdout = """
+    At tick 8192 (1.0000 s):
+    part     kind         value  scale     peak
+    is_low   comparator    0.00          0.00 V
+    y        integrator   26.00         50.00 V
+    vy       integrator  -32.00         32.00 V
+    gravity  knob          0.00         64.00 V
+
+    No overloads.
+
+    """
+  with_tool(() => {
+    expect run_command("run fall moon --for 1s") == CommandResult { stdout }
+  })
+}
+
+test "every overload is reported with its part and first tick, earliest first" with scenarios {
+  // vy passes -100 after 100 / 64 s, which is 12,800 ticks. By then y is at -28.12, and it falls
+  // the other 71.88 at 100 a second.
+  overloads = """
+    Overload: integrator vy, first at tick 12801 (1.5626 s)
+    Overload: integrator y, first at tick 18689 (2.2814 s)
+    """
+  with_tool(() => {
+    result = run_command("run fall --for 3s")
+    expect result.exit_code == 1 and result.stdout.contains("\n\n{overloads}\n")
+    expect result.stdout.count("Overload") == 2
+  })
+}
+
+test "a run lasts until the controls have ended" {
+  parts = parser.parse(fall).parts
+  expect last_tick(none, Controls()) == 10 * 8192
+  expect last_tick(none, controls.parse("at 11s press gravity for 1s", parts)) == 13 * 8192
+  expect last_tick(1ms, Controls()) == 9
+}
+
+test "a trace has every part's value" with scenarios {
+  with_tool(() => {
+    expect run_command("run fall --for 1s --trace out.csv --every 4096").exit_code == 0
+    expect read_file("out.csv") == """
+      tick,seconds,is_low,y,vy,gravity
+      0,0.0000,0.0000,50.0000,0.0000,64.0000
+      4096,0.5000,0.0000,42.0020,-32.0000,64.0000
+      8192,1.0000,0.0000,18.0039,-64.0000,64.0000
+
+      """
+  })
+}
+
+test "a run refuses bad input, and never saves over it" with scenarios {
+  with_tool(() => {
+    expect run_command("run loop") == run_command("check loop")
+    expect run_command("run fall typo") == refused("typo:1: expected `at`, but found `summer`")
+    expect run_command("run fall --every 0").exit_code == 2
+    expect run_command("run fall --for=-1s").exit_code == 2
+    expect run_command("run fall --for 0s --trace ./fall")
+      == refused("./fall: this run already uses that file")
+    expect read_file("fall") == fall
   })
 }

@@ -1,6 +1,9 @@
 // The text that the commands print.
 import unicode
+import ./fixed
+import ./output { Output }
 import ./patch { Part }
+import ./trial { Overload, Trial }
 
 pub fn evaluation_list(parts: [Part], list: [u32]) -> Text {
   var rows: List<List<Text>> = [["step", "part", "kind", "line"]]
@@ -10,4 +13,52 @@ pub fn evaluation_list(parts: [Part], list: [u32]) -> Text {
   }
 
   unicode.format_table(rows, [:right, :left, :left, :right])
+}
+
+fn tick_text(tick: Size) -> Text { "tick {tick} ({fixed.seconds_text(tick)} s)" }
+
+// A part's output in the game's units.
+fn value_text(part: Part, reading: Output, places: Size) -> Text {
+  fixed.value_text(reading.volts * (1 << part.scale), places)
+}
+
+pub fn meters(run: Trial, outputs: [Output]) -> Text {
+  var rows: List<List<Text>> = [["part", "kind", "value", "scale", "peak"]]
+  for at, part in run.written.parts {
+    reading = outputs[at]
+    scale = if part.scale == 0 { "" } else { fixed.scale_text(part.scale) }
+    peak = "{fixed.value_text(reading.peak, 2)} V"
+    rows.push([part.name, part.kind.word(), value_text(part, reading, 2), scale, peak])
+  }
+
+  "At {tick_text(run.last_tick)}:\n"
+    + unicode.format_table(rows, [:left, :left, :right, :right, :right])
+}
+
+pub fn overloads(parts: [Part], found: [Overload]) -> Text {
+  if found.is_empty() { return "No overloads.\n" }
+  var text = ""
+  for overload in found {
+    part = parts[overload.part]
+    text.add(
+      "Overload: {part.kind.word()} {part.name}, first at {tick_text(overload.first_tick)}\n"
+    )
+  }
+
+  text
+}
+
+// Writes every part's value as CSV, with a row for each `interval` ticks. Names and numbers never
+// need quotes.
+pub fn trace_csv<E>(run: Trial, interval: Size, add: fn([u8]) fails E) {
+  require interval >= 1
+
+  parts = run.written.parts
+  add("tick,seconds{parts.map(part => ",{part.name}").join("")}\n")
+  _ = run.run((settled, tick) => {
+    if tick % interval != 0 { return }
+    add("{tick},{fixed.seconds_text(tick)}")
+    for at, part in parts { add(",{value_text(part, settled.outputs[at], 4)}") }
+    add("\n")
+  })
 }

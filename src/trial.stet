@@ -1,0 +1,58 @@
+// A trial run: a patch, its players' controls and a length. Running one always gives the same
+// result.
+import ./controls { Controls }
+import ./fixed
+import ./machine { Machine }
+import ./output { Output, Swing }
+import ./patch { Patch }
+import ./wiring { Wiring }
+
+pub type Trial {
+  pub readonly written: Patch,
+  pub readonly last_tick: Size,
+  wired: Wiring,
+  script: Controls,
+}
+
+// Fails if the patch has a loop with no delay in it.
+pub fn Trial.new(take written: Patch, take script: Controls, last_tick: Size) -> Trial {
+  wired = Wiring(written)
+  Trial { written, last_tick, wired, script }
+}
+
+// Shows `watch` each tick as it settles, and returns each part's output as the last tick left it.
+pub fn Trial.run<E>(
+  self,
+  rail: Swing = fixed.rail,
+  watch: fn(Machine, Size) fails E,
+) -> List<Output> {
+  var running = Machine(@wired, @script, rail)
+  running.run(@last_tick, watch)
+  copy running.outputs[..@written.parts.size]
+}
+
+pub fn Trial.final_outputs(self, rail: Swing = fixed.rail) -> List<Output> {
+  @run(rail, (_, _) => {})
+}
+
+pub data Overload { part: Size, first_tick: Size }
+
+// Returns the overloads, earliest first, since an early one is often the cause of the rest.
+pub fn overloads(outputs: [Output]) -> List<Overload> {
+  // Every lamp that's lit is listed with its tick, and nothing else is.
+  claim every part, lamp in outputs {
+    if lamp.first_overload is some(first_tick) { result.has(Overload { part, first_tick }) }
+  }
+
+  claim every listed in result {
+    listed.part < outputs.size and outputs[listed.part].first_overload == listed.first_tick
+  }
+
+  var found = List<Overload>()
+  for part, lamp in outputs {
+    if lamp.first_overload is some(first_tick) { found.push(Overload { part, first_tick }) }
+  }
+
+  found.sort_by(overload => overload.first_tick)
+  found
+}
