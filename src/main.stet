@@ -3,6 +3,7 @@ import cli
 import io
 import system
 import ./controls { Controls }
+import ./findings
 import ./fixed { ticks_per_second }
 import ./lines { Mistake }
 import ./order
@@ -20,6 +21,7 @@ data Options {
   patch: cli.File,
   controls: cli.File?,
   length: Length?,          // run this long (default: 10s, or until 1s after the controls end)
+  auto_scale: Bool,         // apply the suggested scalings, and show that run
   trace: cli.File?,         // save every part's values as CSV
   interval: Interval = 64,  // ticks between the rows of --trace
 }
@@ -93,14 +95,10 @@ fn check(file: cli.File) -> u8 {
 }
 
 fn run_trial(options: Options) -> u8 {
-  run = read_trial(options)
-  outputs = run.final_outputs()
-  overloads = trial.overloads(outputs)
-  sections = [report.meters(run, outputs), report.overloads(run.written.parts, overloads)]
-
-  save_results(options, run)
-  io.with_stdout(add => add(sections.join("\n")))
-  if overloads.is_empty() { 0 } else { overloaded_code }
+  found = findings.investigate(read_trial(options), options.auto_scale)
+  save_results(options, found.shown)
+  io.with_stdout(add => add(found.text))
+  if found.is_overloaded { overloaded_code } else { 0 }
 }
 
 // Each result gets a run of its own, so that it can go to its file a piece at a time.

@@ -1,5 +1,5 @@
 // These tests run the real main on a simulated machine.
-import server/scenarios { CommandResult, read_file, run_command }
+import server/scenarios { CommandResult, read_file, run_command, write_file }
 
 const fall = """
   comparator is_low = y < 0
@@ -16,6 +16,8 @@ fn with_tool(scene: fn()) {
       ("fall", fall),
       ("loop", "knob k = 1\nsummer a = k - b\nsummer b = 2 a"),
       ("typo", "summer a = b"),
+      ("big", "knob k = 500\nscale k 1/2"),
+      ("wild", "integrator x = 8192 x from 1"),
       ("moon", "at 0.5s set gravity to 0"),
     ],
     scene,
@@ -109,5 +111,30 @@ test "a run refuses bad input, and never saves over it" with scenarios {
     expect run_command("run fall --for 0s --trace ./fall")
       == refused("./fall: this run already uses that file")
     expect read_file("fall") == fall
+  })
+}
+
+test "the suggested lines, put in the patch, give the run that --auto-scale does" with scenarios {
+  with_tool(() => {
+    (_, advice) = run_command("run fall --for 3s").stdout.cut_text("--auto-scale:\n")
+    expect advice == "  scale y 1/4\n  scale vy 1/4\n"
+
+    write_file("cured", "{fall}\n{advice else ""}")
+    by_hand = run_command("run cured --for 3s --trace hand.csv")
+    automatic = run_command("run fall --for 3s --auto-scale --trace auto.csv")
+    expect by_hand.exit_code == 0 and by_hand.stdout.ends_with("No overloads.\n")
+    expect automatic.exit_code == 0 and automatic.stdout.count("Overload:") == 2
+    expect automatic.stdout.contains("vy       integrator  -192.00    1/4  48.00 V\n")
+    expect read_file("auto.csv") == read_file("hand.csv")
+  })
+}
+
+test "a scale that's too large is replaced, and a runaway is named" with scenarios {
+  with_tool(() => {
+    expect run_command("run big --for 0s").stdout.ends_with("  scale k 1/8  # in place of 1/2\n")
+    result = run_command("run wild --for 9ms --auto-scale")
+    expect result.exit_code == 1
+    expect result.stdout.contains("Overload: integrator x, first at tick 7 ")
+    expect result.stdout.contains("beyond ±102400:\n  x, at tick 17 ")
   })
 }

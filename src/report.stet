@@ -3,6 +3,7 @@ import unicode
 import ./fixed
 import ./output { Output }
 import ./patch { Part }
+import ./scaling { Runaway }
 import ./trial { Overload, Trial }
 
 pub fn evaluation_list(parts: [Part], list: [u32]) -> Text {
@@ -46,6 +47,28 @@ pub fn overloads(parts: [Part], found: [Overload]) -> Text {
   }
 
   text
+}
+
+// The scales that differ, as lines that can go straight into the patch.
+pub fn scalings(before: [Part], after: [Part]) -> Text {
+  var text = ""
+  for at, part in after {
+    had = before[at].scale
+    if part.scale == had { continue }
+    note = if had == 0 { "" } else { "  # in place of {fixed.scale_text(had)}" }
+    text.add("  scale {part.name} {fixed.scale_text(part.scale)}{note}\n")
+  }
+
+  text
+}
+
+pub fn runaway(parts: [Part], found: Runaway) -> Text {
+  var text = "No scaling can cure this run, since these go beyond ±{fixed.max_value / fixed.one}:\n"
+  for overload in found.overloads {
+    text.add("  {parts[overload.part].name}, at {tick_text(overload.first_tick)}\n")
+  }
+
+  text + "Look for feedback with the wrong sign, or something that never stops falling.\n"
 }
 
 // Writes every part's value as CSV, with a row for each `interval` ticks. Names and numbers never

@@ -1,7 +1,7 @@
 // A trial run: a patch, its players' controls and a length. Running one always gives the same
 // result.
 import ./controls { Controls }
-import ./fixed
+import ./fixed { Scale }
 import ./machine { Machine }
 import ./output { Output, Swing }
 import ./patch { Patch }
@@ -20,6 +20,15 @@ pub fn Trial.new(take written: Patch, take script: Controls, last_tick: Size) ->
   Trial { written, last_tick, wired, script }
 }
 
+pub fn Trial.with_scales(self, scales: [Scale]) -> Trial {
+  require scales.size == @written.parts.size
+
+  var written = @written
+  for at, scale in scales { written.parts[at].scale = scale }
+
+  Trial(written, @script, @last_tick) catch _ { panic("scales can't add a loop") }
+}
+
 // Shows `watch` each tick as it settles, and returns each part's output as the last tick left it.
 pub fn Trial.run<E>(
   self,
@@ -36,6 +45,8 @@ pub fn Trial.final_outputs(self, rail: Swing = fixed.rail) -> List<Output> {
 }
 
 pub data Overload { part: Size, first_tick: Size }
+
+pub fn Trial.overloads(self) -> List<Overload> { overloads(@final_outputs()) }
 
 // Returns the overloads, earliest first, since an early one is often the cause of the rest.
 pub fn overloads(outputs: [Output]) -> List<Overload> {

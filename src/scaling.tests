@@ -1,0 +1,77 @@
+import ./controls { Controls }
+import ./fixed { one }
+import ./parser
+import ./samples
+
+test scale_for {
+  100 * one, 0     => 0
+  100 * one + 1, 0 => 1
+  180 * one, 0     => 1
+  181 * one, 0     => 2
+  181 * one, 1     => 1
+  0, 5             => 5
+  102_400 * one, 0 => 10
+}
+
+fn trial_of(text: Str, last_tick: Size) -> Trial {
+  Trial(parser.parse(text), Controls(), last_tick)
+}
+
+fn suggested_divisors(text: Str, last_tick: Size) -> List<Int> {
+  suggest(trial_of(text, last_tick)).written.parts.map(part => 1 << part.scale)
+}
+
+test "an overload that another one was hiding gets its scale too" {
+  expect suggested_divisors("knob k = 700\nsummer s = 0.5 k\nknob small = 1", 0) == [8, 4, 1]
+}
+
+test "a part that only overloads because another did keeps its scale" {
+  text = "knob k = 700\nsummer error = k - 700"
+  expect trial_of(text, 0).overloads().size == 2
+  expect suggested_divisors(text, 0) == [8, 1]
+}
+
+test "a part that rounding tips over its rail is caught by the second run" {
+  // Unscaled, s is exactly 100. At 1/4, k is rounded down a little.
+  text = "knob k = 300.000001\nsummer s = 400.000001 - k"
+  expect suggested_divisors(text, 0) == [4, 2]
+}
+
+test "no scale is suggested for a part that runs away" {
+  // x doubles at each tick, and 2^17 is the first power of two above 102,400.
+  run = trial_of("knob k = 0\nintegrator x = 8192 x from 1", 99)
+  overloads = suggest(run).overloads() catch runaway { runaway.overloads }
+  expect overloads == [Overload { part: 1, first_tick: 17 }]
+
+  // Unscaled, s is exactly 102,400. Rounding k takes it over, and there's no smaller scale.
+  at_the_edge = """
+    knob k = 300.000001
+    knob tiny = 0.000001
+    summer s = 100000 + 100000 + 100000 + 100000 + 2400 + 1000 tiny - 1000 k
+    """
+  expect suggest(trial_of(at_the_edge, 0)) fails Runaway { .. }
+}
+
+test "scaling changes nothing in a patch but its scales, and cures it" (seed: u64) {
+  run = trial_of(samples.patch_lines(seed).join("\n"), 40)
+  cured = suggest(run) catch runaway {
+    expect not runaway.overloads.is_empty() and not run.overloads().is_empty()
+    return
+  }
+
+  expect cured.last_tick == 40 and cured.overloads().is_empty()
+  for at, part in run.written.parts {
+    scaled = cured.written.parts[at]
+    expect scaled.name == part.name and scaled.kind == part.kind and scaled.scale >= part.scale
+  }
+}
+
+test "a scaled patch follows the equations that were written" {
+  // x is 5000 cos 20t, and v is 20 times as large. Euler's method adds 0.6% in a quarter second.
+  cured = suggest(trial_of("integrator x = v from 5000\nintegrator v = -400 x", 2048))
+  scale = cured.written.parts[0].scale
+  _ = cured.run((settled, tick) => {
+    x = F64(settled.outputs[0].volts * (1 << scale)) / F64(one)
+    expect (x - 5000.0 * (20.0 * F64(tick) / 8192.0).cos()).abs() < 30.0
+  })
+}
