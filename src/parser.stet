@@ -1,13 +1,14 @@
 // Reads a patch file. README.md describes the language.
 import ./fixed { Number }
 import ./lines { Line }
-import ./patch { Delay, Kind, Part, Patch, Sum, Term }
+import ./patch { Delay, Kind, Object, Part, Patch, Point, Shape, Sum, Term }
 
-type Statement = part(PartWord) | scale
+type Statement = part(PartWord) | object(ShapeWord) | scale
+type ShapeWord = spot | line | circle
 type PartWord = knob | summer | integrator | comparator | relay
 
 // These words can follow a sum, so `2 from` would have two meanings if a part had one as its name.
-const reserved: List<Text> = ["after", "else", "from", "if", "reset"]
+const reserved: List<Text> = ["after", "else", "from", "if", "radius", "reset", "to"]
 
 const default_delay = 66  // 8 ms
 
@@ -16,7 +17,7 @@ type Names { positions: Map<Text, Size> }
 
 pub fn parse(text: Str) -> Patch {
   names = declared_names(text)
-  var parts = List<Part>(), scales = Map<Size, fixed.Scale>()
+  var parts = List<Part>(), objects = List<Object<Sum>>(), scales = Map<Size, fixed.Scale>()
   var statements = lines.statements(text)
   for edit line in statements {
     match read_statement(edit line) {
@@ -25,6 +26,7 @@ pub fn parse(text: Str) -> Patch {
         line.need("=")
         parts.push(Part { name, line: line.number, kind: names.read_kind(edit line, word) })
       }
+      :object(word) => objects.push(names.read_object(edit line, word))
       :scale => {
         part = names.read_part(edit line)
         if scales.has(part) { fail line.mistake("this part already has a scale") }
@@ -37,7 +39,7 @@ pub fn parse(text: Str) -> Patch {
 
   for part, scale in scales { parts[part].scale = scale }
 
-  Patch { parts }
+  Patch { parts, objects }
 }
 
 // Names are gathered first, so that a line can use a part that comes later in the file.
@@ -61,6 +63,7 @@ fn declared_names(text: Str) -> Names {
 fn read_statement(edit line: Line) -> Statement {
   word = line.read_word("a statement")
   if PartWord.from_name(word) is some(part) { return :part(part) }
+  if ShapeWord.from_name(word) is some(shape) { return :object(shape) }
   if word == "scale" { return :scale }
   fail line.mistake("no statement begins with `{word}`")
 }
@@ -90,6 +93,30 @@ fn Names.read_kind(self, edit line: Line, word: PartWord) -> Kind {
       :relay(pulled, released, coil, delay)
     }
   }
+}
+
+fn Names.read_object(self, edit line: Line, word: ShapeWord) -> Object<Sum> {
+  first = @read_point(edit line)
+  shape: Shape<Sum> = match word {
+    :spot => :spot(first)
+    :line => {
+      line.need("to")
+      :line(first, @read_point(edit line))
+    }
+    :circle => {
+      line.need("radius")
+      :circle(first, @read_sum(edit line))
+    }
+  }
+
+  always_on = Sum { terms: [Term { gain: fixed.one, part: none }] }
+  Object { shape, gate: if line.eat("if") { @read_sum(edit line) } else { always_on } }
+}
+
+fn Names.read_point(self, edit line: Line) -> Point<Sum> {
+  x = @read_sum(edit line)
+  line.need(",")
+  Point { x, y: @read_sum(edit line) }
 }
 
 // Reads a keyword and its sum. If they're left out, the sum is zero.

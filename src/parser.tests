@@ -15,6 +15,22 @@ test "each kind of part" {
   expect kind_of("relay r = a if r else b after 0.5s") == :relay(just(0), just(1), just(2), 4096)
 }
 
+test "each kind of object" {
+  text = """
+    knob a = 0
+    knob b = 0
+    spot a, b if a
+    line a, b to b, a if b
+    circle b, a radius a if a
+    """
+  objects = parse(text).objects
+  (ab, ba) = (Point { x: just(0), y: just(1) }, Point { x: just(1), y: just(0) })
+  expect objects[0] == Object { shape: :spot(ab), gate: just(0) }
+  expect objects[1] == Object { shape: :line(ab, ba), gate: just(1) }
+  expect objects[2] == Object { shape: :circle(ba, just(0)), gate: just(0) }
+  expect parse("spot 1, 2") == parse("spot 1, 2 if 1")
+}
+
 test "a sum has gains, signs and constants" {
   terms: List<Term> = [
     Term { gain: -one, part: 0 },
@@ -56,6 +72,8 @@ test mistake_in {
   "relay r = a"                    => "2: expected `if`, but the line ends"
   "relay r = a if a after 5"       => "2: expected `s` or `ms`, but the line ends"
   "relay r = a if a after 0ms"     => "2: a relay needs some time to move"
+  "spot a"                         => "2: expected `,`, but the line ends"
+  "circle a, a"                    => "2: expected `radius`, but the line ends"
   "scale a 1/3"                    => "2: a scale is 1, 1/2, 1/4 and so on, down to 1/1024"
   "scale a 2"                      => "2: a scale is 1, 1/2, 1/4 and so on, down to 1/1024"
   "scale a 1\nscale a 1/2"         => "3: this part already has a scale"
@@ -71,6 +89,7 @@ test "a damaged patch is read or refused, and a refusal names one of its lines" 
     comparator c = x > 4
     relay r = a if c else x after 5ms
     scale x 1/4
+    line x, 0 to 1, a if c
     """.char_list()
   at = Int(position) % chars.size
   if put is some(char) { chars[at] = char } else { chars.truncate(at) }

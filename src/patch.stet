@@ -20,7 +20,18 @@ pub type Kind =
 
 pub data Part { name: Text, line: Int, kind: Kind, scale: Scale = 0 }
 
-pub data Patch { parts: List<Part> }
+// T is whatever gives a coordinate: a Sum here, and a junction once the patch is wired.
+pub data Point<T> { x: T, y: T }
+
+pub type Shape<T> =
+  | spot(Point<T>)
+  | line(from: Point<T>, to: Point<T>)
+  | circle(center: Point<T>, radius: T)
+
+// Something on the screen. The beam is blanked while its gate is off.
+pub data Object<T> { shape: Shape<T>, gate: T }
+
+pub data Patch { parts: List<Part>, objects: List<Object<Sum>> }
 
 pub fn Kind.word(self) -> Str {
   match self {

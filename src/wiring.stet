@@ -1,7 +1,7 @@
 // Turns a patch, which is in the game's units, into flat lists that the machine runs in volts.
 import ./fixed { Number, Scale, fraction_bits, max_scale, tick_bits }
 import ./order
-import ./patch { Delay, Part, Patch, Term }
+import ./patch { Delay, Object, Part, Patch, Point, Shape, Sum, Term }
 
 // A gain has more fraction bits than a number does, so that no choice of scales has to round it.
 pub const gain_bits = fraction_bits + max_scale
@@ -37,6 +37,7 @@ pub type Wiring {
   pub readonly dials: List<Dial> = [],
   pub readonly integrators: List<Integrator> = [],
   pub readonly relays: List<Relay> = [],
+  pub readonly objects: List<Object<Junction>> = [],
 }
 
 // Fails if the patch has a loop with no delay in it.
@@ -46,6 +47,8 @@ pub fn Wiring.new(written: Patch) -> Wiring {
     action = wiring.add_part(written.parts, part)
     wiring.steps.push(Step { part, action })
   }
+
+  for object in written.objects { wiring.add_object(written.parts, object) }
 
   wiring
 }
@@ -84,6 +87,22 @@ fn Wiring.add_part(edit self, parts: [Part], at: Size) -> Action {
       )
     }
   }
+}
+
+// The screen is marked in the game's units, so scaling a part doesn't move the picture.
+fn Wiring.add_object(edit self, parts: [Part], object: Object<Sum>) {
+  shape: Shape<Junction> = match object.shape {
+    :spot(at) => :spot(@join_point(parts, at))
+    :line(from, to) => :line(@join_point(parts, from), @join_point(parts, to))
+    :circle(center, radius) => :circle(@join_point(parts, center), @join(parts, radius.terms, 0))
+  }
+
+  gate = @join(parts, object.gate.terms, 0)
+  @objects.push(Object { shape, gate })
+}
+
+fn Wiring.join_point(edit self, parts: [Part], point: Point<Sum>) -> Point<Junction> {
+  Point { x: @join(parts, point.x.terms, 0), y: @join(parts, point.y.terms, 0) }
 }
 
 fn Wiring.join(edit self, parts: [Part], terms: [Term], scale: Scale) -> Junction {
