@@ -2,6 +2,8 @@
 import cli
 import io
 import system
+import ./braille
+import ./camera
 import ./controls { Controls }
 import ./findings
 import ./fixed { ticks_per_second }
@@ -96,8 +98,13 @@ fn check(file: cli.File) -> u8 {
 
 fn run_trial(options: Options) -> u8 {
   found = findings.investigate(read_trial(options), options.auto_scale)
+  screen = camera.long_exposure(found.shown)
+  io.with_stdout(add => {
+    if not found.shown.written.objects.is_empty() { add("{braille.draw(screen)}\n") }
+    add(found.text)
+  })
+
   save_results(options, found.shown)
-  io.with_stdout(add => add(found.text))
   if found.is_overloaded { overloaded_code } else { 0 }
 }
 

@@ -108,8 +108,11 @@ test "a run refuses bad input, and never saves over it" with scenarios {
     expect run_command("run fall typo") == refused("typo:1: expected `at`, but found `summer`")
     expect run_command("run fall --every 0").exit_code == 2
     expect run_command("run fall --for=-1s").exit_code == 2
-    expect run_command("run fall --for 0s --trace ./fall")
-      == refused("./fall: this run already uses that file")
+    expect run_command("run fall --for 0s --trace ./fall") == CommandResult {
+      ..refused("./fall: this run already uses that file"),
+      stdout: run_command("run fall --for 0s").stdout,
+    }
+
     expect read_file("fall") == fall
   })
 }
@@ -136,5 +139,13 @@ test "a scale that's too large is replaced, and a runaway is named" with scenari
     expect result.exit_code == 1
     expect result.stdout.contains("Overload: integrator x, first at tick 7 ")
     expect result.stdout.contains("beyond ±102400:\n  x, at tick 17 ")
+  })
+}
+
+test "a run draws the whole path of what's on the screen" with scenarios {
+  with_tool(() => {
+    write_file("glide", "integrator x = 100 from -50\nspot x, 5")
+    middle = run_command("run glide --for 1s").stdout.lines()[11].char_list()
+    expect middle[13..35].all(char => char != ' ') and middle[3..12].all(char => char == ' ')
   })
 }
