@@ -1,7 +1,9 @@
 // Takes pictures of the screen during a trial run.
 import ./beam
-import ./phosphor { Glow, Phosphor, brightest }
+import ./gif
+import ./phosphor { Glow, Phosphor, brightest, side }
 import ./trial { Trial }
+import ./tube
 
 const oldest_glow = 44
 
@@ -14,4 +16,9 @@ pub fn long_exposure(run: Trial) -> Phosphor {
   })
 
   screen
+}
+
+pub fn photo_gif(screen: Phosphor) -> List<u8> {
+  picture = gif.frame(side, tube.lit(tube.unlit(), screen), 0)
+  concat([gif.header(side, tube.palette), picture, gif.trailer])
 }

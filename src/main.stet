@@ -11,6 +11,7 @@ import ./lines { Mistake }
 import ./order
 import ./parser
 import ./patch { Patch }
+import ./phosphor { Phosphor }
 import ./report
 import ./trial { Trial }
 
@@ -24,6 +25,7 @@ data Options {
   controls: cli.File?,
   length: Length?,          // run this long (default: 10s, or until 1s after the controls end)
   auto_scale: Bool,         // apply the suggested scalings, and show that run
+  photo: cli.File?,         // save a long exposure of the screen as a GIF
   trace: cli.File?,         // save every part's values as CSV
   interval: Interval = 64,  // ticks between the rows of --trace
 }
@@ -104,14 +106,15 @@ fn run_trial(options: Options) -> u8 {
     add(found.text)
   })
 
-  save_results(options, found.shown)
+  save_results(options, found.shown, screen)
   if found.is_overloaded { overloaded_code } else { 0 }
 }
 
-// Each result gets a run of its own, so that it can go to its file a piece at a time.
-fn save_results(options: Options, run: Trial) {
+// A long result gets a run of its own, so that it can go to its file a piece at a time.
+fn save_results(options: Options, run: Trial, screen: Phosphor) {
   var used: List<cli.File> = [options.patch]
   if options.controls is some(file) { used.push(file) }
+  save(edit used, options.photo, add => add(camera.photo_gif(screen)))
   save(edit used, options.trace, add => report.trace_csv(run, options.interval, add))
 }
 

@@ -1,5 +1,5 @@
 // These tests run the real main on a simulated machine.
-import server/scenarios { CommandResult, read_file, run_command, write_file }
+import server/scenarios { CommandResult, read_file, read_file_bytes, run_command, write_file }
 
 const fall = """
   comparator is_low = y < 0
@@ -147,5 +147,18 @@ test "a run draws the whole path of what's on the screen" with scenarios {
     write_file("glide", "integrator x = 100 from -50\nspot x, 5")
     middle = run_command("run glide --for 1s").stdout.lines()[11].char_list()
     expect middle[13..35].all(char => char != ' ') and middle[3..12].all(char => char == ' ')
+  })
+}
+
+test "a photo is a GIF of the run" with scenarios {
+  with_tool(() => {
+    write_file("left", "spot -5, 0")
+    write_file("right", "spot 5, 0")
+    expect run_command("run left --for 0s --photo left.gif").exit_code == 0
+    expect run_command("run right --for 0s --photo right.gif").exit_code == 0
+    expect read_file_bytes("left.gif") is some(photo)
+      and photo.starts_with("GIF89a")
+      and photo.ends_with(";")
+    expect read_file_bytes("left.gif") != read_file_bytes("right.gif")
   })
 }
