@@ -27,6 +27,13 @@ pub fn header(side: u16, palette: [Color]) -> List<u8> {
 // After the header, this makes an animation repeat forever.
 pub fn repeat_forever() -> List<u8> { concat([[0x21, 0xff, 11], "NETSCAPE2.0", [3, 1, 0, 0, 0]]) }
 
+// Returns the frame that turns one picture into another.
+pub fn changes(before: [u8], after: [u8]) -> List<u8> {
+  require before.size == after.size
+
+  List.filled_by(after.size, at => if after[at] == before[at] { transparent } else { after[at] })
+}
+
 pub fn frame(side: u16, pixels: [u8], centiseconds: u16) -> List<u8> {
   require side > 0, pixels.size == Int(side) * side
 

@@ -1,32 +1,5 @@
 import random
-
-// A plain reader, from the GIF specification.
-fn decompress(data: [u8]) -> List<u8> {
-  var reader = low_bits.reader(data), width = 9
-  var strings = List<List<u8>>(), previous = List<u8>(), out = List<u8>()
-  loop {
-    code = reader.unsigned(width)
-    if code == 257 { break }
-    if code == 256 {
-      strings = List.filled_by(258, at => List.filled(1, u8.wrap(at)))
-      previous.clear()
-      width = 9
-      continue
-    }
-
-    if not previous.is_empty() {
-      next = if code == strings.size { previous[0] } else { strings[code][0] }
-      strings.push(previous + [next])
-    }
-
-    if strings.size == 1 << width and width < 12 { width += 1 }
-    previous = strings[code]
-    out.extend(previous)
-  }
-
-  if reader.remaining() >= 8 { panic("there's more after the end code") }
-  out
-}
+import ./projector { decompress }
 
 fn noise(seed: u64, count: Size, colors: Int) -> List<u8> {
   var rng = random.new(seed)

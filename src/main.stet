@@ -26,6 +26,7 @@ data Options {
   length: Length?,          // run this long (default: 10s, or until 1s after the controls end)
   auto_scale: Bool,         // apply the suggested scalings, and show that run
   photo: cli.File?,         // save a long exposure of the screen as a GIF
+  film: cli.File?,          // save the game as an animated GIF
   trace: cli.File?,         // save every part's values as CSV
   interval: Interval = 64,  // ticks between the rows of --trace
 }
@@ -115,6 +116,7 @@ fn save_results(options: Options, run: Trial, screen: Phosphor) {
   var used: List<cli.File> = [options.patch]
   if options.controls is some(file) { used.push(file) }
   save(edit used, options.photo, add => add(camera.photo_gif(screen)))
+  save(edit used, options.film, add => camera.film_gif(run, add))
   save(edit used, options.trace, add => report.trace_csv(run, options.interval, add))
 }
 

@@ -1,5 +1,6 @@
 // These tests run the real main on a simulated machine.
 import server/scenarios { CommandResult, read_file, read_file_bytes, run_command, write_file }
+import ./projector
 
 const fall = """
   comparator is_low = y < 0
@@ -160,5 +161,15 @@ test "a photo is a GIF of the run" with scenarios {
       and photo.starts_with("GIF89a")
       and photo.ends_with(";")
     expect read_file_bytes("left.gif") != read_file_bytes("right.gif")
+  })
+}
+
+test "a film is saved, but not over the photo" with scenarios {
+  with_tool(() => {
+    expect run_command("run fall --for 50ms --film out.gif").exit_code == 0
+    expect read_file_bytes("out.gif") is some(film) and projector.play(film).size == 2
+
+    result = run_command("run fall --for 50ms --film both.gif --photo both.gif")
+    expect result.exit_code == 2 and result.stderr.contains("already uses that file")
   })
 }
