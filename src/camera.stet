@@ -12,6 +12,7 @@ const frames_per_second = 25
 // A picture of the whole run. Earlier strokes are dimmer, which shows which way things went.
 pub fn long_exposure(run: Trial) -> Phosphor {
   var screen = Phosphor()
+  if run.written.objects.is_empty() { return screen }
   _ = run.run((settled, tick) => {
     strength = oldest_glow + (brightest - oldest_glow) * (tick + 1) / (run.last_tick + 1)
     screen.expose(beam.stroke(settled, tick), Glow(strength))

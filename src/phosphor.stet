@@ -60,14 +60,25 @@ fn to_subpixels(point: Point<Int>) -> Point<Int> {
   }
 }
 
-// Stamps the beam at least once in each pixel of the way.
+// Stamps the beam at least once in each pixel of the way. A runaway can swing the beam a thousand
+// screens wide, so the steps that are outside the picture are never visited.
 fn Phosphor.sweep(edit self, from: Point<Int>, to: Point<Int>, strength: Glow) {
   (across, down) = (to.x - from.x, to.y - from.y)
   steps = max(across.abs(), down.abs()) / pixel + 1
-  for step in 0..=steps {
+  (first_across, last_across) = steps_in_picture(from.x, across, steps)
+  (first_down, last_down) = steps_in_picture(from.y, down, steps)
+  for step in max(first_across, first_down)..=min(last_across, last_down) {
     at = Point { x: from.x + across * step / steps, y: from.y + down * step / steps }
     @stamp(at, :sharp, strength)
   }
+}
+
+// Returns the first and last steps at which one coordinate of a sweep may be inside the picture.
+// The bezel is wider than the beam's glow, so the others can't light the glass.
+fn steps_in_picture(start: Int, distance: Int, steps: Int) -> (Int, Int) {
+  if distance == 0 { return (0, steps) }
+  (at_zero, at_side) = (-start * steps / distance, (side * pixel - start) * steps / distance)
+  (max(min(at_zero, at_side), 0), min(max(at_zero, at_side), steps))
 }
 
 // The phosphor saturates, so going over a place again doesn't make it brighter.

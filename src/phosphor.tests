@@ -27,6 +27,24 @@ test "a fast sweep leaves no gaps, and stops at the glass" {
   }
 }
 
+// The plain way to sweep, which stamps every step.
+fn swept_plainly(from: Point<Int>, to: Point<Int>) -> Phosphor {
+  var screen = Phosphor()
+  (across, down) = (to.x - from.x, to.y - from.y)
+  steps = max(across.abs(), down.abs()) / 16 + 1
+  for step in 0..=steps {
+    at = Point { x: from.x + across * step / steps, y: from.y + down * step / steps }
+    screen.stamp(at, :sharp, brightest)
+  }
+
+  screen
+}
+
+test "skipping the steps outside the picture changes no pixel" (x: i8, y: i8, dx: i16, dy: i16) {
+  (from, to) = (xy(Int(x) - dx, Int(y) - dy), xy(Int(x) + dx / 2, Int(y) + dy / 2))
+  expect exposed(:sweep(from, to)).glow == swept_plainly(to_subpixels(from), to_subpixels(to)).glow
+}
+
 test "the glow fades to nothing" {
   var screen = exposed(:dwell(xy(0, 0)))
   screen.fade()
