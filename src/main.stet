@@ -32,7 +32,7 @@ data Options {
 }
 
 type Length = Duration where 0s <= it <= 100_000s, "must be from 0s to 100000s"
-type Interval = Size where it >= 1, "must be at least 1"
+type Interval = Int where it >= 1
 
 Command is cli.Cli
 

@@ -108,6 +108,7 @@ test "a run refuses bad input, and never saves over it" with scenarios {
     expect run_command("run loop") == run_command("check loop")
     expect run_command("run fall typo") == refused("typo:1: expected `at`, but found `summer`")
     expect run_command("run fall --every 0").exit_code == 2
+    expect run_command("run --help").stdout.contains("(at least 1)")
     expect run_command("run fall --for=-1s").exit_code == 2
     expect run_command("run fall --for 0s --trace ./fall") == CommandResult {
       ..refused("./fall: this run already uses that file"),
