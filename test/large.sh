@@ -1,0 +1,57 @@
+#!/bin/sh
+# Runs $PROGRAM on patches and scripts far larger than a class would write. Each takes under a
+# second, so the time limit only catches work that grows faster than its input.
+set -eu
+
+# Runs the program, checks its exit code, and saves all that it prints in the file out.
+expect_exit() {
+  expected_code=$1
+  shift
+  code=0
+  timeout 30 "$PROGRAM" "$@" > out 2>&1 || code=$?
+  if [ "$code" != "$expected_code" ]; then
+    echo "$*: expected exit code $expected_code, but got $code: $(tail -c 300 out)"
+    exit 1
+  fi
+}
+
+expect_lines() {
+  found=$(grep -cE -- "$2" out || true)
+  [ "$found" = "$1" ] || { echo "expected $1 lines like '$2', but got $found"; exit 1; }
+}
+
+# A chain that's written backward settles within one tick.
+awk 'BEGIN { for (i = 0; i < 200000; i++) print "summer p" i " = p" i + 1 }' > chain
+{ cat chain; echo 'knob p200000 = 7'; } > open.patch
+expect_exit 0 run open.patch --for 0s
+expect_lines 200000 'summer +7.00 '
+
+# When it's closed into a loop, every part is named.
+{ cat chain; echo 'summer p200000 = p0'; } > closed.patch
+expect_exit 2 check closed.patch
+tr ' ' '\n' < out | grep -E '^p[0-9]+;?$' | tr -d ';' | sort -u > names
+mv names out
+expect_lines 200001 '^p'
+
+# No overload or scaling is left out of a long report.
+awk 'BEGIN { for (i = 0; i < 200000; i++) print "knob p" i " = 500" }' > overloaded.patch
+expect_exit 1 run overloaded.patch --for 0s
+expect_lines 200000 '^Overload: knob p[0-9]+, first at tick 0 '
+expect_lines 200000 '^  scale p[0-9]+ 1/8$'
+
+# A thousand integrators run for 10 s. Each x ends at 5 cos 10.
+awk 'BEGIN {
+  for (i = 0; i < 500; i++) print "integrator x" i " = v" i " from 5\nintegrator v" i " = -x" i
+}' > springs.patch
+expect_exit 0 run springs.patch
+expect_lines 500 '^x[0-9]+ +integrator +-4.20 '
+
+# A player moves a knob 100,000 times, and the script lists the moves backward.
+echo 'knob k = 0' > knob.patch
+awk 'BEGIN { for (i = 100000; i > 0; i--) print "at " i "ms set k to " i % 7 }' > busy.controls
+expect_exit 0 run knob.patch busy.controls
+expect_lines 1 '^k +knob +5.00 +6.00 V$'
+
+# The beam spends nearly all of 100 s far from the screen.
+echo 'circle 0, 0 radius 100000' > far.patch
+expect_exit 0 run far.patch --for 100s
