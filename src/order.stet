@@ -16,6 +16,12 @@ fn instant_terms(kind: Kind) -> List<Term> {
 
 // Returns each part's position once, after those of all the parts that feed it within a tick.
 pub fn evaluation_list(parts: [Part]) -> List<u32> {
+  // No part is left out, where its overloads would go unseen.
+  claim if succeeds { result.size == parts.size }
+  claim if succeeds {
+    every at in 0..parts.size { result.any(listed => Int(listed) == at) }
+  }
+
   inputs =
     parts.map(part => instant_terms(part.kind).filter_map(term => term.part.map(at => Int(at))))
   graph.Graph.of_lists(inputs).reverse_toposort() catch cycle { fail name_loop(parts, cycle.nodes) }

@@ -28,6 +28,8 @@ table Focus | reach_bits: Int {
 
 // The pixels go row by row, from the top.
 pub type Phosphor { pub readonly glow: List<Glow> } where glow.size == side * side
+  // Nothing shows outside the round screen.
+  claim every at, level in @glow { level == 0 or is_within(at % side, at / side, glass_radius) }
 
 pub fn Phosphor.new() -> Phosphor { Phosphor { glow: List.filled(side * side, Glow(0)) } }
 
