@@ -13,3 +13,19 @@
 5. A relay is slow: it never moves until its coil has asked for its whole delay.
 6. There's one beam. It's on one object at a time, each gets an equal turn, and nothing shows outside the round screen.
 7. The inner loop allocates nothing.
+
+## Other rules
+- A number in a file is within ±100,000 and has at most six decimal places. A time is at most 100,000 s or 100,000 ms, and is rounded up to a whole tick.
+- A name has letters, digits and `_`, and doesn't begin with a digit. `after`, `else`, `from`, `if`, `radius`, `reset` and `to` can't be names.
+- A wire counts toward a loop even if its gain is 0. If a patch has several loops, one is named at a time.
+- Exactly ±100 V is in range. An overloaded part stops at the rail and the run goes on, and an integrator loses the excess.
+- Only a part's output can overload. The sums that feed parts, coils and the beam have no rails, except that the beam's deflection stops at ±102,400.
+- Overloads are listed earliest first. With `--auto-scale`, those of the patch as it's written are still listed, but the meters, pictures and trace are of the scaled run.
+- Scalings come from the game as it would go with no rails, so a part can get one without having overloaded, or overload without needing one.
+- A new scale leaves a part's peak at 90 V or less where it can. A scale that already holds its part in that game is left alone.
+- If a part would go beyond ±102,400, no scale can hold it. It's named, and no scalings are suggested for that run.
+- A scaled part rounds more coarsely, so a comparator that was right on its edge may switch at another tick.
+- A reset acts on the next tick.
+- Two moves of one knob can't overlap, though one may begin as another ends.
+- A hidden object still takes its turn of the beam. The objects take turns in the order of their lines.
+- A picture or a trace is never saved over the patch, the controls or another result of the same run.
