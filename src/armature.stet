@@ -12,6 +12,12 @@ pub fn Armature.after_tick(self, is_coil_on: Bool, delay: Delay) -> Armature {
   Armature { is_pulled: @is_pulled, travel: @travel + 1 }
 }
 
+// Returns the armature some ticks later, if its coil stays as it is and it doesn't get to move.
+pub fn Armature.after_waiting(self, is_coil_on: Bool, ticks: Size) -> Armature {
+  travel = if is_coil_on == @is_pulled { 0 } else { @travel + ticks }
+  Armature { is_pulled: @is_pulled, travel }
+}
+
 // The armature after a whole history of its coil, which has an item for each tick.
 spec fn after_history(coil: [Bool], delay: Delay) -> Armature {
   claim result.travel < delay and result.travel <= coil.size

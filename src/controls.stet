@@ -91,7 +91,7 @@ pub fn Controls.last_tick(self) -> Size {
 }
 
 // A knob, partway through its moves.
-pub type Knob { resting: Number, moves: List<Move>, finished: Size = 0 }
+pub type Knob { pub readonly resting: Number, moves: List<Move>, finished: Size = 0 }
 
 pub fn Controls.knob(self, part: Size, start: Number) -> Knob {
   Knob { resting: start, moves: @moves.get(part) else [] }
@@ -112,3 +112,6 @@ pub inline fn Knob.setting_at(edit self, tick: Size) -> Int {
 
   @resting
 }
+
+// The move that's under way or comes next, as of the last tick that was asked about.
+pub fn Knob.next_move(self) -> Move? { @moves.get(@finished) }

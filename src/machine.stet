@@ -4,18 +4,18 @@
 import ./armature { Armature }
 import ./controls { Controls, Knob }
 import ./fixed
-import ./output { Output, Swing }
-import ./wiring { Cord, Integrator, Junction, Wiring, charge_bits, gain_bits }
+import ./output { Output, Swing, Volts }
+import ./wiring { Action, Cord, Integrator, Junction, Wiring, charge_bits, gain_bits }
 
 // A coil or a reset is on when its sum is above one half, midway between a comparator's outputs.
-const threshold = (fixed.one / 2) << gain_bits
+pub const threshold = (fixed.one / 2) << gain_bits
 
 pub type Machine {
   pub readonly wiring: Wiring,
   pub readonly outputs: List<Output>,  // each part's, in the patch's order, and then the reference
-  knobs: List<Knob>,
-  charges: List<i128>,
-  armatures: List<Armature>,
+  pub readonly knobs: List<Knob>,
+  pub readonly charges: List<i128>,
+  pub readonly armatures: List<Armature>,
 }
 
 pub fn Machine.new(take wired: Wiring, script: Controls, rail: Swing = fixed.rail) -> Machine {
@@ -44,7 +44,35 @@ pub fn Machine.deflection(self, junction: Junction) -> Int {
 
 pub fn Machine.is_gate_on(self, gate: Junction) -> Bool { is_on(gate, @wiring.cords, @outputs) }
 
-fn Machine.settle(edit self, tick: Size) {
+pub fn Machine.total(self, junction: Junction) -> i128 { total(junction, @wiring.cords, @outputs) }
+
+// What a summer or a relay is passing on to its output.
+pub fn Machine.instant_input(self, action: Action) -> Junction? {
+  match action {
+    :summer(input) => input
+    :relay(index, pulled, released) => if @armatures[index].is_pulled { pulled } else { released }
+    :knob(_, _) | :integrator(_) | :comparator(_, _) => none
+  }
+}
+
+// A machine that has coasted catches up by these three. First its armatures travel, with their
+// coils as they are. Then each part that has moved is put in its place.
+pub fn Machine.wait(edit self, ticks: Size) {
+  for index, relay in @wiring.relays {
+    @armatures[index] = @armatures[index].after_waiting(@is_gate_on(relay.coil), ticks)
+  }
+}
+
+pub fn Machine.place(edit self, part: Size, volts: Volts, peak: Swing, tick: Size) {
+  @outputs[part].drive(peak, tick)
+  @outputs[part].drive(volts, tick)
+}
+
+pub fn Machine.set_charge(edit self, integrator: Size, charge: i128) {
+  @charges[integrator] = charge
+}
+
+pub fn Machine.settle(edit self, tick: Size) {
   claim never allocates
 
   for step in @wiring.steps {
@@ -73,7 +101,7 @@ fn Machine.settle(edit self, tick: Size) {
   }
 }
 
-fn Machine.advance(edit self) {
+pub fn Machine.advance(edit self) {
   claim never allocates
 
   // Every integrator and relay advances from the voltages as they were before any of them moved.
@@ -124,4 +152,4 @@ inline fn total(junction: Junction, cords: [Cord], outputs: [Output]) -> i128 {
 }
 
 // Drops some bits of fraction, rounding to the nearest, and upward at a tie.
-inline fn rounded(exact: i128, bits: Size) -> i128 { (exact + ((1 << bits) >> 1)) >> bits }
+pub inline fn rounded(exact: i128, bits: Size) -> i128 { (exact + ((1 << bits) >> 1)) >> bits }

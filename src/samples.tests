@@ -41,3 +41,65 @@ pub fn patch_lines(seed: u64) -> List<Text> {
   rng.shuffle(edit made)
   made
 }
+
+fn pick(edit rng: random.Rng, choices: [Str]) -> Text { choices[rng.below(choices.size)] }
+
+// One axis of a ball that bounces, with some of the things that students add to one.
+fn axis(edit rng: random.Rng, name: Str, other: Str) -> Text {
+  drag = pick(edit rng, ["", "- 0.25 v{name}", "- {number(edit rng, 40)} v{name}", "+ 0.1 v{name}"])
+  pull = pick(edit rng, ["", "- gravity", "- 900", "- 30 {name}", "+ 2000 button", "+ 0.5 {other}"])
+  reset = pick(edit rng, ["", "", "", "reset button", "reset {other} - 40"])
+  wall = pick(edit rng, ["-20", "-20", "aim", "0.5 {other} - 30"])
+  speed = pick(edit rng, ["v{name}", "v{name}", "3.3 v{name} - 20", "aim", "push{name}"])
+  """
+    integrator {name} = {speed} from {number(edit rng, 30)} {reset}
+    integrator v{name} = 9000 push{name} {drag} {pull} from -{number(edit rng, 105)} {reset}
+    comparator low{name} = {name} < {wall}
+    relay push{name} = {wall} - {name} - 0.002 v{name} if low{name} after {1 + rng.below(3)}ms
+    scale v{name} 1/{1 << rng.below(4)}
+
+    """
+}
+
+fn object(edit rng: random.Rng, x: Str, y: Str) -> Text {
+  shape = pick(edit rng, [
+    "spot {x}, {y}",
+    "spot {x}, {y}",
+    "spot 4 {x} + 0.3 aim, -3 {y}",
+    "circle {x}, {y} radius 3",
+    "circle 80, 50 radius {number(edit rng, 40)}",
+    "line -120, -21 to 90, -{number(edit rng, 40)}",
+    "line 70, aim to 70, aim + 9",
+    "line {x}, {y} to 0, 0",
+  ])
+  "{shape} {pick(edit rng, ["", "", "", "if button", "if 1 - low{y}", "if {x}"])}\n"
+}
+
+fn gesture(edit rng: random.Rng) -> Text {
+  time = "{1 + rng.below(90)}ms"
+  match rng.below(5) {
+    0 => "set aim to -{number(edit rng, 50)}"
+    1 => "turn aim to -{number(edit rng, 130)} for {time}"
+    2 => "turn gravity to {number(edit rng, 400)} for {time}"
+    else => "press button for {time}"
+  }
+}
+
+// Returns a patch and its controls. Things switch in it every few hundred ticks, for 5,000 or so.
+pub fn game(seed: u64) -> (Text, Text) {
+  var rng = random.new(seed), script = ""
+  var text = "knob aim = -30\nknob button = 0\nknob gravity = {number(edit rng, 300)}\n"
+  text.add("scale gravity 1/{1 << rng.below(3)}\n")
+  for ball in 0..=rng.below(3) {
+    (x, y) = ("x{ball}", "y{ball}")
+    text.add(axis(edit rng, x, y) + axis(edit rng, y, "x0"))
+    if rng.below(4) == 0 { text.add("summer s{ball} = 2 {x} - v{y}\n") }
+    for _ in 0..=rng.below(3) { text.add(object(edit rng, x, y)) }
+  }
+
+  for tenth in 0..6 {
+    if rng.below(2) == 0 { script.add("at {100 * tenth}ms {gesture(edit rng)}\n") }
+  }
+
+  (text, script)
+}

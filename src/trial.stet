@@ -1,5 +1,6 @@
 // A trial run: a patch, its players' controls and a length. Running one always gives the same
 // result.
+import ./coaster { Coaster }
 import ./controls { Controls }
 import ./fixed { Scale }
 import ./machine { Machine }
@@ -41,7 +42,9 @@ pub fn Trial.run<E>(
 }
 
 pub fn Trial.final_outputs(self, rail: Swing = fixed.rail) -> List<Output> {
-  @run(rail, (_, _) => {})
+  var running = Coaster(Machine(@wired, @script, rail), @last_tick)
+  running.go_to(@last_tick)
+  copy running.outputs()[..@written.parts.size]
 }
 
 pub data Overload { part: Size, first_tick: Size }

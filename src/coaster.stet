@@ -1,0 +1,69 @@
+// Runs a machine quickly. It takes a whole tick only where something may switch, and coasts along a
+// course in between.
+import ./course { Course }
+import ./machine { Machine }
+import ./output { Output }
+
+// A plan costs about as much as this many whole ticks.
+const shortest_useful_course = 3
+const longest_pause = 64
+
+// A stride that's cut short has to be taken again, so strides begin short and then grow.
+const first_stride = 32
+const longest_stride = 256
+
+pub type Coaster {
+  pub readonly tick: Size = 0,  // the last that has settled
+  last_tick: Size,
+  machine: Machine,  // as it was when the course began
+  course: Course,
+
+  // While a patch keeps switching, plans are made less and less often.
+  pause: Size = 0,
+  next_plan: Size = 0,
+}
+
+// Takes a new machine, and settles tick 0.
+pub fn Coaster.new(take machine: Machine, last_tick: Size) -> Coaster {
+  var settled = machine
+  settled.settle(0)
+  course = Course(settled.wiring)
+  Coaster { last_tick, machine: settled, course }
+}
+
+pub fn Coaster.go_to(edit self, tick: Size) {
+  require tick <= @last_tick
+  claim never allocates
+
+  while @tick < tick {
+    if @course.travelled == @course.length {
+      @step()
+    } else {
+      stride = @course.travelled.clamp(first_stride, longest_stride)
+      @tick += @course.follow(min(tick - @tick, stride))
+    }
+  }
+}
+
+// Takes one whole tick, and plans what follows.
+fn Coaster.step(edit self) {
+  if @tick == @next_plan + @course.travelled {
+    was_useful = @course.travelled >= shortest_useful_course
+    @pause = if was_useful { 0 } else { min(2 * @pause + 1, longest_pause) }
+    @next_plan = @tick + 1 + @pause / 2
+    @course.land(edit @machine, @tick)
+  }
+
+  @machine.advance()
+  @tick += 1
+  @machine.settle(@tick)
+  if @tick == @next_plan { @course.plan(@machine, @tick, @last_tick - @tick) }
+}
+
+// Each part's output, once the run has reached its last tick.
+pub fn Coaster.outputs(take self) -> List<Output> {
+  Coaster { machine, course, tick, .. } = take self
+  var landed = machine, followed = course
+  followed.land(edit landed, tick)
+  landed.outputs
+}

@@ -1,0 +1,54 @@
+import random
+import ./controls
+import ./fixed
+import ./output { Swing }
+import ./parser
+import ./samples
+import ./wiring { Wiring }
+
+// Coasts to the last tick, with stops on the way, and compares that with taking every tick whole.
+fn check(patch_text: Str, script_text: Str, last_tick: Size, rail: Swing, seed: u64) {
+  written = parser.parse(patch_text)
+  var plain = Machine(Wiring(written), controls.parse(script_text, written.parts), rail)
+  var fast = Coaster(plain, last_tick), rng = random.new(seed)
+  while fast.tick < last_tick { fast.go_to(min(fast.tick + 1 + rng.below(3000), last_tick)) }
+
+  plain.run(last_tick, (_, _) => {})
+  expect fast.outputs() == plain.outputs
+}
+
+test "coasting changes nothing in a patch that keeps switching" (seed: u64, last_tick: u8) {
+  check(samples.patch_lines(seed).join("\n"), "", last_tick, fixed.rail, seed)
+}
+
+test "coasting changes nothing in a game" (seed: u64, is_lifted: Bool) {
+  (patch_text, script_text) = samples.game(seed)
+  trace(patch_text)
+  check(patch_text, script_text, 5000, if is_lifted { fixed.max_value } else { fixed.rail }, seed)
+}
+
+test "coasting stops for whatever happens on an exact tick" {
+  patch_text = each(
+    "integrator x = 8192\ncomparator c = x > 50\nintegrator n = 8192 c",
+    "integrator x = -8192\nrelay r = 1 if -0.01 x after 2ms\nintegrator n = 8192 r",
+    "integrator x = 8192\nintegrator y = 8192 from 2 reset x - 20",
+    "integrator x = 8192 from -60\nsummer s = 2 x\nintegrator n = s",
+    "integrator x = -8192 from 60\nsummer s = 2 x\nintegrator n = s",
+    "integrator x = 8192 from -60\nintegrator pressed = 900 x from -100\nintegrator n = pressed",
+    "integrator x = 0.000001 from 100",
+    "integrator x = 1 from 300 reset 1",
+    "integrator x = 8192\nintegrator y = 8192 from 0.000001\ncomparator c = y > x",
+  )
+  check(patch_text, "", 300, fixed.rail, 0)
+}
+
+test "a knob that's turned has each tick's setting, at any scale and through its rails" {
+  knob = "knob k = {each("-250.000001", "3", "250")}\nscale k {each("1", "1/2", "1/1024")}"
+  turn = "at 1ms turn k to {each("-170.3", "3", "3.000007", "199")} for 70ms"
+  check("{knob}\nintegrator area = 16 k", turn, 700, fixed.rail, 0)
+}
+
+test "the slowest turn is exact too" {
+  patch_text = "knob k = 90000\nscale k 1/1024\nintegrator area = 0.001 k"
+  check(patch_text, "at 0s turn k to -77777.777777 for 100000s", 2000, fixed.rail, 0)
+}

@@ -1,0 +1,263 @@
+// What a machine will do until something next switches. For most of a game no comparator flips, no
+// relay moves and no part meets its rail, so only a few voltages change. A course leaves out the
+// other parts, and gives each mover a window in which all of that is sure to stay true.
+import ./controls { Knob }
+import ./fixed { Scale }
+import ./machine { Machine, rounded, threshold }
+import ./mover { Level, Mover, half_charge, half_sum }
+import ./output { Output, Volts }
+import ./wiring { Cord, Integrator, Junction, Wiring, charge_bits, gain_bits }
+
+// The slot of a part that isn't moving.
+const steady = u32.max_value()
+
+// The lists have room for every part and cord, so that planning allocates nothing.
+pub type Course {
+  pub readonly length: Size = 0,  // for how many ticks it can hold at most
+  pub readonly travelled: Size = 0,
+  slots: List<u32>,  // each part's place among the movers
+  movers: List<Mover>,
+  mover_count: Size = 0,
+  charged: Size = 0,  // the knobs and integrators come first, and there are this many
+  feeds: List<Cord>,
+  feed_count: Size = 0,
+  levels: List<Level>,
+  trial_levels: List<Level>,
+}
+
+pub fn Course.new(wired: Wiring) -> Course {
+  count = wired.steps.size
+  Course {
+    slots: List.filled(count + 1, steady),
+    movers: List.filled(count, Mover {}),
+    feeds: List.filled(wired.cords.size, Cord { gain: 0, source: 0 }),
+    levels: List.filled(count, Level {}),
+    trial_levels: List.filled(count, Level {}),
+  }
+}
+
+// Plans up to `length` ticks, from a machine that has just settled at `tick`.
+pub fn Course.plan(edit self, settled: Machine, tick: Size, length: Size) {
+  claim never allocates
+
+  @length = length
+  for step in settled.wiring.steps {
+    if step.action is :knob(index, scale) {
+      @plan_knob(step.part, settled.outputs[step.part], settled.knobs[index], scale, tick)
+    } else if step.action is :integrator(index) and is_moving(settled, step.part, index) {
+      slot = @add(step.part, settled.outputs[step.part], settled.charges[index] + half_charge)
+      @movers[slot].integrator = index
+    }
+  }
+
+  @charged = @mover_count
+  for step in settled.wiring.steps {
+    if settled.instant_input(step.action) is some(input) { @plan_sum(settled, step.part, input) }
+    if step.action is :comparator(difference, _) { @keep_side(settled, difference, 0) }
+  }
+
+  for step in settled.wiring.steps {
+    if step.action is :integrator(index) { @plan_integrator(settled, step.part, index) }
+  }
+
+  for index, relay in settled.wiring.relays {
+    @keep_side(settled, relay.coil, threshold)
+    armature = settled.armatures[index]
+    if settled.is_gate_on(relay.coil) != armature.is_pulled {
+      @end_within(relay.delay - 1 - armature.travel)
+    }
+  }
+}
+
+fn Course.end_within(edit self, ticks: i128) {
+  if ticks < @length { @length = Size(ticks) }
+}
+
+fn Course.add(edit self, part: u32, output: Output, charge: i128) -> Size {
+  slot = @mover_count
+  @slots[part] = u32(slot)
+  @movers[slot] = Mover { part, low: -output.rail, high: output.rail }
+  @levels[slot] = Level { charge, volts: output.volts, peak: output.peak }
+  @mover_count += 1
+  slot
+}
+
+// A knob that's being turned moves as an integrator with a steady input would.
+fn Course.plan_knob(edit self, part: u32, output: Output, knob: Knob, scale: Scale, tick: Size) {
+  move = knob.next_move() else return
+  if move.start > tick {
+    @end_within(move.start - 1 - tick)
+    return
+  }
+
+  @end_within(move.end - 1 - tick)
+
+  // The voltage is `top / bottom`, rounded down, and `top` changes by `sweep` at each tick.
+  (sweep, span) = (move.target - knob.resting, move.end - move.start)
+  toward_zero = if sweep < 0 { span - 1 } else { 0 }
+  top = i128(knob.resting + ((1 << scale) >> 1)) * span
+    + i128(sweep) * (tick - move.start)
+    + toward_zero
+  bottom = span << scale
+  demand = top.floor_div(bottom)
+  if demand != output.volts {
+    // It's stuck at a rail until it's turned back.
+    excess = (demand - output.volts).abs()
+    is_turning_back = sweep != 0 and (sweep < 0) == (demand > 0)
+    if is_turning_back { @end_within(excess * bottom / sweep.abs()) }
+    return
+  }
+
+  // These two are rounded up, by less than would show before the course ends.
+  @end_within((1 << charge_bits) / bottom - 1)
+  slot = @add(part, output, to_charge(top, bottom))
+  @movers[slot].bias = to_charge(sweep, bottom)
+}
+
+fn to_charge(top: i128, bottom: Int) -> i128 { -(-top * (1 << charge_bits)).floor_div(bottom) }
+
+// Whether an integrator is free to follow its input, and the input isn't zero.
+fn is_moving(settled: Machine, part: u32, index: u32) -> Bool {
+  integrator = settled.wiring.integrators[index]
+  if settled.is_gate_on(integrator.reset) { return false }
+  charge = settled.charges[index]
+  not stays(settled.outputs[part], charge, charge + settled.total(integrator.input))
+}
+
+// Whether an integrator that's asked for the charge `wanted` will settle just as it is now.
+fn stays(output: Output, charge: i128, wanted: i128) -> Bool {
+  demand = rounded(wanted, charge_bits)
+  if -output.rail <= demand <= output.rail { return wanted == charge }
+  output.first_overload is not none and charge == demand.sign() * output.rail * (1 << charge_bits)
+}
+
+fn Course.plan_integrator(edit self, settled: Machine, part: u32, index: u32) {
+  integrator = settled.wiring.integrators[index]
+  @keep_side(settled, integrator.reset, threshold)
+  if @slots[part] != steady {
+    @connect(settled, @slots[part], integrator.input, 0)
+    return
+  }
+
+  if settled.is_gate_on(integrator.reset) {
+    is_held = stays(settled.outputs[part], settled.charges[index], integrator.start_charge)
+    if not is_held { @end_within(0) }
+    return
+  }
+
+  // Its input has to stay at zero, or else go on pressing it against its rail.
+  input = settled.total(integrator.input)
+  (least, most) = if input == 0 { (i128(0), i128(0)) } else { (half_charge, -half_charge - 1) }
+  if input >= 0 { @limit(settled, integrator.input, :falling, input - least) }
+  if input <= 0 { @limit(settled, integrator.input, :rising, most - input) }
+}
+
+// Plans for a summer or a relay.
+fn Course.plan_sum(edit self, settled: Machine, part: u32, input: Junction) {
+  if @moving_gain(settled, input) == 0 { return }
+  output = settled.outputs[part]
+  exact = settled.total(input) + half_sum
+  demand = exact >> gain_bits
+  if demand > output.rail {
+    @limit(settled, input, :falling, exact - (i128(output.rail) << gain_bits))
+  } else if demand < -output.rail {
+    @limit(settled, input, :rising, i128(1 - output.rail) * (1 << gain_bits) - 1 - exact)
+  } else {
+    @connect(settled, @add(part, output, 0), input, half_sum)
+  }
+}
+
+// Gives a mover the cords that come from movers, and adds up the others once.
+fn Course.connect(edit self, settled: Machine, slot: Size, input: Junction, offset: i128) {
+  var bias = offset
+  start = @feed_count
+  for cord in settled.wiring.cords[input.start..input.end] {
+    source = @slots[cord.source]
+    if source == steady {
+      bias += i128(cord.gain) * settled.outputs[cord.source].volts
+    } else {
+      @feeds[@feed_count] = Cord { gain: cord.gain, source }
+      @feed_count += 1
+    }
+  }
+
+  @movers[slot].bias = bias
+  @movers[slot].feeds = Junction { start: u32(start), end: u32(@feed_count) }
+}
+
+// The most that a junction's sum changes if each mover changes by one step.
+fn Course.moving_gain(self, settled: Machine, junction: Junction) -> i128 {
+  var gain: i128 = 0
+  for cord in settled.wiring.cords[junction.start..junction.end] {
+    if @slots[cord.source] != steady { gain += cord.gain.abs() }
+  }
+
+  gain
+}
+
+// Narrows the windows so that a junction's sum stays above a level, or stays not above it.
+fn Course.keep_side(edit self, settled: Machine, junction: Junction, level: Int) {
+  if @moving_gain(settled, junction) == 0 { return }
+  above = settled.total(junction) - level
+  if above > 0 {
+    @limit(settled, junction, :falling, above - 1)
+  } else {
+    @limit(settled, junction, :rising, -above)
+  }
+}
+
+type Direction = rising | falling
+
+// Narrows the windows so that a junction's sum goes no further than `slack` in one direction. If it
+// has several movers, each may go as far as the others. The course may then end before anything has
+// switched, which only costs a new plan.
+fn Course.limit(edit self, settled: Machine, junction: Junction, way: Direction, slack: i128) {
+  gain = @moving_gain(settled, junction)
+  if gain == 0 { return }
+  reach = slack / gain
+  for cord in settled.wiring.cords[junction.start..junction.end] {
+    slot = @slots[cord.source]
+    if slot == steady or cord.gain == 0 { continue }
+    volts = @levels[slot].volts
+    edit limited = @movers[slot]
+    if (cord.gain > 0) == (way is :rising) {
+      if volts + reach < limited.high { limited.high = Int(volts + reach) }
+    } else if volts - reach > limited.low {
+      limited.low = Int(volts - reach)
+    }
+  }
+}
+
+// Goes on by up to `ticks`, and returns how far it got. If that's less, the course has ended.
+pub fn Course.follow(edit self, ticks: Size) -> Size {
+  claim never allocates
+
+  count = @mover_count
+  var reached = min(ticks, @length - @travelled)
+  loop {
+    @trial_levels[..count].copy_from(@levels[..count])
+    safe = mover.move_all(@movers[..count], @charged, @feeds, edit @trial_levels[..count], reached)
+    if safe == reached { break }
+    reached = safe
+  }
+
+  swap(edit @levels, edit @trial_levels)
+  @travelled += reached
+  if reached < ticks { @length = @travelled }
+  reached
+}
+
+// Brings the machine that was planned for to where the course has got, and forgets the course.
+pub fn Course.land(edit self, edit planned: Machine, tick: Size) {
+  claim never allocates
+
+  if @travelled > 0 { planned.wait(@travelled) }
+  for slot in 0..@mover_count {
+    (moved, level) = (@movers[slot], @levels[slot])
+    planned.place(moved.part, level.volts, level.peak, tick)
+    if moved.integrator is some(index) { planned.set_charge(index, level.charge - half_charge) }
+    @slots[moved.part] = steady
+  }
+
+  (@mover_count, @charged, @feed_count, @length, @travelled) = (0, 0, 0, 0, 0)
+}
