@@ -3,13 +3,14 @@
 // other parts, and gives each mover a window in which all of that is sure to stay true.
 import ./controls { Knob }
 import ./fixed { Scale }
+import ./groups { Groups }
 import ./machine { Machine, rounded, threshold }
 import ./mover { Level, Mover, half_charge, half_sum }
 import ./output { Output, Volts }
 import ./wiring { Cord, Integrator, Junction, Wiring, charge_bits, gain_bits }
 
 // The slot of a part that isn't moving.
-const steady = u32.max_value()
+const steady = groups.absent
 
 // The lists have room for every part and cord, so that planning allocates nothing.
 pub type Course {
@@ -17,22 +18,23 @@ pub type Course {
   pub readonly travelled: Size = 0,
   slots: List<u32>,  // each part's place among the movers
   movers: List<Mover>,
-  mover_count: Size = 0,
-  charged: Size = 0,  // the knobs and integrators come first, and there are this many
+  slot_count: Size = 1,
   feeds: List<Cord>,
   feed_count: Size = 0,
+  sorted: Groups,
   levels: List<Level>,
-  trial_levels: List<Level>,
+  next_levels: List<Level>,
 }
 
 pub fn Course.new(wired: Wiring) -> Course {
-  count = wired.steps.size
+  room = wired.steps.size + 1
   Course {
-    slots: List.filled(count + 1, steady),
-    movers: List.filled(count, Mover {}),
+    slots: List.filled(room, u32(steady)),
+    movers: List.filled(room, Mover {}),
     feeds: List.filled(wired.cords.size, Cord { gain: 0, source: 0 }),
-    levels: List.filled(count, Level {}),
-    trial_levels: List.filled(count, Level {}),
+    sorted: Groups(room),
+    levels: List.filled(room, Level {}),
+    next_levels: List.filled(room, Level {}),
   }
 }
 
@@ -50,7 +52,7 @@ pub fn Course.plan(edit self, settled: Machine, tick: Size, length: Size) {
     }
   }
 
-  @charged = @mover_count
+  first_instant = @slot_count
   for step in settled.wiring.steps {
     if settled.instant_input(step.action) is some(input) { @plan_sum(settled, step.part, input) }
     if step.action is :comparator(difference, _) { @keep_side(settled, difference, 0) }
@@ -67,6 +69,8 @@ pub fn Course.plan(edit self, settled: Machine, tick: Size, length: Size) {
       @end_within(relay.delay - 1 - armature.travel)
     }
   }
+
+  @sorted.sort(edit @movers[..@slot_count], first_instant, @feeds)
 }
 
 fn Course.end_within(edit self, ticks: i128) {
@@ -74,11 +78,11 @@ fn Course.end_within(edit self, ticks: i128) {
 }
 
 fn Course.add(edit self, part: u32, output: Output, charge: i128) -> Size {
-  slot = @mover_count
+  slot = @slot_count
   @slots[part] = u32(slot)
   @movers[slot] = Mover { part, low: -output.rail, high: output.rail }
   @levels[slot] = Level { charge, volts: output.volts, peak: output.peak }
-  @mover_count += 1
+  @slot_count += 1
   slot
 }
 
@@ -110,11 +114,11 @@ fn Course.plan_knob(edit self, part: u32, output: Output, knob: Knob, scale: Sca
 
   // These two are rounded up, by less than would show before the course ends.
   @end_within((1 << charge_bits) / bottom - 1)
-  slot = @add(part, output, to_charge(top, bottom))
-  @movers[slot].bias = to_charge(sweep, bottom)
+  slot = @add(part, output, ratio_charge(top, bottom))
+  @movers[slot].bias = ratio_charge(sweep, bottom)
 }
 
-fn to_charge(top: i128, bottom: Int) -> i128 { -(-top * (1 << charge_bits)).floor_div(bottom) }
+fn ratio_charge(top: i128, bottom: Int) -> i128 { -(-top * (1 << charge_bits)).floor_div(bottom) }
 
 // Whether an integrator is free to follow its input, and the input isn't zero.
 fn is_moving(settled: Machine, part: u32, index: u32) -> Bool {
@@ -232,16 +236,9 @@ fn Course.limit(edit self, settled: Machine, junction: Junction, way: Direction,
 pub fn Course.follow(edit self, ticks: Size) -> Size {
   claim never allocates
 
-  count = @mover_count
-  var reached = min(ticks, @length - @travelled)
-  loop {
-    @trial_levels[..count].copy_from(@levels[..count])
-    safe = mover.move_all(@movers[..count], @charged, @feeds, edit @trial_levels[..count], reached)
-    if safe == reached { break }
-    reached = safe
-  }
-
-  swap(edit @levels, edit @trial_levels)
+  wanted = min(ticks, @length - @travelled)
+  reached = @sorted.move(@movers, @feeds, @levels, edit @next_levels, wanted)
+  swap(edit @levels, edit @next_levels)
   @travelled += reached
   if reached < ticks { @length = @travelled }
   reached
@@ -252,12 +249,12 @@ pub fn Course.land(edit self, edit planned: Machine, tick: Size) {
   claim never allocates
 
   if @travelled > 0 { planned.wait(@travelled) }
-  for slot in 0..@mover_count {
+  for slot in 1..@slot_count {
     (moved, level) = (@movers[slot], @levels[slot])
     planned.place(moved.part, level.volts, level.peak, tick)
     if moved.integrator is some(index) { planned.set_charge(index, level.charge - half_charge) }
     @slots[moved.part] = steady
   }
 
-  (@mover_count, @charged, @feed_count, @length, @travelled) = (0, 0, 0, 0, 0)
+  (@slot_count, @feed_count, @length, @travelled) = (1, 0, 0, 0)
 }

@@ -1,0 +1,159 @@
+// Sorts a course's movers into groups that don't feed one another, and picks a loop for each.
+import ./mover { Body, Gains, Level, Mover }
+import ./wiring { Cord, Gain }
+
+// A body's missing members have this slot, whose mover has no input and stays at zero.
+pub const absent = 0
+
+type Group =
+  | ramp(slot: u32)
+  | swing(lead: u32, trail: u32, contact: u32)
+  | tangle(start: u32, first_instant: u32, end: u32)  // positions in `members`
+
+// A mover's place in its group, whose members are linked in the order of their slots.
+data Link { first: u32 = 0, next: u32 = absent }
+
+pub type Groups { groups: List<Group>, count: Size = 0, links: List<Link>, members: List<u32> }
+
+pub fn Groups.new(room: Size) -> Groups {
+  Groups {
+    groups: List.filled(room, Group.ramp(absent)),
+    links: List.filled(room, Link {}),
+    members: List.filled(room, u32(absent)),
+  }
+}
+
+// The movers before `first_instant` integrate their inputs.
+pub fn Groups.sort(edit self, edit movers: [Mover], first_instant: Size, feeds: [Cord]) {
+  @link(movers, feeds)
+  @count = 0
+  var end = 0
+  for first in 1..movers.size {
+    if @links[first].first != first { continue }
+    var start = end, charged = 0, slot = u32(first)
+    while slot != absent {
+      @members[end] = slot
+      end += 1
+      charged += Int(slot < first_instant)
+      slot = @links[slot].next
+    }
+
+    @groups[@count] = as_body(@members[start..end], charged, edit movers, feeds)
+      else :tangle(u32(start), u32(start + charged), u32(end))
+    @count += 1
+  }
+}
+
+fn Groups.link(edit self, movers: [Mover], feeds: [Cord]) {
+  for slot in 0..movers.size { @links[slot] = Link { first: u32(slot) } }
+  for slot, fed in movers {
+    for feed in feeds[fed.feeds.start..fed.feeds.end] {
+      (one, other) = (@first_of(u32(slot)), @first_of(feed.source))
+      @links[max(one, other)].first = min(one, other)
+    }
+  }
+
+  for slot in reverse 1..movers.size {
+    first = @first_of(u32(slot))
+    if first == slot { continue }
+    @links[slot].next = @links[first].next
+    @links[first].next = u32(slot)
+  }
+}
+
+// This shortens the way for next time, as in any union-find.
+fn Groups.first_of(edit self, slot: u32) -> u32 {
+  var at = slot
+  while @links[at].first != at {
+    @links[at].first = @links[@links[at].first].first
+    at = @links[at].first
+  }
+
+  at
+}
+
+// If the members are few enough to be a body, this fills in their gains.
+fn as_body(members: [u32], charged: Int, edit movers: [Mover], feeds: [Cord]) -> Group? {
+  if charged > 2 or members.size > charged + 1 { return none }
+  lead = members[0]
+  if members.size == 1 and movers[lead].feeds.start == movers[lead].feeds.end { return :ramp(lead) }
+
+  trail: u32 = if charged == 2 { members[1] } else { absent }
+  contact: u32 = if members.size > charged { members[charged] } else { absent }
+  for slot in members {
+    cords = feeds[movers[slot].feeds.start..movers[slot].feeds.end]
+    movers[slot].gains = Gains {
+      lead: try gain_from(lead, cords),
+      trail: try gain_from(trail, cords),
+      contact: try gain_from(contact, cords),
+    }
+  }
+
+  :swing(lead, trail, contact)
+}
+
+// A sum can name a part many times, and then the gains may add up to more than a Gain holds.
+fn gain_from(source: u32, cords: [Cord]) -> Gain? {
+  var gain: Gain = 0
+  for cord in cords {
+    if cord.source == source { gain = try Gain.of(gain + cord.gain) }
+  }
+
+  gain
+}
+
+// Sets `after` to the levels some ticks on from `before`, and returns how many. That's `ticks`,
+// unless a mover would leave its window sooner.
+pub fn Groups.move(
+  self,
+  movers: [Mover],
+  feeds: [Cord],
+  before: [Level],
+  edit after: [Level],
+  ticks: Size,
+) -> Size {
+  var reached = ticks, overshot = 0
+  for at, group in @groups[..@count] {
+    safe = @move_group(group, movers, feeds, before, edit after, reached)
+    if safe < reached { (reached, overshot) = (safe, at) }
+  }
+
+  for group in @groups[..overshot] {
+    _ = @move_group(group, movers, feeds, before, edit after, reached)
+  }
+
+  reached
+}
+
+fn Groups.move_group(
+  self,
+  group: Group,
+  movers: [Mover],
+  feeds: [Cord],
+  before: [Level],
+  edit after: [Level],
+  ticks: Size,
+) -> Size {
+  match group {
+    :ramp(slot) => {
+      after[slot] = before[slot]
+      mover.ramp(movers[slot], edit after[slot], ticks)
+    }
+    :swing(lead, trail, contact) => {
+      var body = Body { lead: before[lead], trail: before[trail], contact: before[contact] }
+      reached = mover.swing(movers[lead], movers[trail], movers[contact], edit body, ticks)
+      (after[lead], after[trail], after[contact]) = (body.lead, body.trail, body.contact)
+      reached
+    }
+    :tangle(start, first_instant, end) => {
+      (charged, instant) = (@members[start..first_instant], @members[first_instant..end])
+      var reached = ticks
+      loop {
+        for slot in @members[start..end] { after[slot] = before[slot] }
+        safe = mover.tangle(charged, instant, movers, feeds, edit after, reached)
+        if safe == reached { return reached }
+        reached = safe
+      }
+    }
+  }
+}
