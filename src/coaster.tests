@@ -38,6 +38,8 @@ test "coasting stops for whatever happens on an exact tick" {
     "integrator x = 0.000001 from 100",
     "integrator x = 1 from 300 reset 1",
     "integrator x = 8192\nintegrator y = 8192 from 0.000001\ncomparator c = y > x",
+    "knob k = 90\nscale k 1/1024\nintegrator x = 0.01\nsummer s = 100000 k - 100000 x\nscale x 1/1024",
+    "knob k = 90000\nscale k 1/1024\nintegrator x = 100000 k from -100",
     "integrator x = 0.01\nsummer s = 100000 x + 100000 x\nscale x 1/1024",
   )
   check(patch_text, "", 300, fixed.rail, 0)

@@ -5,9 +5,15 @@ import ./controls { Knob }
 import ./fixed { Scale }
 import ./groups { Groups }
 import ./machine { Machine, rounded, threshold }
-import ./mover { Level, Mover, half_charge, half_sum }
+import ./mover { Feed, Level, Mover, charge_lift, gain_lift, max_bias, sum_lift }
 import ./output { Output, Volts }
-import ./wiring { Cord, Integrator, Junction, Wiring, charge_bits, gain_bits }
+import ./wiring { Integrator, Junction, Wiring, charge_bits, gain_bits }
+
+const half_charge: i128 = 1 << (charge_bits - 1)
+const half_sum: i128 = 1 << (gain_bits - 1)
+
+// A mover's gains add up to no more than this, once they're lifted, so its sums can't overflow.
+const max_total_gain = 1 << 62
 
 // The slot of a part that isn't moving.
 const steady = groups.absent
@@ -19,7 +25,7 @@ pub type Course {
   slots: List<u32>,  // each part's place among the movers
   movers: List<Mover>,
   slot_count: Size = 1,
-  feeds: List<Cord>,
+  feeds: List<Feed>,
   feed_count: Size = 0,
   sorted: Groups,
   levels: List<Level>,
@@ -31,7 +37,7 @@ pub fn Course.new(wired: Wiring) -> Course {
   Course {
     slots: List.filled(room, u32(steady)),
     movers: List.filled(room, Mover {}),
-    feeds: List.filled(wired.cords.size, Cord { gain: 0, source: 0 }),
+    feeds: List.filled(wired.cords.size, Feed {}),
     sorted: Groups(room),
     levels: List.filled(room, Level {}),
     next_levels: List.filled(room, Level {}),
@@ -47,7 +53,8 @@ pub fn Course.plan(edit self, settled: Machine, tick: Size, length: Size) {
     if step.action is :knob(index, scale) {
       @plan_knob(step.part, settled.outputs[step.part], settled.knobs[index], scale, tick)
     } else if step.action is :integrator(index) and is_moving(settled, step.part, index) {
-      slot = @add(step.part, settled.outputs[step.part], settled.charges[index] + half_charge)
+      charge = (settled.charges[index] + half_charge) * (1 << charge_lift)
+      slot = @add(step.part, settled.outputs[step.part], charge)
       @movers[slot].integrator = index
     }
   }
@@ -118,7 +125,9 @@ fn Course.plan_knob(edit self, part: u32, output: Output, knob: Knob, scale: Sca
   @movers[slot].bias = ratio_charge(sweep, bottom)
 }
 
-fn ratio_charge(top: i128, bottom: Int) -> i128 { -(-top * (1 << charge_bits)).floor_div(bottom) }
+fn ratio_charge(top: i128, bottom: Int) -> i128 {
+  -(-top * (1 << charge_bits)).floor_div(bottom) * (1 << charge_lift)
+}
 
 // Whether an integrator is free to follow its input, and the input isn't zero.
 fn is_moving(settled: Machine, part: u32, index: u32) -> Bool {
@@ -139,7 +148,7 @@ fn Course.plan_integrator(edit self, settled: Machine, part: u32, index: u32) {
   integrator = settled.wiring.integrators[index]
   @keep_side(settled, integrator.reset, threshold)
   if @slots[part] != steady {
-    @connect(settled, @slots[part], integrator.input, 0)
+    @connect(settled, @slots[part], integrator.input, :charge)
     return
   }
 
@@ -167,25 +176,34 @@ fn Course.plan_sum(edit self, settled: Machine, part: u32, input: Junction) {
   } else if demand < -output.rail {
     @limit(settled, input, :rising, i128(1 - output.rail) * (1 << gain_bits) - 1 - exact)
   } else {
-    @connect(settled, @add(part, output, 0), input, half_sum)
+    @connect(settled, @add(part, output, 0), input, :sum)
   }
 }
 
-// Gives a mover the cords that come from movers, and adds up the others once.
-fn Course.connect(edit self, settled: Machine, slot: Size, input: Junction, offset: i128) {
-  var bias = offset
+// What a mover's input goes into.
+table Inlet | offset: i128 | bias_lift: Size | gain_lift: Size {
+  charge    | 0            | charge_lift     | 0
+  sum       | half_sum     | sum_lift        | gain_lift
+}
+
+// Gives a mover the cords that come from movers, and adds up the others once. If its input is too
+// enormous for that, the course is empty, and the machine takes whole ticks.
+fn Course.connect(edit self, settled: Machine, slot: Size, input: Junction, inlet: Inlet) {
+  if @moving_gain(settled, input) > max_total_gain >> inlet.gain_lift { return @end_within(0) }
+  var bias = inlet.offset
   start = @feed_count
   for cord in settled.wiring.cords[input.start..input.end] {
     source = @slots[cord.source]
     if source == steady {
       bias += i128(cord.gain) * settled.outputs[cord.source].volts
     } else {
-      @feeds[@feed_count] = Cord { gain: cord.gain, source }
+      @feeds[@feed_count] = Feed { gain: cord.gain * (1 << inlet.gain_lift), source }
       @feed_count += 1
     }
   }
 
-  @movers[slot].bias = bias
+  if bias.abs() > max_bias >> inlet.bias_lift { return @end_within(0) }
+  @movers[slot].bias = bias * (1 << inlet.bias_lift)
   @movers[slot].feeds = Junction { start: u32(start), end: u32(@feed_count) }
 }
 
@@ -252,7 +270,10 @@ pub fn Course.land(edit self, edit planned: Machine, tick: Size) {
   for slot in 1..@slot_count {
     (moved, level) = (@movers[slot], @levels[slot])
     planned.place(moved.part, level.volts, level.peak, tick)
-    if moved.integrator is some(index) { planned.set_charge(index, level.charge - half_charge) }
+    if moved.integrator is some(index) {
+      planned.set_charge(index, (level.charge >> charge_lift) - half_charge)
+    }
+
     @slots[moved.part] = steady
   }
 

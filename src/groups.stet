@@ -1,6 +1,5 @@
 // Sorts a course's movers into groups that don't feed one another, and picks a loop for each.
-import ./mover { Body, Gains, Level, Mover }
-import ./wiring { Cord, Gain }
+import ./mover { Body, Feed, Gains, Level, Mover }
 
 // A body's missing members have this slot, whose mover has no input and stays at zero.
 pub const absent = 0
@@ -24,7 +23,7 @@ pub fn Groups.new(room: Size) -> Groups {
 }
 
 // The movers before `first_instant` integrate their inputs.
-pub fn Groups.sort(edit self, edit movers: [Mover], first_instant: Size, feeds: [Cord]) {
+pub fn Groups.sort(edit self, edit movers: [Mover], first_instant: Size, feeds: [Feed]) {
   @link(movers, feeds)
   @count = 0
   var end = 0
@@ -44,10 +43,10 @@ pub fn Groups.sort(edit self, edit movers: [Mover], first_instant: Size, feeds: 
   }
 }
 
-fn Groups.link(edit self, movers: [Mover], feeds: [Cord]) {
+fn Groups.link(edit self, movers: [Mover], feeds: [Feed]) {
   for slot in 0..movers.size { @links[slot] = Link { first: u32(slot) } }
   for slot, fed in movers {
-    for feed in feeds[fed.feeds.start..fed.feeds.end] {
+    for feed in fed.feeds_in(feeds) {
       (one, other) = (@first_of(u32(slot)), @first_of(feed.source))
       @links[max(one, other)].first = min(one, other)
     }
@@ -73,7 +72,7 @@ fn Groups.first_of(edit self, slot: u32) -> u32 {
 }
 
 // If the members are few enough to be a body, this fills in their gains.
-fn as_body(members: [u32], charged: Int, edit movers: [Mover], feeds: [Cord]) -> Group? {
+fn as_body(members: [u32], charged: Int, edit movers: [Mover], feeds: [Feed]) -> Group? {
   if charged > 2 or members.size > charged + 1 { return none }
   lead = members[0]
   if members.size == 1 and movers[lead].feeds.start == movers[lead].feeds.end { return :ramp(lead) }
@@ -81,25 +80,19 @@ fn as_body(members: [u32], charged: Int, edit movers: [Mover], feeds: [Cord]) ->
   trail: u32 = if charged == 2 { members[1] } else { absent }
   contact: u32 = if members.size > charged { members[charged] } else { absent }
   for slot in members {
-    cords = feeds[movers[slot].feeds.start..movers[slot].feeds.end]
+    fed_by = movers[slot].feeds_in(feeds)
     movers[slot].gains = Gains {
-      lead: try gain_from(lead, cords),
-      trail: try gain_from(trail, cords),
-      contact: try gain_from(contact, cords),
+      lead: gain_from(lead, fed_by),
+      trail: gain_from(trail, fed_by),
+      contact: gain_from(contact, fed_by),
     }
   }
 
   :swing(lead, trail, contact)
 }
 
-// A sum can name a part many times, and then the gains may add up to more than a Gain holds.
-fn gain_from(source: u32, cords: [Cord]) -> Gain? {
-  var gain: Gain = 0
-  for cord in cords {
-    if cord.source == source { gain = try Gain.of(gain + cord.gain) }
-  }
-
-  gain
+fn gain_from(source: u32, feeds: [Feed]) -> Int {
+  feeds.sum(feed => if feed.source == source { feed.gain } else { 0 })
 }
 
 // Sets `after` to the levels some ticks on from `before`, and returns how many. That's `ticks`,
@@ -107,7 +100,7 @@ fn gain_from(source: u32, cords: [Cord]) -> Gain? {
 pub fn Groups.move(
   self,
   movers: [Mover],
-  feeds: [Cord],
+  feeds: [Feed],
   before: [Level],
   edit after: [Level],
   ticks: Size,
@@ -129,7 +122,7 @@ fn Groups.move_group(
   self,
   group: Group,
   movers: [Mover],
-  feeds: [Cord],
+  feeds: [Feed],
   before: [Level],
   edit after: [Level],
   ticks: Size,

@@ -1,22 +1,37 @@
 // The parts whose voltages change while nothing switches, and the loops that move them. These loops
 // round just as the machine does, so they give its voltages exactly. Each returns how many ticks
 // kept its movers in their windows, and leaves their levels at that tick.
+//
+// A sum here has 64 bits of fraction, and half a step added. So its upper word is the voltage,
+// already rounded, and no loop has to shift an i128.
 import ./output { Swing, Volts }
-import ./wiring { Cord, Gain, Junction, charge_bits, gain_bits }
+import ./wiring { Junction, charge_bits, gain_bits }
+
+pub const step: i128 = 1 << 64
+
+// The machine's charges and sums are this many bits short of that.
+pub const charge_lift = 64 - charge_bits
+pub const sum_lift = 64 - gain_bits
+
+// A voltage has room for only part of a sum's lift, so the gain takes the rest.
+const volts_lift = 22
+pub const gain_lift = sum_lift - volts_lift
+
+pub const max_bias: i128 = 1 << 124
+pub type Bias = i128 where -max_bias <= it <= max_bias
 
 // A mover's state once a tick has settled.
-pub data Level {
-  charge: i128 = 0,  // with half a step added, so that a shift rounds it
-  volts: Volts = 0,
-  peak: Swing = 0,
-}
+pub data Level { charge: i128 = 0, volts: Volts = 0, peak: Swing = 0 }
+
+// A cord from a mover, by its slot.
+pub data Feed { gain: Int = 0, source: u32 = 0 }
 
 pub data Mover {
   part: u32 = 0,
   integrator: u32? = none,
-  bias: i128 = 0,                                   // all that the steady parts add to its input
-  feeds: Junction = Junction { start: 0, end: 0 },  // its cords from other movers, by their slots
-  gains: Gains = Gains {},                          // the same cords, if it's part of a body
+  bias: Bias = 0,  // all that the steady parts add to its input
+  feeds: Junction = Junction { start: 0, end: 0 },
+  gains: Gains = Gains {},  // its feeds again, if it's part of a body
 
   // Nothing switches or overloads because of this part while it stays in this window.
   low: Volts = 0,
@@ -25,48 +40,60 @@ pub data Mover {
 
 // A body has up to three movers. Typically the lead is a velocity, the trail is a position, and the
 // contact is a relay that has switched in a spring.
-pub data Gains { lead: Gain = 0, trail: Gain = 0, contact: Gain = 0 }
+pub data Gains { lead: Int = 0, trail: Int = 0, contact: Int = 0 }
 pub data Body { lead: Level, trail: Level, contact: Level }
 
-pub const half_charge: i128 = 1 << (charge_bits - 1)
-pub const half_sum: i128 = 1 << (gain_bits - 1)
+pub inline fn volts_of(sum: i128) -> Int { Int(sum >> 64) }
 
-pub inline fn Mover.allows(self, demand: i128) -> Bool { @low <= demand <= @high }
+// What a feed adds to an integrator's charge in a tick, and what one adds to a sum.
+pub inline fn charging(gain: Int, volts: Volts) -> i128 {
+  product(gain, volts * (1 << charge_lift))
+}
+
+inline fn adding(gain: Int, volts: Volts) -> i128 { product(gain, volts * (1 << volts_lift)) }
+
+// This is one instruction, as long as both factors are worked out as Ints first.
+pub inline fn product(left: Int, right: Int) -> i128 { i128(left) * right }
+
+pub inline fn Mover.allows(self, volts: Int) -> Bool { @low <= volts <= @high }
 
 pub inline fn Level.moved(self, charge: i128, volts: Volts) -> Level {
   Level { charge, volts, peak: max(@peak, volts.abs()) }
 }
 
-// Moves an integrator whose input is steady, in one step.
+// Moves an integrator whose input is steady, all at once.
 pub fn ramp(mover: Mover, edit level: Level, ticks: Size) -> Size {
+  require ticks <= 1 << 20
+
   var reached = ticks
-  if not mover.allows((level.charge + mover.bias * ticks) >> charge_bits) {
-    edge = if mover.bias > 0 { to_charge(mover.high + 1) - 1 } else { to_charge(mover.low) }
-    reached = Size((edge - level.charge) / mover.bias)
+  if mover.bias.abs() > step << 40
+      or not mover.allows(volts_of(level.charge + mover.bias * ticks)) {
+    edge = if mover.bias > 0 { (mover.high + 1) * step - 1 } else { mover.low * step }
+    reached = Size(min((edge - level.charge) / mover.bias, ticks))
   }
 
   charge = level.charge + mover.bias * reached
-  level = level.moved(charge, Int(charge >> charge_bits))
+  level = level.moved(charge, volts_of(charge))
   reached
 }
-
-pub inline fn to_charge(volts: Int) -> i128 { i128(volts) * (1 << charge_bits) }
 
 // Moves a body a tick at a time, with its levels in registers.
 pub fn swing(lead: Mover, trail: Mover, contact: Mover, edit body: Body, ticks: Size) -> Size {
   var now = body, done: Size = 0
   while done < ticks {
-    lead_charge = now.lead.charge + lead.input(now.lead.volts, now.trail.volts, now.contact.volts)
-    trail_charge =
-      now.trail.charge + trail.input(now.lead.volts, now.trail.volts, now.contact.volts)
-    (lead_demand, trail_demand) = (lead_charge >> charge_bits, trail_charge >> charge_bits)
-    if not lead.allows(lead_demand) or not trail.allows(trail_demand) { break }
-    contact_demand = contact.input(Int(lead_demand), Int(trail_demand), 0) >> gain_bits
-    if not contact.allows(contact_demand) { break }
+    (lead_charge, trail_charge) = (lead.charged(now.lead, now), trail.charged(now.trail, now))
+    (lead_volts, trail_volts) = (volts_of(lead_charge), volts_of(trail_charge))
+    if not lead.allows(lead_volts) or not trail.allows(trail_volts) { break }
+    contact_volts = volts_of(
+      contact.bias
+        + adding(contact.gains.trail, trail_volts)
+        + adding(contact.gains.lead, lead_volts)
+    )
+    if not contact.allows(contact_volts) { break }
     now = Body {
-      lead: now.lead.moved(lead_charge, Int(lead_demand)),
-      trail: now.trail.moved(trail_charge, Int(trail_demand)),
-      contact: now.contact.moved(0, Int(contact_demand)),
+      lead: now.lead.moved(lead_charge, lead_volts),
+      trail: now.trail.moved(trail_charge, trail_volts),
+      contact: now.contact.moved(0, contact_volts),
     }
 
     done += 1
@@ -76,8 +103,12 @@ pub fn swing(lead: Mover, trail: Mover, contact: Mover, edit body: Body, ticks: 
   done
 }
 
-inline fn Mover.input(self, lead: Volts, trail: Volts, contact: Volts) -> i128 {
-  @bias + i128(@gains.lead) * lead + i128(@gains.trail) * trail + i128(@gains.contact) * contact
+inline fn Mover.charged(self, level: Level, body: Body) -> i128 {
+  level.charge
+    + @bias
+    + charging(@gains.lead, body.lead.volts)
+    + charging(@gains.trail, body.trail.volts)
+    + charging(@gains.contact, body.contact.volts)
 }
 
 // Moves any group of movers. Those in `charged` integrate their inputs, and those in `instant`
@@ -87,24 +118,37 @@ pub fn tangle(
   charged: [u32],
   instant: [u32],
   movers: [Mover],
-  feeds: [Cord],
+  feeds: [Feed],
   edit levels: [Level],
   ticks: Size,
 ) -> Size {
   require levels.size == movers.size
 
   for done in 0..ticks {
-    for slot in charged { levels[slot].charge += fed(movers[slot], feeds, levels) }
     for slot in charged {
-      demand = levels[slot].charge >> charge_bits
-      if not movers[slot].allows(demand) { return done }
-      levels[slot].settle(Int(demand))
+      var charge = levels[slot].charge + movers[slot].bias
+      for feed in movers[slot].feeds_in(feeds) {
+        charge += charging(feed.gain, levels[feed.source].volts)
+      }
+
+      levels[slot].charge = charge
+    }
+
+    for slot in charged {
+      volts = volts_of(levels[slot].charge)
+      if not movers[slot].allows(volts) { return done }
+      levels[slot].settle(volts)
     }
 
     for slot in instant {
-      demand = fed(movers[slot], feeds, levels) >> gain_bits
-      if not movers[slot].allows(demand) { return done }
-      levels[slot].settle(Int(demand))
+      var sum: i128 = movers[slot].bias
+      for feed in movers[slot].feeds_in(feeds) {
+        sum += adding(feed.gain, levels[feed.source].volts)
+      }
+
+      volts = volts_of(sum)
+      if not movers[slot].allows(volts) { return done }
+      levels[slot].settle(volts)
     }
   }
 
@@ -116,11 +160,4 @@ inline fn Level.settle(edit self, volts: Volts) {
   @peak = max(@peak, volts.abs())
 }
 
-inline fn fed(mover: Mover, feeds: [Cord], levels: [Level]) -> i128 {
-  var sum = mover.bias
-  for feed in feeds[mover.feeds.start..mover.feeds.end] {
-    sum += i128(feed.gain) * levels[feed.source].volts
-  }
-
-  sum
-}
+pub inline fn Mover.feeds_in(self, feeds: [Feed]) -> [Feed] { feeds[@feeds.start..@feeds.end] }
