@@ -38,7 +38,7 @@ pub fn Course.new(wired: Wiring) -> Course {
     slots: List.filled(room, u32(steady)),
     movers: List.filled(room, Mover {}),
     feeds: List.filled(wired.cords.size, Feed {}),
-    sorted: Groups(room),
+    sorted: Groups(wired, room),
     levels: List.filled(room, Level {}),
     next_levels: List.filled(room, Level {}),
   }

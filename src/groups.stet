@@ -1,24 +1,45 @@
 // Sorts a course's movers into groups that don't feed one another, and picks a loop for each.
+import ./glide { Drag }
 import ./mover { Body, Feed, Gains, Level, Mover }
+import ./wiring { Wiring }
 
 // A body's missing members have this slot, whose mover has no input and stays at zero.
 pub const absent = 0
 
 type Group =
   | ramp(slot: u32)
+  | glide(lead: u32, trail: u32)
   | swing(lead: u32, trail: u32, contact: u32)
   | tangle(start: u32, first_instant: u32, end: u32)  // positions in `members`
 
 // A mover's place in its group, whose members are linked in the order of their slots.
 data Link { first: u32 = 0, next: u32 = absent }
 
-pub type Groups { groups: List<Group>, count: Size = 0, links: List<Link>, members: List<u32> }
+pub type Groups {
+  groups: List<Group>,
+  count: Size = 0,
+  links: List<Link>,
+  members: List<u32>,
+  drags: Map<Int, Drag>,  // each light drag in the patch, by its gain
+}
 
-pub fn Groups.new(room: Size) -> Groups {
+pub fn Groups.new(wired: Wiring, room: Size) -> Groups {
+  var drags = Map<Int, Drag>()
+  for step in wired.steps {
+    :integrator(index) = step.action else continue
+    input = wired.integrators[index].input
+    gain = wired.cords[input.start..input.end].sum(cord => {
+      if cord.source == step.part { i128(cord.gain) } else { 0 }
+    })
+
+    if Int.of(gain) is some(own) and glide.is_light_drag(own) { drags[own] = Drag(own) }
+  }
+
   Groups {
     groups: List.filled(room, Group.ramp(absent)),
     links: List.filled(room, Link {}),
     members: List.filled(room, u32(absent)),
+    drags,
   }
 }
 
@@ -88,7 +109,15 @@ fn as_body(members: [u32], charged: Int, edit movers: [Mover], feeds: [Feed]) ->
     }
   }
 
-  :swing(lead, trail, contact)
+  if contact != absent { return :swing(lead, trail, contact) }
+  if movers[lead].gains.trail == 0 and movers[trail].gains.trail == 0 { return :glide(lead, trail) }
+  if movers[lead].gains.lead != 0 or movers[trail].gains.lead != 0 {
+    return :swing(lead, trail, absent)
+  }
+
+  // The second one leads.
+  for slot in members { movers[slot].gains = Gains { lead: movers[slot].gains.trail } }
+  :glide(trail, lead)
 }
 
 fn gain_from(source: u32, feeds: [Feed]) -> Int {
@@ -131,6 +160,13 @@ fn Groups.move_group(
     :ramp(slot) => {
       after[slot] = before[slot]
       mover.ramp(movers[slot], edit after[slot], ticks)
+    }
+    :glide(lead, trail) => {
+      var body = Body { lead: before[lead], trail: before[trail], contact: Level {} }
+      drag = @drags.get(movers[lead].gains.lead)
+      reached = glide.glide(movers[lead], movers[trail], drag, edit body, ticks)
+      (after[lead], after[trail]) = (body.lead, body.trail)
+      reached
     }
     :swing(lead, trail, contact) => {
       var body = Body { lead: before[lead], trail: before[trail], contact: before[contact] }

@@ -53,7 +53,7 @@ pub inline fn charging(gain: Int, volts: Volts) -> i128 {
 inline fn adding(gain: Int, volts: Volts) -> i128 { product(gain, volts * (1 << volts_lift)) }
 
 // This is one instruction, as long as both factors are worked out as Ints first.
-pub inline fn product(left: Int, right: Int) -> i128 { i128(left) * right }
+inline fn product(left: Int, right: Int) -> i128 { i128(left) * right }
 
 pub inline fn Mover.allows(self, volts: Int) -> Bool { @low <= volts <= @high }
 
@@ -77,7 +77,24 @@ pub fn ramp(mover: Mover, edit level: Level, ticks: Size) -> Size {
   reached
 }
 
-// Moves a body a tick at a time, with its levels in registers.
+// Moves a body that's in free flight, a tick at a time.
+pub fn fly(lead: Mover, trail: Mover, edit body: Body, ticks: Size) -> Size {
+  var now = body, done: Size = 0
+  while done < ticks {
+    lead_charge = now.lead.charge + lead.bias + charging(lead.gains.lead, now.lead.volts)
+    trail_charge = now.trail.charge + trail.bias + charging(trail.gains.lead, now.lead.volts)
+    (lead_volts, trail_volts) = (volts_of(lead_charge), volts_of(trail_charge))
+    if not lead.allows(lead_volts) or not trail.allows(trail_volts) { break }
+    now.lead = now.lead.moved(lead_charge, lead_volts)
+    now.trail = now.trail.moved(trail_charge, trail_volts)
+    done += 1
+  }
+
+  body = now
+  done
+}
+
+// Moves any body a tick at a time, with its levels in registers.
 pub fn swing(lead: Mover, trail: Mover, contact: Mover, edit body: Body, ticks: Size) -> Size {
   var now = body, done: Size = 0
   while done < ticks {
