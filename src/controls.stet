@@ -7,7 +7,7 @@ import ./patch { Part }
 pub data Move { start: Size, end: Size, target: Number } where start <= end
 
 // Each knob's moves, by its position among the parts. They're in order, and none overlap.
-pub type Controls { moves: Map<Size, List<Move>> = Map() }
+pub type Controls { moves: Map<Size, Frozen<List<Move>>> = Map() }
 
 type Verb = set | turn | press
 
@@ -27,17 +27,17 @@ pub fn parse(text: Str, parts: [Part]) -> Controls {
   for edit line in statements { gestures.push(read_gesture(edit line, knobs)) }
 
   gestures.sort_by(gesture => (gesture.knob, gesture.start, gesture.end))
-  var controls = Controls {}
+  var moves = Map<Size, List<Move>>()
   for at, gesture in gestures {
     if gestures.get(at - 1) is some(earlier) and clashes(earlier, gesture) {
       message = "line {earlier.line} is moving `{parts[gesture.knob].name}` at the same time"
       fail Mistake { line: gesture.line, message }
     }
 
-    controls.moves.get_or_insert(gesture.knob, []).append(gesture.moves())
+    moves.get_or_insert(gesture.knob, []).append(gesture.moves())
   }
 
-  controls
+  Controls { moves: Map.of_pairs(moves.map((knob, its) => (knob, Frozen.of(its)))) }
 }
 
 fn read_gesture(edit line: Line, knobs: Map<Text, Size>) -> Gesture {
@@ -91,10 +91,10 @@ pub fn Controls.last_tick(self) -> Size {
 }
 
 // A knob, partway through its moves.
-pub type Knob { pub readonly resting: Number, moves: List<Move>, finished: Size = 0 }
+pub type Knob { pub readonly resting: Number, moves: Frozen<List<Move>>, finished: Size = 0 }
 
 pub fn Controls.knob(self, part: Size, start: Number) -> Knob {
-  Knob { resting: start, moves: @moves.get(part) else [] }
+  Knob { resting: start, moves: @moves.get(part) else Frozen.of(List<Move>()) }
 }
 
 // Returns the knob's setting at a tick, which mustn't be earlier than the last one asked about.

@@ -1,5 +1,5 @@
-// A body in free flight. Its lead has a steady input and perhaps some drag, and its trail, if it has
-// one, follows the lead alone. So both can leap many ticks at once, given the sum of the lead's
+// A body in free flight. Its lead has a steady input and perhaps some drag, and its trail, if it
+// has one, follows the lead alone. So both can leap many ticks at once, given the sum of the lead's
 // voltages on the way.
 import ./mover { Body, Mover, charge_lift, charging, step, volts_of }
 import ./wiring { charge_bits }
@@ -29,7 +29,13 @@ pub fn Drag.new(gain: Int) -> Drag {
 pub fn is_light_drag(gain: Int) -> Bool { -(1 << (charge_bits - 11)) <= gain < 0 }
 
 // Moves a body as `mover.swing` would. `drag` is the lead's, if it has a light one.
-pub simd fn glide(lead: Mover, trail: Mover, drag: read Drag?, edit body: Body, ticks: Size) -> Size {
+pub simd fn glide(
+  lead: Mover,
+  trail: Mover,
+  drag: read Drag?,
+  edit body: Body,
+  ticks: Size,
+) -> Size {
   var done: Size = 0
   while done < ticks {
     length: Leap = min(ticks - done, longest_leap)
@@ -67,7 +73,10 @@ inline fn leap(lead: Mover, trail: Mover, drag: read Drag?, edit body: Body, tic
   // Within two steps of the speed at which drag would hold it, the lead may wobble.
   last_lead_rate = lead.bias + charging(lead.gains.lead, lead_volts)
   wobble = charging(lead.gains.lead, -2)
-  if (if lead_rate < 0 { last_lead_rate > -wobble } else { last_lead_rate < wobble }) { return false }
+  if (if lead_rate < 0 { last_lead_rate > -wobble } else { last_lead_rate < wobble }) {
+    return false
+  }
+
   if (trail.bias + charging(trail.gains.lead, lead_volts) < 0) != (trail_rate < 0) { return false }
 
   body.lead = body.lead.moved(lead_charge, lead_volts)
@@ -101,7 +110,8 @@ const float_error = 1.0 / 65_536.0
 inline fn dragged_offsets(fraction: Int, rate: Rate, drag: Drag, ticks: Leap) -> Int? {
   start = F64(fraction) / F64(1 << charge_bits)
   slope = F64(Int(rate >> 32)) / F64(1 << 32) - drag.share * start
-  (low_start, high_start, high_slope) = (start - float_error, start + float_error, slope + drag.share)
+  (low_start, high_start, high_slope) =
+    (start - float_error, start + float_error, slope + drag.share)
   var lows = [0.0; lanes], gaps = [0.0; lanes]
   for first in 0..longest_leap by lanes {
     if first >= ticks { break }

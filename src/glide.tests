@@ -33,7 +33,7 @@ test "leaping gives what flying a tick at a time does" (seed: u64) {
     drag: Drag? = if is_light_drag(gain) { Drag(gain) } else { none }
     ticks = rng.below(400)
 
-    var leaped = start, flown = copy start
+    var leaped = copy start, flown = copy start
     expect glide(lead, trail, drag, edit leaped, ticks) == mover.fly(lead, trail, edit flown, ticks)
     expect leaped == flown
   }
@@ -45,7 +45,7 @@ test "a lead that wobbles at its terminal speed keeps its peak" {
   lead = Mover { bias: charging(-gain, 2001) / 2, gains: Gains { lead: gain }, high: fixed.rail }
   level = Level { charge: 1001 * step - step / 1000, volts: 1000, peak: 1000 }
   start = Body { lead: level, trail: Level {}, contact: Level {} }
-  var leaped = start, flown = copy start
+  var leaped = copy start, flown = copy start
   ticks = each(1..=70)
   _ = glide(lead, Mover {}, Drag(gain), edit leaped, ticks)
   _ = mover.fly(lead, Mover {}, edit flown, ticks)

@@ -116,7 +116,10 @@ fn as_body(members: [u32], charged: Int, edit movers: [Mover], feeds: [Feed]) ->
   }
 
   // The second one leads.
-  for slot in members { movers[slot].gains = Gains { lead: movers[slot].gains.trail } }
+  for slot in members {
+    movers[slot].gains = Gains { lead: movers[slot].gains.trail }
+  }
+
   :glide(trail, lead)
 }
 

@@ -1,8 +1,10 @@
 // A trial run: a patch, its players' controls and a length. Running one always gives the same
 // result.
+import parallel
 import ./coaster { Coaster }
 import ./controls { Controls }
 import ./fixed { Scale }
+import ./islands { Island, Islands }
 import ./machine { Machine }
 import ./output { Output, Swing }
 import ./patch { Patch }
@@ -11,14 +13,16 @@ import ./wiring { Wiring }
 pub type Trial {
   pub readonly written: Patch,
   pub readonly last_tick: Size,
-  wired: Wiring,
-  script: Controls,
+  pub readonly wired: Wiring,
+  pub readonly split: Islands,
+  pub readonly script: Controls,
 }
 
 // Fails if the patch has a loop with no delay in it.
 pub fn Trial.new(take written: Patch, take script: Controls, last_tick: Size) -> Trial {
   wired = Wiring(written)
-  Trial { written, last_tick, wired, script }
+  split = islands.split(wired)
+  Trial { written, last_tick, wired, split, script }
 }
 
 pub fn Trial.with_scales(self, scales: [Scale]) -> Trial {
@@ -41,10 +45,21 @@ pub fn Trial.run<E>(
   copy running.outputs[..@written.parts.size]
 }
 
+pub fn Trial.start(self, island: Island, rail: Swing = fixed.rail) -> Coaster {
+  Coaster(Machine(island.wired, @script, rail), @last_tick)
+}
+
 pub fn Trial.final_outputs(self, rail: Swing = fixed.rail) -> List<Output> {
-  var running = Coaster(Machine(@wired, @script, rail), @last_tick)
-  running.go_to(@last_tick)
-  copy running.outputs()[..@written.parts.size]
+  @gather(parallel.map(@split.all, island => {
+    var running = @start(island, rail)
+    running.go_to(@last_tick)
+    running.outputs()
+  }))
+}
+
+// Puts each island's outputs back in the patch's order.
+pub fn Trial.gather(self, by_island: [List<Output>]) -> List<Output> {
+  @split.homes.map(home => by_island[home.island][home.part])
 }
 
 pub data Overload { part: Size, first_tick: Size }

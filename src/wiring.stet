@@ -27,7 +27,7 @@ pub type Action =
   | relay(index: u32, pulled: Junction, released: Junction)
 
 pub data Step { part: u32, action: Action }
-pub data Dial { part: Size, start: Number }
+pub data Dial { part: Size, start: Number }  // `part` is its position in the whole patch
 pub data Integrator { input: Junction, reset: Junction, start_charge: i128 }
 pub data Relay { coil: Junction, delay: Delay }
 
@@ -122,4 +122,63 @@ fn scaled_gain(gain: Number, source: Scale, target: Scale) -> Gain {
   claim result * (1 << target) == gain * (1 << source) * (1 << (gain_bits - fraction_bits))
 
   gain * (1 << (max_scale + source - target))
+}
+
+// Visits the source of each cord that goes into a part, whether it acts at once or later.
+pub fn Wiring.each_source(self, step: Step, visit: fn(u32)) {
+  junctions: List<Junction> = match step.action {
+    :knob(_, _) => []
+    :summer(input) | :comparator(input, _) => [input]
+    :integrator(index) => [@integrators[index].input, @integrators[index].reset]
+    :relay(index, pulled, released) => [@relays[index].coil, pulled, released]
+  }
+
+  for junction in junctions {
+    for cord in @cords[junction.start..junction.end] { visit(cord.source) }
+  }
+}
+
+// Returns the wiring of just some steps, with no objects. `places` gives the new position of each
+// of their parts and sources.
+pub fn Wiring.cut(self, steps: [Step], places: [u32]) -> Wiring {
+  var piece = Wiring {}
+  for step in steps {
+    action = piece.copy_action(self, step.action, places)
+    piece.steps.push(Step { part: places[step.part], action })
+  }
+
+  piece
+}
+
+fn Wiring.copy_action(edit self, whole: Wiring, action: Action, places: [u32]) -> Action {
+  match action {
+    :knob(index, scale) => {
+      @dials.push(whole.dials[index])
+      :knob(u32(@dials.size - 1), scale)
+    }
+    :summer(input) => :summer(@copy_cords(whole, input, places))
+    :integrator(index) => {
+      had = whole.integrators[index]
+      (input, reset) =
+        (@copy_cords(whole, had.input, places), @copy_cords(whole, had.reset, places))
+      @integrators.push(Integrator { ..had, input, reset })
+      :integrator(u32(@integrators.size - 1))
+    }
+    :comparator(difference, high) => :comparator(@copy_cords(whole, difference, places), high)
+    :relay(index, pulled, released) => {
+      coil = @copy_cords(whole, whole.relays[index].coil, places)
+      @relays.push(Relay { ..whole.relays[index], coil })
+      last = u32(@relays.size - 1)
+      :relay(last, @copy_cords(whole, pulled, places), @copy_cords(whole, released, places))
+    }
+  }
+}
+
+fn Wiring.copy_cords(edit self, whole: Wiring, junction: Junction, places: [u32]) -> Junction {
+  start = u32(@cords.size)
+  for cord in whole.cords[junction.start..junction.end] {
+    @cords.push(Cord { ..cord, source: places[cord.source] })
+  }
+
+  Junction { start, end: u32(@cords.size) }
 }
