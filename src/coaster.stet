@@ -2,7 +2,7 @@
 // course in between.
 import ./course { Course }
 import ./machine { Machine }
-import ./output { Output }
+import ./output { Output, Volts }
 
 // A plan costs about as much as this many whole ticks.
 const shortest_useful_course = 3
@@ -58,6 +58,10 @@ fn Coaster.step(edit self) {
   @tick += 1
   @machine.settle(@tick)
   if @tick == @next_plan { @course.plan(@machine, @tick, @last_tick - @tick) }
+}
+
+pub inline fn Coaster.volts(self, part: Size) -> Volts {
+  @course.volts(part) else @machine.outputs[part].volts
 }
 
 // Each part's output, once the run has reached its last tick.

@@ -279,3 +279,9 @@ pub fn Course.land(edit self, edit planned: Machine, tick: Size) {
 
   (@slot_count, @feed_count, @length, @travelled) = (1, 0, 0, 0)
 }
+
+// A part's voltage where the course has got to, or none if the part isn't moving.
+pub inline fn Course.volts(self, part: Size) -> Volts? {
+  slot = @slots[part]
+  if slot == steady { none } else { @levels[slot].volts }
+}

@@ -24,9 +24,7 @@ test "many small pieces share their islands" {
 }
 
 test "a game's islands end as its whole machine does" (seed: u64) {
-  (patch_text, script_text) = samples.game(seed)
-  written = parser.parse(patch_text)
-  run = Trial(written, controls.parse(script_text, written.parts), 3000)
+  run = samples.game_trial(seed, 3000)
   expect run.final_outputs() == run.run((_, _) => {})
 }
 

@@ -1,5 +1,6 @@
 // The patchboard command. Only this module touches files or the terminal.
 import cli
+import file_changes { Writer }
 import io
 import system
 import ./braille
@@ -12,7 +13,9 @@ import ./order
 import ./parser
 import ./patch { Patch }
 import ./phosphor { Phosphor }
+import ./recorder
 import ./report
+import ./trace { Trace }
 import ./trial { Trial }
 
 // Runs games on a simulated analog computer.
@@ -75,21 +78,45 @@ fn read_trial(options: Options) -> Trial {
   Trial(written, script, last) catch mistake { fail refusal_of(options.patch, mistake) }
 }
 
-// Saves a result, unless it would replace a file that this run has already read or written.
+// A result is never saved over a file that this run has already read or written.
+fn refuse_if_used(used: [cli.File], file: cli.File) {
+  for other in used {
+    if io.is_same_file(file.path(), other.path()) {
+      fail Refusal { message: "{file.text()}: this run already uses that file" }
+    }
+  }
+}
+
 fn save(
   edit used: List<cli.File>,
   wanted: cli.File?,
   fill: fn(fn([u8]) fails io.Error) fails io.Error,
 ) {
   file = wanted else return
-  for other in used {
-    if io.is_same_file(file.path(), other.path()) {
-      fail Refusal { message: "{file.text()}: this run already uses that file" }
-    }
-  }
-
+  refuse_if_used(used, file)
   io.save_with(file.path(), add => fill(add))
   used.push(file)
+}
+
+// Calls `fill` once, with a writer for the wanted file, and then saves that. If the file can't be
+// opened, `fill` is still called first, with no writer, since it may have an earlier result to
+// save.
+fn with_draft<E>(wanted: cli.File?, fill: fn(edit Writer?) fails E) {
+  var draft: Writer? = none, was_opened = false
+  file = wanted else return fill(edit draft)
+  file_changes.save_by_writer(file.path(), (edit out) => {
+    was_opened = true
+    draft = out.take()
+    fill(edit draft)
+    out = draft.take() else panic("a draft is only written to")
+  }) catch io.Error(error) {
+    if was_opened { fail error }
+    fill(edit draft)
+
+    // A writer can't be opened on /dev/null, but a save can.
+    if error.reason is not :invalid { fail error }
+    io.save_with(file.path(), _ => {})
+  }
 }
 
 fn check(file: cli.File) -> u8 {
@@ -117,7 +144,15 @@ fn save_results(options: Options, run: Trial, screen: Phosphor) {
   if options.controls is some(file) { used.push(file) }
   save(edit used, options.photo, add => add(camera.photo_gif(screen)))
   save(edit used, options.film, add => camera.film_gif(run, add))
-  save(edit used, options.trace, add => report.trace_csv(run, options.interval, add))
+  with_draft(options.trace, (edit draft) => {
+    if options.trace is some(file) { refuse_if_used(used, file) }
+    edit out = draft else return
+    writer = Trace(run, options.interval)
+    out.add(trace.heading(run))
+    _ = recorder.play(run, options.interval, reel => {
+      for piece in writer.rows(reel) { out.add(piece) }
+    })
+  })
 }
 
 fn perform(command: Command) -> u8 {

@@ -70,18 +70,3 @@ pub fn runaway(parts: [Part], found: Runaway) -> Text {
 
   text + "Look for feedback with the wrong sign, or something that never stops falling.\n"
 }
-
-// Writes every part's value as CSV, with a row for each `interval` ticks. Names and numbers never
-// need quotes.
-pub fn trace_csv<E>(run: Trial, interval: Size, add: fn([u8]) fails E) {
-  require interval >= 1
-
-  parts = run.written.parts
-  add("tick,seconds{parts.map(part => ",{part.name}").join("")}\n")
-  _ = run.run((settled, tick) => {
-    if tick % interval != 0 { return }
-    add("{tick},{fixed.seconds_text(tick)}")
-    for at, part in parts { add(",{value_text(part, settled.outputs[at], 4)}") }
-    add("\n")
-  })
-}

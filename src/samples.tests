@@ -1,5 +1,8 @@
 // Makes up patches for the tests. They have plenty of feedback, but always through a delay.
 import random
+import ./controls
+import ./parser
+import ./trial { Trial }
 
 fn number(edit rng: random.Rng, largest: Int) -> Text { "{rng.below(largest)}.{rng.below(1000)}" }
 
@@ -102,4 +105,10 @@ pub fn game(seed: u64) -> (Text, Text) {
   }
 
   (text, script)
+}
+
+pub fn game_trial(seed: u64, last_tick: Size) -> Trial {
+  (patch_text, script_text) = game(seed)
+  written = parser.parse(patch_text)
+  Trial(written, controls.parse(script_text, written.parts), last_tick)
 }
