@@ -1,11 +1,17 @@
 // The one beam. A switch gives it to each object in turn, and it traces that object's outline from
 // the voltages of the moment. So a fast ball leaves a row of dots, and a crowded screen flickers.
+import masks
 import math { tau }
-import ./machine { Machine }
-import ./patch { Point }
-import ./wiring { Junction }
+import ./fixed { max_value }
+import ./machine { Machine, threshold }
+import ./mover { Wave }
+import ./patch { Point, Shape }
+import ./phosphor { glass_radius, pixel, side }
+import ./plate { Places, Plate, Subpixels }
+import ./taps { Input }
+import ./wiring { Junction, gain_bits }
 
-const turn_ticks = 32
+pub const turn_ticks = 32
 type Phase = Int where 0 <= it < turn_ticks
 
 const circle_bits = 16
@@ -23,7 +29,7 @@ fn to_circle_bits(ratio: F64) -> Int {
 pub type Stroke = blank | dwell(Point<Int>) | sweep(from: Point<Int>, to: Point<Int>)
 
 // Which object has the beam at a tick, and how far through its turn it is.
-fn switch_at(tick: Size, count: Size) -> (Size, Phase) {
+pub fn switch_at(tick: Size, count: Size) -> (Size, Phase) {
   require count > 0
 
   (tick / turn_ticks % count, tick % turn_ticks)
@@ -74,3 +80,106 @@ fn along_circle(center: Point<Int>, radius: Int, ticks: Int) -> Point<Int> {
     y: center.y + ((radius * unit_circle[ticks].y) >> circle_bits),
   }
 }
+
+// A value at each tick of a turn, in the game's units. Deflection stops far beyond the screen's
+// edge.
+type Deflection = Int where -max_value <= it <= max_value
+type Deflections = [Deflection; turn_ticks]
+
+// Returns a bit for each tick of a turn at which a gate is on. `waves` are its object's taps.
+pub inline fn lit(gate: Input, waves: [Wave]) -> u32 {
+  if gate.cords.is_empty() {
+    return if gate.constant > threshold { u32.max_value() } else { 0 }
+  }
+
+  if not gate.is_whole {
+    return masks.bitmask_x32(phase => total(gate, waves, phase) > threshold)
+  }
+
+  sums = whole_sums(gate, waves)
+  level = Int((threshold - gate.constant) >> gain_bits)
+  masks.bitmask_x32(phase => sums[phase] > level)
+}
+
+inline fn deflections(input: Input, waves: [Wave]) -> Deflections {
+  var values = [Deflection(0); turn_ticks]
+  if input.is_whole {
+    (constant, sums) = (Int(machine.rounded(input.constant, gain_bits)), whole_sums(input, waves))
+    for phase in 0..turn_ticks {
+      values[phase] = (constant + sums[phase]).clamp(-max_value, max_value)
+    }
+  } else {
+    for phase in 0..turn_ticks {
+      value = machine.rounded(total(input, waves, phase), gain_bits)
+      values[phase] = Int(value.clamp(-max_value, max_value))
+    }
+  }
+
+  values
+}
+
+inline fn total(input: Input, waves: [Wave], phase: Size) -> i128 {
+  var sum = input.constant
+  for cord in input.cords { sum += i128(cord.gain) * waves[cord.source][phase] }
+  sum
+}
+
+// What the cords add at each tick, if their gains are whole.
+inline fn whole_sums(input: Input, waves: [Wave]) -> [Int; turn_ticks] {
+  var sums = [0; turn_ticks]
+  for cord in input.cords {
+    (gain, wave) = (i32(cord.gain >> gain_bits), waves[cord.source])
+    for phase in 0..turn_ticks { sums[phase] += Int(gain) * wave[phase] }
+  }
+
+  sums
+}
+
+// Traces a shape on a plate, at the ticks of a turn whose bits are set.
+pub simd fn trace(shape: Shape<Input>, waves: [Wave], lit_ticks: u32, edit exposed: Plate) {
+  claim never allocates
+
+  match shape {
+    :spot(at) => {
+      (x, y) = (deflections(at.x, waves), deflections(at.y, waves))
+      exposed.dwell(places(phase => x[phase], phase => y[phase]), lit_ticks)
+    }
+    :line(from, to) => {
+      (start, end) = (deflected(from, waves), deflected(to, waves))
+      exposed.sweep(line_places(start, end, 0), line_places(start, end, 1), lit_ticks)
+    }
+    :circle(center, radius) => {
+      (middle, reach) = (deflected(center, waves), deflections(radius, waves))
+      exposed.sweep(circle_places(middle, reach, 0), circle_places(middle, reach, 1), lit_ticks)
+    }
+  }
+}
+
+inline fn deflected(point: Point<Input>, waves: [Wave]) -> Point<Deflections> {
+  Point { x: deflections(point.x, waves), y: deflections(point.y, waves) }
+}
+
+// These two say where the beam is as each tick begins, or with `ahead` at 1, as it ends.
+inline fn line_places(start: Point<Deflections>, end: Point<Deflections>, ahead: Int) -> Places {
+  places(
+    phase => start.x[phase] + (end.x[phase] - start.x[phase]) * (phase + ahead) / turn_ticks,
+    phase => start.y[phase] + (end.y[phase] - start.y[phase]) * (phase + ahead) / turn_ticks,
+  )
+}
+
+inline fn circle_places(center: Point<Deflections>, radius: Deflections, ahead: Int) -> Places {
+  places(
+    phase => center.x[phase] + ((radius[phase] * unit_circle[phase + ahead].x) >> circle_bits),
+    phase => center.y[phase] + ((radius[phase] * unit_circle[phase + ahead].y) >> circle_bits),
+  )
+}
+
+inline fn places(x: fn(Phase) -> Int, y: fn(Phase) -> Int) -> Places {
+  middle = side * pixel / 2
+  var across = [Subpixels(0); turn_ticks], down = [Subpixels(0); turn_ticks]
+  for phase in 0..turn_ticks { across[phase] = Subpixels(middle + to_subpixels(x(phase))) }
+  for phase in 0..turn_ticks { down[phase] = Subpixels(middle - to_subpixels(y(phase))) }
+  Point { x: across, y: down }
+}
+
+inline fn to_subpixels(value: Int) -> Int { value * (glass_radius * pixel) / fixed.rail }

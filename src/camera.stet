@@ -2,7 +2,11 @@
 import ./beam
 import ./fixed { ticks_per_second }
 import ./gif
+import ./painter { Painter }
 import ./phosphor { Glow, Phosphor, brightest, side }
+import ./plate { Plate, span_pixels }
+import ./recorder
+import ./taps
 import ./trial { Trial }
 import ./tube
 
@@ -11,14 +15,34 @@ const frames_per_second = 25
 
 // A picture of the whole run. Earlier strokes are dimmer, which shows which way things went.
 pub fn long_exposure(run: Trial) -> Phosphor {
-  var screen = Phosphor()
-  if run.written.objects.is_empty() { return screen }
-  _ = run.run((settled, tick) => {
-    strength = oldest_glow + (brightest - oldest_glow) * (tick + 1) / (run.last_tick + 1)
-    screen.expose(beam.stroke(settled, tick), Glow(strength))
+  if run.written.objects.is_empty() { return Phosphor() }
+  objects = taps.of_objects(run)
+  var brush = Painter(objects, run.split.all.size), levels = List.filled(side * side, Glow(0))
+  (ticks, range) = (run.last_tick + 1, brightest - oldest_glow)
+  _ = recorder.play(run, objects, none, reel => {
+    var tick = reel.start
+    while tick < reel.end {
+      gained = range * (tick + 1) / ticks
+      brighter_at = min(((gained + 1) * ticks).ceil_div(range) - 1, ticks)
+      end = min(brighter_at, reel.end)
+      brush.paint(reel, tick, end)
+      if end == brighter_at {
+        brush.finish()
+        add_glow(edit brush.exposed, Glow(oldest_glow + gained), edit levels)
+      }
+
+      tick = end
+    }
   })
 
-  screen
+  Phosphor.lit_by(levels)
+}
+
+simd fn add_glow(edit exposed: Plate, strength: Glow, edit levels: [Glow]) {
+  exposed.develop((index, span) => {
+    edit shown = levels[index * span_pixels..(index + 1) * span_pixels]
+    for at in 0..span_pixels { shown[at] = max(shown[at], plate.glow(span[at], strength)) }
+  })
 }
 
 pub fn photo_gif(screen: Phosphor) -> List<u8> {

@@ -1,6 +1,8 @@
 import ./controls { Controls }
 import ./parser
+import ./plain
 import ./projector { Picture }
+import ./samples
 
 fn trial_of(text: Str, last_tick: Size) -> Trial {
   Trial(parser.parse(text), Controls(), last_tick)
@@ -44,4 +46,21 @@ test "a viewer shows each frame of the screen, for a 25th of a second" {
   })
 
   expect wanted.size == 3 and projector.play(file) == wanted
+}
+
+test "a game's photo is the plain one" (seed: u64, extra: u16) {
+  run = samples.game_trial(seed, Int(extra) % 3000)
+  expect long_exposure(run).glow == plain.long_exposure(run).glow
+}
+
+test "so is a photo of odd shapes, and one that takes several reels" {
+  (shape, last_tick) = each(
+    ("spot 3 x + 99, 0.5 x - 20", 9000),
+    ("line -9000, x to 9000, 0 if 0.3 x + 1", 200),
+    ("circle 0, 0 radius {"100000 x + ".repeat(20)} 0", 200),
+    ("circle 0, 0 radius 101\nspot 0, 0 if 1 - 1000 x", 70),
+    ("comparator c = x > 3\nline 0, 0 to 30 c, 50", 1200),
+  )
+  run = trial_of("integrator x = 30 from -1\n{shape}", last_tick)
+  expect long_exposure(run).glow == plain.long_exposure(run).glow
 }

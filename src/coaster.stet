@@ -1,7 +1,9 @@
 // Runs a machine quickly. It takes a whole tick only where something may switch, and coasts along a
 // course in between.
+import ./beam { turn_ticks }
 import ./course { Course }
 import ./machine { Machine }
+import ./mover { Wave }
 import ./output { Output, Volts }
 
 // A plan costs about as much as this many whole ticks.
@@ -41,6 +43,23 @@ pub fn Coaster.go_to(edit self, tick: Size) {
     } else {
       stride = @course.travelled.clamp(first_stride, longest_stride)
       @tick += @course.follow(min(tick - @tick, stride))
+    }
+  }
+}
+
+// Goes to a later tick of the same turn of the beam, and records some parts on the way. Their waves
+// have to hold their present voltages for the rest of the turn.
+pub fn Coaster.watch_to(edit self, tick: Size, parts: [u32], edit waves: [Wave]) {
+  require tick <= @last_tick, parts.size == waves.size
+  claim never allocates
+
+  while @tick < tick {
+    phase = (@tick + 1) % turn_ticks
+    if @course.travelled == @course.length {
+      @step()
+      for at, part in parts { waves[at][phase..].fill(i32(@volts(part))) }
+    } else {
+      @tick += @course.follow_watched(tick - @tick, parts, edit waves, phase)
     }
   }
 }

@@ -1,11 +1,12 @@
 // What a machine will do until something next switches. For most of a game no comparator flips, no
 // relay moves and no part meets its rail, so only a few voltages change. A course leaves out the
 // other parts, and gives each mover a window in which all of that is sure to stay true.
+import ./beam { turn_ticks }
 import ./controls { Knob }
 import ./fixed { Scale }
-import ./groups { Groups }
+import ./groups { Groups, Movers }
 import ./machine { Machine, rounded, threshold }
-import ./mover { Feed, Level, Mover, charge_lift, gain_lift, max_bias, sum_lift }
+import ./mover { Feed, Level, Mover, Wave, charge_lift, gain_lift, max_bias, sum_lift }
 import ./output { Output, Volts }
 import ./wiring { Integrator, Junction, Wiring, charge_bits, gain_bits }
 
@@ -30,6 +31,7 @@ pub type Course {
   sorted: Groups,
   levels: List<Level>,
   next_levels: List<Level>,
+  waves: List<Wave>,
 }
 
 pub fn Course.new(wired: Wiring) -> Course {
@@ -41,6 +43,7 @@ pub fn Course.new(wired: Wiring) -> Course {
     sorted: Groups(wired, room),
     levels: List.filled(room, Level {}),
     next_levels: List.filled(room, Level {}),
+    waves: List.filled(room, [i32(0); turn_ticks]),
   }
 }
 
@@ -254,11 +257,36 @@ fn Course.limit(edit self, settled: Machine, junction: Junction, way: Direction,
 pub fn Course.follow(edit self, ticks: Size) -> Size {
   claim never allocates
 
+  movers = Movers { all: @movers, feeds: @feeds, levels: @levels }
+  @arrive(@sorted.move(movers, edit @next_levels, min(ticks, @length - @travelled)), ticks)
+}
+
+// This does the same within one turn of the beam, and records some parts from `phase` on.
+pub fn Course.follow_watched(
+  edit self,
+  ticks: Size,
+  parts: [u32],
+  edit waves: [Wave],
+  phase: Size,
+) -> Size {
+  claim never allocates
+
+  if parts.all(part => @slots[part] == steady) { return @follow(ticks) }
+  movers = Movers { all: @movers, feeds: @feeds, levels: @levels }
   wanted = min(ticks, @length - @travelled)
-  reached = @sorted.move(@movers, @feeds, @levels, edit @next_levels, wanted)
+  reached = @sorted.move_watched(movers, edit @next_levels, wanted, edit @waves, phase)
+  for at, part in parts {
+    slot = @slots[part]
+    if slot != steady { waves[at][phase..].copy_from(@waves[slot][phase..]) }
+  }
+
+  @arrive(reached, ticks)
+}
+
+inline fn Course.arrive(edit self, reached: Size, wanted: Size) -> Size {
   swap(edit @levels, edit @next_levels)
   @travelled += reached
-  if reached < ticks { @length = @travelled }
+  if reached < wanted { @length = @travelled }
   reached
 }
 

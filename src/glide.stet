@@ -44,7 +44,7 @@ pub simd fn glide(
       continue
     }
 
-    reached = mover.fly(lead, trail, edit body, length)
+    reached = mover.fly(lead, trail, edit body, length, (_, _) => {})
     done += reached
     if reached < length { break }
   }

@@ -34,7 +34,8 @@ test "leaping gives what flying a tick at a time does" (seed: u64) {
     ticks = rng.below(400)
 
     var leaped = copy start, flown = copy start
-    expect glide(lead, trail, drag, edit leaped, ticks) == mover.fly(lead, trail, edit flown, ticks)
+    expect glide(lead, trail, drag, edit leaped, ticks)
+      == mover.fly(lead, trail, edit flown, ticks, (_, _) => {})
     expect leaped == flown
   }
 }
@@ -48,6 +49,6 @@ test "a lead that wobbles at its terminal speed keeps its peak" {
   var leaped = copy start, flown = copy start
   ticks = each(1..=70)
   _ = glide(lead, Mover {}, Drag(gain), edit leaped, ticks)
-  _ = mover.fly(lead, Mover {}, edit flown, ticks)
+  _ = mover.fly(lead, Mover {}, edit flown, ticks, (_, _) => {})
   expect leaped == flown
 }

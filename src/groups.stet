@@ -1,6 +1,8 @@
 // Sorts a course's movers into groups that don't feed one another, and picks a loop for each.
+import ./beam { turn_ticks }
 import ./glide { Drag }
-import ./mover { Body, Feed, Gains, Level, Mover }
+import ./mover { Body, Feed, Gains, Level, Mover, Wave }
+import ./output { Volts }
 import ./wiring { Wiring }
 
 // A body's missing members have this slot, whose mover has no input and stays at zero.
@@ -127,53 +129,108 @@ fn gain_from(source: u32, feeds: [Feed]) -> Int {
   feeds.sum(feed => if feed.source == source { feed.gain } else { 0 })
 }
 
+// A course's movers, with their levels as they set out.
+pub data Movers { all: [Mover], feeds: [Feed], levels: [Level] }
+
+inline fn Movers.body(self, lead: u32, trail: u32, contact: u32) -> Body {
+  Body { lead: @levels[lead], trail: @levels[trail], contact: @levels[contact] }
+}
+
 // Sets `after` to the levels some ticks on from `before`, and returns how many. That's `ticks`,
 // unless a mover would leave its window sooner.
-pub fn Groups.move(
+pub fn Groups.move(self, movers: Movers, edit after: [Level], ticks: Size) -> Size {
+  @move_together(ticks, (group, most) => @hurry(group, movers, edit after, most))
+}
+
+// This does the same, and keeps each tick's voltages in the movers' waves, from `phase` on.
+pub fn Groups.move_watched(
   self,
-  movers: [Mover],
-  feeds: [Feed],
-  before: [Level],
+  movers: Movers,
   edit after: [Level],
   ticks: Size,
+  edit waves: [Wave],
+  phase: Size,
 ) -> Size {
+  require phase + ticks <= turn_ticks
+
+  @move_together(ticks, (group, most) => {
+    @walk(group, movers, edit after, most, (slot, done, volts) => {
+      waves[slot][phase + done] = i32(volts)
+    })
+  })
+}
+
+// If a group stops short, those that have already gone further are moved again.
+inline fn Groups.move_together(self, ticks: Size, move: fn(Group, Size) -> Size) -> Size {
   var reached = ticks, overshot = 0
   for at, group in @groups[..@count] {
-    safe = @move_group(group, movers, feeds, before, edit after, reached)
+    safe = move(group, reached)
     if safe < reached { (reached, overshot) = (safe, at) }
   }
 
-  for group in @groups[..overshot] {
-    _ = @move_group(group, movers, feeds, before, edit after, reached)
-  }
+  for group in @groups[..overshot] { _ = move(group, reached) }
 
   reached
 }
 
-fn Groups.move_group(
+// Moves a group the quickest way, which may skip ticks.
+fn Groups.hurry(self, group: Group, movers: Movers, edit after: [Level], ticks: Size) -> Size {
+  match group {
+    :ramp(slot) => {
+      after[slot] = movers.levels[slot]
+      mover.ramp(movers.all[slot], edit after[slot], ticks)
+    }
+    :glide(lead, trail) => {
+      var body = movers.body(lead, trail, absent)
+      drag = @drags.get(movers.all[lead].gains.lead)
+      reached = glide.glide(movers.all[lead], movers.all[trail], drag, edit body, ticks)
+      (after[lead], after[trail]) = (body.lead, body.trail)
+      reached
+    }
+    :swing(_, _, _) | :tangle(_, _, _) => @walk(group, movers, edit after, ticks, (_, _, _) => {})
+  }
+}
+
+// Moves a group through every tick, and shows `watch` each member's voltage at each.
+fn Groups.walk(
   self,
   group: Group,
-  movers: [Mover],
-  feeds: [Feed],
-  before: [Level],
+  movers: Movers,
   edit after: [Level],
   ticks: Size,
+  watch: fn(u32, Size, Volts),
 ) -> Size {
   match group {
     :ramp(slot) => {
-      after[slot] = before[slot]
-      mover.ramp(movers[slot], edit after[slot], ticks)
+      after[slot] = movers.levels[slot]
+      reached = mover.ramp(movers.all[slot], edit after[slot], ticks)
+      var charge = movers.levels[slot].charge
+      for done in 0..reached {
+        charge += movers.all[slot].bias
+        watch(slot, done, mover.volts_of(charge))
+      }
+
+      reached
     }
     :glide(lead, trail) => {
-      var body = Body { lead: before[lead], trail: before[trail], contact: Level {} }
-      drag = @drags.get(movers[lead].gains.lead)
-      reached = glide.glide(movers[lead], movers[trail], drag, edit body, ticks)
+      var body = movers.body(lead, trail, absent)
+      reached = mover.fly(movers.all[lead], movers.all[trail], edit body, ticks, (done, now) => {
+        watch(lead, done, now.lead.volts)
+        watch(trail, done, now.trail.volts)
+      })
+
       (after[lead], after[trail]) = (body.lead, body.trail)
       reached
     }
     :swing(lead, trail, contact) => {
-      var body = Body { lead: before[lead], trail: before[trail], contact: before[contact] }
-      reached = mover.swing(movers[lead], movers[trail], movers[contact], edit body, ticks)
+      var body = movers.body(lead, trail, contact)
+      all = movers.all
+      reached = mover.swing(all[lead], all[trail], all[contact], edit body, ticks, (done, now) => {
+        watch(lead, done, now.lead.volts)
+        watch(trail, done, now.trail.volts)
+        watch(contact, done, now.contact.volts)
+      })
+
       (after[lead], after[trail], after[contact]) = (body.lead, body.trail, body.contact)
       reached
     }
@@ -181,8 +238,19 @@ fn Groups.move_group(
       (charged, instant) = (@members[start..first_instant], @members[first_instant..end])
       var reached = ticks
       loop {
-        for slot in @members[start..end] { after[slot] = before[slot] }
-        safe = mover.tangle(charged, instant, movers, feeds, edit after, reached)
+        for slot in @members[start..end] { after[slot] = movers.levels[slot] }
+        safe = mover.tangle(
+          charged,
+          instant,
+          movers.all,
+          movers.feeds,
+          edit after,
+          reached,
+          (done, now) => {
+            for slot in @members[start..end] { watch(slot, done, now[slot].volts) }
+          },
+        )
+
         if safe == reached { return reached }
         reached = safe
       }

@@ -149,7 +149,7 @@ fn save_results(options: Options, run: Trial, screen: Phosphor) {
     edit out = draft else return
     writer = Trace(run, options.interval)
     out.add(trace.heading(run))
-    _ = recorder.play(run, options.interval, reel => {
+    _ = recorder.play(run, [], options.interval, reel => {
       for piece in writer.rows(reel) { out.add(piece) }
     })
   })

@@ -4,6 +4,7 @@
 //
 // A sum here has 64 bits of fraction, and half a step added. So its upper word is the voltage,
 // already rounded, and no loop has to shift an i128.
+import ./beam { turn_ticks }
 import ./output { Swing, Volts }
 import ./wiring { Junction, charge_bits, gain_bits }
 
@@ -22,6 +23,9 @@ pub type Bias = i128 where -max_bias <= it <= max_bias
 
 // A mover's state once a tick has settled.
 pub data Level { charge: i128 = 0, volts: Volts = 0, peak: Swing = 0 }
+
+// A part's voltage at each tick of one of the beam's turns. Within the real rails, it fits an i32.
+pub type Wave = [i32; turn_ticks]
 
 // A cord from a mover, by its slot.
 pub data Feed { gain: Int = 0, source: u32 = 0 }
@@ -77,8 +81,15 @@ pub fn ramp(mover: Mover, edit level: Level, ticks: Size) -> Size {
   reached
 }
 
-// Moves a body that's in free flight, a tick at a time.
-pub fn fly(lead: Mover, trail: Mover, edit body: Body, ticks: Size) -> Size {
+// Moves a body that's in free flight, a tick at a time. These loops show `watch` each tick that
+// they take, counting from 0.
+pub inline fn fly(
+  lead: Mover,
+  trail: Mover,
+  edit body: Body,
+  ticks: Size,
+  watch: fn(Size, Body),
+) -> Size {
   var now = body, done: Size = 0
   while done < ticks {
     lead_charge = now.lead.charge + lead.bias + charging(lead.gains.lead, now.lead.volts)
@@ -87,6 +98,7 @@ pub fn fly(lead: Mover, trail: Mover, edit body: Body, ticks: Size) -> Size {
     if not lead.allows(lead_volts) or not trail.allows(trail_volts) { break }
     now.lead = now.lead.moved(lead_charge, lead_volts)
     now.trail = now.trail.moved(trail_charge, trail_volts)
+    watch(done, now)
     done += 1
   }
 
@@ -95,7 +107,14 @@ pub fn fly(lead: Mover, trail: Mover, edit body: Body, ticks: Size) -> Size {
 }
 
 // Moves any body a tick at a time, with its levels in registers.
-pub fn swing(lead: Mover, trail: Mover, contact: Mover, edit body: Body, ticks: Size) -> Size {
+pub inline fn swing(
+  lead: Mover,
+  trail: Mover,
+  contact: Mover,
+  edit body: Body,
+  ticks: Size,
+  watch: fn(Size, Body),
+) -> Size {
   var now = body, done: Size = 0
   while done < ticks {
     (lead_charge, trail_charge) = (lead.charged(now.lead, now), trail.charged(now.trail, now))
@@ -113,6 +132,7 @@ pub fn swing(lead: Mover, trail: Mover, contact: Mover, edit body: Body, ticks: 
       contact: now.contact.moved(0, contact_volts),
     }
 
+    watch(done, now)
     done += 1
   }
 
@@ -131,13 +151,14 @@ inline fn Mover.charged(self, level: Level, body: Body) -> i128 {
 // Moves any group of movers. Those in `charged` integrate their inputs, and those in `instant`
 // follow theirs at once, in that order. Unlike the other loops, this one spoils the levels if it
 // stops early.
-pub fn tangle(
+pub inline fn tangle(
   charged: [u32],
   instant: [u32],
   movers: [Mover],
   feeds: [Feed],
   edit levels: [Level],
   ticks: Size,
+  watch: fn(Size, [Level]),
 ) -> Size {
   require levels.size == movers.size
 
@@ -167,6 +188,8 @@ pub fn tangle(
       if not movers[slot].allows(volts) { return done }
       levels[slot].settle(volts)
     }
+
+    watch(done, levels)
   }
 
   ticks

@@ -1,6 +1,8 @@
 // The plain way to make each result, from a whole machine that takes every tick. The tests compare
 // the tool's results with these, byte for byte.
+import ./beam
 import ./fixed
+import ./phosphor { Glow, Phosphor }
 import ./trial { Trial }
 
 pub fn trace_csv(run: Trial, interval: Size) -> Text {
@@ -17,4 +19,13 @@ pub fn trace_csv(run: Trial, interval: Size) -> Text {
   })
 
   text
+}
+
+pub fn long_exposure(run: Trial) -> Phosphor {
+  var screen = Phosphor()
+  _ = run.run((settled, tick) => {
+    screen.expose(beam.stroke(settled, tick), Glow(44 + 83 * (tick + 1) / (run.last_tick + 1)))
+  })
+
+  screen
 }

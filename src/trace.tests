@@ -6,7 +6,7 @@ import ./samples
 fn traced(run: Trial, interval: Size) -> List<u8> {
   var file = heading(run).into_bytes()
   writer = Trace(run, interval)
-  _ = recorder.play(run, interval, reel => {
+  _ = recorder.play(run, [], interval, reel => {
     for piece in writer.rows(reel) { file.extend(piece) }
   })
 
