@@ -1,6 +1,9 @@
+// These say what the plain beam does. camera.tests and film.tests compare the tool's pictures with
+// its.
 import ./controls { Controls }
 import ./fixed { one }
 import ./parser
+import ./plain_screen { Stroke, stroke }
 import ./trial { Trial }
 
 fn strokes(text: Str, count: Size) -> List<Stroke> {

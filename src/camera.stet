@@ -1,6 +1,4 @@
-// Takes pictures of the screen during a trial run.
-import ./beam
-import ./fixed { ticks_per_second }
+// Takes a photo of the screen during a trial run.
 import ./gif
 import ./painter { Painter }
 import ./phosphor { Glow, Phosphor, brightest, side }
@@ -11,7 +9,6 @@ import ./trial { Trial }
 import ./tube
 
 const oldest_glow = 44
-const frames_per_second = 25
 
 // A picture of the whole run. Earlier strokes are dimmer, which shows which way things went.
 pub fn long_exposure(run: Trial) -> Phosphor {
@@ -46,35 +43,6 @@ simd fn add_glow(edit exposed: Plate, strength: Glow, edit levels: [Glow]) {
 }
 
 pub fn photo_gif(screen: Phosphor) -> List<u8> {
-  picture = gif.frame(side, tube.lit(tube.unlit(), screen), 0)
+  picture = gif.frame(side, gif.every_pixel(tube.lit(screen)), 0)
   concat([gif.header(side, tube.palette), picture, gif.trailer])
-}
-
-// Shows the screen as each frame of a film ends. The phosphor fades between frames, so whatever
-// moves has a trail.
-fn each_frame<E>(run: Trial, show: fn(Phosphor) fails E) {
-  var screen = Phosphor()
-  _ = run.run((settled, tick) => {
-    screen.expose(beam.stroke(settled, tick), brightest)
-    if frame_at(tick + 1) == frame_at(tick) and tick != run.last_tick { return }
-    show(screen)
-    screen.fade()
-  })
-}
-
-fn frame_at(tick: Int) -> Int { tick * frames_per_second / ticks_per_second }
-
-// Writes an animation that plays at the run's real speed. A frame holds only what has changed.
-pub fn film_gif<E>(run: Trial, add: fn([u8]) fails E) {
-  add(gif.header(side, tube.palette))
-  add(gif.repeat_forever())
-  backdrop = tube.unlit()
-  var shown = List.filled(side * side, gif.transparent)
-  each_frame(run, screen => {
-    picture = tube.lit(backdrop, screen)
-    add(gif.frame(side, gif.changes(shown, picture), 100 / frames_per_second))
-    shown = picture
-  })
-
-  add(gif.trailer)
 }

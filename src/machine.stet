@@ -36,12 +36,6 @@ pub fn Machine.run<E>(edit self, last_tick: Size, watch: fn(Machine, Size) fails
   }
 }
 
-// The value at a junction that deflects the beam. Deflection stops far beyond the screen's edge.
-pub fn Machine.deflection(self, junction: Junction) -> Int {
-  value = rounded(total(junction, @wiring.cords, @outputs), gain_bits)
-  Int(max(-fixed.max_value, min(value, fixed.max_value)))
-}
-
 pub fn Machine.is_gate_on(self, gate: Junction) -> Bool { is_on(gate, @wiring.cords, @outputs) }
 
 pub fn Machine.total(self, junction: Junction) -> i128 { total(junction, @wiring.cords, @outputs) }

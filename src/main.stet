@@ -8,6 +8,7 @@ import ./camera
 import ./controls { Controls }
 import ./findings
 import ./fixed { ticks_per_second }
+import ./footage
 import ./lines { Mistake }
 import ./order
 import ./parser
@@ -15,7 +16,6 @@ import ./patch { Patch }
 import ./phosphor { Phosphor }
 import ./recorder
 import ./report
-import ./trace { Trace }
 import ./trial { Trial }
 
 // Runs games on a simulated analog computer.
@@ -79,22 +79,13 @@ fn read_trial(options: Options) -> Trial {
 }
 
 // A result is never saved over a file that this run has already read or written.
-fn refuse_if_used(used: [cli.File], file: cli.File) {
+fn claim_file(edit used: List<cli.File>, file: cli.File) {
   for other in used {
     if io.is_same_file(file.path(), other.path()) {
       fail Refusal { message: "{file.text()}: this run already uses that file" }
     }
   }
-}
 
-fn save(
-  edit used: List<cli.File>,
-  wanted: cli.File?,
-  fill: fn(fn([u8]) fails io.Error) fails io.Error,
-) {
-  file = wanted else return
-  refuse_if_used(used, file)
-  io.save_with(file.path(), add => fill(add))
   used.push(file)
 }
 
@@ -138,20 +129,35 @@ fn run_trial(options: Options) -> u8 {
   if found.is_overloaded { overloaded_code } else { 0 }
 }
 
-// A long result gets a run of its own, so that it can go to its file a piece at a time.
+// The results are saved in this order, and none is saved after one that fails.
 fn save_results(options: Options, run: Trial, screen: Phosphor) {
   var used: List<cli.File> = [options.patch]
   if options.controls is some(file) { used.push(file) }
-  save(edit used, options.photo, add => add(camera.photo_gif(screen)))
-  save(edit used, options.film, add => camera.film_gif(run, add))
-  with_draft(options.trace, (edit draft) => {
-    if options.trace is some(file) { refuse_if_used(used, file) }
-    edit out = draft else return
-    writer = Trace(run, options.interval)
-    out.add(trace.heading(run))
-    _ = recorder.play(run, [], options.interval, reel => {
-      for piece in writer.rows(reel) { out.add(piece) }
+  if options.photo is some(file) {
+    claim_file(edit used, file)
+    io.save_with(file.path(), add => add(camera.photo_gif(screen)))
+  }
+
+  if options.film is some(file) { claim_file(edit used, file) }
+  with_draft(options.trace, (edit trace_draft) => {
+    with_draft(options.film, (edit film_draft) => {
+      write_footage(run, options.interval, edit film_draft, edit trace_draft)
     })
+
+    if options.trace is some(file) { claim_file(edit used, file) }
+  })
+}
+
+fn write_footage(run: Trial, interval: Interval, edit film: Writer?, edit trace: Writer?) {
+  if film is none and trace is none { return }
+  rows: recorder.Interval? = if trace is none { none } else { interval }
+  footage.make(run, film is not none, rows, (track, bytes) => match track {
+    :film => if edit film is some(out) { out.add(bytes) }
+
+    // A writer that has failed can't be saved, so this is reported after the film is safe.
+    :trace => if edit trace is some(out) {
+      out.add(bytes) catch _ {}
+    }
   })
 }
 

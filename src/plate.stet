@@ -27,7 +27,7 @@ pub inline fn set_span(edit picture: [u8], index: SpanIndex, span: Span) {
 pub type Spans = [u16; side]
 
 // A pixel holds one less than its share of the beam, out of 256. A share of 1 gives no glow anyway.
-pub type Plate { pixels: Picture, pub readonly touched: Spans }
+pub type Plate { pixels: Picture, touched: Spans }
 pub type Picture = List<u8> where it.size == side * side
 
 pub fn Plate.new() -> Plate {
@@ -160,7 +160,7 @@ inline fn steps_in_picture(start: Int, distance: Int, steps: Int) -> (Int, Int) 
 }
 
 // Visits the members of a set of spans, from the top left.
-pub inline fn each_span(spans: Spans, visit: fn(SpanIndex)) {
+inline fn each_span(spans: Spans, visit: fn(SpanIndex)) {
   for top in 0..side by 32 {
     var rows = u64(masks.bitmask_x32(row => spans[top + row] != 0))
     while rows != 0 {
@@ -173,6 +173,11 @@ pub inline fn each_span(spans: Spans, visit: fn(SpanIndex)) {
       }
     }
   }
+}
+
+// Has some more spans developed next time, whether or not the beam touches them.
+pub inline fn Plate.touch(edit self, spans: Spans) {
+  for row in 0..side { @touched[row] |= spans[row] }
 }
 
 // Shows `visit` each span that the beam has touched, and leaves the plate blank.

@@ -29,9 +29,7 @@ fn gray(level: Int) -> Color {
 }
 
 // The picture when nothing is glowing.
-pub fn unlit() -> List<u8> {
-  List.filled_by(side * side, at => u8(unlit_pixel(at % side, at / side)))
-}
+pub const unlit: List<u8> = List.filled_by(side * side, at => u8(unlit_pixel(at % side, at / side)))
 
 fn unlit_pixel(column: Int, row: Int) -> Int {
   (across, down) = (column - side / 2, row - side / 2)
@@ -47,8 +45,6 @@ fn unlit_pixel(column: Int, row: Int) -> Int {
   first_gray + 9
 }
 
-pub fn lit(backdrop: [u8], screen: Phosphor) -> List<u8> {
-  require backdrop.size == screen.glow.size
-
-  List.filled_by(backdrop.size, at => max(backdrop[at], screen.glow[at]))
+pub fn lit(screen: Phosphor) -> List<u8> {
+  List.filled_by(unlit.size, at => max(unlit[at], screen.glow[at]))
 }

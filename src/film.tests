@@ -1,0 +1,63 @@
+import ./controls { Controls }
+import ./footage
+import ./parser
+import ./plain
+import ./projector
+import ./samples
+
+fn trial_of(text: Str, last_tick: Size) -> Trial {
+  Trial(parser.parse(text), Controls(), last_tick)
+}
+
+fn filmed(run: Trial) -> List<u8> {
+  var file = List<u8>()
+  footage.make(run, true, none, (_, bytes) => file.extend(bytes))
+  file
+}
+
+// This spot goes 20 to the right in each frame, which is 44 pixels.
+const glide = "integrator x = 500 from -50\nspot x, 5"
+const glide_row = 229 * side
+
+fn frame_count(last_tick: Size) -> Int { projector.play(filmed(trial_of("", last_tick))).size }
+
+test frame_count {
+  0    => 1
+  327  => 1
+  328  => 2
+  8191 => 25
+}
+
+test "in a film, what moves leaves a fading trail" {
+  pictures = projector.play(filmed(trial_of(glide, 1300)))
+  expect pictures.map(picture => picture.pixels[glide_row + 197]) == [0, 127, 95, 71]
+}
+
+test "the glow fades to nothing" {
+  flash = "integrator t = 1\ncomparator early = t < 0.01\nspot 5, 5 if early"
+  pictures = projector.play(filmed(trial_of(flash, 5500)))
+  expect pictures[1].pixels[229 * side + 251] == 95 and pictures[16].pixels == tube.unlit
+}
+
+test "a viewer shows each frame of the screen, for a 25th of a second" {
+  run = trial_of(glide, 700)
+  var wanted = List<projector.Picture>()
+  plain.each_frame(run, pixels => wanted.push(projector.Picture { pixels, centiseconds: 4 }))
+  expect wanted.size == 3 and projector.play(filmed(run)) == wanted
+}
+
+test "a game's film is the plain one" (seed: u64, extra: u16) {
+  run = samples.game_trial(seed, Int(extra) % 2500)
+  expect filmed(run) == plain.film_gif(run)
+}
+
+test "a film and a trace that are made together, over several reels, are the plain ones" {
+  run = samples.game_trial(each(1, 2), 9000)
+  var pictures = List<u8>(), rows = List<u8>()
+  footage.make(run, true, 3, (track, bytes) => match track {
+    :film => pictures.extend(bytes)
+    :trace => rows.extend(bytes)
+  })
+
+  expect pictures == plain.film_gif(run) and rows == plain.trace_csv(run, 3).bytes
+}
