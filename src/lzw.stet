@@ -16,19 +16,28 @@ const first_single = code_limit - clear_code
 
 inline fn single(pixel: u8) -> Word { first_single + Int(pixel) }
 
-const slot_count = 1 << 14
+// A word and its next pixel are looked up at the word's position in that pixel's row of slots. The
+// rows overlap, and a search goes on past the slots that are taken.
+const row_starts = 8192
+const slot_count = row_starts + code_limit
 
-// The hash of a word and its next pixel is the word, mixed with one of these.
-const scatter: List<u16> = List.filled_by(256, pixel => u16((pixel * 10_125) % slot_count))
+// A row's words come in clusters, so the next slot is likely to be taken.
+const probe_stride = 5557
+
+inline fn row_start(pixel: u8) -> Size { Int(pixel) * 5063 % row_starts }
+
+// The words that one word makes with more and more transparent pixels.
+data Tail { length: u16 = 0, last: u16 = 0 }
 
 type Dictionary {
   // The words that end in a color. A slot has that color, the word before it and then the word
   // itself, in 8, 12 and 12 bits. It's zero if it's empty.
   slots: [u32; slot_count] = [u32(0); slot_count],
 
-  // The word that each word makes with one more transparent pixel, or zero. Words that are wholly
-  // transparent are in `runs` instead, by their length.
-  cleared: [u16; code_limit] = [u16(0); code_limit],
+  // The tail of each word that ends in a color, and the next word after each in its tail. Words
+  // that are wholly transparent are in `runs` instead, by their length.
+  tails: [Tail; code_limit] = [Tail {}; code_limit],
+  longer: [u16; code_limit] = [u16(0); code_limit],
   runs: [u16; code_limit] = [u16(0); code_limit],
   longest_run: Word = 1,
 
@@ -77,9 +86,11 @@ pub simd fn compress(count: Size, changes: [Change]) -> List<u8> {
 // Whether the dictionary has the longer word is anyone's guess, so this doesn't branch on it.
 inline fn Dictionary.read_color(edit self, edit at: Cursor, pixel: u8, edit out: Packer) {
   key = (u32(pixel) << 24) | (u32(at.word) << 12)
-  var slot = (at.word ^ Int(scatter[pixel])) % slot_count, held = @slots[slot]
-  while (held != 0) & (held ^ key >= code_limit) {
-    slot = (slot + 1) % slot_count
+  var slot = row_start(pixel) + at.word, held = @slots[slot]
+
+  // Go on until the slot is empty or has this key.
+  while min(held, held ^ key) >= code_limit {
+    slot = (slot + probe_stride) % slot_count
     held = @slots[slot]
   }
 
@@ -93,14 +104,17 @@ inline fn Dictionary.read_color(edit self, edit at: Cursor, pixel: u8, edit out:
 inline fn Dictionary.read_transparent(edit self, edit at: Cursor, count: Int, edit out: Packer) {
   var left = count
   if at.word != single(transparent) {
-    while @cleared[at.word] != 0 {
-      at.word = @cleared[at.word]
-      left -= 1
-      if left == 0 { return }
+    edit tail = @tails[at.word]
+    if left <= tail.length {
+      for _ in 0..left { at.word = @longer[at.word] }
+      return
     }
 
-    @cleared[at.word] = u16(at.free)
-    @sent[at.free] = u16(at.word)
+    last = if tail.length == 0 { u16(at.word) } else { tail.last }
+    left -= tail.length
+    tail = Tail { length: tail.length + 1, last: u16(at.free) }
+    @longer[last] = u16(at.free)
+    @sent[at.free] = last
     at.free += 1
     @clear_if_full(edit at, edit out)
   } else {
@@ -136,7 +150,7 @@ fn Dictionary.clear(edit self, edit out: Packer) {
   @sent[first_single] = 0  // which is the clear code
   out.pack(@sent[..=first_single])
   @slots.fill(0)
-  @cleared.fill(0)
+  @tails.fill(Tail {})
   @longest_run = 1
 }
 
