@@ -1,7 +1,7 @@
 // Follows the beam through the reels of a run, and exposes a plate to it.
 import ./beam { switch_at, turn_ticks }
 import ./mover { Wave }
-import ./plate { Plate }
+import ./plate { Plate, Print }
 import ./recorder { Reel }
 import ./taps { Tapped }
 
@@ -11,7 +11,12 @@ data Pose {
   volts: List<i32>,  // at each of the shape's taps
   owed: u32 = 0,     // the ticks of a turn that are still to be drawn
   is_listed: Bool = false,
+  print: Box<Print>? = none,  // of a whole turn, if the shape can never change
 }
+
+// Prints take memory, so any more fixed lines and circles are just drawn.
+const most_prints = 32
+const whole_turn = u32.max_value()
 
 pub type Painter {
   objects: List<Tapped>,
@@ -26,11 +31,21 @@ pub type Painter {
 
 pub fn Painter.new(objects: [Tapped], island_count: Size) -> Painter {
   most_taps = objects.map(object => object.taps.size).max() else 0
+  var poses = objects.map(object => Pose { volts: List.filled(object.shape_taps, i32(0)) })
+  var exposed = Plate(), print_count = 0
+  for at, tapped in objects {
+    if tapped.shape_taps > 0 or tapped.object.shape is :spot(_) { continue }
+    beam.trace(tapped.object.shape, [], whole_turn, edit exposed)
+    poses[at].print = Box.of(exposed.print())
+    print_count += 1
+    if print_count == most_prints { break }
+  }
+
   Painter {
     objects,
-    poses: objects.map(object => Pose { volts: List.filled(object.shape_taps, i32(0)) }),
+    poses,
     owing: List.filled(objects.size, u32(0)),
-    exposed: Plate(),
+    exposed,
     waves: List.filled(most_taps, [i32(0); turn_ticks]),
     pose_waves: List.filled(most_taps, [i32(0); turn_ticks]),
     cursors: List.filled(island_count, Size(0)),
@@ -92,8 +107,13 @@ inline fn is_flat(wave: Wave) -> Bool {
 fn Painter.pay(edit self, object: Size) {
   edit pose = @poses[object]
   if pose.owed == 0 { return }
-  for at, volts in pose.volts { @pose_waves[at] = [volts; turn_ticks] }
-  beam.trace(@objects[object].object.shape, @pose_waves, pose.owed, edit @exposed)
+  if pose.owed == whole_turn and pose.print is some(print) {
+    @exposed.reprint(print)
+  } else {
+    for at, volts in pose.volts { @pose_waves[at] = [volts; turn_ticks] }
+    beam.trace(@objects[object].object.shape, @pose_waves, pose.owed, edit @exposed)
+  }
+
   pose.owed = 0
 }
 

@@ -188,3 +188,29 @@ pub inline fn Plate.develop(edit self, visit: fn(SpanIndex, Span)) {
     set_span(edit @pixels, index, [u8(0); span_pixels])
   })
 }
+
+// All that was on a plate, kept so that it can be put back without drawing it again.
+pub type Print { spans: List<Span> = [], indexes: List<u16> = [], touched: Spans }
+
+// Leaves the plate blank.
+pub fn Plate.print(edit self) -> Print {
+  var made = Print { touched: [u16(0); side] }
+  @develop((index, span) => {
+    if span.all(held => held == 0) { return }
+    made.spans.push(span)
+    made.indexes.push(u16(index))
+    made.touched[index / row_spans] |= u16(1) << (index % row_spans)
+  })
+
+  made
+}
+
+pub simd fn Plate.reprint(edit self, made: Print) {
+  for at, index in made.indexes {
+    var span = span_at(@pixels, index)
+    for column in 0..span_pixels { span[column] = max(span[column], made.spans[at][column]) }
+    set_span(edit @pixels, index, span)
+  }
+
+  @touch(made.touched)
+}
