@@ -1,5 +1,6 @@
 // Takes a photo of the screen during a trial run.
 import ./gif
+import ./output { Output }
 import ./painter { Painter }
 import ./phosphor { Glow, Phosphor, brightest, side }
 import ./plate { Plate, span_pixels }
@@ -10,13 +11,19 @@ import ./tube
 
 const oldest_glow = 44
 
-// A picture of the whole run. Earlier strokes are dimmer, which shows which way things went.
-pub fn long_exposure(run: Trial) -> Phosphor {
-  if run.written.objects.is_empty() { return Phosphor() }
+// A picture of a whole run, and each part's output as that run ended.
+pub data Exposure { screen: Phosphor, outputs: List<Output> }
+
+// Earlier strokes are dimmer, which shows which way things went.
+pub fn long_exposure(run: Trial) -> Exposure {
+  if run.written.objects.is_empty() {
+    return Exposure { screen: Phosphor(), outputs: run.final_outputs() }
+  }
+
   objects = taps.of_objects(run)
   var brush = Painter(objects, run.split.all.size), levels = List.filled(side * side, Glow(0))
   (ticks, range) = (run.last_tick + 1, brightest - oldest_glow)
-  _ = recorder.play(run, objects, none, reel => {
+  outputs = recorder.play(run, objects, none, reel => {
     var tick = reel.start
     while tick < reel.end {
       gained = range * (tick + 1) / ticks
@@ -32,7 +39,7 @@ pub fn long_exposure(run: Trial) -> Phosphor {
     }
   })
 
-  Phosphor.lit_by(levels)
+  Exposure { screen: Phosphor.lit_by(levels), outputs }
 }
 
 simd fn add_glow(edit exposed: Plate, strength: Glow, edit levels: [Glow]) {

@@ -14,20 +14,21 @@ const glide = "integrator x = 500 from -50\nspot x, 5"
 const glide_row = 229 * side
 
 test "a photo is dimmer where the beam was earlier" {
-  [photo] = projector.play(photo_gif(long_exposure(trial_of(glide, 1638)))) else panic("one frame")
+  [photo] =
+    projector.play(photo_gif(long_exposure(trial_of(glide, 1638)).screen)) else panic("one frame")
   (early, late) = (photo.pixels[glide_row + 131], photo.pixels[glide_row + 349])
   expect 40 <= early <= 50 and 120 <= late <= 127
 }
 
 test "a game's photo is the plain one" (seed: u64, extra: u16) {
   run = samples.game_trial(seed, Int(extra) % 3000)
-  expect long_exposure(run).glow == plain.long_exposure(run).glow
+  expect long_exposure(run).screen.glow == plain.long_exposure(run).glow
 }
 
 test "its file is the plain one too" {
   run = trial_of(glide, 100)
   frame = plain_gif.frame(480, plain.picture(plain.long_exposure(run)), 0)
-  expect photo_gif(long_exposure(run)) == concat([gif.header(480, tube.palette), frame, ";"])
+  expect photo_gif(long_exposure(run).screen) == concat([gif.header(480, tube.palette), frame, ";"])
 }
 
 test "so is a photo of odd shapes, and one that takes several reels" {
@@ -39,5 +40,5 @@ test "so is a photo of odd shapes, and one that takes several reels" {
     ("comparator c = x > 3\nline 0, 0 to 30 c, 50", 1200),
   )
   run = trial_of("integrator x = 30 from -1\n{shape}", last_tick)
-  expect long_exposure(run).glow == plain.long_exposure(run).glow
+  expect long_exposure(run).screen.glow == plain.long_exposure(run).glow
 }

@@ -33,7 +33,7 @@ test "the hole needs scaling, and then only the second ball drops in" {
   expect as_written.overloads().map(overload => as_written.written.parts[overload.part].name)
     == ["gravity", "vy"]
 
-  cured = scaling.suggest(as_written)
+  cured = scaling.cure(as_written, scaling.first_guess(as_written))
   expect flips(cured, "serve") == [41, 43, 85, 87]
   expect flips(cured, "sunk") == [79, 85]
 }

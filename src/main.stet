@@ -119,13 +119,12 @@ fn check(file: cli.File) -> u8 {
 
 fn run_trial(options: Options) -> u8 {
   found = findings.investigate(read_trial(options), options.auto_scale)
-  screen = camera.long_exposure(found.shown)
   io.with_stdout(add => {
-    if not found.shown.written.objects.is_empty() { add("{braille.draw(screen)}\n") }
+    if not found.shown.written.objects.is_empty() { add("{braille.draw(found.screen)}\n") }
     add(found.text)
   })
 
-  save_results(options, found.shown, screen)
+  save_results(options, found.shown, found.screen)
   if found.is_overloaded { overloaded_code } else { 0 }
 }
 

@@ -174,3 +174,26 @@ test "a film is saved, but not over the photo" with scenarios {
     expect result.exit_code == 2 and result.stderr.contains("already uses that file")
   })
 }
+
+test "a part that only rounding overloads is cured too" with scenarios {
+  // Unscaled, s is exactly 100, so nothing seems to need a new scale.
+  with_tool(() => {
+    write_file("edge", "knob k = 300.000001\nscale k 1/4\nsummer s = 400.000001 - k\nspot 0.5 s, 0")
+    expect run_command("run edge --for 0s").stdout.ends_with("--auto-scale:\n  scale s 1/2\n")
+    scaled = run_command("run edge --for 0s --auto-scale")
+    expect scaled.exit_code == 0 and scaled.stdout.contains("summer  100.00    1/2  50.00 V\n")
+  })
+}
+
+test "a film is saved even if the trace can't be, but not the other way around" with scenarios {
+  with_tool(() => {
+    expect run_command(
+      "run fall --for 0s --film a.gif --trace {each("fall", "a.gif", "no/a.csv")}"
+    ).exit_code == 2
+    expect read_file_bytes("a.gif") is some(film) and projector.play(film).size == 1
+    expect read_file("fall") == fall
+
+    expect run_command("run fall --for 0s --film no/b.gif --trace b.csv").exit_code == 2
+    expect read_file("b.csv") is none
+  })
+}

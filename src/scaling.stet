@@ -10,28 +10,42 @@ const comfortable_peak = 90 * fixed.one
 // These parts outgrow even the smallest scale.
 pub data Runaway { overloads: List<Overload> }
 
-// Returns the same trial, with scales under which it has no overload.
-pub fn suggest(run: Trial) -> Trial {
-  claim if succeeds { result.overloads().is_empty() }
+// Some scales to try. An island whose scales are still those in `cleared` has been run with them,
+// and had no overload.
+pub type Guess { pub readonly scales: List<Scale>, cleared: List<Scale> }
 
-  // Once one voltage is cut short, the rest of the run is some other game. So the peaks are
-  // measured with the rails lifted, and unscaled, where volts are the game's units.
+// Once one voltage is cut short, the rest of the run is some other game. So the peaks are measured
+// with the rails lifted, and unscaled, where volts are the game's units.
+pub fn first_guess(run: Trial) -> Guess {
   parts = run.written.parts
-  lifted = run.with_scales(List.filled(parts.size, Scale(0))).final_outputs(fixed.max_value)
+  unscaled = List.filled(parts.size, Scale(0))
+  lifted = run.with_scales(unscaled).final_outputs(fixed.max_value)
   too_large = trial.overloads(lifted)
   if not too_large.is_empty() { fail Runaway { overloads: too_large } }
 
-  var scales = List.filled_by(parts.size, at => scale_for(lifted[at].peak, parts[at].scale))
+  scales = List.filled_by(parts.size, at => scale_for(lifted[at].peak, parts[at].scale))
+  Guess { scales, cleared: unscaled }
+}
 
-  // A scaled part rounds differently, which can tip another over its rail. So try the answer.
+// A scaled part rounds differently, which can tip another over its rail. This returns the next
+// guess, after a run with this one has had some overloads.
+pub fn Guess.corrected(take self, remaining: [Overload]) -> Guess {
+  stuck = remaining.filter(overload => @scales[overload.part] == max_scale)
+  if not stuck.is_empty() { fail Runaway { overloads: stuck } }
+  var scales = @scales
+  for overload in remaining { scales[overload.part] += 1 }
+
+  Guess { scales, cleared: @scales }
+}
+
+// Returns the same trial, with scales under which it has no overload.
+pub fn cure(run: Trial, take first: Guess) -> Trial {
+  var guess = first
   loop {
-    candidate = run.with_scales(scales)
-    remaining = candidate.overloads()
+    candidate = run.with_scales(guess.scales)
+    remaining = candidate.overloads_of_changed(part => guess.scales[part] != guess.cleared[part])
     if remaining.is_empty() { return candidate }
-
-    stuck = remaining.filter(overload => scales[overload.part] == max_scale)
-    if not stuck.is_empty() { fail Runaway { overloads: stuck } }
-    for overload in remaining { scales[overload.part] += 1 }
+    guess = guess.corrected(remaining)
   }
 }
 

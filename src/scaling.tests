@@ -17,6 +17,8 @@ fn trial_of(text: Str, last_tick: Size) -> Trial {
   Trial(parser.parse(text), Controls(), last_tick)
 }
 
+fn suggest(run: Trial) -> Trial { cure(run, first_guess(run)) }
+
 fn suggested_divisors(text: Str, last_tick: Size) -> List<Int> {
   suggest(trial_of(text, last_tick)).written.parts.map(part => 1 << part.scale)
 }

@@ -50,11 +50,13 @@ pub fn Trial.start(self, island: Island, rail: Swing = fixed.rail) -> Coaster {
 }
 
 pub fn Trial.final_outputs(self, rail: Swing = fixed.rail) -> List<Output> {
-  @gather(parallel.map(@split.all, island => {
-    var running = @start(island, rail)
-    running.go_to(@last_tick)
-    running.outputs()
-  }))
+  @gather(parallel.map(@split.all, island => @island_outputs(island, rail)))
+}
+
+fn Trial.island_outputs(self, island: Island, rail: Swing) -> List<Output> {
+  var running = @start(island, rail)
+  running.go_to(@last_tick)
+  running.outputs()
 }
 
 // Puts each island's outputs back in the patch's order.
@@ -65,6 +67,14 @@ pub fn Trial.gather(self, by_island: [List<Output>]) -> List<Output> {
 pub data Overload { part: Size, first_tick: Size }
 
 pub fn Trial.overloads(self) -> List<Overload> { overloads(@final_outputs()) }
+
+// The overloads of just those islands that have a changed part. The rest aren't run.
+pub fn Trial.overloads_of_changed(self, is_changed: pure fn(u32) -> Bool) -> List<Overload> {
+  overloads(@gather(parallel.map(@split.all, island => {
+    if island.parts.any(is_changed) { return @island_outputs(island, fixed.rail) }
+    List.filled(island.parts.size, Output(fixed.rail))
+  })))
+}
 
 // Returns the overloads, earliest first, since an early one is often the cause of the rest.
 pub fn overloads(outputs: [Output]) -> List<Overload> {
