@@ -4,6 +4,7 @@ import ./plain
 import ./plain_gif
 import ./projector
 import ./samples
+import ./trial { Trial }
 
 fn trial_of(text: Str, last_tick: Size) -> Trial {
   Trial(parser.parse(text), Controls(), last_tick)
@@ -15,30 +16,31 @@ const glide_row = 229 * side
 
 test "a photo is dimmer where the beam was earlier" {
   [photo] =
-    projector.play(photo_gif(long_exposure(trial_of(glide, 1638)).screen)) else panic("one frame")
+    projector.play(photo_gif(long_exposure(Survey(trial_of(glide, 1638))))) else panic("one frame")
   (early, late) = (photo.pixels[glide_row + 131], photo.pixels[glide_row + 349])
   expect 40 <= early <= 50 and 120 <= late <= 127
 }
 
 test "a game's photo is the plain one" (seed: u64, extra: u16) {
   run = samples.game_trial(seed, Int(extra) % 3000)
-  expect long_exposure(run).screen.glow == plain.long_exposure(run).glow
+  expect long_exposure(Survey(run)).glow == plain.long_exposure(run).glow
 }
 
 test "its file is the plain one too" {
   run = trial_of(glide, 100)
   frame = plain_gif.frame(480, plain.picture(plain.long_exposure(run)), 0)
-  expect photo_gif(long_exposure(run).screen) == concat([gif.header(480, tube.palette), frame, ";"])
+  expect photo_gif(long_exposure(Survey(run)))
+    == concat([gif.header(480, tube.palette), frame, ";"])
 }
 
-test "so is a photo of odd shapes, and one that takes several reels" {
+test "so is a photo of odd shapes, and one that takes several stretches" {
   (shape, last_tick) = each(
-    ("spot 3 x + 99, 0.5 x - 20", 9000),
+    ("spot 102 - 2 x, 0.5 x - 20\nspot 0, 9\nspot 9, x", 27_000),
     ("line -9000, x to 9000, 0 if 0.3 x + 1", 200),
     ("circle 0, 0 radius {"100000 x + ".repeat(20)} 0", 200),
     ("circle 0, 0 radius 101\nspot 0, 0 if 1 - 1000 x", 70),
     ("comparator c = x > 3\nline 0, 0 to 30 c, 50", 1200),
   )
   run = trial_of("integrator x = 30 from -1\n{shape}", last_tick)
-  expect long_exposure(run).screen.glow == plain.long_exposure(run).glow
+  expect long_exposure(Survey(run)).glow == plain.long_exposure(run).glow
 }

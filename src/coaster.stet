@@ -4,7 +4,7 @@ import ./beam { turn_ticks }
 import ./course { Course }
 import ./machine { Machine }
 import ./mover { Wave }
-import ./output { Output, Volts }
+import ./output { Volts }
 
 // A plan costs about as much as this many whole ticks.
 const shortest_useful_course = 3
@@ -15,22 +15,22 @@ const first_stride = 32
 const longest_stride = 256
 
 pub type Coaster {
-  pub readonly tick: Size = 0,  // the last that has settled
+  pub readonly tick: Size,  // the last that has settled
   last_tick: Size,
-  machine: Machine,  // as it was when the course began
+  pub readonly machine: Machine,  // as it was when the course began
   course: Course,
 
   // While a patch keeps switching, plans are made less and less often.
   pause: Size = 0,
-  next_plan: Size = 0,
+  next_plan: Size,
 }
 
-// Takes a new machine, and settles tick 0.
-pub fn Coaster.new(take machine: Machine, last_tick: Size) -> Coaster {
+// Takes a machine that's ready for a tick, and settles it.
+pub fn Coaster.new(take machine: Machine, tick: Size, last_tick: Size) -> Coaster {
   var settled = machine
-  settled.settle(0)
+  settled.settle(tick)
   course = Course(settled.wiring)
-  Coaster { last_tick, machine: settled, course }
+  Coaster { tick, last_tick, machine: settled, course, next_plan: tick }
 }
 
 pub fn Coaster.go_to(edit self, tick: Size) {
@@ -83,10 +83,8 @@ pub inline fn Coaster.volts(self, part: Size) -> Volts {
   @course.volts(part) else @machine.outputs[part].volts
 }
 
-// Each part's output, once the run has reached its last tick.
-pub fn Coaster.outputs(take self) -> List<Output> {
-  Coaster { machine, course, tick, .. } = take self
-  var landed = machine, followed = course
-  followed.land(edit landed, tick)
-  landed.outputs
+// Ends the course, and brings `machine` up to date.
+pub fn Coaster.land(edit self) {
+  @course.land(edit @machine, @tick)
+  @next_plan = @tick
 }

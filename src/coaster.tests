@@ -10,11 +10,12 @@ import ./wiring { Wiring }
 fn check(patch_text: Str, script_text: Str, last_tick: Size, rail: Swing, seed: u64) {
   written = parser.parse(patch_text)
   var plain = Machine(Wiring(written), controls.parse(script_text, written.parts), rail)
-  var fast = Coaster(plain, last_tick), rng = random.new(seed)
+  var fast = Coaster(plain, 0, last_tick), rng = random.new(seed)
   while fast.tick < last_tick { fast.go_to(min(fast.tick + 1 + rng.below(3000), last_tick)) }
 
   plain.run(last_tick, (_, _) => {})
-  expect fast.outputs() == plain.outputs
+  fast.land()
+  expect fast.machine.outputs == plain.outputs
 }
 
 test "coasting changes nothing in a patch that keeps switching" (seed: u64, last_tick: u8) {

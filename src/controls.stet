@@ -115,3 +115,9 @@ pub inline fn Knob.setting_at(edit self, tick: Size) -> Int {
 
 // The move that's under way or comes next, as of the last tick that was asked about.
 pub fn Knob.next_move(self) -> Move? { @moves.get(@finished) }
+
+// Passes over the moves that have ended by a tick, without visiting each.
+pub fn Knob.skip_to(edit self, tick: Size) {
+  @finished = @moves.partition_point(move => move.end <= tick)
+  if @moves.get(@finished - 1) is some(last) { @resting = last.target }
+}

@@ -1,6 +1,7 @@
 // Films the screen. The phosphor fades between frames, so whatever moves has a trail. A frame holds
 // only what has changed, and the film plays at the run's real speed.
 import masks
+import ./beam { turn_ticks }
 import ./fixed { ticks_per_second }
 import ./gif { Change }
 import ./painter { Painter }
@@ -13,13 +14,15 @@ import ./tube
 
 const frames_per_second = 25
 
-// Some frames' changes, one frame after another, and where each frame's end.
-pub data Frames { changes: List<Change> = [], ends: List<Size> = [] }
+// The brightest glow is gone in 15 frames. So a film that starts this long before a frame ends gets
+// both that frame and the one before it right.
+pub const afterglow_ticks = (16 * ticks_per_second).ceil_div(frames_per_second).round_up(turn_ticks)
 
 pub type Film {
   brush: Painter,
   last_tick: Size,
-  frame_count: Size = 0,
+  frame: Size,
+  changes: List<Change> = [],
 
   // Glow that the graticule hides stays hidden as it fades, so the last picture is all that the
   // next one needs. Outside these spans it's just the unlit screen.
@@ -27,34 +30,39 @@ pub type Film {
   glowing: Spans = [u16(0); side],
 }
 
-pub fn Film.new(run: Trial, objects: [Tapped]) -> Film {
-  Film { brush: Painter(objects, run.split.all.size), last_tick: run.last_tick }
+// Starts with an unlit screen at some tick.
+pub fn Film.new(run: Trial, objects: [Tapped], tick: Size) -> Film {
+  frame = tick * frames_per_second / ticks_per_second
+  Film { brush: Painter(objects, run.split.all.size), last_tick: run.last_tick, frame }
 }
 
 pub fn header() -> List<u8> { gif.header(side, tube.palette) + gif.repeat_forever() }
 
-// Sets `frames` to those that end during a reel.
-pub fn Film.shoot(edit self, reel: Reel, edit frames: Frames) {
-  frames.changes.clear()
-  frames.ends.clear()
+// Films a reel, and adds the frames that end in it to `out`, apart from any before the tick
+// `start`.
+pub fn Film.shoot(edit self, reel: Reel, start: Size, edit out: List<u8>) {
   var tick = reel.start
   while tick < reel.end {
-    next_frame = ((@frame_count + 1) * ticks_per_second).ceil_div(frames_per_second)
+    next_frame = ((@frame + 1) * ticks_per_second).ceil_div(frames_per_second)
     frame_end = min(next_frame, @last_tick + 1)
     @brush.paint(reel, tick, min(frame_end, reel.end))
     tick = frame_end
     if frame_end > reel.end { break }
 
     @brush.finish()
-    @develop(edit frames.changes)
-    if @frame_count == 0 { frames.changes = gif.every_pixel(@shown) }
-    frames.ends.push(frames.changes.size)
-    @frame_count += 1
+    @develop()
+    if frame_end > start {
+      if @frame == 0 { @changes = gif.every_pixel(@shown) }
+      gif.add_frame(edit out, side, @changes, 100 / frames_per_second)
+    }
+
+    @frame += 1
   }
 }
 
 // Takes away a quarter of the glow, and adds what the beam has lit since the last frame.
-simd fn Film.develop(edit self, edit changes: List<Change>) {
+simd fn Film.develop(edit self) {
+  @changes.clear()
   @brush.exposed.touch(replace(edit @glowing, [u16(0); side]))
   @brush.exposed.develop((index, exposed) => {
     (before, unlit) = (plate.span_at(@shown, index), plate.span_at(tube.unlit, index))
@@ -69,13 +77,7 @@ simd fn Film.develop(edit self, edit changes: List<Change>) {
     @glowing[index / row_spans] |= u16(is_glowing) << (index % row_spans)
     changed = masks.bitmask_x32(at => pixels[at] != before[at])
     if changed != 0 {
-      changes.push(Change { start: u32(index * span_pixels), changed, pixels })
+      @changes.push(Change { start: u32(index * span_pixels), changed, pixels })
     }
   })
-}
-
-// One frame, as it goes in the file.
-pub fn Frames.encoded(self, frame: Size) -> List<u8> {
-  start = if frame == 0 { 0 } else { @ends[frame - 1] }
-  gif.frame(side, @changes[start..@ends[frame]], 100 / frames_per_second)
 }

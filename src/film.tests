@@ -4,15 +4,20 @@ import ./parser
 import ./plain
 import ./projector
 import ./samples
+import ./survey { Survey }
 
 fn trial_of(text: Str, last_tick: Size) -> Trial {
   Trial(parser.parse(text), Controls(), last_tick)
 }
 
 fn filmed(run: Trial) -> List<u8> {
-  var file = List<u8>()
-  footage.make(run, true, none, (_, bytes) => file.extend(bytes))
-  file
+  footage.make(
+    Survey(run),
+    true,
+    none,
+    List<u8>(),
+    (edit file, take piece) => file.extend(piece.film),
+  )
 }
 
 // This spot goes 20 to the right in each frame, which is 44 pixels.
@@ -51,13 +56,14 @@ test "a game's film is the plain one" (seed: u64, extra: u16) {
   expect filmed(run) == plain.film_gif(run)
 }
 
-test "a film and a trace that are made together, over several reels, are the plain ones" {
-  run = samples.game_trial(each(1, 2), 9000)
-  var pictures = List<u8>(), rows = List<u8>()
-  footage.make(run, true, 3, (track, bytes) => match track {
-    :film => pictures.extend(bytes)
-    :trace => rows.extend(bytes)
+test "a film and a trace that are made together, in several stretches, are the plain ones" {
+  set_time_limit(120s)
+  (seed, interval) = each((1, 50), (2, 2))
+  run = samples.game_trial(u64(seed), 33_000)
+  made = footage.make(Survey(run), true, interval, footage.Piece {}, (edit all, take piece) => {
+    all.film.extend(piece.film)
+    all.trace.extend(piece.trace)
   })
 
-  expect pictures == plain.film_gif(run) and rows == plain.trace_csv(run, 3).bytes
+  expect made.film == plain.film_gif(run) and made.trace == plain.trace_csv(run, interval).bytes
 }

@@ -1,68 +1,61 @@
 // Puts a trial run's picture, meters, overloads and scalings together.
 import parallel
-import ./camera { Exposure }
+import ./camera
 import ./phosphor { Phosphor }
 import ./report
-import ./scaling { Guess, Runaway }
+import ./scaling { Runaway }
+import ./survey { Survey }
 import ./trial { Trial }
 
 // `shown` is the run that the screen and the meters are from, and that a film should be of.
-pub data Findings { shown: Trial, screen: Phosphor, is_overloaded: Bool, text: Text }
+pub data Findings { shown: Survey, screen: Phosphor, is_overloaded: Bool, text: Text }
 
-type Advice = hopeless(Runaway) | suggested(Trial) | applied(Trial, Exposure)
+type Advice = cured(Survey) | hopeless(Runaway)
 
 // The overloads of the patch as it's written are always reported, even if scaling then cures them.
-pub fn investigate(take run: Trial, should_scale: Bool) -> Findings {
+pub fn investigate(run: Trial, should_scale: Bool) -> Findings {
   // The search for scalings takes longer than the run, so it doesn't wait to hear if it's needed.
-  (Exposure { screen, outputs }, early_advice) = parallel.both_complete(
-    () => camera.long_exposure(run),
-    () => advise_if_likely(run, should_scale),
+  ((written, photo), early_advice) = parallel.both_complete(
+    () => {
+      surveyed = Survey(run)
+      screen: Phosphor? = if should_scale { none } else { camera.long_exposure(surveyed) }
+      (surveyed, screen)
+    },
+    () => advise_if_likely(run),
   )
-  overloads = trial.overloads(outputs)
-  lamps = report.overloads(run.written.parts, overloads)
-  as_written = "{report.meters(run, outputs)}\n{lamps}"
-  if overloads.is_empty() {
-    return Findings { shown: run, screen, is_overloaded: false, text: as_written }
+
+  parts = run.written.parts
+  overloads = written.overloads()
+  lamps = report.overloads(parts, overloads)
+  var as_written = "{report.meters(written)}\n{lamps}"
+  if not overloads.is_empty() {
+    match take (early_advice else advise(written)) {
+      :hopeless(runaway) => as_written.add("\n{report.runaway(parts, runaway)}")
+      :cured(cured) => {
+        scalings = report.scalings(parts, cured.run.written.parts)
+        if should_scale { return applied(cured, lamps, scalings) }
+        as_written.add("\nPut these scalings in the patch, or use --auto-scale:\n{scalings}")
+      }
+    }
   }
 
-  advice = early_advice
-    else (advise(run, scaling.first_guess(run), should_scale) catch runaway { :hopeless(runaway) })
-
-  match take advice {
-    :hopeless(runaway) => {
-      text = "{as_written}\n{report.runaway(run.written.parts, runaway)}"
-      Findings { shown: run, screen, is_overloaded: true, text }
-    }
-    :suggested(cured) => {
-      scalings = report.scalings(run.written.parts, cured.written.parts)
-      text = "{as_written}\nPut these scalings in the patch, or use --auto-scale:\n{scalings}"
-      Findings { shown: run, screen, is_overloaded: true, text }
-    }
-    :applied(cured, seen) => {
-      scalings = report.scalings(run.written.parts, cured.written.parts)
-      meters = report.meters(cured, seen.outputs)
-      text = "{lamps}\nRun again with these scalings:\n{scalings}\n{meters}\nNo overloads remain.\n"
-      Findings { shown: cured, screen: seen.screen, is_overloaded: false, text }
-    }
-  }
+  screen = photo else camera.long_exposure(written)
+  Findings { shown: written, screen, is_overloaded: not overloads.is_empty(), text: as_written }
 }
 
 // Returns none if every part seems to fit its scale. Then only rounding could overload one.
-fn advise_if_likely(run: Trial, should_scale: Bool) -> Advice? {
-  guess = scaling.first_guess(run) catch runaway { return :hopeless(runaway) }
-  if guess.scales == run.written.parts.map(part => part.scale) { return none }
-  advise(run, guess, should_scale) catch runaway { :hopeless(runaway) }
+fn advise_if_likely(run: Trial) -> Advice? {
+  first = scaling.first_try(run) catch runaway { return :hopeless(runaway) }
+  advise(try first)
 }
 
-fn advise(run: Trial, guess: Guess, should_scale: Bool) -> Advice {
-  if not should_scale { return :suggested(scaling.cure(run, guess)) }
+fn advise(take tried: Survey) -> Advice {
+  Advice.cured(scaling.cure(tried) catch runaway { return :hopeless(runaway) })
+}
 
-  // The first guess usually works, so the run that tries it is photographed too.
-  candidate = run.with_scales(guess.scales)
-  seen = camera.long_exposure(candidate)
-  remaining = trial.overloads(seen.outputs)
-  if remaining.is_empty() { return :applied(candidate, seen) }
-
-  cured = scaling.cure(run, guess.corrected(remaining))
-  :applied(cured, camera.long_exposure(cured))
+fn applied(take cured: Survey, lamps: Str, scalings: Str) -> Findings {
+  meters = report.meters(cured)
+  text = "{lamps}\nRun again with these scalings:\n{scalings}\n{meters}\nNo overloads remain.\n"
+  screen = camera.long_exposure(cured)
+  Findings { shown: cured, screen, is_overloaded: false, text }
 }

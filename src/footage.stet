@@ -1,57 +1,88 @@
-// Makes a run's film and its trace together. Each reel is recorded, then drawn, then compressed and
-// then written, and those stages work on different reels at the same time.
-import parallel
-import ./film { Film, Frames }
+// Makes a run's film and its trace. The run is cut into stretches, which the cores take as they
+// come free, and the pieces that they make are passed on in order.
+import cores
+import ./film { Film }
 import ./gif
-import ./recorder { Interval }
-import ./taps
+import ./recorder { Interval, Rows }
+import ./survey { Bookmark, Survey, stretch_ticks }
+import ./taps { Tapped }
 import ./trace { Trace }
-import ./trial { Trial }
 
-pub type Track = film | trace
+// The next bytes of each file.
+pub data Piece { film: List<u8> = [], trace: List<u8> = [] }
 
-// Passes `add` each file's bytes in order. There's a trace if it's given an interval.
-pub fn make<E>(
-  run: Trial,
+// A stretch of a trace has about this many values at most, unless a few rows have more.
+const stretch_values = 1 << 18
+const fewest_rows = 8
+
+// Adds each piece to `out`, and returns that. There's a trace if it's given an interval.
+pub fn make<Out: Owned, E: Copy>(
+  shown: Survey,
   has_film: Bool,
   interval: Interval?,
-  add: nonblocking fn(Track, [u8]) fails E,
-) {
-  objects = if has_film { taps.of_objects(run) } else { [] }
-  var camera: Film? = if has_film { Film(run, objects) } else { none }
-  writer = interval.map(ticks => Trace(run, ticks))
-  var drawing = Frames {}, drawn = Frames {}
-  var frames = List<List<u8>>(), rows = List<List<u8>>()
-  if has_film { frames.push(film.header()) }
-  if writer is not none { rows.push(trace.heading(run).into_bytes()) }
+  take out: Out,
+  add: concurrent fn(edit Out, take Piece) fails E,
+) -> Out {
+  ticks = interval else return pass(shown, has_film, none, stretch_ticks, out, add)
+  rows = max(stretch_values / (shown.run.written.parts.size + 2), fewest_rows)
+  if stretch_ticks / ticks <= rows { return pass(shown, has_film, ticks, stretch_ticks, out, add) }
 
-  _ = recorder.play(run, objects, interval, reel => {
-    (_, made) = parallel.both_complete(
-      () => { write(frames, rows, add) },
-      () => parallel.both_complete(
-        () => {
-          if edit camera is some(rolling) { rolling.shoot(reel, edit drawing) }
-        },
-        () => parallel.both_complete(
-          () => encode(drawn),
-          () => if writer is some(tracing) { tracing.rows(reel) } else { [] },
-        ),
-      ).1,
-    )
+  // So dense a trace needs stretches that are too short for a film.
+  filmed = if has_film { pass(shown, true, none, stretch_ticks, out, add) } else { out }
+  pass(shown, false, ticks, rows * ticks, filmed, add)
+}
 
-    (frames, rows) = made
-    swap(edit drawing, edit drawn)
+// The ticks from `start` up to `end`, and where to take up the run for them.
+data Stretch { from: Bookmark, start: Size = 0, end: Size = 0 }
+
+fn pass<Out: Owned, E: Copy>(
+  shown: Survey,
+  has_film: Bool,
+  interval: Interval?,
+  length: Size,
+  take out: Out,
+  add: concurrent fn(edit Out, take Piece) fails E,
+) -> Out {
+  objects = if has_film { taps.of_objects(shown.run) } else { [] }
+  lead_in = if has_film { film.afterglow_ticks } else { 0 }
+  (filled, _) = cores.fold_stream(
+    Stretch { from: shown.bookmark(0) },
+    (edit last) => {
+      if last.end > shown.run.last_tick { return none }
+      from = shown.bookmark_after(last.from, max(last.end - lead_in, 0))
+      end = min(from.tick + lead_in + length, shown.run.last_tick + 1)
+      last = Stretch { from, start: last.end, end }
+      last
+    },
+    :in_order,
+    out,
+    (take stretch) => piece(shown, objects, has_film, interval, stretch),
+    add,
+  )
+
+  filled
+}
+
+fn piece(
+  shown: Survey,
+  objects: [Tapped],
+  has_film: Bool,
+  interval: Interval?,
+  stretch: Stretch,
+) -> Piece {
+  run = shown.run
+  var made = Piece {}
+  var camera: Film? = if has_film { Film(run, objects, stretch.from.tick) } else { none }
+  if has_film and stretch.start == 0 { made.film = film.header() }
+  if interval is not none and stretch.start == 0 { made.trace = trace.heading(run).into_bytes() }
+
+  rows = interval.map(ticks => Rows { first_tick: stretch.start.round_up(ticks), interval: ticks })
+  writer = rows.map(wanted => Trace(run, wanted))
+  recorder.play(shown, stretch.from, stretch.end, objects, rows, reel => {
+    if edit camera is some(rolling) { rolling.shoot(reel, stretch.start, edit made.film) }
+    if writer is some(tracing) { tracing.write(reel, edit made.trace) }
   })
 
-  write(frames + encode(drawn), rows, add)
-  if has_film { add(:film, gif.trailer) }
-}
-
-fn encode(drawn: Frames) -> List<List<u8>> {
-  parallel.filled_by(drawn.ends.size, frame => drawn.encoded(frame))
-}
-
-fn write<E>(frames: [List<u8>], rows: [List<u8>], add: nonblocking fn(Track, [u8]) fails E) {
-  for frame in frames { add(:film, frame) }
-  for piece in rows { add(:trace, piece) }
+  if has_film and stretch.end > run.last_tick { made.film.extend(gif.trailer) }
+  made
 }

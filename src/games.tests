@@ -3,6 +3,7 @@ import ./controls
 import ./fixed { one }
 import ./parser
 import ./scaling
+import ./survey { Survey }
 import ./trial { Trial }
 
 const hole_patch: [u8] = embed "../games/hole.patch"
@@ -30,17 +31,19 @@ fn flips(run: Trial, name: Str) -> List<Int> {
 
 test "the hole needs scaling, and then only the second ball drops in" {
   as_written = ten_seconds_of(hole_patch, hole_controls)
-  expect as_written.overloads().map(overload => as_written.written.parts[overload.part].name)
+  expect Survey(as_written)
+      .overloads()
+      .map(overload => as_written.written.parts[overload.part].name)
     == ["gravity", "vy"]
 
-  cured = scaling.cure(as_written, scaling.first_guess(as_written))
+  cured = scaling.cure(scaling.first_try(as_written) else panic("it needs scales")).run
   expect flips(cured, "serve") == [41, 43, 85, 87]
   expect flips(cured, "sunk") == [79, 85]
 }
 
 test "the tennis ball crosses the net three times, and then is stopped by it" {
   run = ten_seconds_of(tennis_patch, tennis_controls)
-  expect run.overloads().is_empty()
+  expect Survey(run).overloads().is_empty()
   expect flips(run, "is_right") == [11, 29, 48]
   expect flips(run, "in_net") == [64, 65]
 }
@@ -48,7 +51,7 @@ test "the tennis ball crosses the net three times, and then is stopped by it" {
 test "a tennis player can't hit a ball that's on the other side" {
   script = "at 0.3s press left_hit for 40ms\n"
   cheating = script + "at 0.6s press right_hit for 40ms\nat 1.5s press left_hit for 40ms"
-  fair = ten_seconds_of(tennis_patch, script).final_outputs()
-  foul = ten_seconds_of(tennis_patch, cheating).final_outputs()
+  fair = Survey(ten_seconds_of(tennis_patch, script)).outputs
+  foul = Survey(ten_seconds_of(tennis_patch, cheating)).outputs
   expect foul.map(output => output.volts) == fair.map(output => output.volts)
 }

@@ -39,12 +39,10 @@ pub fn every_pixel(pixels: [u8]) -> List<Change> {
 }
 
 // The changes have to be in order.
-pub fn frame(side: u16, changes: [Change], centiseconds: u16) -> List<u8> {
+pub fn add_frame(edit out: List<u8>, side: u16, changes: [Change], centiseconds: u16) {
   require side > 0
 
   compressed = lzw.compress(Int(side) * side, changes)
-  var out = List<u8>()
-  out.reserve_exact(compressed.size + compressed.size / 255 + 21)
   out.extend([0x21, 0xf9, 4, 0b101])  // Draw over the last frame, with a transparent color.
   out.put_le16(centiseconds)
   out.extend([transparent, 0])
@@ -60,5 +58,4 @@ pub fn frame(side: u16, changes: [Change], centiseconds: u16) -> List<u8> {
   }
 
   out.push(0)
-  out
 }

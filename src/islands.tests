@@ -1,8 +1,4 @@
-import ./controls
 import ./parser
-import ./samples
-import ./trial { Trial }
-import ./wiring
 
 fn names_by_island(text: Str) -> Text {
   written = parser.parse(text)
@@ -21,14 +17,4 @@ test names_by_island {
 test "many small pieces share their islands" {
   text = List.filled_by(1000, at => "integrator p{at} = 1").join("\n")
   expect split(Wiring(parser.parse(text))).all.size == 63
-}
-
-test "a game's islands end as its whole machine does" (seed: u64) {
-  run = samples.game_trial(seed, 3000)
-  expect run.final_outputs() == run.run((_, _) => {})
-}
-
-test "so do those of any patch" (seed: u64) {
-  run = Trial(parser.parse(samples.patch_lines(seed).join("\n")), controls.Controls(), 60)
-  expect run.final_outputs() == run.run((_, _) => {})
 }

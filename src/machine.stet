@@ -27,6 +27,17 @@ pub fn Machine.new(take wired: Wiring, script: Controls, rail: Swing = fixed.rai
   Machine { wiring: wired, outputs, knobs, charges, armatures }
 }
 
+// All that a machine remembers. Its outputs follow from this and the tick.
+pub data Mark { charges: List<i128>, armatures: List<Armature> }
+
+pub fn Machine.mark(self) -> Mark { Mark { charges: @charges, armatures: @armatures } }
+
+// Sets a new machine to where one had got at a tick. It still has to settle.
+pub fn Machine.restore(edit self, mark: Mark, tick: Size) {
+  (@charges, @armatures) = (mark.charges, mark.armatures)
+  for edit knob in @knobs { knob.skip_to(tick) }
+}
+
 // Runs a new machine from tick 0 through `last_tick`, and shows it to `watch` as each tick settles.
 pub fn Machine.run<E>(edit self, last_tick: Size, watch: fn(Machine, Size) fails E) {
   for tick in 0..=last_tick {

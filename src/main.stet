@@ -16,6 +16,7 @@ import ./patch { Patch }
 import ./phosphor { Phosphor }
 import ./recorder
 import ./report
+import ./survey { Survey }
 import ./trial { Trial }
 
 // Runs games on a simulated analog computer.
@@ -120,7 +121,7 @@ fn check(file: cli.File) -> u8 {
 fn run_trial(options: Options) -> u8 {
   found = findings.investigate(read_trial(options), options.auto_scale)
   io.with_stdout(add => {
-    if not found.shown.written.objects.is_empty() { add("{braille.draw(found.screen)}\n") }
+    if not found.shown.run.written.objects.is_empty() { add("{braille.draw(found.screen)}\n") }
     add(found.text)
   })
 
@@ -129,7 +130,7 @@ fn run_trial(options: Options) -> u8 {
 }
 
 // The results are saved in this order, and none is saved after one that fails.
-fn save_results(options: Options, run: Trial, screen: Phosphor) {
+fn save_results(options: Options, shown: Survey, screen: Phosphor) {
   var used: List<cli.File> = [options.patch]
   if options.controls is some(file) { used.push(file) }
   if options.photo is some(file) {
@@ -140,24 +141,30 @@ fn save_results(options: Options, run: Trial, screen: Phosphor) {
   if options.film is some(file) { claim_file(edit used, file) }
   with_draft(options.trace, (edit trace_draft) => {
     with_draft(options.film, (edit film_draft) => {
-      write_footage(run, options.interval, edit film_draft, edit trace_draft)
+      write_footage(shown, options.interval, edit film_draft, edit trace_draft)
     })
 
     if options.trace is some(file) { claim_file(edit used, file) }
   })
 }
 
-fn write_footage(run: Trial, interval: Interval, edit film: Writer?, edit trace: Writer?) {
+type Drafts { film: Writer?, trace: Writer? }
+
+fn write_footage(shown: Survey, interval: Interval, edit film: Writer?, edit trace: Writer?) {
   if film is none and trace is none { return }
+  has_film = film is not none
   rows: recorder.Interval? = if trace is none { none } else { interval }
-  footage.make(run, film is not none, rows, (track, bytes) => match track {
-    :film => if edit film is some(out) { out.add(bytes) }
+  drafts = Drafts { film: film.take(), trace: trace.take() }
+  filled = footage.make(shown, has_film, rows, drafts, (edit out, take piece) => {
+    if edit out.film is some(file) { file.add(piece.film) }
 
     // A writer that has failed can't be saved, so this is reported after the film is safe.
-    :trace => if edit trace is some(out) {
-      out.add(bytes) catch _ {}
+    if edit out.trace is some(file) {
+      file.add(piece.trace) catch _ {}
     }
   })
+
+  (film, trace) = (take filled.film, take filled.trace)
 }
 
 fn perform(command: Command) -> u8 {

@@ -2,6 +2,7 @@ import ./camera
 import ./controls { Controls }
 import ./parser
 import ./plain
+import ./survey { Survey }
 import ./trial { Trial }
 
 fn trial_of(objects: Str, last_tick: Size) -> Trial {
@@ -9,7 +10,7 @@ fn trial_of(objects: Str, last_tick: Size) -> Trial {
 }
 
 fn exposed(objects: Str, last_tick: Size) -> Phosphor {
-  camera.long_exposure(trial_of(objects, last_tick)).screen
+  camera.long_exposure(Survey(trial_of(objects, last_tick)))
 }
 
 fn Phosphor.at(self, column: Int, row: Int) -> Int { @glow[row * 480 + column] }
@@ -35,7 +36,7 @@ test "a fast sweep leaves no gaps, and stops at the glass" {
 test "skipping the steps outside the picture changes no pixel" (x: i8, y: i8, dx: i16, dy: i16) {
   (from, to) = ("{Int(x) - dx}, {Int(y) - dy}", "{Int(x) + dx / 2}, {Int(y) + dy / 2}")
   run = trial_of("line {from} to {to}", 31)
-  expect camera.long_exposure(run).screen.glow == plain.long_exposure(run).glow
+  expect camera.long_exposure(Survey(run)).glow == plain.long_exposure(run).glow
 }
 
 test "nothing shows outside the round screen" (x: i8, y: i8, to_x: i8, to_y: i8) {

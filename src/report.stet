@@ -4,7 +4,8 @@ import ./fixed
 import ./output { Output }
 import ./patch { Part }
 import ./scaling { Runaway }
-import ./trial { Overload, Trial }
+import ./survey { Survey }
+import ./trial { Overload }
 
 pub fn evaluation_list(parts: [Part], list: [u32]) -> Text {
   var rows: List<List<Text>> = [["step", "part", "kind", "line"]]
@@ -23,7 +24,8 @@ fn value_text(part: Part, reading: Output, places: Size) -> Text {
   fixed.value_text(reading.volts * (1 << part.scale), places)
 }
 
-pub fn meters(run: Trial, outputs: [Output]) -> Text {
+pub fn meters(surveyed: Survey) -> Text {
+  (run, outputs) = (surveyed.run, surveyed.outputs)
   var rows: List<List<Text>> = [["part", "kind", "value", "scale", "peak"]]
   for at, part in run.written.parts {
     reading = outputs[at]

@@ -1,6 +1,7 @@
 // Finds scales that keep every voltage of a trial run in range.
 import ./fixed { Scale, max_scale, rail }
 import ./output { Swing }
+import ./survey { Survey }
 import ./trial { Overload, Trial }
 
 // A part that needs a new scale gets some room to spare, since the next game won't be just the
@@ -10,42 +11,34 @@ const comfortable_peak = 90 * fixed.one
 // These parts outgrow even the smallest scale.
 pub data Runaway { overloads: List<Overload> }
 
-// Some scales to try. An island whose scales are still those in `cleared` has been run with them,
-// and had no overload.
-pub type Guess { pub readonly scales: List<Scale>, cleared: List<Scale> }
-
-// Once one voltage is cut short, the rest of the run is some other game. So the peaks are measured
-// with the rails lifted, and unscaled, where volts are the game's units.
-pub fn first_guess(run: Trial) -> Guess {
+// Runs the trial with the scales that its peaks seem to need. Returns none if it has those already.
+pub fn first_try(run: Trial) -> Survey? {
+  // Once one voltage is cut short, the rest of the run is some other game. So the peaks are
+  // measured with the rails lifted, and unscaled, where volts are the game's units.
   parts = run.written.parts
-  unscaled = List.filled(parts.size, Scale(0))
-  lifted = run.with_scales(unscaled).final_outputs(fixed.max_value)
-  too_large = trial.overloads(lifted)
+  lifted = Survey(run.with_scales(List.filled(parts.size, Scale(0))), fixed.max_value)
+  too_large = lifted.overloads()
   if not too_large.is_empty() { fail Runaway { overloads: too_large } }
 
-  scales = List.filled_by(parts.size, at => scale_for(lifted[at].peak, parts[at].scale))
-  Guess { scales, cleared: unscaled }
+  scales = List.filled_by(parts.size, at => scale_for(lifted.outputs[at].peak, parts[at].scale))
+  if scales == parts.map(part => part.scale) { none } else { lifted.rescaled(scales) }
 }
 
-// A scaled part rounds differently, which can tip another over its rail. This returns the next
-// guess, after a run with this one has had some overloads.
-pub fn Guess.corrected(take self, remaining: [Overload]) -> Guess {
-  stuck = remaining.filter(overload => @scales[overload.part] == max_scale)
-  if not stuck.is_empty() { fail Runaway { overloads: stuck } }
-  var scales = @scales
-  for overload in remaining { scales[overload.part] += 1 }
+// A scaled part rounds differently, which can tip another over its rail. So this goes on from a
+// first try until it has scales under which the run has no overload.
+pub fn cure(take first: Survey) -> Survey {
+  claim if succeeds { result.overloads().is_empty() }
 
-  Guess { scales, cleared: @scales }
-}
-
-// Returns the same trial, with scales under which it has no overload.
-pub fn cure(run: Trial, take first: Guess) -> Trial {
-  var guess = first
+  var tried = first
   loop {
-    candidate = run.with_scales(guess.scales)
-    remaining = candidate.overloads_of_changed(part => guess.scales[part] != guess.cleared[part])
-    if remaining.is_empty() { return candidate }
-    guess = guess.corrected(remaining)
+    remaining = tried.overloads()
+    if remaining.is_empty() { return tried }
+
+    var scales = tried.run.written.parts.map(part => part.scale)
+    stuck = remaining.filter(overload => scales[overload.part] == max_scale)
+    if not stuck.is_empty() { fail Runaway { overloads: stuck } }
+    for overload in remaining { scales[overload.part] += 1 }
+    tried = tried.rescaled(scales)
   }
 }
 

@@ -17,7 +17,12 @@ fn trial_of(text: Str, last_tick: Size) -> Trial {
   Trial(parser.parse(text), Controls(), last_tick)
 }
 
-fn suggest(run: Trial) -> Trial { cure(run, first_guess(run)) }
+fn suggest(run: Trial) -> Trial { cure(first_try(run) else Survey(run)).run }
+
+// The overloads of a whole machine that takes every tick.
+fn Trial.overloads(self) -> List<Overload> {
+  trial.overloads(@run((_, _) => {}))
+}
 
 fn suggested_divisors(text: Str, last_tick: Size) -> List<Int> {
   suggest(trial_of(text, last_tick)).written.parts.map(part => 1 << part.scale)

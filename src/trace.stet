@@ -1,51 +1,38 @@
 // Writes every part's value as CSV, with a row for each so many ticks. Names and numbers never need
 // quotes.
-import parallel
 import ./fixed { Scale, fraction_bits, tick_bits }
-import ./recorder { Reel }
+import ./recorder { Reel, Rows }
 import ./trial { Trial }
 
 // Where a part's voltage is in its island's rows, which are `width` long.
 data Column { island: u32, part: u32, width: u32, scale: Scale }
 
-pub type Trace { columns: List<Column>, interval: Size } where interval >= 1
+pub type Trace { columns: List<Column>, rows: Rows }
 
-pub fn Trace.new(run: Trial, interval: Size) -> Trace {
-  require interval >= 1
-
+pub fn Trace.new(run: Trial, rows: Rows) -> Trace {
   columns = List.filled_by(run.written.parts.size, at => {
     home = run.split.homes[at]
     width = u32(run.split.all[home.island].parts.size)
     Column { island: home.island, part: home.part, width, scale: run.written.parts[at].scale }
   })
 
-  Trace { columns, interval }
+  Trace { columns, rows }
 }
 
 pub fn heading(run: Trial) -> Text {
   "tick,seconds{run.written.parts.map(part => ",{part.name}").join("")}\n"
 }
 
-// One core writes about this many values at a time.
-const piece_values = 4096
-
-// Returns a reel's rows, in pieces.
-pub fn Trace.rows(self, reel: Reel) -> List<List<u8>> {
-  first = reel.start.ceil_div(@interval)
-  count = reel.end.ceil_div(@interval) - first
-  piece_rows = piece_values.ceil_div(@columns.size + 1)
-  parallel.filled_by(count.ceil_div(piece_rows), piece => {
-    @piece(reel, first, piece * piece_rows, min((piece + 1) * piece_rows, count))
-  })
-}
-
 // More than any value takes, with its comma, and more than a tick or a time does.
 const value_room = 16
 
-fn Trace.piece(self, reel: Reel, rows_before: Size, from: Size, to: Size) -> List<u8> {
-  var out = List.filled((to - from) * (@columns.size + 2) * value_room, u8(0)), at: Size = 0
-  for row in from..to {
-    tick = (rows_before + row) * @interval
+// Adds a reel's rows to `out`.
+pub fn Trace.write(self, reel: Reel, edit out: List<u8>) {
+  first = max(reel.start, @rows.first_tick).ceil_div(@rows.interval)
+  for row in 0..reel.end.ceil_div(@rows.interval) - first {
+    var at = out.size
+    out.grow_by((@columns.size + 2) * value_room, 0)
+    tick = (first + row) * @rows.interval
     at = put_whole(edit out, at, tick)
     at = put_value(edit out, at, tick << (fraction_bits - tick_bits))
     for column in @columns {
@@ -54,11 +41,8 @@ fn Trace.piece(self, reel: Reel, rows_before: Size, from: Size, to: Size) -> Lis
     }
 
     out[at] = '\n'
-    at += 1
+    out.truncate(at + 1)
   }
-
-  out.truncate(at)
-  out
 }
 
 // Each number below 10,000 as four digits, with the first in the lowest byte.

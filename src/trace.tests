@@ -1,16 +1,14 @@
 import ./controls
+import ./footage
 import ./parser
 import ./plain
 import ./samples
+import ./survey { Survey }
 
 fn traced(run: Trial, interval: Size) -> List<u8> {
-  var file = heading(run).into_bytes()
-  writer = Trace(run, interval)
-  _ = recorder.play(run, [], interval, reel => {
-    for piece in writer.rows(reel) { file.extend(piece) }
+  footage.make(Survey(run), false, interval, List<u8>(), (edit file, take piece) => {
+    file.extend(piece.trace)
   })
-
-  file
 }
 
 test "a game's trace is the plain one" (seed: u64, extra: u8) {
@@ -18,9 +16,9 @@ test "a game's trace is the plain one" (seed: u64, extra: u8) {
   expect traced(run, 20 + Int(extra)) == plain.trace_csv(run, 20 + Int(extra)).bytes
 }
 
-test "a trace goes on from reel to reel, whatever its interval" {
-  run = Trial(parser.parse("integrator x = -9 from 3\nscale x 1/4"), controls.Controls(), 16_384)
-  interval = each(7, 8192, 10_000, 1 << 56)
+test "a trace goes on from stretch to stretch, whatever its interval" {
+  run = Trial(parser.parse("integrator x = -9 from 3\nscale x 1/4"), controls.Controls(), 60_000)
+  interval = each(77, 26_240, 30_000, 1 << 56)
   expect traced(run, interval) == plain.trace_csv(run, interval).bytes
 }
 
@@ -41,4 +39,11 @@ test value_text {
 test "any value is written as the meters would write it" (volts: i32, scale: Scale) {
   value = Int(volts) * (1 << scale)
   expect value_text(value) == ",{fixed.value_text(value, 4)}"
+}
+
+test "a dense trace, which has stretches between the marks, is the plain one" {
+  set_time_limit(120s)
+  text = List.filled_by(200, at => "integrator x{at} = {at}.5 - 3 x{at}").join("\n")
+  run = Trial(parser.parse(text), controls.Controls(), 2700)
+  expect traced(run, 2) == plain.trace_csv(run, 2).bytes
 }

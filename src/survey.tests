@@ -1,0 +1,40 @@
+import ./controls
+import ./parser
+import ./samples
+
+test "a game's islands end as its whole machine does" (seed: u64) {
+  run = samples.game_trial(seed, 3000)
+  expect Survey(run).outputs == run.run((_, _) => {})
+}
+
+test "so do those of any patch" (seed: u64) {
+  run = Trial(parser.parse(samples.patch_lines(seed).join("\n")), controls.Controls(), 60)
+  expect Survey(run).outputs == run.run((_, _) => {})
+}
+
+fn readings(outputs: [Output]) -> List<(Int, Int, Size?)> {
+  outputs.map(output => (Int(output.volts), Int(output.peak), output.first_overload))
+}
+
+test "skipping the islands that a scaling leaves alone changes no reading" (seed: u64, part: u8) {
+  run = samples.game_trial(seed, 1000)
+  var scales = run.written.parts.map(each => each.scale)
+  scales[part % scales.size] = 4
+  rescaled = Survey(run, each(fixed.rail, fixed.max_value)).rescaled(scales)
+  expect readings(rescaled.outputs) == readings(run.with_scales(scales).run((_, _) => {}))
+}
+
+test "a run that's taken up at any tick ends with the same voltages" (seed: u64, tick: u16) {
+  surveyed = Survey(samples.game_trial(seed, 5000))
+  from = surveyed.bookmark_after(surveyed.bookmark(0), tick % 5001)
+  for at, home in surveyed.run.split.homes {
+    var running = surveyed.resume(from, home.island)
+    running.go_to(5000)
+    expect running.volts(home.part) == surveyed.outputs[at].volts
+  }
+}
+
+test "the longest run keeps no more marks than a short one may" {
+  surveyed = Survey(Trial(parser.parse("knob k = 1"), controls.Controls(), 100_000 * 8192))
+  expect 200 < surveyed.logs[0].marks.size <= most_marks
+}
