@@ -10,10 +10,6 @@ import ./output { Volts }
 const shortest_useful_course = 3
 const longest_pause = 64
 
-// A stride that's cut short has to be taken again, so strides begin short and then grow.
-const first_stride = 32
-const longest_stride = 256
-
 pub type Coaster {
   pub readonly tick: Size,  // the last that has settled
   last_tick: Size,
@@ -41,8 +37,7 @@ pub fn Coaster.go_to(edit self, tick: Size) {
     if @course.travelled == @course.length {
       @step()
     } else {
-      stride = @course.travelled.clamp(first_stride, longest_stride)
-      @tick += @course.follow(min(tick - @tick, stride))
+      @tick += @course.follow(min(tick - @tick, @course.stride()))
     }
   }
 }

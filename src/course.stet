@@ -19,6 +19,10 @@ const max_total_gain = 1 << 62
 // The slot of a part that isn't moving.
 const steady = groups.absent
 
+// A stride that's cut short has to be taken again, so strides begin short and then grow.
+const first_stride = 32
+const longest_stride = 256
+
 // The lists have room for every part and cord, so that planning allocates nothing.
 pub type Course {
   pub readonly length: Size = 0,  // for how many ticks it can hold at most
@@ -251,6 +255,11 @@ fn Course.limit(edit self, settled: Machine, junction: Junction, way: Direction,
       limited.low = Int(volts - reach)
     }
   }
+}
+
+// How far to follow the course at one go.
+pub inline fn Course.stride(self) -> Size {
+  if @sorted.is_simple() { @length } else { @travelled.clamp(first_stride, longest_stride) }
 }
 
 // Goes on by up to `ticks`, and returns how far it got. If that's less, the course has ended.

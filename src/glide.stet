@@ -1,27 +1,30 @@
 // A body in free flight. Its lead has a steady input and perhaps some drag, and its trail, if it
 // has one, follows the lead alone. So both can leap many ticks at once, given the sum of the lead's
 // voltages on the way.
-import ./mover { Body, Mover, charge_lift, charging, step, volts_of }
+import ./mover { Body, Frame, Mover, Rate, charge_lift, charging, step, volts_of }
 import ./wiring { charge_bits }
 
-const longest_leap = 64
+const longest_leap = 512
 type Leap = Int where 0 <= it <= longest_leap
 
-// What a charge gains in a tick. Anything faster than a volt a tick is moved a tick at a time.
-type Rate = i128 where -(step << 24) <= it <= step << 24
+// With drag, a longer leap would too often be in doubt.
+const longest_dragged_leap = 64
+
+// A leap that fails is tried again at a quarter of the length, down to this.
+const shortest_leap = 16
 
 // A drag that takes this share of a voltage away at each tick.
 pub data Drag {
   share: F64,
 
   // How far a voltage has gone after each number of ticks, if it goes 1 in the first.
-  reach: [F64; longest_leap],
+  reach: [F64; longest_dragged_leap],
 }
 
 pub fn Drag.new(gain: Int) -> Drag {
   share = -F64(gain) / F64(1 << charge_bits)
-  var reach = [0.0; longest_leap]
-  for tick in 1..longest_leap { reach[tick] = 1.0 + reach[tick - 1] * (1.0 - share) }
+  var reach = [0.0; longest_dragged_leap]
+  for tick in 1..longest_dragged_leap { reach[tick] = 1.0 + reach[tick - 1] * (1.0 - share) }
   Drag { share, reach }
 }
 
@@ -36,20 +39,29 @@ pub simd fn glide(
   edit body: Body,
   ticks: Size,
 ) -> Size {
-  var done: Size = 0
+  if lead.gains.lead != 0 and drag is none { return fly(lead, trail, edit body, ticks) }
+  longest: Leap = if lead.gains.lead == 0 { longest_leap } else { longest_dragged_leap }
+  var done: Size = 0, most = longest, trouble_end = 0
   while done < ticks {
-    length: Leap = min(ticks - done, longest_leap)
+    if done >= trouble_end { most = longest }
+    length: Leap = min(ticks - done, most)
     if leap(lead, trail, drag, edit body, length) {
       done += length
-      continue
+    } else if length > shortest_leap {
+      (most, trouble_end) = (max(length / 4, shortest_leap), done + length)
+    } else {
+      reached = fly(lead, trail, edit body, length)
+      done += reached
+      if reached < length { break }
     }
-
-    reached = mover.fly(lead, trail, edit body, length, (_, _) => {})
-    done += reached
-    if reached < length { break }
   }
 
   done
+}
+
+fn fly(lead: Mover, trail: Mover, edit body: Body, ticks: Size) -> Size {
+  contact = Mover {}
+  mover.swing(:flight, Frame { lead, trail, contact }, edit body, ticks, (_, _, _, _) => {})
 }
 
 // Returns false, and changes nothing, unless both movers are sure to go one way only and to end in
@@ -90,16 +102,26 @@ inline fn steady_offsets(fraction: Int, rate: Rate, ticks: Leap) -> Int {
   require 0 <= fraction < 1 << charge_bits
 
   fine_rate = Int((rate & (step - 1)) >> charge_lift)
-  var carries = 0, fine = u64(fraction)
-  for _ in 0..ticks {
-    carries += Int(fine >> charge_bits)
-    fine += u64(fine_rate)
+  var total = volts_of(rate) * (ticks * (ticks - 1) / 2), first: Leap = 0
+  var firsts = [Fine(0); lanes], carries = [0; lanes]
+  for lane in 0..lanes { firsts[lane] = fraction + lane * fine_rate }
+  while first + lanes <= ticks {
+    invariant every lane in 0..lanes { 0 <= carries[lane] <= first * 128 }
+
+    for lane in 0..lanes {
+      carries[lane] += (firsts[lane] + first * fine_rate) >> charge_bits
+    }
+
+    first += lanes
   }
 
-  volts_of(rate) * (ticks * (ticks - 1) / 2) + carries
+  for tick in first..ticks { total += (fraction + tick * fine_rate) >> charge_bits }
+  for lane in 0..lanes { total += carries[lane] }
+  total
 }
 
 const lanes = 8
+type Fine = Int where 0 <= it <= lanes << charge_bits
 
 // Far more than the floats below can be out by, in steps.
 const float_error = 1.0 / 65_536.0
@@ -113,7 +135,7 @@ inline fn dragged_offsets(fraction: Int, rate: Rate, drag: Drag, ticks: Leap) ->
   (low_start, high_start, high_slope) =
     (start - float_error, start + float_error, slope + drag.share)
   var lows = [0.0; lanes], gaps = [0.0; lanes]
-  for first in 0..longest_leap by lanes {
+  for first in 0..longest_dragged_leap by lanes {
     if first >= ticks { break }
     left = F64(ticks - first)
     for lane in 0..lanes {

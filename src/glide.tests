@@ -31,11 +31,10 @@ test "leaping gives what flying a tick at a time does" (seed: u64) {
     lead = any_mover(edit rng, start.lead, gain)
     trail = any_mover(edit rng, start.trail, any_number(edit rng, 40))
     drag: Drag? = if is_light_drag(gain) { Drag(gain) } else { none }
-    ticks = rng.below(400)
+    ticks = rng.below(1200)
 
     var leaped = copy start, flown = copy start
-    expect glide(lead, trail, drag, edit leaped, ticks)
-      == mover.fly(lead, trail, edit flown, ticks, (_, _) => {})
+    expect glide(lead, trail, drag, edit leaped, ticks) == fly(lead, trail, edit flown, ticks)
     expect leaped == flown
   }
 }
@@ -49,6 +48,6 @@ test "a lead that wobbles at its terminal speed keeps its peak" {
   var leaped = copy start, flown = copy start
   ticks = each(1..=70)
   _ = glide(lead, Mover {}, Drag(gain), edit leaped, ticks)
-  _ = mover.fly(lead, Mover {}, edit flown, ticks, (_, _) => {})
+  _ = fly(lead, Mover {}, edit flown, ticks)
   expect leaped == flown
 }

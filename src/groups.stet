@@ -1,7 +1,7 @@
 // Sorts a course's movers into groups that don't feed one another, and picks a loop for each.
 import ./beam { turn_ticks }
 import ./glide { Drag }
-import ./mover { Body, Feed, Gains, Level, Mover, Wave }
+import ./mover { Body, Build, Feed, Frame, Gains, Level, Mover, Wave }
 import ./output { Volts }
 import ./wiring { Wiring }
 
@@ -11,7 +11,7 @@ pub const absent = 0
 type Group =
   | ramp(slot: u32)
   | glide(lead: u32, trail: u32)
-  | swing(lead: u32, trail: u32, contact: u32)
+  | swing(build: Build, lead: u32, trail: u32, contact: u32)
   | tangle(start: u32, first_instant: u32, end: u32)  // positions in `members`
 
 // A mover's place in its group, whose members are linked in the order of their slots.
@@ -97,11 +97,15 @@ fn Groups.first_of(edit self, slot: u32) -> u32 {
 // If the members are few enough to be a body, this fills in their gains.
 fn as_body(members: [u32], charged: Int, edit movers: [Mover], feeds: [Feed]) -> Group? {
   if charged > 2 or members.size > charged + 1 { return none }
-  lead = members[0]
-  if members.size == 1 and movers[lead].feeds.start == movers[lead].feeds.end { return :ramp(lead) }
+  first = members[0]
+  if members.size == 1 and movers[first].feeds_in(feeds).is_empty() { return :ramp(first) }
 
-  trail: u32 = if charged == 2 { members[1] } else { absent }
+  second: u32 = if charged == 2 { members[1] } else { absent }
   contact: u32 = if members.size > charged { members[charged] } else { absent }
+
+  // Of a velocity and a position, the velocity leads.
+  is_led = movers[first].feeds_in(feeds).any(feed => feed.source == second)
+  (lead, trail) = if is_led { (second, first) } else { (first, second) }
   for slot in members {
     fed_by = movers[slot].feeds_in(feeds)
     movers[slot].gains = Gains {
@@ -111,18 +115,12 @@ fn as_body(members: [u32], charged: Int, edit movers: [Mover], feeds: [Feed]) ->
     }
   }
 
-  if contact != absent { return :swing(lead, trail, contact) }
-  if movers[lead].gains.trail == 0 and movers[trail].gains.trail == 0 { return :glide(lead, trail) }
-  if movers[lead].gains.lead != 0 or movers[trail].gains.lead != 0 {
-    return :swing(lead, trail, absent)
+  build = mover.build_of(movers[lead].gains, movers[trail].gains, movers[contact].gains)
+  if build is :spring and contact == absent {
+    :glide(lead, trail)
+  } else {
+    :swing(build, lead, trail, contact)
   }
-
-  // The second one leads.
-  for slot in members {
-    movers[slot].gains = Gains { lead: movers[slot].gains.trail }
-  }
-
-  :glide(trail, lead)
 }
 
 fn gain_from(source: u32, feeds: [Feed]) -> Int {
@@ -187,7 +185,8 @@ fn Groups.hurry(self, group: Group, movers: Movers, edit after: [Level], ticks: 
       (after[lead], after[trail]) = (body.lead, body.trail)
       reached
     }
-    :swing(_, _, _) | :tangle(_, _, _) => @walk(group, movers, edit after, ticks, (_, _, _) => {})
+    :swing(_, _, _, _) | :tangle(_, _, _) =>
+      @walk(group, movers, edit after, ticks, (_, _, _) => {})
   }
 }
 
@@ -212,28 +211,9 @@ fn Groups.walk(
 
       reached
     }
-    :glide(lead, trail) => {
-      var body = movers.body(lead, trail, absent)
-      reached = mover.fly(movers.all[lead], movers.all[trail], edit body, ticks, (done, now) => {
-        watch(lead, done, now.lead.volts)
-        watch(trail, done, now.trail.volts)
-      })
-
-      (after[lead], after[trail]) = (body.lead, body.trail)
-      reached
-    }
-    :swing(lead, trail, contact) => {
-      var body = movers.body(lead, trail, contact)
-      all = movers.all
-      reached = mover.swing(all[lead], all[trail], all[contact], edit body, ticks, (done, now) => {
-        watch(lead, done, now.lead.volts)
-        watch(trail, done, now.trail.volts)
-        watch(contact, done, now.contact.volts)
-      })
-
-      (after[lead], after[trail], after[contact]) = (body.lead, body.trail, body.contact)
-      reached
-    }
+    :glide(lead, trail) => swing(:flight, [lead, trail, absent], movers, edit after, ticks, watch)
+    :swing(build, lead, trail, contact) =>
+      swing(build, [lead, trail, contact], movers, edit after, ticks, watch)
     :tangle(start, first_instant, end) => {
       (charged, instant) = (@members[start..first_instant], @members[first_instant..end])
       var reached = ticks
@@ -256,4 +236,30 @@ fn Groups.walk(
       }
     }
   }
+}
+
+inline fn swing(
+  build: Build,
+  slots: [u32; 3],
+  movers: Movers,
+  edit after: [Level],
+  ticks: Size,
+  watch: fn(u32, Size, Volts),
+) -> Size {
+  [lead, trail, contact] = slots
+  var body = movers.body(lead, trail, contact)
+  frame = Frame { lead: movers.all[lead], trail: movers.all[trail], contact: movers.all[contact] }
+  reached = mover.swing(build, frame, edit body, ticks, (done, leading, trailing, touching) => {
+    watch(lead, done, leading)
+    watch(trail, done, trailing)
+    watch(contact, done, touching)
+  })
+
+  (after[lead], after[trail], after[contact]) = (body.lead, body.trail, body.contact)
+  reached
+}
+
+// Whether one body, or nothing, is all that moves. Then no ticks ever have to be taken again.
+pub fn Groups.is_simple(self) -> Bool {
+  @count == 0 or (@count == 1 and @groups[0] is not :tangle(_, _, _))
 }

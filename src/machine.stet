@@ -36,6 +36,9 @@ pub fn Machine.mark(self) -> Mark { Mark { charges: @charges, armatures: @armatu
 pub fn Machine.restore(edit self, mark: Mark, tick: Size) {
   (@charges, @armatures) = (mark.charges, mark.armatures)
   for edit knob in @knobs { knob.skip_to(tick) }
+
+  // Nobody reads a replay's peaks, and it's quicker if none is ever set.
+  for edit output in @outputs[..@wiring.steps.size] { output.drive(output.rail, tick) }
 }
 
 // Runs a new machine from tick 0 through `last_tick`, and shows it to `watch` as each tick settles.

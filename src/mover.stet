@@ -4,6 +4,7 @@
 //
 // A sum here has 64 bits of fraction, and half a step added. So its upper word is the voltage,
 // already rounded, and no loop has to shift an i128.
+import hint
 import ./beam { turn_ticks }
 import ./output { Swing, Volts }
 import ./wiring { Junction, charge_bits, gain_bits }
@@ -20,6 +21,9 @@ pub const gain_lift = sum_lift - volts_lift
 
 pub const max_bias: i128 = 1 << 124
 pub type Bias = i128 where -max_bias <= it <= max_bias
+
+// What a charge gains in a tick, if that's no more than a volt.
+pub type Rate = i128 where -(step << 24) <= it <= step << 24
 
 // A mover's state once a tick has settled.
 pub data Level { charge: i128 = 0, volts: Volts = 0, peak: Swing = 0 }
@@ -47,7 +51,8 @@ pub data Mover {
 pub data Gains { lead: Int = 0, trail: Int = 0, contact: Int = 0 }
 pub data Body { lead: Level, trail: Level, contact: Level }
 
-pub inline fn volts_of(sum: i128) -> Int { Int(sum >> 64) }
+// An upper word always fits, so nothing is lost here.
+pub inline fn volts_of(sum: i128) -> Int { Int.wrap(sum >> 64) }
 
 // What a feed adds to an integrator's charge in a tick, and what one adds to a sum.
 pub inline fn charging(gain: Int, volts: Volts) -> i128 {
@@ -67,85 +72,173 @@ pub inline fn Level.moved(self, charge: i128, volts: Volts) -> Level {
 
 // Moves an integrator whose input is steady, all at once.
 pub fn ramp(mover: Mover, edit level: Level, ticks: Size) -> Size {
-  require ticks <= 1 << 20
-
-  var reached = ticks
-  if mover.bias.abs() > step << 40
-      or not mover.allows(volts_of(level.charge + mover.bias * ticks)) {
+  var reached = ticks, charge = level.charge
+  if Rate.of(mover.bias) is some(rate)
+      and u32.of(ticks) is some(count)
+      and mover.allows(volts_of(level.charge + rate * count)) {
+    charge += rate * count
+  } else if mover.bias != 0 {
     edge = if mover.bias > 0 { (mover.high + 1) * step - 1 } else { mover.low * step }
     reached = Size(min((edge - level.charge) / mover.bias, ticks))
+    charge += mover.bias * reached
   }
 
-  charge = level.charge + mover.bias * reached
   level = level.moved(charge, volts_of(charge))
   reached
 }
 
-// Moves a body that's in free flight, a tick at a time. These loops show `watch` each tick that
-// they take, counting from 0.
-pub inline fn fly(
-  lead: Mover,
-  trail: Mover,
-  edit body: Body,
-  ticks: Size,
-  watch: fn(Size, Body),
-) -> Size {
-  var now = body, done: Size = 0
-  while done < ticks {
-    lead_charge = now.lead.charge + lead.bias + charging(lead.gains.lead, now.lead.volts)
-    trail_charge = now.trail.charge + trail.bias + charging(trail.gains.lead, now.lead.volts)
-    (lead_volts, trail_volts) = (volts_of(lead_charge), volts_of(trail_charge))
-    if not lead.allows(lead_volts) or not trail.allows(trail_volts) { break }
-    now.lead = now.lead.moved(lead_charge, lead_volts)
-    now.trail = now.trail.moved(trail_charge, trail_volts)
-    watch(done, now)
-    done += 1
-  }
+// Which of a body's gains may be other than zero. Each build gets a loop of its own.
+pub type Build =
+  | flight   // the lead feeds itself and the trail, and there's no contact
+  | spring   // those, and both feed the contact, which feeds the lead
+  | relayed  // a steady ramp in the lead feeds the contact, which feeds the trail
+  | general
 
-  body = now
-  done
+pub fn build_of(lead: Gains, trail: Gains, contact: Gains) -> Build {
+  if lead.trail == 0 and trail.trail == 0 and trail.contact == 0 { return :spring }
+  is_relayed = lead == Gains {} and trail.lead == 0 and trail.trail == 0 and contact.trail == 0
+  if is_relayed { :relayed } else { :general }
 }
 
-// Moves any body a tick at a time, with its levels in registers.
+// The movers of a body.
+pub data Frame { lead: read Mover, trail: read Mover, contact: read Mover }
+
+// While peaks are being set, a body takes this many ticks with care before it tries without.
+const careful_ticks = 32
+
+// Moves a body a tick at a time, with its levels in registers. This loop and the next show `watch`
+// each tick that they take, counting from 0.
 pub inline fn swing(
-  lead: Mover,
-  trail: Mover,
-  contact: Mover,
+  build: Build,
+  frame: Frame,
   edit body: Body,
   ticks: Size,
-  watch: fn(Size, Body),
+  watch: fn(Size, Volts, Volts, Volts),
 ) -> Size {
-  var now = body, done: Size = 0
-  while done < ticks {
-    (lead_charge, trail_charge) = (lead.charged(now.lead, now), trail.charged(now.trail, now))
-    (lead_volts, trail_volts) = (volts_of(lead_charge), volts_of(trail_charge))
-    if not lead.allows(lead_volts) or not trail.allows(trail_volts) { break }
-    contact_volts = volts_of(
-      contact.bias
-        + adding(contact.gains.trail, trail_volts)
-        + adding(contact.gains.lead, lead_volts)
-    )
-    if not contact.allows(contact_volts) { break }
-    now = Body {
-      lead: now.lead.moved(lead_charge, lead_volts),
-      trail: now.trail.moved(trail_charge, trail_volts),
-      contact: now.contact.moved(0, contact_volts),
+  var done: Size = 0
+  loop {
+    done = match build {
+      :flight => swing_flight(frame, edit body, done, ticks, watch)
+      :spring => swing_spring(frame, edit body, done, ticks, watch)
+      :relayed => swing_relayed(frame, edit body, done, ticks, watch)
+      :general => done
     }
 
-    watch(done, now)
+    if done == ticks { return done }
+    end = if build is :general { ticks } else { min(done + careful_ticks, ticks) }
+    done = swing_general(frame, edit body, done, end, watch)
+    if done < end { return done }
+  }
+}
+
+fn swing_flight(
+  frame: Frame,
+  edit body: Body,
+  from: Size,
+  to: Size,
+  watch: fn(Size, Volts, Volts, Volts),
+) -> Size {
+  hint.no_inline()
+  swing_as(:flight, frame, edit body, from, to, watch)
+}
+
+fn swing_spring(
+  frame: Frame,
+  edit body: Body,
+  from: Size,
+  to: Size,
+  watch: fn(Size, Volts, Volts, Volts),
+) -> Size {
+  hint.no_inline()
+  swing_as(:spring, frame, edit body, from, to, watch)
+}
+
+fn swing_relayed(
+  frame: Frame,
+  edit body: Body,
+  from: Size,
+  to: Size,
+  watch: fn(Size, Volts, Volts, Volts),
+) -> Size {
+  hint.no_inline()
+  swing_as(:relayed, frame, edit body, from, to, watch)
+}
+
+fn swing_general(
+  frame: Frame,
+  edit body: Body,
+  from: Size,
+  to: Size,
+  watch: fn(Size, Volts, Volts, Volts),
+) -> Size {
+  hint.no_inline()
+  swing_as(:general, frame, edit body, from, to, watch)
+}
+
+// Only the general loop keeps track of peaks. The others stop short of setting one.
+inline fn swing_as(
+  build: Build,
+  frame: Frame,
+  edit body: Body,
+  from: Size,
+  to: Size,
+  watch: fn(Size, Volts, Volts, Volts),
+) -> Size {
+  (lead, trail, contact) = (
+    frame.lead.narrowed(build, body.lead),
+    frame.trail.narrowed(build, body.trail),
+    frame.contact.narrowed(build, body.contact),
+  )
+  var now = Body { lead: body.lead, trail: body.trail, contact: body.contact }, done = from
+  while done < to {
+    var lead_rate: i128 = lead.bias, trail_rate: i128 = trail.bias
+    if build is not :relayed {
+      lead_rate += charging(lead.gains.lead, now.lead.volts)
+      trail_rate += charging(trail.gains.lead, now.lead.volts)
+    }
+
+    if build is :general {
+      lead_rate += charging(lead.gains.trail, now.trail.volts)
+      trail_rate += charging(trail.gains.trail, now.trail.volts)
+    }
+
+    var lead_charge = now.lead.charge + lead_rate, trail_charge = now.trail.charge + trail_rate
+    if build is :spring | :general {
+      lead_charge += charging(lead.gains.contact, now.contact.volts)
+    }
+
+    if build is :relayed | :general {
+      trail_charge += charging(trail.gains.contact, now.contact.volts)
+    }
+
+    (lead_volts, trail_volts) = (volts_of(lead_charge), volts_of(trail_charge))
+    if not lead.allows(lead_volts) or not trail.allows(trail_volts) { break }
+
+    if build is not :flight {
+      var sum: i128 = contact.bias
+      if build is not :relayed { sum += adding(contact.gains.trail, trail_volts) }
+      contact_volts = volts_of(sum + adding(contact.gains.lead, lead_volts))
+      if not contact.allows(contact_volts) { break }
+      now.contact = now.contact.swung(build, 0, contact_volts)
+    }
+
+    now.lead = now.lead.swung(build, lead_charge, lead_volts)
+    now.trail = now.trail.swung(build, trail_charge, trail_volts)
+    watch(done, now.lead.volts, now.trail.volts, now.contact.volts)
     done += 1
   }
 
-  body = now
+  (body.lead, body.trail, body.contact) = (now.lead, now.trail, now.contact)
   done
 }
 
-inline fn Mover.charged(self, level: Level, body: Body) -> i128 {
-  level.charge
-    + @bias
-    + charging(@gains.lead, body.lead.volts)
-    + charging(@gains.trail, body.trail.volts)
-    + charging(@gains.contact, body.contact.volts)
+inline fn Mover.narrowed(self, build: Build, level: Level) -> Mover {
+  if build is :general { return self }
+  Mover { ..self, low: max(@low, -level.peak), high: min(@high, level.peak) }
+}
+
+inline fn Level.swung(self, build: Build, charge: i128, volts: Volts) -> Level {
+  if build is :general { @moved(charge, volts) } else { Level { charge, volts, peak: @peak } }
 }
 
 // Moves any group of movers. Those in `charged` integrate their inputs, and those in `instant`

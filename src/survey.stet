@@ -94,7 +94,7 @@ pub fn Survey.bookmark_after(self, earlier: Bookmark, tick: Size) -> Bookmark {
   Bookmark { tick, marks }
 }
 
-// Takes up one island's run. Its voltages are as they were, but its peaks and lamps start afresh.
+// Takes up one island's run. Its voltages are as they were, but not its peaks and lamps.
 pub fn Survey.resume(self, from: Bookmark, island: Size) -> Coaster {
   var resumed = Machine(@run.split.all[island].wired, @run.script)
   resumed.restore(from.marks[island], from.tick)
