@@ -77,10 +77,10 @@ fn piece(
   if interval is not none and stretch.start == 0 { made.trace = trace.heading(run).into_bytes() }
 
   rows = interval.map(ticks => Rows { first_tick: stretch.start.round_up(ticks), interval: ticks })
-  writer = rows.map(wanted => Trace(run, wanted))
+  var writer = rows.map(wanted => Trace(run, wanted))
   recorder.play(shown, stretch.from, stretch.end, objects, rows, reel => {
     if edit camera is some(rolling) { rolling.shoot(reel, stretch.start, edit made.film) }
-    if writer is some(tracing) { tracing.write(reel, edit made.trace) }
+    if edit writer is some(tracing) { tracing.write(reel, edit made.trace) }
   })
 
   if has_film and stretch.end > run.last_tick { made.film.extend(gif.trailer) }

@@ -4,8 +4,21 @@ import ./fixed { Scale, fraction_bits, tick_bits }
 import ./recorder { Reel, Rows }
 import ./trial { Trial }
 
-// Where a part's voltage is in its island's rows, which are `width` long.
-data Column { island: u32, part: u32, width: u32, scale: Scale }
+// More than any value takes, with its comma, and more than a tick or a time does.
+const value_room = 16
+
+data Column {
+  // Where the part's voltage is in its island's rows, which are `width` long.
+  island: u32,
+  part: u32,
+  width: u32,
+  scale: Scale,
+
+  // Most parts seldom change, so the last value's text is kept.
+  volts: i32 = i32.min_value(),  // which is beyond the rails
+  text: [u8; value_room] = [u8(0); value_room],
+  text_size: u8 = 0,
+}
 
 pub type Trace { columns: List<Column>, rows: Rows }
 
@@ -23,26 +36,36 @@ pub fn heading(run: Trial) -> Text {
   "tick,seconds{run.written.parts.map(part => ",{part.name}").join("")}\n"
 }
 
-// More than any value takes, with its comma, and more than a tick or a time does.
-const value_room = 16
-
 // Adds a reel's rows to `out`.
-pub fn Trace.write(self, reel: Reel, edit out: List<u8>) {
+pub simd fn Trace.write(edit self, reel: Reel, edit out: List<u8>) {
   first = max(reel.start, @rows.first_tick).ceil_div(@rows.interval)
   for row in 0..reel.end.ceil_div(@rows.interval) - first {
-    var at = out.size
+    @read_row(reel, row)
+    start = out.size
     out.grow_by((@columns.size + 2) * value_room, 0)
-    tick = (first + row) * @rows.interval
-    at = put_whole(edit out, at, tick)
-    at = put_value(edit out, at, tick << (fraction_bits - tick_bits))
-    for column in @columns {
-      volts = reel.tapes[column.island].rows[row * column.width + column.part]
-      at = put_value(edit out, at, Int(volts) * (1 << column.scale))
-    }
-
-    out[at] = '\n'
-    out.truncate(at + 1)
+    out.truncate(start + @put_row(edit out[start..], (first + row) * @rows.interval))
   }
+}
+
+inline fn Trace.read_row(edit self, reel: Reel, row: Size) {
+  for edit column in @columns {
+    volts = reel.tapes[column.island].rows[row * column.width + column.part]
+    if volts == column.volts { continue }
+    column.volts = volts
+    column.text_size = u8(put_value(edit column.text, 0, Int(volts) * (1 << column.scale)))
+  }
+}
+
+inline fn Trace.put_row(self, edit out: [u8], tick: Size) -> Size {
+  var at = put_whole(edit out, 0, tick)
+  at = put_value(edit out, at, tick << (fraction_bits - tick_bits))
+  for column in @columns {
+    out[at..at + value_room].copy_from(column.text)
+    at += column.text_size
+  }
+
+  out[at] = '\n'
+  at + 1
 }
 
 // Each number below 10,000 as four digits, with the first in the lowest byte.
