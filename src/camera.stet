@@ -1,5 +1,6 @@
 // Takes a photo of the screen during a trial run.
 import parallel
+import ./blocks { Blocks }
 import ./gif
 import ./painter { Painter }
 import ./phosphor { Glow, Phosphor, brightest, side }
@@ -51,8 +52,9 @@ pub fn long_exposure(shown: Survey) -> Phosphor {
     finish: (edit studio, take easel) => studio.idle.push(easel),
   )
 
-  var levels = List.filled(side * side, Glow(0))
-  for easel in done.idle {
+  var easels = take done.idle
+  var levels = take (easels.pop() else panic("a run has at least one stretch")).levels
+  for easel in easels {
     for at in 0..side * side { levels[at] = max(levels[at], easel.levels[at]) }
   }
 
@@ -84,8 +86,9 @@ simd fn add_glow(edit exposed: Plate, strength: Glow, edit levels: [Glow]) {
 }
 
 pub fn photo_gif(screen: Phosphor) -> List<u8> {
-  var file = gif.header(side, tube.palette)
+  var file = Blocks()
+  file.add(gif.header(side, tube.palette))
   gif.add_frame(edit file, side, gif.every_pixel(tube.lit(screen)), 0)
-  file.extend(gif.trailer)
-  file
+  file.add(gif.trailer)
+  file.all.flatten()
 }

@@ -2,6 +2,7 @@
 // only what has changed, and the film plays at the run's real speed.
 import masks
 import ./beam { turn_ticks }
+import ./blocks { Blocks }
 import ./fixed { ticks_per_second }
 import ./gif { Change }
 import ./painter { Painter }
@@ -40,7 +41,7 @@ pub fn header() -> List<u8> { gif.header(side, tube.palette) + gif.repeat_foreve
 
 // Films a reel, and adds the frames that end in it to `out`, apart from any before the tick
 // `start`.
-pub fn Film.shoot(edit self, reel: Reel, start: Size, edit out: List<u8>) {
+pub fn Film.shoot(edit self, reel: Reel, start: Size, edit out: Blocks) {
   var tick = reel.start
   while tick < reel.end {
     next_frame = ((@frame + 1) * ticks_per_second).ceil_div(frames_per_second)

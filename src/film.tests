@@ -16,7 +16,7 @@ fn filmed(run: Trial) -> List<u8> {
     true,
     none,
     List<u8>(),
-    (edit file, take piece) => file.extend(piece.film),
+    (edit file, take piece) => file.extend(piece.film.all.flatten()),
   )
 }
 
@@ -60,10 +60,16 @@ test "a film and a trace that are made together, in several stretches, are the p
   set_time_limit(120s)
   (seed, interval) = each((1, 50), (2, 2))
   run = samples.game_trial(u64(seed), 33_000)
-  made = footage.make(Survey(run), true, interval, footage.Piece {}, (edit all, take piece) => {
-    all.film.extend(piece.film)
-    all.trace.extend(piece.trace)
-  })
+  made = footage.make(
+    Survey(run),
+    true,
+    interval,
+    (List<u8>(), List<u8>()),
+    (edit all, take piece) => {
+      all.0.extend(piece.film.all.flatten())
+      all.1.extend(piece.trace.all.flatten())
+    },
+  )
 
-  expect made.film == plain.film_gif(run) and made.trace == plain.trace_csv(run, interval).bytes
+  expect made.0 == plain.film_gif(run) and made.1 == plain.trace_csv(run, interval).bytes
 }

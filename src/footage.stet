@@ -1,6 +1,7 @@
 // Makes a run's film and its trace. The run is cut into stretches, which the cores take as they
 // come free, and the pieces that they make are passed on in order.
 import cores
+import ./blocks { Blocks }
 import ./film { Film }
 import ./gif
 import ./recorder { Interval, Rows }
@@ -9,7 +10,7 @@ import ./taps { Tapped }
 import ./trace { Trace }
 
 // The next bytes of each file.
-pub data Piece { film: List<u8> = [], trace: List<u8> = [] }
+pub data Piece { film: Blocks = Blocks(), trace: Blocks = Blocks() }
 
 // A stretch of a trace has about this many values at most, unless a few rows have more.
 const stretch_values = 1 << 18
@@ -73,8 +74,8 @@ fn piece(
   run = shown.run
   var made = Piece {}
   var camera: Film? = if has_film { Film(run, objects, stretch.from.tick) } else { none }
-  if has_film and stretch.start == 0 { made.film = film.header() }
-  if interval is not none and stretch.start == 0 { made.trace = trace.heading(run).into_bytes() }
+  if has_film and stretch.start == 0 { made.film.add(film.header()) }
+  if interval is not none and stretch.start == 0 { made.trace.add(trace.heading(run)) }
 
   rows = interval.map(ticks => Rows { first_tick: stretch.start.round_up(ticks), interval: ticks })
   var writer = rows.map(wanted => Trace(run, wanted))
@@ -83,6 +84,6 @@ fn piece(
     if edit writer is some(tracing) { tracing.write(reel, edit made.trace) }
   })
 
-  if has_film and stretch.end > run.last_tick { made.film.extend(gif.trailer) }
+  if has_film and stretch.end > run.last_tick { made.film.add(gif.trailer) }
   made
 }

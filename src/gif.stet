@@ -1,5 +1,6 @@
 // Writes square GIF pictures and animations, with up to 255 colors.
 import masks
+import ./blocks { Blocks }
 import ./lzw
 
 pub data Color { red: u8, green: u8, blue: u8 }
@@ -39,23 +40,23 @@ pub fn every_pixel(pixels: [u8]) -> List<Change> {
 }
 
 // The changes have to be in order.
-pub fn add_frame(edit out: List<u8>, side: u16, changes: [Change], centiseconds: u16) {
+pub fn add_frame(edit out: Blocks, side: u16, changes: [Change], centiseconds: u16) {
   require side > 0
 
   compressed = lzw.compress(Int(side) * side, changes)
-  out.extend([0x21, 0xf9, 4, 0b101])  // Draw over the last frame, with a transparent color.
-  out.put_le16(centiseconds)
-  out.extend([transparent, 0])
+  out.add([0x21, 0xf9, 4, 0b101])  // Draw over the last frame, with a transparent color.
+  out.add(centiseconds.le_bytes())
+  out.add([transparent, 0])
 
-  out.extend([0x2c, 0, 0, 0, 0])  // The image starts at the top left.
-  out.put_le16(side)
-  out.put_le16(side)
-  out.extend([0, 8])  // It has no colors of its own, and 8 bits to a pixel.
+  out.add([0x2c, 0, 0, 0, 0])  // The image starts at the top left.
+  out.add(side.le_bytes())
+  out.add(side.le_bytes())
+  out.add([0, 8])  // It has no colors of its own, and 8 bits to a pixel.
 
   for block in compressed.chunks(255) {
-    out.push(u8(block.size))
-    out.extend(block)
+    out.add([u8(block.size)])
+    out.add(block)
   }
 
-  out.push(0)
+  out.add([0])
 }

@@ -56,8 +56,9 @@ test "a picture of one pixel, worked by hand" {
   expect start.size == 13 + 768 and start[6..17] == [1, 0, 1, 0, 0xf7, 0, 0, 7, 8, 9, 0]
 
   // The codes are 256, 0 and 257, in nine bits each.
-  var made = List<u8>()
-  add_frame(edit made, 1, every_pixel([0]), 4)
+  var out = Blocks()
+  add_frame(edit out, 1, every_pixel([0]), 4)
+  made = out.all.flatten()
   expect made[..8] == [0x21, 0xf9, 4, 5, 4, 0, 255, 0]
   expect made[8..18] == [0x2c, 0, 0, 0, 0, 1, 0, 1, 0, 0]
   expect made[18..] == [8, 4, 0x00, 0x01, 0x04, 0x04, 0]

@@ -3,6 +3,7 @@ import cli
 import file_changes { Writer }
 import io
 import system
+import ./blocks { Blocks }
 import ./braille
 import ./camera
 import ./controls { Controls }
@@ -156,15 +157,19 @@ fn write_footage(shown: Survey, interval: Interval, edit film: Writer?, edit tra
   rows: recorder.Interval? = if trace is none { none } else { interval }
   drafts = Drafts { film: film.take(), trace: trace.take() }
   filled = footage.make(shown, has_film, rows, drafts, (edit out, take piece) => {
-    if edit out.film is some(file) { file.add(piece.film) }
+    if edit out.film is some(file) { add_all(edit file, piece.film) }
 
     // A writer that has failed can't be saved, so this is reported after the film is safe.
     if edit out.trace is some(file) {
-      file.add(piece.trace) catch _ {}
+      add_all(edit file, piece.trace) catch _ {}
     }
   })
 
   (film, trace) = (take filled.film, take filled.trace)
+}
+
+fn add_all(edit file: Writer, bytes: Blocks) {
+  for block in bytes.all { file.add(block) }
 }
 
 fn perform(command: Command) -> u8 {

@@ -9,7 +9,7 @@ import ./trial { Trial }
 
 // A reel is a whole number of the beam's turns. It has about this many voltages at most, unless one
 // turn has more.
-const reel_volts = 32_768
+const reel_volts = 16_384
 const most_turns = 256
 
 pub type Interval = Size where it >= 1  // in ticks

@@ -1,5 +1,6 @@
 // Writes every part's value as CSV, with a row for each so many ticks. Names and numbers never need
 // quotes.
+import ./blocks { Blocks }
 import ./fixed { Scale, fraction_bits, tick_bits }
 import ./recorder { Reel, Rows }
 import ./trial { Trial }
@@ -20,7 +21,7 @@ data Column {
   text_size: u8 = 0,
 }
 
-pub type Trace { columns: List<Column>, rows: Rows }
+pub type Trace { columns: List<Column>, rows: Rows, row_text: List<u8> }
 
 pub fn Trace.new(run: Trial, rows: Rows) -> Trace {
   columns = List.filled_by(run.written.parts.size, at => {
@@ -29,7 +30,8 @@ pub fn Trace.new(run: Trial, rows: Rows) -> Trace {
     Column { island: home.island, part: home.part, width, scale: run.written.parts[at].scale }
   })
 
-  Trace { columns, rows }
+  row_text = List.filled((columns.size + 2) * value_room, u8(0))
+  Trace { columns, rows, row_text }
 }
 
 pub fn heading(run: Trial) -> Text {
@@ -37,13 +39,12 @@ pub fn heading(run: Trial) -> Text {
 }
 
 // Adds a reel's rows to `out`.
-pub simd fn Trace.write(edit self, reel: Reel, edit out: List<u8>) {
+pub simd fn Trace.write(edit self, reel: Reel, edit out: Blocks) {
   first = max(reel.start, @rows.first_tick).ceil_div(@rows.interval)
   for row in 0..reel.end.ceil_div(@rows.interval) - first {
     @read_row(reel, row)
-    start = out.size
-    out.grow_by((@columns.size + 2) * value_room, 0)
-    out.truncate(start + @put_row(edit out[start..], (first + row) * @rows.interval))
+    size = put_row(edit @row_text, (first + row) * @rows.interval, @columns)
+    out.add(@row_text[..size])
   }
 }
 
@@ -56,10 +57,10 @@ inline fn Trace.read_row(edit self, reel: Reel, row: Size) {
   }
 }
 
-inline fn Trace.put_row(self, edit out: [u8], tick: Size) -> Size {
+inline fn put_row(edit out: [u8], tick: Size, columns: [Column]) -> Size {
   var at = put_whole(edit out, 0, tick)
   at = put_value(edit out, at, tick << (fraction_bits - tick_bits))
-  for column in @columns {
+  for column in columns {
     out[at..at + value_room].copy_from(column.text)
     at += column.text_size
   }

@@ -7,7 +7,7 @@ import ./survey { Survey }
 
 fn traced(run: Trial, interval: Size) -> List<u8> {
   footage.make(Survey(run), false, interval, List<u8>(), (edit file, take piece) => {
-    file.extend(piece.trace)
+    file.extend(piece.trace.all.flatten())
   })
 }
 
