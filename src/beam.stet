@@ -1,8 +1,10 @@
 // The one beam. A switch gives it to each object in turn, and it traces that object's outline from
 // the voltages of the moment. So a fast ball leaves a row of dots, and a crowded screen flickers.
+import arrays
+import hint
 import masks
 import math { tau }
-import ./fixed { max_value }
+import ./fixed { fraction_bits, max_value, one, rail }
 import ./machine { threshold }
 import ./mover { Wave }
 import ./patch { Point, Shape }
@@ -50,36 +52,45 @@ pub inline fn lit(gate: Input, waves: [Wave]) -> u32 {
     return if gate.constant > threshold { u32.max_value() } else { 0 }
   }
 
-  if not gate.is_whole {
-    return masks.bitmask_x32(phase => total(gate, waves, phase) > threshold)
-  }
-
+  if not gate.is_whole { return fractional_lit(gate, waves) }
   sums = whole_sums(gate, waves)
   level = Int((threshold - gate.constant) >> gain_bits)
   masks.bitmask_x32(phase => sums[phase] > level)
 }
 
-inline fn deflections(input: Input, waves: [Wave]) -> Deflections {
+fn fractional_lit(gate: Input, waves: [Wave]) -> u32 {
+  hint.no_inline()
+  var bits: u32 = 0
+  for phase, sum in exact_sums(gate, waves) { bits |= u32(sum > threshold) << phase }
+  bits
+}
+
+simd fn deflections(input: Input, waves: [Wave]) -> Deflections {
+  hint.no_inline()
+  if not input.is_whole { return fractional_deflections(input, waves) }
+  (constant, sums) = (Int(machine.rounded(input.constant, gain_bits)), whole_sums(input, waves))
   var values = [Deflection(0); turn_ticks]
-  if input.is_whole {
-    (constant, sums) = (Int(machine.rounded(input.constant, gain_bits)), whole_sums(input, waves))
-    for phase in 0..turn_ticks {
-      values[phase] = (constant + sums[phase]).clamp(-max_value, max_value)
-    }
-  } else {
-    for phase in 0..turn_ticks {
-      value = machine.rounded(total(input, waves, phase), gain_bits)
-      values[phase] = Int(value.clamp(-max_value, max_value))
-    }
+  for phase in 0..turn_ticks {
+    values[phase] = (constant + sums[phase]).clamp(-max_value, max_value)
   }
 
   values
 }
 
-inline fn total(input: Input, waves: [Wave], phase: Size) -> i128 {
-  var sum = input.constant
-  for cord in input.cords { sum += i128(cord.gain) * waves[cord.source][phase] }
-  sum
+fn fractional_deflections(input: Input, waves: [Wave]) -> Deflections {
+  hint.no_inline()
+  arrays.map(exact_sums(input, waves), sum => {
+    Deflection(machine.rounded(sum, gain_bits).clamp(-max_value, max_value))
+  })
+}
+
+inline fn exact_sums(input: Input, waves: [Wave]) -> [i128; turn_ticks] {
+  var sums = [input.constant; turn_ticks]
+  for cord in input.cords {
+    for phase, volts in waves[cord.source] { sums[phase] += i128(cord.gain) * volts }
+  }
+
+  sums
 }
 
 // What the cords add at each tick, if their gains are whole.
@@ -140,4 +151,8 @@ inline fn places(x: fn(Phase) -> Int, y: fn(Phase) -> Int) -> Places {
   Point { x: across, y: down }
 }
 
-inline fn to_subpixels(value: Int) -> Int { value * (glass_radius * pixel) / fixed.rail }
+// This is `value * glass_radius * pixel / rail`, in a form that vector lanes can work out.
+inline fn to_subpixels(value: Int) -> Int {
+  distance = Int(u32((value.abs() * (glass_radius * pixel)) >> fraction_bits) / u32(rail / one))
+  if value < 0 { -distance } else { distance }
+}
