@@ -1,4 +1,5 @@
 // Finds scales that keep every voltage of a trial run in range.
+import parallel
 import ./fixed { Scale, max_scale, rail }
 import ./output { Swing }
 import ./survey { Survey }
@@ -13,15 +14,35 @@ pub data Runaway { overloads: List<Overload> }
 
 // Runs the trial with the scales that its peaks seem to need. Returns none if it has those already.
 pub fn first_try(run: Trial) -> Survey? {
-  // Once one voltage is cut short, the rest of the run is some other game. So the peaks are
-  // measured with the rails lifted, and unscaled, where volts are the game's units.
-  parts = run.written.parts
-  lifted = Survey(run.with_scales(List.filled(parts.size, Scale(0))), fixed.max_value)
+  (lifted, ahead) = parallel.both_complete(() => lift(run), () => try_ahead(run))
   too_large = lifted.overloads()
   if not too_large.is_empty() { fail Runaway { overloads: too_large } }
 
+  scales = try new_scales(run, lifted)
+  (ahead else lifted).rescaled(scales)
+}
+
+// Once one voltage is cut short, the rest of the run is some other game. So the peaks are measured
+// with the rails lifted, and unscaled, where volts are the game's units.
+fn lift(run: Trial) -> Survey {
+  Survey(run.with_scales(List.filled(run.written.parts.size, Scale(0))), fixed.max_value)
+}
+
+fn new_scales(run: Trial, lifted: Survey) -> List<Scale>? {
+  parts = run.written.parts
   scales = List.filled_by(parts.size, at => scale_for(lifted.outputs[at].peak, parts[at].scale))
-  if scales == parts.map(part => part.scale) { none } else { lifted.rescaled(scales) }
+  if scales == parts.map(part => part.scale) { none } else { scales }
+}
+
+// A patch with so few islands leaves a core idle.
+const few_islands = 2
+
+// A long game has usually shown how far its parts go by an eighth of the way through. So an idle
+// core can try those scales early. Its survey is only used for the islands that it guessed right.
+fn try_ahead(run: Trial) -> Survey? {
+  if run.split.all.size > few_islands or run.last_tick < 8 * survey.stretch_ticks { return none }
+  scales = try new_scales(run, lift(run.cut_short(run.last_tick / 8)))
+  Survey(run.with_scales(scales))
 }
 
 // A scaled part rounds differently, which can tip another over its rail. So this goes on from a

@@ -82,3 +82,16 @@ test "a scaled patch follows the equations that were written" {
     expect (x - 5000.0 * (20.0 * F64(tick) / 8192.0).cos()).abs() < 30.0
   })
 }
+
+test "trying scales early changes none, whether or not the game has shown its peaks by then" {
+  set_time_limit(120s)
+  script = "at 1s set k to 150\nat 20s set k to {each(120, 700)}"
+  written = parser.parse("knob k = 0\nintegrator x = k - x")
+  run = Trial(written, controls.parse(script, written.parts), 26 * 8192)
+  early = try_ahead(run) else panic("it's long enough")
+  expect early.run.written.parts.map(part => part.scale) == [1, 1]
+
+  tried = first_try(run) else panic("it needs scales")
+  expect new_scales(run, lift(run)) == tried.run.written.parts.map(part => part.scale)
+  expect tried.outputs == Survey(tried.run).outputs
+}

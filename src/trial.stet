@@ -32,6 +32,8 @@ pub fn Trial.with_scales(self, scales: [Scale]) -> Trial {
   Trial(written, copy @script, @last_tick) catch _ { panic("scales can't add a loop") }
 }
 
+pub fn Trial.cut_short(self, last_tick: Size) -> Trial { Trial { ..self, last_tick } }
+
 // Shows `watch` each tick as it settles, and returns each part's output as the last tick left it.
 // This takes every tick whole, so it's slow. It defines what a survey and a recording have to give.
 pub fn Trial.run<E>(
