@@ -14,6 +14,15 @@ test names_by_island {
   "integrator a = 1\nintegrator b = 1\nrelay r = 0 if a else b" => "a b r"
 }
 
+test "logic that depends only on knobs is copied, and doesn't join its readers" {
+  panel = "relay latch = 1 if late + latch\nsummer late = 2 k\nknob k = 1\n"
+  readers = "integrator a = latch\nintegrator b = latch"
+  expect names_by_island(panel + readers) == "a k latch late, b k latch late"
+
+  chain = List.filled_by(8, at => "summer s{at + 1} = s{at}\n").join("") + "knob s0 = 1\n"
+  expect not names_by_island(chain + "integrator a = s8\nintegrator b = s8").contains(",")
+}
+
 test "many small pieces share their islands" {
   text = List.filled_by(1000, at => "integrator p{at} = 1").join("\n")
   expect split(Wiring(parser.parse(text))).all.size == 63

@@ -50,7 +50,15 @@ fn pick(edit rng: random.Rng, choices: [Str]) -> Text { choices[rng.below(choice
 // One axis of a ball that bounces, with some of the things that students add to one.
 fn axis(edit rng: random.Rng, name: Str, other: Str) -> Text {
   drag = pick(edit rng, ["", "- 0.25 v{name}", "- {number(edit rng, 40)} v{name}", "+ 0.1 v{name}"])
-  pull = pick(edit rng, ["", "- gravity", "- 900", "- 30 {name}", "+ 2000 button", "+ 0.5 {other}"])
+  pull = pick(edit rng, [
+    "",
+    "- gravity",
+    "- 900",
+    "- 30 {name}",
+    "+ 2000 button",
+    "+ kick",
+    "+ 0.5 {other}",
+  ])
   reset = pick(edit rng, ["", "", "", "reset button", "reset {other} - 40"])
   wall = pick(edit rng, ["-20", "-20", "aim", "0.5 {other} - 30"])
   speed = pick(edit rng, ["v{name}", "v{name}", "3.3 v{name} - 20", "aim", "push{name}"])
@@ -92,6 +100,7 @@ fn gesture(edit rng: random.Rng) -> Text {
 pub fn game(seed: u64) -> (Text, Text) {
   var rng = random.new(seed), script = ""
   var text = "knob aim = -30\nknob button = 0\nknob gravity = {number(edit rng, 300)}\n"
+  text.add("relay kick = 20 aim if button after 3ms\nscale kick 1/8\n")
   text.add("scale gravity 1/{1 << rng.below(3)}\n")
   for ball in 0..=rng.below(3) {
     (x, y) = ("x{ball}", "y{ball}")
