@@ -3,7 +3,7 @@
 // other parts, and gives each mover a window in which all of that is sure to stay true.
 import ./beam { turn_ticks }
 import ./controls { Knob }
-import ./fixed { Scale }
+import ./fixed { Scale, max_value }
 import ./groups { Groups, Movers }
 import ./machine { Machine, rounded, threshold }
 import ./mover { Feed, Level, Mover, Wave, charge_lift, gain_lift, max_bias, sum_lift }
@@ -69,7 +69,7 @@ pub fn Course.plan(edit self, settled: Machine, tick: Size, length: Size) {
   first_instant = @slot_count
   for step in settled.wiring.steps {
     if settled.instant_input(step.action) is some(input) { @plan_sum(settled, step.part, input) }
-    if step.action is :comparator(difference, _) { @keep_side(settled, difference, 0) }
+    if step.action is :comparator(difference, _) { _ = @keep_side(settled, difference, 0) }
   }
 
   for step in settled.wiring.steps {
@@ -77,9 +77,8 @@ pub fn Course.plan(edit self, settled: Machine, tick: Size, length: Size) {
   }
 
   for index, relay in settled.wiring.relays {
-    @keep_side(settled, relay.coil, threshold)
     armature = settled.armatures[index]
-    if settled.is_gate_on(relay.coil) != armature.is_pulled {
+    if @keep_side(settled, relay.coil, threshold) != armature.is_pulled {
       @end_within(relay.delay - 1 - armature.travel)
     }
   }
@@ -153,37 +152,43 @@ fn stays(output: Output, charge: i128, wanted: i128) -> Bool {
 
 fn Course.plan_integrator(edit self, settled: Machine, part: u32, index: u32) {
   integrator = settled.wiring.integrators[index]
-  @keep_side(settled, integrator.reset, threshold)
+  is_reset = @keep_side(settled, integrator.reset, threshold)
   if @slots[part] != steady {
     @connect(settled, @slots[part], integrator.input, :charge)
     return
   }
 
-  if settled.is_gate_on(integrator.reset) {
+  if is_reset {
     is_held = stays(settled.outputs[part], settled.charges[index], integrator.start_charge)
     if not is_held { @end_within(0) }
     return
   }
 
   // Its input has to stay at zero, or else go on pressing it against its rail.
-  input = settled.total(integrator.input)
-  (least, most) = if input == 0 { (i128(0), i128(0)) } else { (half_charge, -half_charge - 1) }
-  if input >= 0 { @limit(settled, integrator.input, :falling, input - least) }
-  if input <= 0 { @limit(settled, integrator.input, :rising, most - input) }
+  input = @read(settled, integrator.input)
+  (least, most) = if input.total == 0 {
+    (i128(0), i128(0))
+  } else {
+    (half_charge, -half_charge - 1)
+  }
+
+  if input.total >= 0 { @limit(settled, input, :falling, input.total - least) }
+  if input.total <= 0 { @limit(settled, input, :rising, most - input.total) }
 }
 
 // Plans for a summer or a relay.
-fn Course.plan_sum(edit self, settled: Machine, part: u32, input: Junction) {
-  if @moving_gain(settled, input) == 0 { return }
+inline fn Course.plan_sum(edit self, settled: Machine, part: u32, junction: Junction) {
+  input = @read(settled, junction)
+  if input.moving_gain == 0 { return }
   output = settled.outputs[part]
-  exact = settled.total(input) + half_sum
+  exact = input.total + half_sum
   demand = exact >> gain_bits
   if demand > output.rail {
     @limit(settled, input, :falling, exact - (i128(output.rail) << gain_bits))
   } else if demand < -output.rail {
     @limit(settled, input, :rising, i128(1 - output.rail) * (1 << gain_bits) - 1 - exact)
   } else {
-    @connect(settled, @add(part, output, 0), input, :sum)
+    @connect(settled, @add(part, output, 0), junction, :sum)
   }
 }
 
@@ -195,18 +200,20 @@ table Inlet | offset: i128 | bias_lift: Size | gain_lift: Size {
 
 // Gives a mover the cords that come from movers, and adds up the others once. If its input is too
 // enormous for that, the course is empty, and the machine takes whole ticks.
-fn Course.connect(edit self, settled: Machine, slot: Size, input: Junction, inlet: Inlet) {
-  if @moving_gain(settled, input) > max_total_gain >> inlet.gain_lift { return @end_within(0) }
-  var bias = inlet.offset
+inline fn Course.connect(edit self, settled: Machine, slot: Size, input: Junction, inlet: Inlet) {
+  var bias = inlet.offset, room = max_total_gain >> inlet.gain_lift
   start = @feed_count
   for cord in settled.wiring.cords[input.start..input.end] {
     source = @slots[cord.source]
     if source == steady {
       bias += i128(cord.gain) * settled.outputs[cord.source].volts
-    } else {
-      @feeds[@feed_count] = Feed { gain: cord.gain * (1 << inlet.gain_lift), source }
-      @feed_count += 1
+      continue
     }
+
+    room -= cord.gain.abs()
+    if room < 0 { return @end_within(0) }
+    @feeds[@feed_count] = Feed { gain: cord.gain * (1 << inlet.gain_lift), source }
+    @feed_count += 1
   }
 
   if bias.abs() > max_bias >> inlet.bias_lift { return @end_within(0) }
@@ -214,25 +221,30 @@ fn Course.connect(edit self, settled: Machine, slot: Size, input: Junction, inle
   @movers[slot].feeds = Junction { start: u32(start), end: u32(@feed_count) }
 }
 
-// The most that a junction's sum changes if each mover changes by one step.
-fn Course.moving_gain(self, settled: Machine, junction: Junction) -> i128 {
-  var gain: i128 = 0
+// A junction's sum, and the most that it changes if each mover changes by one step.
+data Reading { junction: Junction, total: i128, moving_gain: i128 }
+
+inline fn Course.read(self, settled: Machine, junction: Junction) -> Reading {
+  var total: i128 = 0, moving_gain: i128 = 0
   for cord in settled.wiring.cords[junction.start..junction.end] {
-    if @slots[cord.source] != steady { gain += cord.gain.abs() }
+    total += i128(cord.gain) * settled.outputs[cord.source].volts
+    if @slots[cord.source] != steady { moving_gain += cord.gain.abs() }
   }
 
-  gain
+  Reading { junction, total, moving_gain }
 }
 
-// Narrows the windows so that a junction's sum stays above a level, or stays not above it.
-fn Course.keep_side(edit self, settled: Machine, junction: Junction, level: Int) {
-  if @moving_gain(settled, junction) == 0 { return }
-  above = settled.total(junction) - level
+// Returns whether a junction's sum is above a level, and narrows the windows to keep it that way.
+inline fn Course.keep_side(edit self, settled: Machine, junction: Junction, level: Int) -> Bool {
+  input = @read(settled, junction)
+  above = input.total - level
   if above > 0 {
-    @limit(settled, junction, :falling, above - 1)
+    @limit(settled, input, :falling, above - 1)
   } else {
-    @limit(settled, junction, :rising, -above)
+    @limit(settled, input, :rising, -above)
   }
+
+  above > 0
 }
 
 type Direction = rising | falling
@@ -240,19 +252,29 @@ type Direction = rising | falling
 // Narrows the windows so that a junction's sum goes no further than `slack` in one direction. If it
 // has several movers, each may go as far as the others. The course may then end before anything has
 // switched, which only costs a new plan.
-fn Course.limit(edit self, settled: Machine, junction: Junction, way: Direction, slack: i128) {
-  gain = @moving_gain(settled, junction)
-  if gain == 0 { return }
-  reach = slack / gain
+inline fn Course.limit(edit self, settled: Machine, input: Reading, way: Direction, slack: i128) {
+  if input.moving_gain == 0 { return }
+
+  share = if u64.of(input.moving_gain) is some(gain) and gain.is_power_of_two() {
+    slack >> gain.trailing_zeros()
+  } else {
+    slack / input.moving_gain
+  }
+
+  // No window is wider than this to begin with.
+  if share < 2 * max_value { @narrow(settled, input.junction, way, Int(share)) }
+}
+
+fn Course.narrow(edit self, settled: Machine, junction: Junction, way: Direction, reach: Int) {
   for cord in settled.wiring.cords[junction.start..junction.end] {
     slot = @slots[cord.source]
     if slot == steady or cord.gain == 0 { continue }
     volts = @levels[slot].volts
     edit limited = @movers[slot]
     if (cord.gain > 0) == (way is :rising) {
-      if volts + reach < limited.high { limited.high = Int(volts + reach) }
-    } else if volts - reach > limited.low {
-      limited.low = Int(volts - reach)
+      limited.high = min(limited.high, volts + reach)
+    } else {
+      limited.low = max(limited.low, volts - reach)
     }
   }
 }

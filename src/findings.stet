@@ -10,37 +10,46 @@ import ./trial { Trial }
 // `shown` is the run that the screen and the meters are from, and that a film should be of.
 pub data Findings { shown: Survey, screen: Phosphor, is_overloaded: Bool, text: Text }
 
+const shortest_shared_run = 1024  // in ticks
+
 type Advice = cured(Survey) | hopeless(Runaway)
 
 // The overloads of the patch as it's written are always reported, even if scaling then cures them.
 pub fn investigate(run: Trial, should_scale: Bool) -> Findings {
   // The search for scalings takes longer than the run, so it doesn't wait to hear if it's needed.
-  ((written, photo), early_advice) = parallel.both_complete(
-    () => {
-      surveyed = Survey(run)
-      screen: Phosphor? = if should_scale { none } else { camera.long_exposure(surveyed) }
-      (surveyed, screen)
-    },
-    () => advise_if_likely(run),
-  )
+  // For a very short run, starting another core would take longer still.
+  is_short = run.last_tick < shortest_shared_run
+  ((written, photo), early_advice) = if is_short {
+    (as_written(run, should_scale), none)
+  } else {
+    parallel.both_complete(() => as_written(run, should_scale), () => advise_if_likely(run))
+  }
 
   parts = run.written.parts
   overloads = written.overloads()
   lamps = report.overloads(parts, overloads)
-  var as_written = "{report.meters(written)}\n{lamps}"
+  var text = "{report.meters(written)}\n{lamps}"
   if not overloads.is_empty() {
-    match take (early_advice else advise(written)) {
-      :hopeless(runaway) => as_written.add("\n{report.runaway(parts, runaway)}")
+    likely = if is_short { advise_if_likely(run) } else { early_advice }
+    match take (likely else advise(written)) {
+      :hopeless(runaway) => text.add("\n{report.runaway(parts, runaway)}")
       :cured(cured) => {
         scalings = report.scalings(parts, cured.run.written.parts)
         if should_scale { return applied(cured, lamps, scalings) }
-        as_written.add("\nPut these scalings in the patch, or use --auto-scale:\n{scalings}")
+        text.add("\nPut these scalings in the patch, or use --auto-scale:\n{scalings}")
       }
     }
   }
 
   screen = photo else camera.long_exposure(written)
-  Findings { shown: written, screen, is_overloaded: not overloads.is_empty(), text: as_written }
+  Findings { shown: written, screen, is_overloaded: not overloads.is_empty(), text }
+}
+
+// Takes the photo too, unless it may have to be of a scaled run.
+fn as_written(run: Trial, should_scale: Bool) -> (Survey, Phosphor?) {
+  surveyed = Survey(run)
+  photo: Phosphor? = if should_scale { none } else { camera.long_exposure(surveyed) }
+  (surveyed, photo)
 }
 
 // Returns none if every part seems to fit its scale. Then only rounding could overload one.

@@ -179,8 +179,9 @@ test "a part that only rounding overloads is cured too" with scenarios {
   // Unscaled, s is exactly 100, so nothing seems to need a new scale.
   with_tool(() => {
     write_file("edge", "knob k = 300.000001\nscale k 1/4\nsummer s = 400.000001 - k\nspot 0.5 s, 0")
-    expect run_command("run edge --for 0s").stdout.ends_with("--auto-scale:\n  scale s 1/2\n")
-    scaled = run_command("run edge --for 0s --auto-scale")
+    length = each("0s", "1s")
+    expect run_command("run edge --for {length}").stdout.ends_with("--auto-scale:\n  scale s 1/2\n")
+    scaled = run_command("run edge --for {length} --auto-scale")
     expect scaled.exit_code == 0 and scaled.stdout.contains("summer  100.00    1/2  50.00 V\n")
   })
 }
