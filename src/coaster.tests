@@ -46,6 +46,11 @@ test "coasting stops for whatever happens on an exact tick" {
   check(patch_text, "", 300, fixed.rail, 0)
 }
 
+test "a speed that gains almost a volt in each tick can be leaped through" {
+  patch_text = "integrator v = {each("8000", "-8192")}\nintegrator x = v"
+  check(patch_text, "", 2000, each(fixed.rail, fixed.max_value), 0)
+}
+
 test "a knob that's turned has each tick's setting, at any scale and through its rails" {
   knob = "knob k = {each("-250.000001", "3", "250")}\nscale k {each("1", "1/2", "1/1024")}"
   turn = "at 1ms turn k to {each("-170.3", "3", "3.000007", "199")} for 70ms"

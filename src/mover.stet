@@ -54,11 +54,15 @@ pub data Body { lead: Level, trail: Level, contact: Level }
 // An upper word always fits, so nothing is lost here.
 pub inline fn volts_of(sum: i128) -> Int { Int.wrap(sum >> 64) }
 
-// What a feed adds to an integrator's charge in a tick, and what one adds to a sum.
-pub inline fn charging(gain: Int, volts: Volts) -> i128 {
+// A part's voltages, added up over some ticks. That can be well beyond any rail.
+type VoltTicks = Int where -(1 << 44) <= it <= 1 << 44
+
+// What a feed adds to an integrator's charge.
+pub inline fn charging(gain: Int, volts: VoltTicks) -> i128 {
   product(gain, volts * (1 << charge_lift))
 }
 
+// What a feed adds to a sum.
 inline fn adding(gain: Int, volts: Volts) -> i128 { product(gain, volts * (1 << volts_lift)) }
 
 // This is one instruction, as long as both factors are worked out as Ints first.
