@@ -154,7 +154,10 @@ type Drafts { film: Writer?, trace: Writer? }
 fn write_footage(shown: Survey, interval: Interval, edit film: Writer?, edit trace: Writer?) {
   if film is none and trace is none { return }
   has_film = film is not none
-  rows: recorder.Interval? = if trace is none { none } else { interval }
+
+  // Every interval that's longer than the run gives just the first row.
+  ticks = min(interval, shown.run.last_tick + 1)
+  rows: recorder.Interval? = if trace is none { none } else { ticks }
   drafts = Drafts { film: film.take(), trace: trace.take() }
   filled = footage.make(shown, has_film, rows, drafts, (edit out, take piece) => {
     if edit out.film is some(file) { add_all(edit file, piece.film) }

@@ -103,6 +103,18 @@ test "a trace has every part's value" with scenarios {
   })
 }
 
+test "an interval that's longer than the run gives one row" with scenarios {
+  with_tool(() => {
+    interval = each(8193, 92_337_203_685_477_580, Int.max_value())
+    expect run_command("run fall --for 1s --trace out.csv --every {interval}").exit_code == 0
+    expect read_file("out.csv") == """
+      tick,seconds,is_low,y,vy,gravity
+      0,0.0000,0.0000,50.0000,0.0000,64.0000
+
+      """
+  })
+}
+
 test "a run refuses bad input, and never saves over it" with scenarios {
   with_tool(() => {
     expect run_command("run loop") == run_command("check loop")
