@@ -1,7 +1,5 @@
 // The one beam. A switch gives it to each object in turn, and it traces that object's outline from
 // the voltages of the moment. So a fast ball leaves a row of dots, and a crowded screen flickers.
-import arrays
-import hint
 import masks
 import math { tau }
 import ./fixed { fraction_bits, max_value, one, rail }
@@ -59,14 +57,12 @@ pub inline fn lit(gate: Input, waves: [Wave]) -> u32 {
 }
 
 fn fractional_lit(gate: Input, waves: [Wave]) -> u32 {
-  hint.no_inline()
   var bits: u32 = 0
   for phase, sum in exact_sums(gate, waves) { bits |= u32(sum > threshold) << phase }
   bits
 }
 
 simd fn deflections(input: Input, waves: [Wave]) -> Deflections {
-  hint.no_inline()
   if not input.is_whole { return fractional_deflections(input, waves) }
   (constant, sums) = (Int(machine.rounded(input.constant, gain_bits)), whole_sums(input, waves))
   var values = [Deflection(0); turn_ticks]
@@ -78,10 +74,12 @@ simd fn deflections(input: Input, waves: [Wave]) -> Deflections {
 }
 
 fn fractional_deflections(input: Input, waves: [Wave]) -> Deflections {
-  hint.no_inline()
-  arrays.map(exact_sums(input, waves), sum => {
-    Deflection(machine.rounded(sum, gain_bits).clamp(-max_value, max_value))
-  })
+  var values = [Deflection(0); turn_ticks]
+  for phase, sum in exact_sums(input, waves) {
+    values[phase] = Deflection(machine.rounded(sum, gain_bits).clamp(-max_value, max_value))
+  }
+
+  values
 }
 
 inline fn exact_sums(input: Input, waves: [Wave]) -> [i128; turn_ticks] {

@@ -4,7 +4,6 @@
 //
 // A sum here has 64 bits of fraction, and half a step added. So its upper word is the voltage,
 // already rounded, and no loop has to shift an i128.
-import hint
 import ./beam { turn_ticks }
 import ./output { Swing, Volts }
 import ./wiring { Junction, charge_bits, gain_bits }
@@ -122,61 +121,17 @@ pub inline fn swing(
   var done: Size = 0
   loop {
     done = match build {
-      :flight => swing_flight(frame, edit body, done, ticks, watch)
-      :spring => swing_spring(frame, edit body, done, ticks, watch)
-      :relayed => swing_relayed(frame, edit body, done, ticks, watch)
+      :flight => swing_as(:flight, frame, edit body, done, ticks, watch)
+      :spring => swing_as(:spring, frame, edit body, done, ticks, watch)
+      :relayed => swing_as(:relayed, frame, edit body, done, ticks, watch)
       :general => done
     }
 
     if done == ticks { return done }
     end = if build is :general { ticks } else { min(done + careful_ticks, ticks) }
-    done = swing_general(frame, edit body, done, end, watch)
+    done = swing_as(:general, frame, edit body, done, end, watch)
     if done < end { return done }
   }
-}
-
-fn swing_flight(
-  frame: Frame,
-  edit body: Body,
-  from: Size,
-  to: Size,
-  watch: fn(Size, Volts, Volts, Volts),
-) -> Size {
-  hint.no_inline()
-  swing_as(:flight, frame, edit body, from, to, watch)
-}
-
-fn swing_spring(
-  frame: Frame,
-  edit body: Body,
-  from: Size,
-  to: Size,
-  watch: fn(Size, Volts, Volts, Volts),
-) -> Size {
-  hint.no_inline()
-  swing_as(:spring, frame, edit body, from, to, watch)
-}
-
-fn swing_relayed(
-  frame: Frame,
-  edit body: Body,
-  from: Size,
-  to: Size,
-  watch: fn(Size, Volts, Volts, Volts),
-) -> Size {
-  hint.no_inline()
-  swing_as(:relayed, frame, edit body, from, to, watch)
-}
-
-fn swing_general(
-  frame: Frame,
-  edit body: Body,
-  from: Size,
-  to: Size,
-  watch: fn(Size, Volts, Volts, Volts),
-) -> Size {
-  hint.no_inline()
-  swing_as(:general, frame, edit body, from, to, watch)
 }
 
 // Only the general loop keeps track of peaks. The others stop short of setting one.
