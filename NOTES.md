@@ -28,4 +28,5 @@
 - A reset acts on the next tick.
 - Two moves of one knob can't overlap, though one may begin as another ends.
 - A hidden object still takes its turn of the beam. The objects take turns in the order of their lines.
+- The photo is saved first, then the film, then the trace. If one can't be saved, those after it aren't.
 - A picture or a trace is never saved over the patch, the controls or another result of the same run.

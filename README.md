@@ -67,32 +67,59 @@ A second file scripts the players. Its lines can be in any order too. These are 
     at 1s turn right_aim to 90 for 0.5s
     at 2.1s press right_hit for 40ms
 
+## How it runs quickly
+The machine is defined a whole tick at a time, in src/machine.stet. A run gives the same voltages,
+to the last bit, with much less work:
+- A patch is split into *islands* that no cord joins, and they run on separate cores.
+- An island takes a whole tick only where something may switch or overload. In between it *coasts*:
+  only the voltages that are changing are worked out, and a body in free flight leaps many ticks.
+- A first run finds the overloads and leaves marks on the way. The pictures and the trace are made
+  by *replaying* the stretches between the marks, again on separate cores.
+
+| On four cores | As it's written | With `--auto-scale`, a photo, a film and a trace |
+|-|-|-|
+| Ten minutes of the hole | 0.02 s | 0.08 s |
+| Ten minutes of tennis | 0.03 s | 0.09 s |
+| Two minutes of twenty balls | 0.04 s | 0.13 s |
+
+Each of those takes 5 to 18 MB, and up to four times as long on one core. A large patch that's all
+one island is slower. `bench/time_load.sh tmp/patchboard tmp/load` makes these runs and times
+them, and the environment variable `STET_CORES` limits the cores that the tool uses.
+
 ## What's proved, and what's tested
-Proved, for every input:
-- In a tick, every integrator and relay advances from the same voltages, which none of them changes.
+Proved of a whole tick, for every input. That coasting does the same is only tested.
+- Every integrator and relay advances from the same voltages, which none of them changes.
 - A part's voltage never passes its rail. Its overload lamp lights exactly when the voltage asked of
-  it is first cut short, and keeps that tick. The list of overloads has every lit lamp with its
-  tick, and no other.
-- The evaluation list has every part.
+  it is first cut short, and keeps that tick.
 - A relay's armature moves when, and only when, its coil has asked for that throughout its delay.
+
+Also proved, for every input:
+- The list of overloads has every lit lamp with its tick, and no other. Gathering the lamps from the
+  islands is only tested.
+- The evaluation list has every part.
 - The formula for the gain between two scaled parts makes up for their scales exactly.
-- The beam's switch gives each object the same number of ticks in each round, and no phosphor glows
-  outside the round screen.
+- The beam's switch gives each object the same number of ticks in each round.
+- No phosphor glows outside the round screen in the picture that's printed or saved as a photo.
 
-The compiler checks that settling, advancing, moving the beam and lighting the phosphor allocate
-nothing. Saving a film or a trace does allocate.
+The compiler checks that whole ticks, coasting, moving the beam and exposing a picture to it
+allocate nothing. Setting up a run or a replay does allocate, and so do recording a replay's
+voltages and saving a film or a trace.
 
-Checked on every run: scalings are only suggested once a run with them has had no overload.
+Checked on every run: scalings are only suggested once a run with them has had no overload. An
+island whose scales are the same as in an earlier run isn't run again, and that this changes nothing
+is only tested.
 
 Only tested:
 - The wiring, the rails being at 100 V, and the voltage that each part asks for. Every voltage, peak
   and first overload is compared with a plain model's on generated patches, and shuffling a patch's
   lines changes none of them.
+- Islands, coasting and replays. They're compared with taking every tick of the whole patch, on
+  generated games.
 - That the evaluation list is in a working order, and that a loop is named if, and only if, there's
   one with no delay.
 - Finding the scalings, and that a scaled patch still plays the same game.
-- That the beam follows its switch, and that the screen's edge is a circle.
-- Reading the files, the players' moves, the pictures and the printed report.
-
-A 10 s game of tennis takes about 0.1 s to run, or 0.4 s with a film. A thousand integrators take
-about 0.7 s.
+- That the beam follows its switch, that the screen's edge is a circle, and that a film shows
+  nothing outside it.
+- Photos, films and traces. They're compared, byte for byte, with those of a plain version that
+  draws and writes a tick at a time.
+- Reading the files, the players' moves and the printed report.
