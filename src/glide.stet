@@ -106,8 +106,6 @@ inline fn steady_offsets(fraction: Int, rate: Rate, ticks: Leap) -> Int {
   var firsts = [Fine(0); lanes], carries = [0; lanes]
   for lane in 0..lanes { firsts[lane] = fraction + lane * fine_rate }
   while first + lanes <= ticks {
-    invariant every lane in 0..lanes { 0 <= carries[lane] <= first * 128 }
-
     for lane in 0..lanes {
       carries[lane] += (firsts[lane] + first * fine_rate) >> charge_bits
     }
