@@ -1,6 +1,7 @@
 import random
 import ./controls
 import ./fixed
+import ./lively
 import ./output { Swing }
 import ./parser
 import ./samples
@@ -18,8 +19,15 @@ fn check(patch_text: Str, script_text: Str, last_tick: Size, rail: Swing, seed: 
   expect fast.machine.outputs == plain.outputs
 }
 
-test "coasting changes nothing in a patch that keeps switching" (seed: u64, last_tick: u8) {
-  check(samples.patch_lines(seed).join("\n"), "", last_tick, fixed.rail, seed)
+test "coasting changes nothing in a patch that keeps switching" (seed: u64, length: u8) {
+  drawn = lively.sample(seed)
+  check(
+    drawn.lines.join("\n"),
+    drawn.moves.join("\n"),
+    Int(length) + Int(length).pow(2) / 16,
+    fixed.rail,
+    seed,
+  )
 }
 
 test "coasting changes nothing in a game" (seed: u64, is_lifted: Bool) {

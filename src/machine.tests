@@ -1,8 +1,9 @@
 import random
 import ./fixed { one }
+import ./lively { Sample, busy_ticks }
 import ./model { Model }
 import ./parser
-import ./samples
+import ./survey { Survey }
 
 const second = 8192
 
@@ -74,36 +75,40 @@ test "the largest gains and values overload, and don't overflow" {
   expect output.volts == fixed.rail and output.first_overload is not none
 }
 
-test "every voltage, peak and first overload is the plain model's" (seed: u64) {
-  written = parser.parse(samples.patch_lines(seed).join("\n"))
-  var machine = Machine(Wiring(written), Controls()), plain = Model(written)
-  var firsts = Map<Int, Size>(), peaks = List.filled(written.parts.size, i128(0))
-  machine.run(60, (settled, tick) => {
-    for at in 0..written.parts.size {
-      volts = plain.volts(at)
+test "every voltage, peak and first overload is the plain model's, coasting or not" (seed: u64) {
+  drawn = lively.sample(seed)
+  run = drawn.trial(busy_ticks + 100)
+  meant = run.written.parts.map(part => drawn.parts.find_where(its => its.name == part.name))
+  var plain = Model(drawn.parts, drawn.hands)
+  var firsts = Map<Int, Size>(), peaks = List.filled(meant.size, i128(0))
+  last = run.run((settled, tick) => {
+    for at, found in meant {
+      part = found else panic("every part was drawn")
+      volts = plain.volts(part)
       peaks[at] = max(peaks[at], max(volts, -volts))
-      if plain.is_overloaded(at) and not firsts.has(at) { firsts[at] = tick }
+      if not firsts.has(at) and plain.is_overloaded(part) { firsts[at] = tick }
       expect settled.outputs[at].volts == volts and settled.outputs[at].peak == peaks[at]
       expect settled.outputs[at].first_overload == firsts.get(at)
     }
 
     plain = plain.next()
   })
+
+  expect last.size == drawn.parts.size and Survey(run).outputs == last
 }
 
-fn outputs_by_name(patch_lines: [Text]) -> Map<Text, Output> {
-  written = parser.parse(patch_lines.join("\n"))
-  var machine = Machine(Wiring(written), Controls()), outputs = Map<Text, Output>()
-  machine.run(200, (_, _) => {})
-  for at, part in written.parts { outputs[part.name] = machine.outputs[at] }
+fn outputs_by_name(drawn: Sample) -> Map<Text, Output> {
+  surveyed = Survey(drawn.trial(4 * busy_ticks))
+  var outputs = Map<Text, Output>()
+  for at, part in surveyed.run.written.parts { outputs[part.name] = surveyed.outputs[at] }
 
   outputs
 }
 
-test "shuffling a patch's lines changes nothing" (seed: u64, shuffle_seed: u64) {
-  var shuffled = samples.patch_lines(seed), rng = random.new(shuffle_seed)
-  rng.shuffle(edit shuffled)
-  expect outputs_by_name(shuffled) == outputs_by_name(samples.patch_lines(seed))
+test "shuffling the lines of a patch and its controls changes nothing" (seed: u64, shuffle: u64) {
+  var shuffled = lively.sample(seed), rng = random.new(shuffle)
+  shuffled.shuffle(edit rng)
+  expect outputs_by_name(shuffled) == outputs_by_name(lively.sample(seed))
 }
 
 test "a scripted knob acts on its own tick, and can overload" {

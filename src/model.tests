@@ -1,25 +1,34 @@
 // A slow and plain analog computer, to check the machine against. It works in the game's units,
 // straight from the patch, with no evaluation list, no scaled gains and no shifts.
-import ./patch { Patch, Sum }
+import ./patch { Part, Sum }
 
 const unit: i128 = 16_777_216
 const rate: i128 = 8192
 
+// A player's move, with its times in ticks.
+pub type Hand =
+  | set(knob: Size, start: Size, target: Int)
+  | turn(knob: Size, start: Size, length: Size, target: Int)
+  | press(knob: Size, start: Size, length: Size)
+
 pub type Model {
-  written: Patch,
+  parts: List<Part>,
+  hands: List<Hand>,  // each knob's are in order
+  tick: Size = 0,
   areas: List<i128>,        // under each integrator's input, in 1 / (unit * unit * rate)
-  coils: List<List<Bool>>,  // each relay's whole history
+  coils: List<List<Bool>>,  // each relay's history, as far back as its delay
   pulled: List<Bool>,
 }
 
-pub fn Model.new(written: Patch) -> Model {
-  areas = written.parts.map(part => {
+pub fn Model.new(parts: [Part], hands: [Hand]) -> Model {
+  areas = parts.map(part => {
     if part.kind is :integrator(_, start, _) { start * unit * rate } else { i128(0) }
   })
 
-  count = written.parts.size
+  count = parts.size
   Model {
-    written,
+    parts,
+    hands,
     areas,
     coils: List.filled(count, List<Bool>()),
     pulled: List.filled(count, false),
@@ -31,7 +40,7 @@ fn nearest(numerator: i128, denominator: i128) -> i128 {
   if top % bottom < 0 { top / bottom - 1 } else { top / bottom }
 }
 
-fn Model.divisor(self, at: Int) -> i128 { 2.pow(@written.parts[at].scale) }
+fn Model.divisor(self, at: Int) -> i128 { 2.pow(@parts[at].scale) }
 
 fn Model.total(self, sum: Sum) -> i128 {
   var total: i128 = 0
@@ -44,11 +53,28 @@ fn Model.total(self, sum: Sum) -> i128 {
 
 fn Model.is_on(self, sum: Sum) -> Bool { 2 * @total(sum) > unit * unit }
 
+fn Model.setting(self, at: Int, first: Int) -> i128 {
+  var setting: i128 = first
+  for hand in @hands {
+    match hand {
+      :set(knob, start, target) => if knob == at and start <= @tick { setting = target }
+      :turn(knob, start, length, target) => if knob == at and start <= @tick {
+        setting += (target - setting) * min(@tick - start, length) / length
+      }
+      :press(knob, start, length) => if knob == at and start <= @tick {
+        setting = if @tick < start + length { unit } else { 0 }
+      }
+    }
+  }
+
+  setting
+}
+
 // The volts that a part would give if it had no rails.
 fn Model.wanted(self, at: Int) -> i128 {
   divisor = @divisor(at)
-  match @written.parts[at].kind {
-    :knob(start) => nearest(start, divisor)
+  match @parts[at].kind {
+    :knob(start) => nearest(@setting(at, start), divisor)
     :summer(sum) => nearest(@total(sum), unit * divisor)
     :integrator(_, _, _) => nearest(@areas[at], unit * rate * divisor)
     :comparator(greater, lesser) => if @total(greater) > @total(lesser) {
@@ -66,8 +92,8 @@ pub fn Model.is_overloaded(self, at: Int) -> Bool { not -100 * unit <= @wanted(a
 
 // The next tick is a new value, so nothing that's worked out for it can affect this one.
 pub fn Model.next(self) -> Model {
-  var next = self
-  for at, part in @written.parts {
+  var next = Model { ..self, tick: @tick + 1 }
+  for at, part in @parts {
     if part.kind is :integrator(input, start, reset) {
       kept = if @is_overloaded(at) { @volts(at) * @divisor(at) * unit * rate } else { @areas[at] }
       next.areas[at] = if @is_on(reset) { start * unit * rate } else { kept + @total(input) }
@@ -75,10 +101,8 @@ pub fn Model.next(self) -> Model {
 
     if part.kind is :relay(_, _, coil, delay) {
       is_on = @is_on(coil)
-      next.coils[at].push(is_on)
-      if next.coils[at].last_items(delay).count(was_on => was_on == is_on) == delay {
-        next.pulled[at] = is_on
-      }
+      next.coils[at] = @coils[at].last_items(delay - 1) + [is_on]
+      if next.coils[at].count(was_on => was_on == is_on) == delay { next.pulled[at] = is_on }
     }
   }
 

@@ -1,7 +1,7 @@
 import ./controls { Controls }
 import ./fixed { one }
+import ./lively
 import ./parser
-import ./samples
 
 test scale_for {
   100 * one, 0     => 0
@@ -60,13 +60,13 @@ test "no scale is suggested for a part that runs away" {
 }
 
 test "scaling changes nothing in a patch but its scales, and cures it" (seed: u64) {
-  run = trial_of(samples.patch_lines(seed).join("\n"), 40)
+  run = lively.sample(seed).trial(each(40, 600))
   cured = suggest(run) catch runaway {
     expect not runaway.overloads.is_empty() and not run.overloads().is_empty()
     return
   }
 
-  expect cured.last_tick == 40 and cured.overloads().is_empty()
+  expect cured.last_tick == run.last_tick and cured.overloads().is_empty()
   for at, part in run.written.parts {
     scaled = cured.written.parts[at]
     expect scaled.name == part.name and scaled.kind == part.kind and scaled.scale >= part.scale

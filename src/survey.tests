@@ -1,4 +1,5 @@
 import ./controls
+import ./lively
 import ./parser
 import ./samples
 
@@ -8,7 +9,7 @@ test "a game's islands end as its whole machine does" (seed: u64) {
 }
 
 test "so do those of any patch" (seed: u64) {
-  run = Trial(parser.parse(samples.patch_lines(seed).join("\n")), controls.Controls(), 60)
+  run = lively.sample(seed).trial(2000)
   expect Survey(run).outputs == run.run((_, _) => {})
 }
 
