@@ -39,6 +39,7 @@ test "so is a photo of odd shapes, and one that takes several stretches" {
     ("line -9000, x to 9000, 0 if 0.3 x + 1", 200),
     ("circle 0, 0 radius {"100000 x + ".repeat(20)} 0", 200),
     ("circle 0, 0 radius 101\nspot 0, 0 if 1 - 1000 x", 70),
+    ("{List.filled_by(40, at => "line {at}, 0 to 0, {2 * at}\n").join("")}spot 0, 0 if 0", 1400),
     ("comparator c = x > 3\nline 0, 0 to 30 c, 50", 1200),
   )
   run = trial_of("integrator x = 30 from -1\n{shape}", last_tick)

@@ -7,16 +7,25 @@ import ./parser
 import ./samples
 import ./wiring { Wiring }
 
-// Coasts to the last tick, with stops on the way, and compares that with taking every tick whole.
+// Coasts to the last tick, and at each stop on the way, compares that with taking every tick whole.
+// Charges and armatures are compared too, since a slip in one may take a long time to show.
 fn check(patch_text: Str, script_text: Str, last_tick: Size, rail: Swing, seed: u64) {
   written = parser.parse(patch_text)
   var plain = Machine(Wiring(written), controls.parse(script_text, written.parts), rail)
-  var fast = Coaster(plain, 0, last_tick), rng = random.new(seed)
-  while fast.tick < last_tick { fast.go_to(min(fast.tick + 1 + rng.below(3000), last_tick)) }
+  var fast = Coaster(plain, 0, last_tick), rng = random.new(seed), stop = 0
+  plain.run(last_tick, (settled, tick) => {
+    if tick < stop { return }
+    fast.go_to(tick)
+    for part, output in settled.outputs { expect fast.volts(part) == output.volts }
+    stop = min(tick + 1 + rng.below(1 << rng.below(16)), last_tick)
 
-  plain.run(last_tick, (_, _) => {})
-  fast.land()
-  expect fast.machine.outputs == plain.outputs
+    // A survey lands at each mark, and then goes on.
+    if rng.below(4) != 0 and tick != last_tick { return }
+    fast.land()
+    expect fast.machine.outputs == settled.outputs and fast.machine.mark() == settled.mark()
+  })
+
+  expect fast.tick == last_tick
 }
 
 test "coasting changes nothing in a patch that keeps switching" (seed: u64, length: u8) {
@@ -34,6 +43,14 @@ test "coasting changes nothing in a game" (seed: u64, is_lifted: Bool) {
   (patch_text, script_text) = samples.game(seed)
   trace(patch_text)
   check(patch_text, script_text, 5000, if is_lifted { fixed.max_value } else { fixed.rail }, seed)
+}
+
+test "coasting changes nothing in a game of 10 s" (seed: u64, is_lifted: Bool) {
+  set_time_limit(120s)
+  (patch_text, script_text) = samples.game(seed, 10s)
+  trace(patch_text)
+  rail = if is_lifted { fixed.max_value } else { fixed.rail }
+  check(patch_text, script_text, 10 * 8192, rail, seed)
 }
 
 test "coasting stops for whatever happens on an exact tick" {
@@ -68,4 +85,16 @@ test "a knob that's turned has each tick's setting, at any scale and through its
 test "the slowest turn is exact too" {
   patch_text = "knob k = 90000\nscale k 1/1024\nintegrator area = 0.001 k"
   check(patch_text, "at 0s turn k to -77777.777777 for 100000s", 2000, fixed.rail, 0)
+}
+
+test "so is a turn that's too slow for one course to cover" {
+  // A course can follow this turn for about 8,400 ticks.
+  patch_text = "knob k = 90000\nscale k 1/1024\nintegrator area = 0.0001 k"
+  check(
+    patch_text,
+    "at 0s turn k to {each("-77777.777777", "90000.1")} for 2000s",
+    40_000,
+    fixed.rail,
+    0,
+  )
 }

@@ -1,6 +1,7 @@
 // Plays the games in games/, and checks that each goes as its script says it does.
 import ./controls
 import ./fixed { one }
+import ./output { Output }
 import ./parser
 import ./scaling
 import ./survey { Survey }
@@ -11,9 +12,13 @@ const hole_controls: [u8] = embed "../games/hole.controls"
 const tennis_patch: [u8] = embed "../games/tennis.patch"
 const tennis_controls: [u8] = embed "../games/tennis.controls"
 
-fn ten_seconds_of(patch_file: [u8], controls_file: [u8]) -> Trial {
+fn trial_of(patch_file: [u8], controls_file: [u8], seconds: Size) -> Trial {
   written = parser.parse(patch_file.utf8_lossy())
-  Trial(written, controls.parse(controls_file.utf8_lossy(), written.parts), 10 * 8192)
+  Trial(written, controls.parse(controls_file.utf8_lossy(), written.parts), seconds * 8192)
+}
+
+fn ten_seconds_of(patch_file: [u8], controls_file: [u8]) -> Trial {
+  trial_of(patch_file, controls_file, 10)
 }
 
 // The moments when a comparator or a latch turns on or off, in tenths of a second.
@@ -54,4 +59,38 @@ test "a tennis player can't hit a ball that's on the other side" {
   fair = Survey(ten_seconds_of(tennis_patch, script)).outputs
   foul = Survey(ten_seconds_of(tennis_patch, cheating)).outputs
   expect foul.map(output => output.volts) == fair.map(output => output.volts)
+}
+
+// The sample's rally is played every 8 s, while the players take seconds to aim.
+fn rally(start: Int) -> Text {
+  """
+    at {start}.3s press left_hit for 40ms
+    at {start}s turn right_aim to {75 + start % 15} for 1.9s
+    at {start + 2}.1s press right_hit for 40ms
+    at {start + 1}s turn left_aim to {55 + start % 19} for 2.9s
+    at {start + 4}s press left_hit for 40ms
+    at {start + 3}s turn right_aim to {20 + start % 59} for 2.5s
+    at {start + 5}.8s press right_hit for 40ms
+    at {start + 7}.6s press serve for 100ms
+
+    """
+}
+
+test "ten minutes of tennis end as they do when every tick is taken whole" {
+  set_time_limit(120s)
+  run = trial_of(tennis_patch, List.filled_by(75, at => rally(8 * at)).join(""), 600)
+  expect Survey(run).outputs == run.run((_, _) => {})
+}
+
+test "so do ten minutes of the hole, with its suggested scalings" {
+  set_time_limit(120s)
+  turns = List.filled_by(30, at => "at {20 * at}s turn speed to {25 + at * 7 % 25} for 17s\n")
+  run = trial_of(hole_patch, turns.join(""), 600)
+  cured = scaling.cure(scaling.first_try(run) else panic("it needs scales"))
+  expect cured.outputs.map(output => readings(output))
+    == cured.run.run((_, _) => {}).map(output => readings(output))
+}
+
+fn readings(output: Output) -> (Int, Int, Size?) {
+  (output.volts, output.peak, output.first_overload)
 }

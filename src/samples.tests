@@ -47,8 +47,8 @@ fn object(edit rng: random.Rng, x: Str, y: Str) -> Text {
   "{shape} {pick(edit rng, ["", "", "", "if button", "if 1 - low{y}", "if {x}"])}\n"
 }
 
-fn gesture(edit rng: random.Rng) -> Text {
-  time = "{1 + rng.below(90)}ms"
+fn gesture(edit rng: random.Rng, longest_ms: Int) -> Text {
+  time = "{1 + rng.below(longest_ms)}ms"
   match rng.below(5) {
     0 => "set aim to -{number(edit rng, 50)}"
     1 => "turn aim to -{number(edit rng, 130)} for {time}"
@@ -57,8 +57,9 @@ fn gesture(edit rng: random.Rng) -> Text {
   }
 }
 
-// Returns a patch and its controls. Things switch in it every few hundred ticks, for 5,000 or so.
-pub fn game(seed: u64) -> (Text, Text) {
+// Returns a patch and its controls. The players move up to six times in the given length, so in a
+// long game their turns are slow.
+pub fn game(seed: u64, length: Duration = 600ms) -> (Text, Text) {
   var rng = random.new(seed), script = ""
   var text = "knob aim = -30\nknob button = 0\nknob gravity = {number(edit rng, 300)}\n"
   text.add("relay kick = 20 aim if button after 3ms\nscale kick 1/8\n")
@@ -70,15 +71,18 @@ pub fn game(seed: u64) -> (Text, Text) {
     for _ in 0..=rng.below(3) { text.add(object(edit rng, x, y)) }
   }
 
-  for tenth in 0..6 {
-    if rng.below(2) == 0 { script.add("at {100 * tenth}ms {gesture(edit rng)}\n") }
+  gap = length.ms() / 6
+  for move in 0..6 {
+    if rng.below(2) == 0 {
+      script.add("at {gap * move}ms {gesture(edit rng, gap * 9 / 10)}\n")
+    }
   }
 
   (text, script)
 }
 
 pub fn game_trial(seed: u64, last_tick: Size) -> Trial {
-  (patch_text, script_text) = game(seed)
+  (patch_text, script_text) = game(seed, Duration.from_ms(max(last_tick * 1000 / 8192, 600)))
   written = parser.parse(patch_text)
   Trial(written, controls.parse(script_text, written.parts), last_tick)
 }

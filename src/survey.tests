@@ -8,6 +8,12 @@ test "a game's islands end as its whole machine does" (seed: u64) {
   expect Survey(run).outputs == run.run((_, _) => {})
 }
 
+test "so do those of a game that's long enough to have several marks" (seed: u64) {
+  set_time_limit(120s)
+  run = samples.game_trial(seed, 10 * 8192)
+  expect Survey(run).outputs == run.run((_, _) => {})
+}
+
 test "so do those of any patch" (seed: u64) {
   run = lively.sample(seed).trial(2000)
   expect Survey(run).outputs == run.run((_, _) => {})

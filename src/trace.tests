@@ -47,3 +47,12 @@ test "a dense trace, which has stretches between the marks, is the plain one" {
   run = Trial(parser.parse(text), controls.Controls(), 2700)
   expect traced(run, 2) == plain.trace_csv(run, 2).bytes
 }
+
+test "so is a trace of a quarter of an hour, whose marks are further apart than its stretches" {
+  set_time_limit(120s)
+  written = parser.parse("knob k = 0\nintegrator x = v\nintegrator v = k - x - 0.01 v")
+  script = controls.parse("at 5s turn k to 60 for 500s\nat 700s press k for 90s", written.parts)
+  run = Trial(written, script, 900 * 8192)
+  expect survey.mark_spacing(run) > survey.stretch_ticks
+  expect traced(run, 4099) == plain.trace_csv(run, 4099).bytes
+}

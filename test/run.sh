@@ -37,3 +37,21 @@ done
 
 expect_exit 0 "$PROGRAM" --help
 expect_text out usage
+
+# A minute's game has the same results when several cores make its stretches at the same time.
+cat > ball.patch <<'PATCH'
+integrator x = 2.5 from -70
+integrator y = vy from 60
+integrator vy = 3000 squash - 90
+comparator is_low = y < -40
+relay squash = -40 - y - 0.0002 vy if is_low after 2ms
+spot x, y
+circle x, 0 radius 5 if is_low
+PATCH
+for cores in 1 4; do
+  expect_exit 0 env STET_CORES=$cores "$PROGRAM" run ball.patch --for 60s --auto-scale \
+    --photo photo$cores --film film$cores --trace trace$cores
+  mv out report$cores
+done
+
+for result in report photo film trace; do cmp ${result}1 ${result}4; done
