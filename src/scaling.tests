@@ -1,7 +1,9 @@
 import ./controls { Controls }
 import ./fixed { one }
 import ./lively
+import ./machine { Machine }
 import ./parser
+import ./samples
 
 test scale_for {
   100 * one, 0     => 0
@@ -94,4 +96,75 @@ test "trying scales early changes none, whether or not the game has shown its pe
   tried = first_try(run) else panic("it needs scales")
   expect new_scales(run, lift(run)) == tried.run.written.parts.map(part => part.scale)
   expect tried.outputs == Survey(tried.run).outputs
+}
+
+// What's switched on: the comparators, the relays' coils and the resets.
+fn switches(settled: Machine) -> List<Bool> {
+  wired = settled.wiring
+  wired.steps.map(step => step.action is :comparator(_, _) and settled.outputs[step.part].volts > 0)
+    + wired.relays.map(relay => settled.is_gate_on(relay.coil))
+    + wired.integrators.map(integrator => settled.is_gate_on(integrator.reset))
+}
+
+// Plays a game with its suggested scalings. From the tick `start`, it plays the game with no rails
+// and no scales beside that, and expects each part to stay within a hundredth of a volt. They may
+// part if something that's right on its edge switches a tick early or late, so this returns the
+// last tick that it compared, or none if no scalings are suggested.
+fn last_in_agreement(run: Trial, start: Size) -> Size? {
+  cured = (cure(try first_try(run)) catch _ { return none }).run
+  var scaled = Machine(cured.wired, run.script)
+  if start > 0 {
+    scaled.run(start - 1, (_, _) => {})
+  }
+
+  var mark = scaled.mark()
+  for step in cured.wired.steps {
+    :integrator(index) = step.action else continue
+    mark.charges[index] *= 1 << cured.written.parts[step.part].scale
+  }
+
+  unscaled = run.with_scales(List.filled(run.written.parts.size, Scale(0)))
+  var ideal = Machine(unscaled.wired, run.script, fixed.max_value)
+  ideal.restore(mark, start)
+  for tick in start..=run.last_tick {
+    ideal.settle(tick)
+    scaled.settle(tick)
+    if switches(scaled) != switches(ideal) { return tick }
+    for at, part in cured.written.parts {
+      error = scaled.outputs[at].volts * (1 << part.scale) - ideal.outputs[at].volts
+      expect error.abs() <= (one / 100) << part.scale
+    }
+
+    ideal.advance()
+    scaled.advance()
+  }
+
+  run.last_tick
+}
+
+test "these scaled games follow the ones that were written, and switch on the same ticks" {
+  set_time_limit(120s)
+  lasts = List.filled_by(60, seed => last_in_agreement(samples.game_trial(u64(seed), 8192), 0))
+  expect lasts.count(last => last == 8192) >= 40
+  expect lasts.all(last => last is none or last == 8192)
+}
+
+// A ball that bounces off another multiplies any rounding each time, as it does with the seed
+// 33554450. So no limit holds for the whole of every game.
+test "any scaled game follows the written one from wherever it has got" (seed: u64, start: u16) {
+  _ = last_in_agreement(samples.game_trial(seed, start / 8 + 400), start / 8)
+}
+
+test "so does one that multiplies its rounding" {
+  start = each(7000, 7400, 7800)
+  expect last_in_agreement(samples.game_trial(33_554_450, start + 400), start) == start + 400
+}
+
+test "a cured game has no overload when every tick of the whole patch is taken" (seed: u64) {
+  run = samples.game_trial(seed, 8192)
+  cured = cure(first_try(run) else Survey(run)) catch _ { return }
+  whole = cured.run.run((_, _) => {})
+  expect whole.all(output => output.first_overload is none)
+  expect whole.map(output => (output.volts, output.peak))
+    == cured.outputs.map(output => (output.volts, output.peak))
 }
