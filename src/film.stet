@@ -30,6 +30,13 @@ pub type Film {
   shown: Picture = tube.unlit,
   glowing: Spans = [u16(0); side],
 }
+  // Nothing shows outside the round screen.
+  claim every at, color in @shown { tube.is_glass_or_bezel(at, color) }
+  claim every change in @changes { is_on_glass(change) }
+
+spec fn is_on_glass(change: Change) -> Bool {
+  every at in 0..span_pixels { tube.is_glass_or_bezel(change.start + at, change.pixels[at]) }
+}
 
 // Starts with an unlit screen at some tick.
 pub fn Film.new(run: Trial, objects: [Tapped], tick: Size) -> Film {
@@ -42,6 +49,11 @@ pub fn header() -> List<u8> { gif.header(side, tube.palette) + gif.repeat_foreve
 // Films a reel, and adds the frames that end in it to `out`, apart from any before the tick
 // `start`.
 pub fn Film.shoot(edit self, reel: Reel, start: Size, edit out: Blocks) {
+  // No frame puts anything but the bezel outside the round screen.
+  claim before gif.add_frame(_, _, changes, _) {
+    every change in changes { is_on_glass(change) }
+  }
+
   var tick = reel.start
   while tick < reel.end {
     next_frame = ((@frame + 1) * ticks_per_second).ceil_div(frames_per_second)
@@ -66,6 +78,9 @@ simd fn Film.develop(edit self) {
   @changes.clear()
   @brush.exposed.touch(replace(edit @glowing, [u16(0); side]))
   @brush.exposed.develop((index, exposed) => {
+    invariant every at, color in @shown { tube.is_glass_or_bezel(at, color) }
+    invariant every change in @changes { is_on_glass(change) }
+
     (before, unlit) = (plate.span_at(@shown, index), plate.span_at(tube.unlit, index))
     var pixels = [u8(0); span_pixels]
     for at in 0..span_pixels {

@@ -44,6 +44,15 @@ test "the glow fades to nothing" {
   expect pictures[1].pixels[229 * side + 251] == 95 and pictures[16].pixels == tube.unlit
 }
 
+test "a film shows only the bezel outside the round screen" (x: i8, y: i8) {
+  run = trial_of("line {x}, {y} to {-Int(y)}, 140\ncircle 0, 0 radius 101\nspot {x}, 99", 400)
+  for picture in projector.play(filmed(run)) {
+    expect every at, color in picture.pixels {
+      color == tube.unlit[at] or (F64(at % 480) - 239.5).hypot(F64(at / 480) - 239.5) <= 220.0
+    }
+  }
+}
+
 test "a viewer shows each frame of the screen, for a 25th of a second" {
   run = trial_of(glide, 700)
   var wanted = List<projector.Picture>()

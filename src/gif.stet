@@ -30,6 +30,13 @@ pub fn repeat_forever() -> List<u8> { concat([[0x21, 0xff, 11], "NETSCAPE2.0", [
 pub data Change { start: u32, changed: u32, pixels: [u8; 32] }
 
 pub fn every_pixel(pixels: [u8]) -> List<Change> {
+  claim result.size == pixels.size.ceil_div(32)
+  claim every index, change in result {
+    change.start == 32 * index and every at in 0..32 {
+      if 32 * index + at < pixels.size { change.pixels[at] == pixels[32 * index + at] }
+    }
+  }
+
   List.filled_by(pixels.size.ceil_div(32), index => {
     given = pixels[32 * index..].first_items(32)
     var span = [transparent; 32]

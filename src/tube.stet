@@ -28,8 +28,19 @@ fn gray(level: Int) -> Color {
   Color { red: u8(3 * level), green: u8(3 * level + 2), blue: u8(3 * level + 5) }
 }
 
+// Off the glass, this is gray. Each gray comes after every glow in the palette, and so hides it.
+type Backdrop = List<u8>
+  where it.size == side * side and every at, color in it {
+    color > brightest or is_within(at % side, at / side, glass_radius)
+  }
+
 // The picture when nothing is glowing.
-pub const unlit: List<u8> = List.filled_by(side * side, at => u8(unlit_pixel(at % side, at / side)))
+pub const unlit: Backdrop = List.filled_by(side * side, at => u8(unlit_pixel(at % side, at / side)))
+
+// Whether a pixel of a picture is on the glass, or else shows just the bezel.
+pub spec fn is_glass_or_bezel(at: Int, color: u8) -> Bool {
+  0 <= at < side * side and (is_within(at % side, at / side, glass_radius) or color == unlit[at])
+}
 
 fn unlit_pixel(column: Int, row: Int) -> Int {
   (across, down) = (column - side / 2, row - side / 2)
@@ -46,5 +57,7 @@ fn unlit_pixel(column: Int, row: Int) -> Int {
 }
 
 pub fn lit(screen: Phosphor) -> List<u8> {
+  claim result.size == side * side and every at, color in result { is_glass_or_bezel(at, color) }
+
   List.filled_by(unlit.size, at => max(unlit[at], screen.glow[at]))
 }
