@@ -1,6 +1,9 @@
 // A body in free flight. Its lead has a steady input and perhaps some drag, and its trail, if it
 // has one, follows the lead alone. So both can leap many ticks at once, given the sum of the lead's
 // voltages on the way.
+part proofs/glide
+
+import ./motion { Trio, trio }
 import ./mover { Body, Frame, Mover, Rate, charge_lift, charging, step, volts_of }
 import ./wiring { charge_bits }
 
@@ -13,23 +16,45 @@ const longest_dragged_leap = 64
 // A leap that fails is tried again at a quarter of the length, down to this.
 const shortest_leap = 16
 
-// A drag that takes this share of a voltage away at each tick.
-pub data Drag {
-  share: F64,
+// A drag that takes a share of a voltage away at each tick, which is `strength / 2^charge_bits`.
+pub type Drag {
+  pub readonly strength: Strength,
 
-  // How far a voltage has gone after each number of ticks, if it goes 1 in the first.
-  reach: [F64; longest_dragged_leap],
+  // A voltage that gains 1 in the first tick would gain n in n ticks, but drag holds it back by the
+  // nth of these. They have `lag_bits` of fraction.
+  lags: [Lag; longest_dragged_leap],
 }
+  claim every ticks, lag in @lags { lag == fine_lag(@strength, ticks) >> (fine_bits - lag_bits) }
+
+const max_strength = 1 << (charge_bits - 11)
+type Strength = Int where 0 < it <= max_strength
+
+const lag_bits = 31
+const fine_bits = 70
+type Lag = i32 where it >= 0
 
 pub fn Drag.new(gain: Int) -> Drag {
-  share = -F64(gain) / F64(1 << charge_bits)
-  var reach = [0.0; longest_dragged_leap]
-  for tick in 1..longest_dragged_leap { reach[tick] = 1.0 + reach[tick - 1] * (1.0 - share) }
-  Drag { share, reach }
+  require is_light_drag(gain)
+  claim result.strength == -gain
+
+  var lags = [Lag(0); longest_dragged_leap], lag: i128 = 0
+  for ticks in 0..longest_dragged_leap {
+    invariant lag == fine_lag(-gain, ticks)
+    invariant every earlier in 0..ticks {
+      lags[earlier] == fine_lag(-gain, earlier) >> (fine_bits - lag_bits)
+    }
+
+    lags[ticks] = Lag(lag >> (fine_bits - lag_bits))
+    lag += (((i128(ticks) << fine_bits) - lag) * -gain) >> charge_bits
+  }
+
+  Drag { strength: -gain, lags }
 }
 
 // With a stronger drag, `dragged_offsets` would give up too often to be worth trying.
-pub fn is_light_drag(gain: Int) -> Bool { -(1 << (charge_bits - 11)) <= gain < 0 }
+pub fn is_light_drag(gain: Int) -> Bool { -max_strength <= gain < 0 }
+
+pub spec fn flight(lead: Mover, trail: Mover) -> Frame { Frame { lead, trail, contact: Mover {} } }
 
 // Moves a body as `mover.swing` would. `drag` is the lead's, if it has a light one.
 pub simd fn glide(
@@ -39,18 +64,30 @@ pub simd fn glide(
   edit body: Body,
   ticks: Size,
 ) -> Size {
+  spec frame = flight(lead, trail)
+  spec start = trio(old body)
+  proved require frame.can_swing(:flight, body)
+  proved require if drag is some(light) { light.strength == -lead.gains.lead }
+  claim start.goes_as_far(frame, ticks, result, trio(body))
+
   if lead.gains.lead != 0 and drag is none { return fly(lead, trail, edit body, ticks) }
   longest: Leap = if lead.gains.lead == 0 { longest_leap } else { longest_dragged_leap }
   var done: Size = 0, most = longest, trouble_end = 0
   while done < ticks {
+    invariant done <= ticks and start.reaches(frame, done, trio(body))
+    invariant frame.can_swing(:flight, body)
+
+    spec before = trio(body)
     if done >= trouble_end { most = longest }
     length: Leap = min(ticks - done, most)
     if leap(lead, trail, drag, edit body, length) {
+      proof motion.legs_join(frame, start, done, before, length, trio(body))
       done += length
     } else if length > shortest_leap {
       (most, trouble_end) = (max(length / 4, shortest_leap), done + length)
     } else {
       reached = fly(lead, trail, edit body, length)
+      proof motion.legs_join(frame, start, done, before, reached, trio(body))
       done += reached
       if reached < length { break }
     }
@@ -60,6 +97,9 @@ pub simd fn glide(
 }
 
 fn fly(lead: Mover, trail: Mover, edit body: Body, ticks: Size) -> Size {
+  proved require flight(lead, trail).can_swing(:flight, body)
+  claim trio(old body).goes_as_far(flight(lead, trail), ticks, result, trio(body))
+
   contact = Mover {}
   mover.swing(:flight, Frame { lead, trail, contact }, edit body, ticks, (_, _, _, _) => {})
 }
@@ -67,6 +107,12 @@ fn fly(lead: Mover, trail: Mover, edit body: Body, ticks: Size) -> Size {
 // Returns false, and changes nothing, unless both movers are sure to go one way only and to end in
 // their windows. Then no tick on the way can have left a window or set a peak.
 inline fn leap(lead: Mover, trail: Mover, drag: read Drag?, edit body: Body, ticks: Leap) -> Bool {
+  spec frame = flight(lead, trail)
+  spec start = trio(old body)
+  proved require frame.can_swing(:flight, body)
+  proved require if drag is some(light) { light.strength == -lead.gains.lead }
+  claim if result { start.reaches(frame, ticks, trio(body)) } else { body == old body }
+
   lead_rate = Rate.of(lead.bias + charging(lead.gains.lead, body.lead.volts)) else return false
   trail_rate = Rate.of(trail.bias + charging(trail.gains.lead, body.lead.volts)) else return false
   fraction = Int((body.lead.charge & (step - 1)) >> charge_lift)
@@ -77,6 +123,8 @@ inline fn leap(lead: Mover, trail: Mover, drag: read Drag?, edit body: Body, tic
     dragged_offsets(fraction, lead_rate, light, ticks) else return false
   }
 
+  prove fraction == fraction_of(start) and lead_rate == rate(frame.lead, start.lead.volts)
+  proof flies_by_offsets(frame, start, ticks)
   lead_charge = body.lead.charge + lead_rate * ticks + charging(lead.gains.lead, offsets)
   trail_charge = body.trail.charge + trail_rate * ticks + charging(trail.gains.lead, offsets)
   (lead_volts, trail_volts) = (volts_of(lead_charge), volts_of(trail_charge))
@@ -91,6 +139,10 @@ inline fn leap(lead: Mover, trail: Mover, drag: read Drag?, edit body: Body, tic
 
   if (trail.bias + charging(trail.gains.lead, lead_volts) < 0) != (trail_rate < 0) { return false }
 
+  spec end = start.after(frame, ticks)
+  prove lead_charge == end.lead.charge and trail_charge == end.trail.charge
+  prove lead_volts == end.lead.volts and trail_volts == end.trail.volts
+  proof goes_one_way(frame, start, ticks)
   body.lead = body.lead.moved(lead_charge, lead_volts)
   body.trail = body.trail.moved(trail_charge, trail_volts)
   true
@@ -100,55 +152,79 @@ inline fn leap(lead: Mover, trail: Mover, drag: read Drag?, edit body: Body, tic
 // this one. Its charge begins `fraction` above a whole step, in the machine's units.
 inline fn steady_offsets(fraction: Int, rate: Rate, ticks: Leap) -> Int {
   require 0 <= fraction < 1 << charge_bits
+  spec path = Path { fraction, rate: rate >> charge_lift, strength: 0 }
+  claim result == path.offsets(ticks)
 
   fine_rate = Int((rate & (step - 1)) >> charge_lift)
   var total = volts_of(rate) * (ticks * (ticks - 1) / 2), first: Leap = 0
   var firsts = [Fine(0); lanes], carries = [0; lanes]
   for lane in 0..lanes { firsts[lane] = fraction + lane * fine_rate }
   while first + lanes <= ticks {
+    invariant first <= ticks and carries.sum() == carried(fraction, fine_rate, first)
+
     for lane in 0..lanes {
+      invariant carries.sum() == carried(fraction, fine_rate, first + lane)
+
       carries[lane] += (firsts[lane] + first * fine_rate) >> charge_bits
     }
 
     first += lanes
   }
 
-  for tick in first..ticks { total += (fraction + tick * fine_rate) >> charge_bits }
+  spec whole_part = total
+  for tick in first..ticks {
+    invariant total + carries.sum() == whole_part + carried(fraction, fine_rate, tick)
+
+    total += (fraction + tick * fine_rate) >> charge_bits
+  }
+
   for lane in 0..lanes { total += carries[lane] }
+  proof steady_offsets_split(path, volts_of(rate), fine_rate, ticks)
   total
 }
 
 const lanes = 8
 type Fine = Int where 0 <= it <= lanes << charge_bits
 
-// Far more than the floats below can be out by, in steps.
-const float_error = 1.0 / 65_536.0
+// `dragged_offsets` works with this many bits of fraction, and keeps this many of a slope's.
+const curve_bits = lag_bits + slope_bits
+const slope_bits = 7
 
 // Drag acts on the rounded voltage, which is up to a step below the charge. So the charge stays
-// between two smooth curves, which drift apart by one share of a step at each tick. Nearly always
-// they round to the same voltage at every tick. If they don't, this returns none.
+// between two smooth curves, which drift apart by one share of a step at each tick, and by what's
+// rounded off here. Nearly always they round to the same voltage at every tick. If they don't, this
+// returns none.
 inline fn dragged_offsets(fraction: Int, rate: Rate, drag: Drag, ticks: Leap) -> Int? {
-  start = F64(fraction) / F64(1 << charge_bits)
-  slope = F64(Int(rate >> 32)) / F64(1 << 32) - drag.share * start
-  (low_start, high_start, high_slope) =
-    (start - float_error, start + float_error, slope + drag.share)
-  var lows = [0.0; lanes], gaps = [0.0; lanes]
-  for first in 0..longest_dragged_leap by lanes {
-    if first >= ticks { break }
-    left = F64(ticks - first)
-    for lane in 0..lanes {
-      reach = if lane_numbers[lane] < left { drag.reach[first + lane] } else { 0.0 }
-      low = (low_start + slope * reach).floor()
-      lows[lane] += low
-      gaps[lane] += (high_start + high_slope * reach).floor() - low
+  require 0 <= fraction < 1 << charge_bits, ticks <= longest_dragged_leap
+  spec path = Path { fraction, rate: rate >> charge_lift, strength: drag.strength }
+  claim if result is some(total) { total == path.offsets(ticks) }
+
+  spare_bits = charge_bits - curve_bits
+  slope =
+    Int(((rate >> charge_lift) - ((i128(drag.strength) * fraction) >> charge_bits)) >> spare_bits)
+  coarse_slope = try i32.of(slope >> lag_bits)
+  (fine_slope, margin) = (slope & ((1 << curve_bits) - 1), Int(coarse_slope).abs() + 256)
+  drift = (drag.strength >> spare_bits) + 1
+  var total = 0, doubts = 0
+  for tick in 0..ticks {
+    invariant if doubts >> curve_bits == 0 {
+      total + (slope >> curve_bits) * triangle(tick) == path.offsets(tick)
     }
+
+    lag = Int(drag.lags[tick])
+    curve = (fraction >> spare_bits) + tick * fine_slope - Int(coarse_slope) * lag
+    (low, high) = (curve - lag - margin, curve + tick * drift + margin)
+    proof stays_between_curves(path, tick, slope, coarse_slope, lag)
+    spec whole_part = (slope >> curve_bits) * tick
+    prove low >> curve_bits <= path.offset(tick) - whole_part <= high >> curve_bits
+    proof no_doubt(doubts, low, high)
+    total += low >> curve_bits
+    doubts |= low ^ high
   }
 
-  if added(gaps) == 0.0 { added(lows).to_int() } else { none }
-}
-
-const lane_numbers = [0.0, 1.0, 2.0, 3.0, 4.0, 5.0, 6.0, 7.0]
-
-inline fn added(row: [F64; lanes]) -> F64 {
-  ((row[0] + row[4]) + (row[2] + row[6])) + ((row[1] + row[5]) + (row[3] + row[7]))
+  if doubts >> curve_bits == 0 {
+    total + (slope >> curve_bits) * (ticks * (ticks - 1) / 2)
+  } else {
+    none
+  }
 }

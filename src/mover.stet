@@ -5,6 +5,7 @@
 // A sum here has 64 bits of fraction, and half a step added. So its upper word is the voltage,
 // already rounded, and no loop has to shift an i128.
 import ./beam { turn_ticks }
+import ./motion { exact, trio }
 import ./output { Swing, Volts }
 import ./wiring { Junction, charge_bits, gain_bits }
 
@@ -51,13 +52,19 @@ pub data Gains { lead: Int = 0, trail: Int = 0, contact: Int = 0 }
 pub data Body { lead: Level, trail: Level, contact: Level }
 
 // An upper word always fits, so nothing is lost here.
-pub inline fn volts_of(sum: i128) -> Int { Int.wrap(sum >> 64) }
+pub inline fn volts_of(sum: i128) -> Int {
+  claim result == motion.whole(sum)
+
+  Int.wrap(sum >> 64)
+}
 
 // A part's voltages, added up over some ticks. That can be well beyond any rail.
 type VoltTicks = Int where -(1 << 44) <= it <= 1 << 44
 
 // What a feed adds to an integrator's charge.
 pub inline fn charging(gain: Int, volts: VoltTicks) -> i128 {
+  claim result == gain * volts * (1 << charge_lift)
+
   product(gain, volts * (1 << charge_lift))
 }
 
@@ -75,6 +82,12 @@ pub inline fn Level.moved(self, charge: i128, volts: Volts) -> Level {
 
 // Moves an integrator whose input is steady, all at once.
 pub fn ramp(mover: Mover, edit level: Level, ticks: Size) -> Size {
+  spec start = exact(old level)
+  proved require start.can_charge(mover)
+  claim result <= ticks and exact(level) == start.ramped(mover, result)
+  claim every tick in 1..=result { start.ramped(mover, tick).is_in_window(mover) }
+  claim result == ticks or not start.ramped(mover, result + 1).is_in_window(mover)
+
   var reached = ticks, charge = level.charge
   if Rate.of(mover.bias) is some(rate)
       and u32.of(ticks) is some(count)
@@ -84,6 +97,12 @@ pub fn ramp(mover: Mover, edit level: Level, ticks: Size) -> Size {
     edge = if mover.bias > 0 { (mover.high + 1) * step - 1 } else { mover.low * step }
     reached = Size(min((edge - level.charge) / mover.bias, ticks))
     charge += mover.bias * reached
+  }
+
+  proof motion.ramps_straight(start, mover, reached)
+  proof motion.ramps_straight(start, mover, reached + 1)
+  prove every tick in 1..=reached { start.ramped(mover, tick).is_in_window(mover) } by {
+    motion.ramps_straight(start, mover, tick)
   }
 
   level = level.moved(charge, volts_of(charge))
@@ -97,7 +116,17 @@ pub type Build =
   | relayed  // a steady ramp in the lead feeds the contact, which feeds the trail
   | general
 
+pub spec fn Build.suits(self, lead: Gains, trail: Gains, contact: Gains) -> Bool {
+  match self {
+    :flight | :spring => lead.trail == 0 and trail.trail == 0 and trail.contact == 0
+    :relayed => lead == Gains {} and trail.lead == 0 and trail.trail == 0 and contact.trail == 0
+    :general => true
+  }
+}
+
 pub fn build_of(lead: Gains, trail: Gains, contact: Gains) -> Build {
+  claim result is not :flight and result.suits(lead, trail, contact)
+
   if lead.trail == 0 and trail.trail == 0 and trail.contact == 0 { return :spring }
   is_relayed = lead == Gains {} and trail.lead == 0 and trail.trail == 0 and contact.trail == 0
   if is_relayed { :relayed } else { :general }
@@ -105,6 +134,13 @@ pub fn build_of(lead: Gains, trail: Gains, contact: Gains) -> Build {
 
 // The movers of a body.
 pub data Frame { lead: read Mover, trail: read Mover, contact: read Mover }
+
+// Whether a build's loop can move this body.
+pub spec fn Frame.can_swing(self, build: Build, body: Body) -> Bool {
+  build.suits(@lead.gains, @trail.gains, @contact.gains)
+    and trio(body).can_set_out(self)
+    and (build is not :flight or @contact == Mover {})
+}
 
 // While peaks are being set, a body takes this many ticks with care before it tries without.
 const careful_ticks = 32
@@ -118,8 +154,16 @@ pub inline fn swing(
   ticks: Size,
   watch: fn(Size, Volts, Volts, Volts),
 ) -> Size {
+  spec start = trio(old body)
+  proved require frame.can_swing(build, body)
+  claim start.goes_as_far(frame, ticks, result, trio(body))
+
   var done: Size = 0
   loop {
+    invariant done <= ticks and start.reaches(frame, done, trio(body))
+    invariant frame.can_swing(build, body)
+
+    spec (from, at_first) = (done, trio(body))
     done = match build {
       :flight => swing_as(:flight, frame, edit body, done, ticks, watch)
       :spring => swing_as(:spring, frame, edit body, done, ticks, watch)
@@ -127,9 +171,12 @@ pub inline fn swing(
       :general => done
     }
 
+    proof motion.legs_join(frame, start, from, at_first, done - from, trio(body))
     if done == ticks { return done }
+    spec (careful_from, at_care) = (done, trio(body))
     end = if build is :general { ticks } else { min(done + careful_ticks, ticks) }
     done = swing_as(:general, frame, edit body, done, end, watch)
+    proof motion.legs_join(frame, start, careful_from, at_care, done - careful_from, trio(body))
     if done < end { return done }
   }
 }
@@ -143,6 +190,14 @@ inline fn swing_as(
   to: Size,
   watch: fn(Size, Volts, Volts, Volts),
 ) -> Size {
+  spec start = trio(old body)
+  proved require frame.can_swing(build, body) and from <= to
+  claim result <= to and start.reaches(frame, result - from, trio(body))
+  claim trio(body).can_set_out(frame)
+  claim if build is :general {
+    start.goes_as_far(frame, to - from, result - from, trio(body))
+  }
+
   (lead, trail, contact) = (
     frame.lead.narrowed(build, body.lead),
     frame.trail.narrowed(build, body.trail),
@@ -150,6 +205,12 @@ inline fn swing_as(
   )
   var now = Body { lead: body.lead, trail: body.trail, contact: body.contact }, done = from
   while done < to {
+    invariant done <= to and start.reaches(frame, done - from, trio(now))
+    invariant trio(now).can_set_out(frame)
+    invariant now.lead.peak >= body.lead.peak and now.trail.peak >= body.trail.peak
+    invariant now.contact.peak >= body.contact.peak
+
+    spec next = trio(now).next(frame)
     var lead_rate: i128 = lead.bias, trail_rate: i128 = trail.bias
     if build is not :relayed {
       lead_rate += charging(lead.gains.lead, now.lead.volts)
@@ -170,19 +231,25 @@ inline fn swing_as(
       trail_charge += charging(trail.gains.contact, now.contact.volts)
     }
 
+    prove lead_charge == next.lead.charge and trail_charge == next.trail.charge
     (lead_volts, trail_volts) = (volts_of(lead_charge), volts_of(trail_charge))
+    prove lead_volts == next.lead.volts and trail_volts == next.trail.volts
     if not lead.allows(lead_volts) or not trail.allows(trail_volts) { break }
 
     if build is not :flight {
       var sum: i128 = contact.bias
       if build is not :relayed { sum += adding(contact.gains.trail, trail_volts) }
       contact_volts = volts_of(sum + adding(contact.gains.lead, lead_volts))
+      prove contact_volts == next.contact.volts
       if not contact.allows(contact_volts) { break }
       now.contact = now.contact.swung(build, 0, contact_volts)
     }
 
     now.lead = now.lead.swung(build, lead_charge, lead_volts)
     now.trail = now.trail.swung(build, trail_charge, trail_volts)
+    prove exact(now.lead) == next.lead and exact(now.trail) == next.trail
+    prove exact(now.contact) == next.contact and next.is_in_windows(frame)
+    proof motion.goes_on(frame, start, done - from)
     watch(done, now.lead.volts, now.trail.volts, now.contact.volts)
     done += 1
   }
