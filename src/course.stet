@@ -4,9 +4,9 @@
 import ./beam { turn_ticks }
 import ./controls { Knob }
 import ./fixed { Scale, max_value }
-import ./groups { Groups, Movers }
+import ./groups { Groups }
 import ./machine { Machine, rounded, threshold }
-import ./mover { Feed, Level, Mover, Wave, charge_lift, gain_lift, max_bias, sum_lift }
+import ./mover { Feed, Level, Mover, Movers, Wave, charge_lift, gain_lift, max_bias, sum_lift }
 import ./output { Output, Volts }
 import ./wiring { Integrator, Junction, Wiring, charge_bits, gain_bits }
 
@@ -66,7 +66,6 @@ pub fn Course.plan(edit self, settled: Machine, tick: Size, length: Size) {
     }
   }
 
-  first_instant = @slot_count
   for step in settled.wiring.steps {
     if settled.instant_input(step.action) is some(input) { @plan_sum(settled, step.part, input) }
     if step.action is :comparator(difference, _) { _ = @keep_side(settled, difference, 0) }
@@ -83,7 +82,7 @@ pub fn Course.plan(edit self, settled: Machine, tick: Size, length: Size) {
     }
   }
 
-  @sorted.sort(edit @movers[..@slot_count], first_instant, @feeds)
+  @sorted.sort(edit @movers[..@slot_count], @feeds)
 }
 
 fn Course.end_within(edit self, ticks: i128) {
@@ -188,7 +187,9 @@ inline fn Course.plan_sum(edit self, settled: Machine, part: u32, junction: Junc
   } else if demand < -output.rail {
     @limit(settled, input, :rising, i128(1 - output.rail) * (1 << gain_bits) - 1 - exact)
   } else {
-    @connect(settled, @add(part, output, 0), junction, :sum)
+    slot = @add(part, output, 0)
+    @movers[slot].is_instant = true
+    @connect(settled, slot, junction, :sum)
   }
 }
 
@@ -288,8 +289,11 @@ pub inline fn Course.stride(self) -> Size {
 pub fn Course.follow(edit self, ticks: Size) -> Size {
   claim never allocates
 
-  movers = Movers { all: @movers, feeds: @feeds, levels: @levels }
-  @arrive(@sorted.move(movers, edit @next_levels, min(ticks, @length - @travelled)), ticks)
+  movers = Movers { all: @movers[..@slot_count], feeds: @feeds, levels: @levels[..@slot_count] }
+  @arrive(
+    @sorted.move(movers, edit @next_levels[..@slot_count], min(ticks, @length - @travelled)),
+    ticks,
+  )
 }
 
 // This does the same within one turn of the beam, and records some parts from `phase` on.
@@ -303,9 +307,10 @@ pub fn Course.follow_watched(
   claim never allocates
 
   if parts.all(part => @slots[part] == steady) { return @follow(ticks) }
-  movers = Movers { all: @movers, feeds: @feeds, levels: @levels }
+  movers = Movers { all: @movers[..@slot_count], feeds: @feeds, levels: @levels[..@slot_count] }
   wanted = min(ticks, @length - @travelled)
-  reached = @sorted.move_watched(movers, edit @next_levels, wanted, edit @waves, phase)
+  reached =
+    @sorted.move_watched(movers, edit @next_levels[..@slot_count], wanted, edit @waves, phase)
   for at, part in parts {
     slot = @slots[part]
     if slot != steady { waves[at][phase..].copy_from(@waves[slot][phase..]) }

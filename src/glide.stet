@@ -3,8 +3,9 @@
 // voltages on the way.
 part proofs/glide
 
-import ./motion { Trio, trio }
-import ./mover { Body, Frame, Mover, Rate, charge_lift, charging, step, volts_of }
+import ./mover {
+  Body, Frame, Mover, Rate, Trio, charge_lift, charging, step, trio, volts_of, whole,
+}
 import ./wiring { charge_bits }
 
 const longest_leap = 512
@@ -81,13 +82,13 @@ pub simd fn glide(
     if done >= trouble_end { most = longest }
     length: Leap = min(ticks - done, most)
     if leap(lead, trail, drag, edit body, length) {
-      proof motion.legs_join(frame, start, done, before, length, trio(body))
+      proof mover.legs_join(frame, start, done, before, length, trio(body))
       done += length
     } else if length > shortest_leap {
       (most, trouble_end) = (max(length / 4, shortest_leap), done + length)
     } else {
       reached = fly(lead, trail, edit body, length)
-      proof motion.legs_join(frame, start, done, before, reached, trio(body))
+      proof mover.legs_join(frame, start, done, before, reached, trio(body))
       done += reached
       if reached < length { break }
     }

@@ -1,6 +1,6 @@
 // What movers have to do, a tick at a time and with exact arithmetic. Nothing here runs. The loops
 // that move them are proved to do this, and a course is proved to make it what the machine does.
-import ./mover { Body, Frame, Level, Mover }
+part of mover
 
 // A level, with no limit on its numbers.
 pub spec data Exact { charge: Int, volts: Int, peak: Int }
@@ -38,6 +38,127 @@ pub spec fn Exact.can_sum(self, mover: Mover) -> Bool { @can_set_out(mover) and 
 
 spec fn Exact.can_set_out(self, mover: Mover) -> Bool {
   @is_in_window(mover) and @volts.abs() <= @peak
+}
+
+pub spec fn feeds_of(mover: Mover, feeds: [Feed]) -> [Feed] {
+  (start, end) = (mover.feeds.start, mover.feeds.end)
+  if start <= end <= feeds.size { feeds[start..end] } else { [] }
+}
+
+pub spec fn fed(feeds: [Feed], levels: [Exact]) -> Int {
+  feeds.sum(feed => feed.gain * (levels.get(feed.source)?.volts else 0))
+}
+
+// Every mover that integrates advances from the same instant, and the others follow them at once.
+pub spec fn next_level(
+  mover: Mover,
+  feeds: [Feed],
+  level: Exact,
+  now: [Exact],
+  next: [Exact],
+) -> Exact {
+  if mover.is_instant {
+    level.summed(mover, fed(feeds_of(mover, feeds), next))
+  } else {
+    level.charged(mover, fed(feeds_of(mover, feeds), now))
+  }
+}
+
+// The next levels of the first `count` movers.
+spec fn next_levels(movers: Movers, now: [Exact], count: Int) -> [Exact] {
+  require 0 <= count <= movers.all.size, count <= now.size
+  claim result.size == count
+
+  if count == 0 { return [] }
+  earlier = next_levels(movers, now, count - 1)
+  earlier + [next_level(movers.all[count - 1], movers.feeds, now[count - 1], now, earlier)]
+}
+
+pub spec fn Movers.after(self, ticks: Int) -> [Exact] {
+  opaque
+
+  claim result.size == @all.size
+
+  if ticks > 0 { return next_levels(self, @after(ticks - 1), @all.size) }
+  range_list(0, @all.size).map(slot => exact(@levels.get(slot) else Level {}))
+}
+
+// The first mover is a spare that stays at zero. Those that follow their inputs at once come last,
+// and each comes after its sources.
+pub spec fn are_wired(movers: [Mover], feeds: [Feed]) -> Bool {
+  movers.size > 0
+    and movers[0] == Mover {}
+    and (every slot, mover in movers {
+      mover.feeds.start <= mover.feeds.end <= feeds.size and every feed in feeds_of(mover, feeds) {
+        0 < feed.source < if mover.is_instant { slot } else { movers.size }
+      }
+    })
+    and instants_come_last(movers)
+}
+
+pub spec fn instants_come_last(movers: [Mover]) -> Bool {
+  every late in 0..movers.size {
+    every early in 0..late {
+      if movers[early].is_instant { movers[late].is_instant }
+    }
+  }
+}
+
+pub spec fn Exact.can_move(self, mover: Mover) -> Bool {
+  if mover.is_instant { @can_sum(mover) } else { @can_charge(mover) }
+}
+
+pub spec fn Movers.can_set_out(self) -> Bool {
+  are_wired(@all, @feeds)
+    and @levels.size == @all.size
+    and @levels[0] == Level {}
+    and every slot, mover in @all { exact(@levels[slot]).can_move(mover) }
+}
+
+// Whether every mover is at its level in `end` after some ticks, and was in its window at each.
+pub spec fn Movers.reach(self, ticks: Int, end: [Level]) -> Bool {
+  end.size == @all.size and every slot, mover in @all {
+    exact(end[slot]) == @after(ticks)[slot]
+      and every tick in 1..=ticks { @after(tick)[slot].is_in_window(mover) }
+  }
+}
+
+// Whether some movers feed only one another, and are in the order of their slots.
+pub spec fn Movers.is_tangle(self, charged: [u32], instant: [u32]) -> Bool {
+  is_tangle(@all, @feeds, charged + instant, charged.size)
+}
+
+pub spec fn is_tangle(movers: [Mover], feeds: [Feed], members: [u32], charged: Int) -> Bool {
+  0 <= charged <= members.size and every at, slot in members {
+    0 < slot < movers.size
+      and movers[slot].is_instant == (at >= charged)
+      and (every earlier in 0..at { members[earlier] < slot })
+      and every feed in feeds_of(movers[slot], feeds) { members.has(feed.source) }
+  }
+}
+
+// Whether `levels` has some movers as they are at a tick.
+pub spec fn Movers.are_at(self, slots: [u32], tick: Int, levels: [Level]) -> Bool {
+  every slot in slots {
+    slot < @all.size and slot < levels.size and exact(levels[slot]) == @after(tick)[slot]
+  }
+}
+
+pub spec fn Movers.are_in_windows(self, slots: [u32], tick: Int) -> Bool {
+  every slot in slots {
+    slot < @all.size and @after(tick)[slot].is_in_window(@all[slot])
+  }
+}
+
+// Whether they stay in their windows for just so many ticks, of those that were wanted.
+pub spec fn Movers.keep_in_windows(self, slots: [u32], wanted: Int, ticks: Int) -> Bool {
+  (every tick in 1..=ticks { @are_in_windows(slots, tick) })
+    and (ticks == wanted or (ticks < wanted and not @are_in_windows(slots, ticks + 1)))
+}
+
+pub spec fn differ_only_at(slots: [u32], before: [Level], after: [Level]) -> Bool {
+  after.size == before.size
+    and every slot, level in after { level == before[slot] or slots.any(moved => moved == slot) }
 }
 
 // A lone mover, some ticks later.
@@ -91,49 +212,4 @@ pub spec fn Trio.reaches(self, frame: Frame, ticks: Int, end: Trio) -> Bool {
 pub spec fn Trio.goes_as_far(self, frame: Frame, most: Int, ticks: Int, end: Trio) -> Bool {
   @reaches(frame, ticks, end)
     and (ticks == most or (ticks < most and not end.next(frame).is_in_windows(frame)))
-}
-
-pub proof fn legs_join(
-  frame: Frame,
-  start: Trio,
-  first: Int,
-  middle: Trio,
-  second: Int,
-  end: Trio,
-) {
-  require start.reaches(frame, first, middle), middle.reaches(frame, second, end)
-  claim start.reaches(frame, first + second, end)
-  claim if start.can_set_out(frame) { end.can_set_out(frame) }
-
-  prove every tick in 0..=second {
-    middle.after(frame, tick) == start.after(frame, first + tick)
-  }
-
-  prove every tick in first + 1..=first + second {
-    start.after(frame, tick) == middle.after(frame, tick - first)
-  }
-
-  if start.can_set_out(frame) {
-    prove every tick in 0..=first + second { start.after(frame, tick).can_set_out(frame) }
-  }
-}
-
-pub proof fn goes_on(frame: Frame, start: Trio, ticks: Int) {
-  spec now = start.after(frame, ticks)
-
-  require start.reaches(frame, ticks, now), now.next(frame).is_in_windows(frame)
-
-  claim start.reaches(frame, ticks + 1, now.next(frame))
-  claim if now.can_set_out(frame) { now.next(frame).can_set_out(frame) }
-}
-
-pub proof fn ramps_straight(start: Exact, mover: Mover, ticks: Int) {
-  require start.can_charge(mover), ticks >= 0
-  decreases ticks
-
-  spec end = start.ramped(mover, ticks)
-  claim end.charge == start.charge + mover.bias * ticks and end.volts == whole(end.charge)
-  claim end.peak == max(start.peak, end.volts.abs())
-
-  if ticks > 0 { ramps_straight(start, mover, ticks - 1) }
 }

@@ -4,8 +4,9 @@
 //
 // A sum here has 64 bits of fraction, and half a step added. So its upper word is the voltage,
 // already rounded, and no loop has to shift an i128.
+part motion, proofs/mover
+
 import ./beam { turn_ticks }
-import ./motion { exact, trio }
 import ./output { Swing, Volts }
 import ./wiring { Junction, charge_bits, gain_bits }
 
@@ -37,7 +38,8 @@ pub data Feed { gain: Int = 0, source: u32 = 0 }
 pub data Mover {
   part: u32 = 0,
   integrator: u32? = none,
-  bias: Bias = 0,  // all that the steady parts add to its input
+  is_instant: Bool = false,  // whether it follows its input at once, or integrates it
+  bias: Bias = 0,            // all that the steady parts add to its input
   feeds: Junction = Junction { start: 0, end: 0 },
   gains: Gains = Gains {},  // its feeds again, if it's part of a body
 
@@ -46,6 +48,9 @@ pub data Mover {
   high: Volts = 0,
 }
 
+// A course's movers, with their levels as they set out.
+pub data Movers { all: [Mover], feeds: [Feed], levels: [Level] }
+
 // A body has up to three movers. Typically the lead is a velocity, the trail is a position, and the
 // contact is a relay that has switched in a spring.
 pub data Gains { lead: Int = 0, trail: Int = 0, contact: Int = 0 }
@@ -53,7 +58,7 @@ pub data Body { lead: Level, trail: Level, contact: Level }
 
 // An upper word always fits, so nothing is lost here.
 pub inline fn volts_of(sum: i128) -> Int {
-  claim result == motion.whole(sum)
+  claim result == whole(sum)
 
   Int.wrap(sum >> 64)
 }
@@ -99,10 +104,10 @@ pub fn ramp(mover: Mover, edit level: Level, ticks: Size) -> Size {
     charge += mover.bias * reached
   }
 
-  proof motion.ramps_straight(start, mover, reached)
-  proof motion.ramps_straight(start, mover, reached + 1)
+  proof ramps_straight(start, mover, reached)
+  proof ramps_straight(start, mover, reached + 1)
   prove every tick in 1..=reached { start.ramped(mover, tick).is_in_window(mover) } by {
-    motion.ramps_straight(start, mover, tick)
+    ramps_straight(start, mover, tick)
   }
 
   level = level.moved(charge, volts_of(charge))
@@ -171,12 +176,12 @@ pub inline fn swing(
       :general => done
     }
 
-    proof motion.legs_join(frame, start, from, at_first, done - from, trio(body))
+    proof legs_join(frame, start, from, at_first, done - from, trio(body))
     if done == ticks { return done }
     spec (careful_from, at_care) = (done, trio(body))
     end = if build is :general { ticks } else { min(done + careful_ticks, ticks) }
     done = swing_as(:general, frame, edit body, done, end, watch)
-    proof motion.legs_join(frame, start, careful_from, at_care, done - careful_from, trio(body))
+    proof legs_join(frame, start, careful_from, at_care, done - careful_from, trio(body))
     if done < end { return done }
   }
 }
@@ -249,7 +254,7 @@ inline fn swing_as(
     now.trail = now.trail.swung(build, trail_charge, trail_volts)
     prove exact(now.lead) == next.lead and exact(now.trail) == next.trail
     prove exact(now.contact) == next.contact and next.is_in_windows(frame)
-    proof motion.goes_on(frame, start, done - from)
+    proof goes_on(frame, start, done - from)
     watch(done, now.lead.volts, now.trail.volts, now.contact.volts)
     done += 1
   }
@@ -273,45 +278,107 @@ inline fn Level.swung(self, build: Build, charge: i128, volts: Volts) -> Level {
 pub inline fn tangle(
   charged: [u32],
   instant: [u32],
-  movers: [Mover],
-  feeds: [Feed],
+  movers: Movers,
   edit levels: [Level],
   ticks: Size,
   watch: fn(Size, [Level]),
 ) -> Size {
-  require levels.size == movers.size
+  require levels.size == movers.all.size
+  spec members = charged + instant
+  proved require movers.can_set_out() and movers.is_tangle(charged, instant)
+  proved require every slot in members { levels[slot] == movers.levels[slot] }
+  claim movers.keep_in_windows(members, ticks, result)
+  claim if result == ticks { movers.are_at(members, ticks, levels) }
+  claim differ_only_at(members, old levels, levels)
 
+  proof sets_out(movers)
   for done in 0..ticks {
-    for slot in charged {
-      var charge = levels[slot].charge + movers[slot].bias
-      for feed in movers[slot].feeds_in(feeds) {
-        charge += charging(feed.gain, levels[feed.source].volts)
-      }
+    invariant movers.are_at(members, done, levels) and movers.keep_in_windows(members, done, done)
+    invariant differ_only_at(members, old levels, levels)
 
-      levels[slot].charge = charge
-    }
-
-    for slot in charged {
-      volts = volts_of(levels[slot].charge)
-      if not movers[slot].allows(volts) { return done }
-      levels[slot].settle(volts)
-    }
-
-    for slot in instant {
-      var sum: i128 = movers[slot].bias
-      for feed in movers[slot].feeds_in(feeds) {
-        sum += adding(feed.gain, levels[feed.source].volts)
-      }
-
-      volts = volts_of(sum)
-      if not movers[slot].allows(volts) { return done }
-      levels[slot].settle(volts)
-    }
-
+    if not tangle_tick(charged, instant, movers, edit levels, proof_only(done)) { return done }
     watch(done, levels)
   }
 
   ticks
+}
+
+// Returns false if the tick takes a mover out of its window.
+inline fn tangle_tick(
+  charged: [u32],
+  instant: [u32],
+  movers: Movers,
+  edit levels: [Level],
+  done: ProofOnly<Size>,
+) -> Bool {
+  spec members = charged + instant
+  spec now = movers.after(done)
+  spec next = movers.after(done + 1)
+  proved require movers.can_set_out() and movers.is_tangle(charged, instant)
+  proved require levels.size == movers.all.size and movers.are_at(members, done, levels)
+  claim result == movers.are_in_windows(members, done + 1)
+  claim if result { movers.are_at(members, done + 1, levels) }
+  claim differ_only_at(members, old levels, levels)
+
+  proof all_take_a_tick(movers, done)
+  proof levels_stay_true(movers, done)
+  for at, slot in charged {
+    invariant differ_only_at(charged[..at], old levels, levels)
+    invariant every other in members {
+      levels[other].volts == now[other].volts and levels[other].peak == now[other].peak
+    }
+
+    invariant every other in charged[..at] { levels[other].charge == next[other].charge }
+
+    var charge = levels[slot].charge + movers.all[slot].bias
+    fed_by = movers.all[slot].feeds_in(movers.feeds)
+    for taken, feed in fed_by {
+      invariant charge
+        == now[slot].charge + movers.all[slot].bias + (fed(fed_by[..taken], now) << charge_lift)
+
+      charge += charging(feed.gain, levels[feed.source].volts)
+    }
+
+    levels[slot].charge = charge
+  }
+
+  spec charged_levels = levels
+  for at, slot in charged {
+    invariant differ_only_at(charged[..at], charged_levels, levels)
+    invariant movers.are_at(charged[..at], done + 1, levels)
+      and movers.are_in_windows(charged[..at], done + 1)
+
+    volts = volts_of(levels[slot].charge)
+    prove volts == next[slot].volts and members[at] == slot
+    if not movers.all[slot].allows(volts) { return false }
+    levels[slot].settle(volts)
+  }
+
+  for at, slot in instant {
+    spec settled = members[..charged.size + at]
+
+    invariant differ_only_at(settled, old levels, levels)
+    invariant movers.are_at(settled, done + 1, levels) and movers.are_in_windows(settled, done + 1)
+
+    prove members[charged.size + at] == slot and not settled.has(slot)
+    var sum: i128 = movers.all[slot].bias
+    fed_by = movers.all[slot].feeds_in(movers.feeds)
+    prove every feed in fed_by { settled.has(feed.source) }
+    for taken, feed in fed_by {
+      invariant sum == movers.all[slot].bias + (fed(fed_by[..taken], next) << volts_lift)
+
+      sum += adding(feed.gain, levels[feed.source].volts)
+    }
+
+    volts = volts_of(sum)
+    prove volts == next[slot].volts
+    if not movers.all[slot].allows(volts) { return false }
+    prove exact(levels[slot]) == now[slot] and now[slot].charge == 0
+    levels[slot].settle(volts)
+    prove exact(levels[slot]) == next[slot] and members[..charged.size + at + 1] == settled + [slot]
+  }
+
+  true
 }
 
 inline fn Level.settle(edit self, volts: Volts) {

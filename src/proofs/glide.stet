@@ -37,12 +37,12 @@ proof fn takes_a_tick(frame: Frame, start: Trio, tick: Int) {
   spec now = start.after(frame, tick)
   spec next = start.after(frame, tick + 1)
   claim now.contact == start.contact and next.contact == start.contact
-  claim now.lead.volts == motion.whole(now.lead.charge)
-  claim now.trail.volts == motion.whole(now.trail.charge)
+  claim now.lead.volts == whole(now.lead.charge)
+  claim now.trail.volts == whole(now.trail.charge)
   claim next.lead.charge == now.lead.charge + rate(frame.lead, now.lead.volts)
   claim next.trail.charge == now.trail.charge + rate(frame.trail, now.lead.volts)
-  claim next.lead.volts == motion.whole(next.lead.charge)
-  claim next.trail.volts == motion.whole(next.trail.charge)
+  claim next.lead.volts == whole(next.lead.charge)
+  claim next.trail.volts == whole(next.trail.charge)
   claim next.lead.peak == max(now.lead.peak, next.lead.volts.abs())
   claim next.trail.peak == max(now.trail.peak, next.trail.volts.abs())
 
@@ -67,8 +67,8 @@ proof fn flies_by_offsets(frame: Frame, start: Trio, ticks: Int) {
     == start.trail.charge
       + rate(frame.trail, start.lead.volts) * ticks
       + frame.trail.gains.lead * lifted
-  claim end.lead.volts == motion.whole(end.lead.charge)
-  claim end.trail.volts == motion.whole(end.trail.charge)
+  claim end.lead.volts == whole(end.lead.charge)
+  claim end.trail.volts == whole(end.trail.charge)
 
   if ticks > 0 {
     flies_by_offsets(frame, start, ticks - 1)
@@ -91,8 +91,8 @@ spec fn is_clear(lead: Mover, volts: Int, way: Int) -> Bool {
 proof fn wobble_lasts(lead: Mover, charge: Int, way: Int) {
   require -max_strength <= lead.gains.lead <= 0, way == 1 or way == -1
 
-  spec volts = motion.whole(charge)
-  spec next_volts = motion.whole(charge + rate(lead, volts))
+  spec volts = whole(charge)
+  spec next_volts = whole(charge + rate(lead, volts))
   claim if is_clear(lead, next_volts, way) { is_clear(lead, volts, way) }
 
   drag = -lead.gains.lead * (1 << charge_lift)
