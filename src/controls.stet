@@ -97,9 +97,30 @@ pub fn Controls.knob(self, part: Size, start: Number) -> Knob {
   Knob { resting: start, moves: @moves.get(part) else Frozen.of(List<Move>()) }
 }
 
+// The knob once the moves that have ended by a tick are behind it.
+pub spec fn Knob.at(self, tick: Size) -> Knob {
+  decreases @moves.size - @finished
+  claim result.next_move() is none or (result.next_move() is some(move) and tick < move.end)
+
+  move = @moves.get(@finished) else return self
+  if tick < move.end { return self }
+  Knob { resting: move.target, moves: @moves, finished: @finished + 1 }.at(tick)
+}
+
+// Its setting at that tick. Part of a turn is rounded toward where the turn began.
+pub spec fn Knob.setting(self, tick: Size) -> Int {
+  move = @next_move() else return @resting
+  if not move.start <= tick < move.end { return @resting }
+  @resting + (move.target - @resting) * (tick - move.start) / (move.end - move.start)
+}
+
 // Returns the knob's setting at a tick, which mustn't be earlier than the last one asked about.
 pub inline fn Knob.setting_at(edit self, tick: Size) -> Int {
+  claim self == (old self).at(tick) and result == @setting(tick)
+
   while @moves.get(@finished) is some(move) and move.start <= tick {
+    invariant @at(tick) == (old self).at(tick)
+
     if tick < move.end {
       turned = (move.target - @resting).mul_div(tick - move.start, move.end - move.start, :down)
         else panic("part of a turn is less than all of it")

@@ -1,11 +1,13 @@
 // The inner loop. A tick has two halves. First the outputs settle, in the order of the evaluation
 // list. Then the integrators and relays advance, which changes no output, so they all see the same
 // instant.
+part ticks, proofs/machine
+
 import ./armature { Armature }
 import ./controls { Controls, Knob }
 import ./fixed
 import ./output { Output, Swing, Volts }
-import ./wiring { Action, Cord, Integrator, Junction, Wiring, charge_bits, gain_bits }
+import ./wiring { Action, Cord, Integrator, Junction, Step, Wiring, charge_bits, gain_bits }
 
 // A coil or a reset is on when its sum is above one half, midway between a comparator's outputs.
 pub const threshold = (fixed.one / 2) << gain_bits
@@ -17,8 +19,16 @@ pub type Machine {
   pub readonly charges: List<i128>,
   pub readonly armatures: List<Armature>,
 }
+  claim @outputs.size == @wiring.steps.size + 1 and @knobs.size == @wiring.dials.size
+  claim @charges.size == @wiring.integrators.size and @armatures.size == @wiring.relays.size
+
+pub spec fn Machine.state(self) -> State {
+  State { outputs: @outputs, knobs: @knobs, charges: @charges, armatures: @armatures }
+}
 
 pub fn Machine.new(take wired: Wiring, script: Controls, rail: Swing = fixed.rail) -> Machine {
+  claim result.wiring == wired and result.state() == new_state(wired, script, rail)
+
   var outputs = List.filled(wired.steps.size + 1, Output(rail))
   outputs[wired.steps.size].drive(fixed.one, 0)
   knobs = wired.dials.map(dial => script.knob(dial.part, dial.start))
@@ -34,6 +44,9 @@ pub fn Machine.mark(self) -> Mark { Mark { charges: @charges, armatures: @armatu
 
 // Sets a new machine to where one had got at a tick. It still has to settle.
 pub fn Machine.restore(edit self, mark: Mark, tick: Size) {
+  require mark.charges.size == @charges.size, mark.armatures.size == @armatures.size
+  claim @wiring == old @wiring
+
   (@charges, @armatures) = (mark.charges, mark.armatures)
   for edit knob in @knobs { knob.skip_to(tick) }
 
@@ -82,8 +95,13 @@ pub fn Machine.set_charge(edit self, integrator: Size, charge: i128) {
 
 pub fn Machine.settle(edit self, tick: Size) {
   claim never allocates
+  claim @wiring == old @wiring and @state() == (old self).state().settled(@wiring, tick)
 
-  for step in @wiring.steps {
+  proof unfold (old self).state().settled(@wiring, tick)
+  for at, step in @wiring.steps {
+    invariant @state() == (old self).state().after_steps(@wiring, tick, at)
+
+    spec before = @state()
     demand: i128 = match step.action {
       :knob(index, scale) => rounded(@knobs[index].setting_at(tick), scale)
       :summer(input) => rounded(total(input, @wiring.cords, @outputs), gain_bits)
@@ -99,6 +117,7 @@ pub fn Machine.settle(edit self, tick: Size) {
       }
     }
 
+    prove demand == before.demand(@wiring, step.action, before.outputs, tick)
     edit driven = @outputs[step.part]
     driven.drive(demand, tick)
 
@@ -106,6 +125,8 @@ pub fn Machine.settle(edit self, tick: Size) {
     if driven.volts != demand and step.action is :integrator(index) {
       @charges[index] = i128(driven.volts) * (1 << charge_bits)
     }
+
+    prove @state() == before.after_step(@wiring, step, tick)
   }
 }
 
@@ -113,23 +134,33 @@ pub fn Machine.advance(edit self) {
   claim never allocates
 
   // Every integrator and relay advances from the voltages as they were before any of them moved.
-  claim identical(@outputs, old @outputs)
-  claim every index, integrator in @wiring.integrators {
-    @charges[index] == next_charge(integrator, (old @charges)[index], @wiring.cords, old @outputs)
-  }
-
-  claim every index, relay in @wiring.relays {
-    @armatures[index] == (old @armatures)[index].after_tick(
-      is_on(relay.coil, @wiring.cords, old @outputs),
-      relay.delay,
-    )
-  }
+  claim @wiring == old @wiring and @state() == (old self).state().advanced(@wiring)
 
   for index, integrator in @wiring.integrators {
+    invariant @charges.size == @wiring.integrators.size
+    invariant every other, charge in @charges {
+      charge
+        == if other < index {
+          (old self).state().next_charge(@wiring, other)
+        } else {
+          (old @charges)[other]
+        }
+    }
+
     @charges[index] = next_charge(integrator, @charges[index], @wiring.cords, @outputs)
   }
 
   for index, relay in @wiring.relays {
+    invariant @armatures.size == @wiring.relays.size
+    invariant every other, armature in @armatures {
+      armature
+        == if other < index {
+          (old self).state().next_armature(@wiring, other)
+        } else {
+          (old @armatures)[other]
+        }
+    }
+
     is_coil_on = is_on(relay.coil, @wiring.cords, @outputs)
     @armatures[index] = @armatures[index].after_tick(is_coil_on, relay.delay)
   }
@@ -151,6 +182,9 @@ inline fn is_on(junction: Junction, cords: [Cord], outputs: [Output]) -> Bool {
 
 // The exact sum at a junction, in volts with `gain_bits` more bits of fraction.
 inline fn total(junction: Junction, cords: [Cord], outputs: [Output]) -> i128 {
+  claim junction.start <= junction.end <= cords.size
+  claim result == signal(cords[junction.start..junction.end], outputs)
+
   var sum: i128 = 0
   for cord in cords[junction.start..junction.end] {
     sum += i128(cord.gain) * outputs[cord.source].volts
@@ -160,4 +194,8 @@ inline fn total(junction: Junction, cords: [Cord], outputs: [Output]) -> i128 {
 }
 
 // Drops some bits of fraction, rounding to the nearest, and upward at a tie.
-pub inline fn rounded(exact: i128, bits: Size) -> i128 { (exact + ((1 << bits) >> 1)) >> bits }
+pub inline fn rounded(exact: i128, bits: Size) -> i128 {
+  claim result == nearest(exact, bits)
+
+  (exact + ((1 << bits) >> 1)) >> bits
+}

@@ -25,7 +25,7 @@ pub spec fn is_working_order(parts: [Part], list: [u32]) -> Bool {
     and (every part in 0..parts.size { list.any(listed => listed == part) })
     and every late, target in list {
       every early, source in list {
-        if feeds(source, parts[target]) { early < late }
+        (source != target or early == late) and if feeds(source, parts[target]) { early < late }
       }
     }
 }

@@ -16,8 +16,21 @@ pub type Output {
 
 pub fn Output.new(rail: Swing) -> Output { Output { rail } }
 
+// An output once it has been driven.
+pub spec fn Output.driven(self, demand: Int, tick: Size) -> Output {
+  volts = max(-@rail, min(demand, @rail))
+  first_overload: Size? = if @first_overload is none and volts != demand {
+    tick
+  } else {
+    @first_overload
+  }
+
+  Output { volts, peak: max(@peak, volts.abs()), rail: @rail, first_overload }
+}
+
 // Sets the voltage, which stops at the rail as a real amplifier's does.
 pub inline fn Output.drive(edit self, demand: i128, tick: Size) {
+  claim self == (old self).driven(demand, tick)
   claim @rail == old @rail
   claim @volts == max(-@rail, min(demand, @rail))
   claim @peak == max(old @peak, @volts.abs())

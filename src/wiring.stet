@@ -1,4 +1,6 @@
 // Turns a patch, which is in the game's units, into flat lists that the machine runs in volts.
+part proofs/wiring
+
 import ./fixed { Number, Scale, fraction_bits, max_scale, tick_bits }
 import ./order
 import ./patch { Delay, Object, Part, Patch, Point, Shape, Sum, Term }
@@ -40,21 +42,112 @@ pub type Wiring {
   pub readonly objects: List<Object<Junction>> = [],
 }
 
+pub spec fn Wiring.cords_in(self, junction: Junction) -> [Cord] {
+  if junction.start <= junction.end <= @cords.size {
+    @cords[junction.start..junction.end]
+  } else {
+    []
+  }
+}
+
+pub spec fn Wiring.reads(self, junction: Junction, source: Int) -> Bool {
+  @cords_in(junction).any(cord => cord.source == source)
+}
+
+pub spec fn Wiring.reads_at_once(self, action: Action, source: Int) -> Bool {
+  match action {
+    :knob(_, _) | :integrator(_) => false
+    :summer(input) | :comparator(input, _) => @reads(input, source)
+    :relay(_, pulled, released) => @reads(pulled, source) or @reads(released, source)
+  }
+}
+
+// Whether each part has just one step, which comes after those of all that it reads at once.
+pub spec fn Wiring.is_sound(self) -> Bool {
+  (every step in @steps { step.part < @steps.size })
+    and numbers_each_once(@steps.map(step => step.part), @steps.size)
+    and @has_numbered_stores()
+    and every late, step in @steps {
+      every early, other in @steps {
+        if @reads_at_once(step.action, other.part) { early < late }
+      }
+    }
+}
+
+// Whether each dial, integrator and relay belongs to just one step.
+pub spec fn Wiring.has_numbered_stores(self) -> Bool {
+  numbers_each_once(@steps.map(step => step.action.dial()), @dials.size)
+    and numbers_each_once(@steps.map(step => step.action.integrator_index()), @integrators.size)
+    and numbers_each_once(@steps.map(step => step.action.relay_index()), @relays.size)
+}
+
+// An action that has no such index has -1.
+pub spec fn Action.dial(self) -> Int {
+  if self is :knob(index, _) { Int(index) } else { -1 }
+}
+
+pub spec fn Action.integrator_index(self) -> Int {
+  if self is :integrator(index) { Int(index) } else { -1 }
+}
+
+pub spec fn Action.relay_index(self) -> Int {
+  if self is :relay(index, _, _) { Int(index) } else { -1 }
+}
+
+pub spec fn numbers_each_once(indexes: [Int], count: Int) -> Bool {
+  (every index in 0..count { indexes.has(index) }) and every at, index in indexes {
+    index < count
+      and every other in 0..indexes.size { index < 0 or other == at or indexes[other] != index }
+  }
+}
+
 // Fails if the patch has a loop with no delay in it.
 pub fn Wiring.new(written: Patch) -> Wiring {
-  var wiring = Wiring {}
-  for part in order.evaluation_list(written.parts) {
-    action = wiring.add_part(written.parts, part)
-    wiring.steps.push(Step { part, action })
+  claim if succeeds {
+    result.is_sound() and result.steps.size == written.parts.size
   }
 
-  for object in written.objects { wiring.add_object(written.parts, object) }
+  var wiring = Wiring {}
+  list = order.evaluation_list(written.parts)
+  for at, part in list {
+    invariant wiring.steps.size == at and wiring.has_numbered_stores()
+    invariant every done, step in wiring.steps {
+      step.part == list[done] and wiring.reads_only_feeds(step.action, written.parts, step.part)
+    }
 
+    spec before = wiring
+    action = wiring.add_part(written.parts, part)
+    wiring.steps.push(Step { part, action })
+    proof stores_one_more(before, Step { part, action }, wiring)
+    prove every step in before.steps {
+      wiring.reads_only_feeds(step.action, written.parts, step.part)
+    } by {
+      inputs_stay(before, wiring, step.action)
+    }
+  }
+
+  spec parts_only = wiring
+  for object in written.objects {
+    invariant parts_only.grows_to(wiring) and parts_only.has_same_stores(wiring)
+
+    wiring.add_object(written.parts, object)
+  }
+
+  prove every step in wiring.steps {
+    wiring.reads_only_feeds(step.action, written.parts, step.part)
+  } by {
+    inputs_stay(parts_only, wiring, step.action)
+  }
+
+  prove wiring.steps.map(step => step.part) == list
   wiring
 }
 
 // A junction that only decides something, such as a coil's, has scale 0, which is the game's units.
 fn Wiring.add_part(edit self, parts: [Part], at: Size) -> Action {
+  claim (old self).grows_to(self) and (old self).stores(result, self)
+  claim @reads_only_feeds(result, parts, at)
+
   part = parts[at]
   match part.kind {
     :knob(start) => {
@@ -91,6 +184,8 @@ fn Wiring.add_part(edit self, parts: [Part], at: Size) -> Action {
 
 // The screen is marked in the game's units, so scaling a part doesn't move the picture.
 fn Wiring.add_object(edit self, parts: [Part], object: Object<Sum>) {
+  claim (old self).grows_to(self) and (old self).has_same_stores(self)
+
   shape: Shape<Junction> = match object.shape {
     :spot(at) => :spot(@join_point(parts, at))
     :line(from, to) => :line(@join_point(parts, from), @join_point(parts, to))
@@ -106,6 +201,10 @@ fn Wiring.join_point(edit self, parts: [Part], point: Point<Sum>) -> Point<Junct
 }
 
 fn Wiring.join(edit self, parts: [Part], terms: [Term], scale: Scale) -> Junction {
+  claim (old self).grows_to(self) and (old self).has_same_stores(self)
+  claim @has(result) and @cords_in(result).size == terms.size
+  claim every at, term in terms { @cords_in(result)[at].source == (term.part else parts.size) }
+
   start = u32(@cords.size)
   for term in terms {
     source_scale: Scale = if term.part is some(part) { parts[part].scale } else { 0 }

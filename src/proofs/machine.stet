@@ -1,0 +1,93 @@
+part of machine
+
+spec fn State.after_step(self, wired: Wiring, step: Step, tick: Size) -> State {
+  demand = @demand(wired, step.action, @outputs, tick)
+  output = @outputs.get(step.part) else return self
+  driven = output.driven(demand, tick)
+  var next = self
+  next.outputs[step.part] = driven
+  if step.action is :knob(index, _) and index < @knobs.size {
+    next.knobs[index] = @knobs[index].at(tick)
+  }
+
+  if step.action is :integrator(index) and index < @charges.size and driven.volts != demand {
+    next.charges[index] = driven.volts * (1 << charge_bits)
+  }
+
+  next
+}
+
+spec fn State.after_steps(self, wired: Wiring, tick: Size, count: Int) -> State {
+  if count <= 0 or count > wired.steps.size { return self }
+  @after_steps(wired, tick, count - 1).after_step(wired, wired.steps[count - 1], tick)
+}
+
+// Whether two states have the same of all that belongs to a step.
+spec fn State.agrees_on(self, step: Step, other: State) -> Bool {
+  @outputs.get(step.part) == other.outputs.get(step.part) and match step.action {
+    :knob(index, _) => @knobs.get(index) == other.knobs.get(index)
+    :integrator(index) => @charges.get(index) == other.charges.get(index)
+    :summer(_) | :comparator(_, _) | :relay(_, _, _) => true
+  }
+}
+
+pub proof fn signals_agree(cords: [Cord], one: [Output], other: [Output]) {
+  require every cord in cords { volts_at(one, cord.source) == volts_at(other, cord.source) }
+  claim signal(cords, one) == signal(cords, other)
+}
+
+// A part's demand only depends on the outputs that it reads at once.
+pub proof fn demands_agree(
+  state: State,
+  wired: Wiring,
+  action: Action,
+  one: [Output],
+  other: [Output],
+  tick: Size,
+) {
+  require every source: u32 {
+    if wired.reads_at_once(action, source) { volts_at(one, source) == volts_at(other, source) }
+  }
+
+  claim state.demand(wired, action, one, tick) == state.demand(wired, action, other, tick)
+
+  if action is :summer(input) | :comparator(input, _) {
+    signals_agree(wired.cords_in(input), one, other)
+  }
+
+  if action is :relay(_, pulled, released) {
+    signals_agree(wired.cords_in(pulled), one, other)
+    signals_agree(wired.cords_in(released), one, other)
+  }
+}
+
+// No step changes what an earlier one read, or what belongs to any other.
+proof fn steps_settle(ready: State, wired: Wiring, tick: Size, count: Int) {
+  require wired.is_sound(), ready.fits(wired), 0 <= count <= wired.steps.size
+  decreases count
+
+  spec after = ready.after_steps(wired, tick, count)
+  claim after.fits(wired) and after.armatures == ready.armatures
+  claim after.outputs[wired.steps.size] == ready.outputs[wired.steps.size]
+  claim every at in 0..count { ready.drives(wired, wired.steps[at], tick, after) }
+  claim every at in count..wired.steps.size { ready.agrees_on(wired.steps[at], after) }
+
+  if count > 0 {
+    steps_settle(ready, wired, tick, count - 1)
+    (before, step) = (ready.after_steps(wired, tick, count - 1), wired.steps[count - 1])
+    prove after == before.after_step(wired, step, tick)
+    prove every at, other in wired.steps { at == count - 1 or before.agrees_on(other, after) }
+    prove every at in 0..count {
+      ready.demand(wired, wired.steps[at].action, before.outputs, tick)
+        == ready.demand(wired, wired.steps[at].action, after.outputs, tick)
+    } by {
+      prove not wired.reads_at_once(wired.steps[at].action, step.part)
+      demands_agree(ready, wired, wired.steps[at].action, before.outputs, after.outputs, tick)
+    }
+
+    prove ready.agrees_on(step, before)
+    prove before.demand(wired, step.action, before.outputs, tick)
+      == ready.demand(wired, step.action, before.outputs, tick)
+    prove ready.drives(wired, step, tick, after)
+  }
+}
