@@ -79,6 +79,18 @@ pub fn Machine.instant_input(self, action: Action) -> Junction? {
 // A machine that has coasted catches up by these three. First its armatures travel, with their
 // coils as they are. Then each part that has moved is put in its place.
 pub fn Machine.wait(edit self, ticks: Size) {
+  claim self == Machine { ..old self, armatures: @armatures }
+  claim every index, relay in @wiring.relays {
+    (was, now) = ((old @armatures)[index], @armatures[index])
+    now.is_pulled == was.is_pulled
+      and now.travel
+        == if is_on_at(@wiring, relay.coil, @outputs) == was.is_pulled {
+          0
+        } else {
+          was.travel + ticks
+        }
+  }
+
   for index, relay in @wiring.relays {
     @armatures[index] = @armatures[index].after_waiting(@is_gate_on(relay.coil), ticks)
   }

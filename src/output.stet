@@ -28,6 +28,11 @@ pub spec fn Output.driven(self, demand: Int, tick: Size) -> Output {
   Output { volts, peak: max(@peak, volts.abs()), rail: @rail, first_overload }
 }
 
+// Whether driving it with this demand would change nothing.
+pub spec fn Output.rests_at(self, demand: Int) -> Bool {
+  @volts == max(-@rail, min(demand, @rail)) and (@volts == demand or @first_overload is not none)
+}
+
 // Sets the voltage, which stops at the rail as a real amplifier's does.
 pub inline fn Output.drive(edit self, demand: i128, tick: Size) {
   claim self == (old self).driven(demand, tick)

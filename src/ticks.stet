@@ -106,6 +106,24 @@ pub spec fn State.settled(self, wired: Wiring, tick: Size) -> State {
   @after_steps(wired, tick, wired.steps.size)
 }
 
+// Whether settling again would change nothing.
+pub spec fn State.is_settled(self, wired: Wiring, tick: Size) -> Bool {
+  every step in wired.steps { @rests(wired, step, tick) }
+}
+
+pub spec fn State.rests(self, wired: Wiring, step: Step, tick: Size) -> Bool {
+  demand = @demand(wired, step.action, @outputs, tick)
+  @outputs.get(step.part) is some(output) and output.rests_at(demand) and match step.action {
+    :knob(index, _) => @knobs.get(index) is some(knob) and knob.at(tick) == knob
+    :integrator(_) => output.volts == demand
+    :summer(_) | :comparator(_, _) | :relay(_, _, _) => true
+  }
+}
+
+pub spec fn Machine.is_settled(self, tick: Size) -> Bool {
+  @wiring.is_sound() and @state().is_settled(@wiring, tick)
+}
+
 pub spec fn is_on_at(wired: Wiring, gate: Junction, outputs: [Output]) -> Bool {
   signal(wired.cords_in(gate), outputs) > threshold
 }

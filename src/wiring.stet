@@ -74,6 +74,16 @@ pub spec fn Wiring.is_sound(self) -> Bool {
     }
 }
 
+pub spec fn Wiring.step_of(self, part: Int) -> Int {
+  opaque
+
+  claim if @is_sound() and 0 <= part < @steps.size {
+    0 <= result < @steps.size and @steps[result].part == part
+  }
+
+  @steps.map(step => Int(step.part)).find(part) else 0
+}
+
 // Whether each dial, integrator and relay belongs to just one step.
 pub spec fn Wiring.has_numbered_stores(self) -> Bool {
   numbers_each_once(@steps.map(step => step.action.dial()), @dials.size)

@@ -91,3 +91,33 @@ proof fn steps_settle(ready: State, wired: Wiring, tick: Size, count: Int) {
     prove ready.drives(wired, step, tick, after)
   }
 }
+
+pub proof fn settling_lasts(ready: State, wired: Wiring, tick: Size) {
+  require wired.is_sound(), ready.fits(wired)
+
+  spec after = ready.settled(wired, tick)
+  claim after.is_settled(wired, tick)
+
+  prove every step in wired.steps { ready.drives(wired, step, tick, after) }
+}
+
+pub proof fn later_is_settled(state: State, wired: Wiring, from: Size, tick: Size) {
+  require wired.is_sound(), state.fits(wired), from <= tick
+  decreases tick
+  claim state.later(wired, from, tick).fits(wired)
+  claim if state.is_settled(wired, from) { state.later(wired, from, tick).is_settled(wired, tick) }
+
+  if from < tick {
+    later_is_settled(state, wired, from, tick - 1)
+    settling_lasts(state.later(wired, from, tick - 1).advanced(wired), wired, tick)
+  }
+}
+
+pub proof fn runs_join(state: State, wired: Wiring, from: Size, middle: Size, tick: Size) {
+  require from <= middle <= tick
+  decreases tick
+  claim state.later(wired, from, middle).later(wired, middle, tick)
+    == state.later(wired, from, tick)
+
+  if middle < tick { runs_join(state, wired, from, middle, tick - 1) }
+}

@@ -125,3 +125,72 @@ pub proof fn levels_stay_true(movers: Movers, tick: Int) {
     all_take_a_tick(movers, tick - 1)
   }
 }
+
+pub proof fn lone_charge_is_straight(movers: Movers, slot: Int, ticks: Int) {
+  require movers.can_set_out(), 0 <= slot < movers.all.size, ticks >= 0
+
+  spec lone = movers.all[slot]
+
+  require not lone.is_instant, lone.feeds.start == lone.feeds.end
+  decreases ticks
+
+  claim movers.after(ticks)[slot].charge == movers.levels[slot].charge + ticks * lone.bias
+
+  if ticks == 0 {
+    sets_out(movers)
+  } else {
+    lone_charge_is_straight(movers, slot, ticks - 1)
+    all_take_a_tick(movers, ticks - 1)
+  }
+}
+
+pub proof fn can_set_out_again(movers: Movers, ticks: Int, again: Movers) {
+  require movers.can_set_out(), ticks >= 0, movers.reach(ticks, again.levels)
+  require again.all == movers.all, again.feeds == movers.feeds
+  claim again.can_set_out()
+
+  sets_out(movers)
+  spare_stays(movers, ticks)
+  levels_stay_true(movers, ticks)
+  prove every slot, mover in movers.all { movers.after(ticks)[slot].is_in_window(mover) }
+}
+
+proof fn same_next_levels(one: Movers, other: Movers, now: [Exact], count: Int) {
+  require one.all == other.all,
+    one.feeds == other.feeds,
+    0 <= count <= one.all.size,
+    count <= now.size
+  decreases count
+  claim next_levels(one, now, count) == next_levels(other, now, count)
+
+  if count > 0 { same_next_levels(one, other, now, count - 1) }
+}
+
+proof fn goes_on_from(movers: Movers, first: Int, again: Movers, second: Int) {
+  require again.can_set_out(), first >= 0, second >= 0, movers.reach(first, again.levels)
+  require again.all == movers.all, again.feeds == movers.feeds
+  decreases second
+  claim again.after(second) == movers.after(first + second)
+
+  if second == 0 {
+    sets_out(again)
+  } else {
+    goes_on_from(movers, first, again, second - 1)
+    unfold again.after(second)
+    unfold movers.after(first + second)
+    same_next_levels(movers, again, again.after(second - 1), movers.all.size)
+  }
+}
+
+pub proof fn strides_join(movers: Movers, first: Int, again: Movers, second: Int, end: [Level]) {
+  require again.can_set_out(), first >= 0, second >= 0, movers.reach(first, again.levels)
+  require again.all == movers.all, again.feeds == movers.feeds, again.reach(second, end)
+  claim movers.reach(first + second, end) and end[0] == Level {}
+
+  spare_stays(again, second)
+  prove every tick in first..=first + second {
+    movers.after(tick) == again.after(tick - first)
+  } by {
+    goes_on_from(movers, first, again, tick - first)
+  }
+}
