@@ -125,10 +125,11 @@ pub inline fn Coaster.volts(self, part: Size) -> Volts {
   @course.volts(part) else @machine.outputs[part].volts
 }
 
-// Ends the course, and brings `machine` up to date.
-pub fn Coaster.land(edit self) {
-  claim @tick == old @tick and @has_run_from(old self) and @machine.state() == @state()
+// Goes to a tick, ends the course there, and brings `machine` up to date.
+pub fn Coaster.land_at(edit self, tick: Size) {
+  claim @tick == max(tick, old @tick) and @has_run_from(old self) and @machine.state() == @state()
 
+  @go_to(tick)
   proof later_is_settled(@machine.state(), @machine.wiring, @tick - @course.travelled, @tick)
   @course.land(edit @machine, @tick)
   @next_plan = @tick

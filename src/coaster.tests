@@ -21,7 +21,7 @@ fn check(patch_text: Str, script_text: Str, last_tick: Size, rail: Swing, seed: 
 
     // A survey lands at each mark, and then goes on.
     if rng.below(4) != 0 and tick != last_tick { return }
-    fast.land()
+    fast.land_at(tick)
     expect fast.machine.outputs == settled.outputs and fast.machine.mark() == settled.mark()
   })
 

@@ -28,6 +28,16 @@ pub spec fn Output.driven(self, demand: Int, tick: Size) -> Output {
   Output { volts, peak: max(@peak, volts.abs()), rail: @rail, first_overload }
 }
 
+// Whether two outputs show the same, whatever their rails.
+pub spec fn Output.reads_as(self, other: Output) -> Bool {
+  @volts == other.volts and @peak == other.peak and @first_overload == other.first_overload
+}
+
+// Whether they have all kept within a rail, and never been cut short.
+pub spec fn are_clear(outputs: [Output], rail: Swing) -> Bool {
+  every output in outputs { output.first_overload is none and output.peak <= rail }
+}
+
 // Whether driving it with this demand would change nothing.
 pub spec fn Output.rests_at(self, demand: Int) -> Bool {
   @volts == max(-@rail, min(demand, @rail)) and (@volts == demand or @first_overload is not none)

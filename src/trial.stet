@@ -3,9 +3,9 @@
 import ./controls { Controls }
 import ./fixed { Scale }
 import ./islands { Islands }
-import ./machine { Machine }
+import ./machine { Machine, state_at }
 import ./output { Output, Swing }
-import ./patch { Patch }
+import ./patch { Part, Patch }
 import ./wiring { Wiring }
 
 pub type Trial {
@@ -15,6 +15,13 @@ pub type Trial {
   pub readonly split: Islands,
   pub readonly script: Controls,
 }
+  claim Wiring(@written) == @wired
+  claim @wired.is_sound() and @wired.steps.size == @written.parts.size and @split.make_up(@wired)
+
+// Each part's output at the end, if every tick of the whole patch is taken.
+pub spec fn Trial.true_outputs(self, rail: Swing) -> [Output] {
+  state_at(@wired, @script, rail, @last_tick).outputs
+}
 
 // Fails if the patch has a loop with no delay in it.
 pub fn Trial.new(take written: Patch, take script: Controls, last_tick: Size) -> Trial {
@@ -23,8 +30,20 @@ pub fn Trial.new(take written: Patch, take script: Controls, last_tick: Size) ->
   Trial { written, last_tick, wired, split, script }
 }
 
+// Whether two trials differ in nothing but their parts' scales.
+pub spec fn Trial.is_rescaling_of(self, other: Trial) -> Bool {
+  @last_tick == other.last_tick
+    and identical(@script, other.script)
+    and @written.objects == other.written.objects
+    and @written.parts.size == other.written.parts.size
+    and every at, part in @written.parts {
+      part == Part { ..other.written.parts[at], scale: part.scale }
+    }
+}
+
 pub fn Trial.with_scales(self, scales: [Scale]) -> Trial {
   require scales.size == @written.parts.size
+  claim result.is_rescaling_of(self)
 
   var written = copy @written
   for at, scale in scales { written.parts[at].scale = scale }
