@@ -6,6 +6,7 @@ import ./report
 import ./scaling { Runaway }
 import ./survey { Survey }
 import ./trial { Trial }
+import ./fixed
 
 // `shown` is the run that the screen and the meters are from, and that a film should be of.
 pub data Findings { shown: Survey, screen: Phosphor, is_overloaded: Bool, text: Text }
@@ -16,6 +17,21 @@ type Advice = cured(Survey) | hopeless(Runaway)
 
 // The overloads of the patch as it's written are always reported, even if scaling then cures them.
 pub fn investigate(run: Trial, should_scale: Bool) -> Findings {
+  // The text has the overloads of a run that takes every tick of the patch as it's written.
+  claim any report.overloads(parts, listed) returned lamps {
+    parts == run.written.parts and run.has_overloads(listed) and result.text.contains(lamps)
+  }
+
+  // Any scalings are those of a run that has no overload, and that differs in nothing else.
+  claim before report.scalings(written, scaled) {
+    written == run.written.parts
+      and any cured: Survey { cured.cures(run) and cured.run.written.parts == scaled }
+  }
+
+  // What's shown is this trial, with other scales only if they were asked for.
+  claim result.shown.is_try_of(run) and (should_scale or identical(result.shown.run, run))
+  claim result.is_overloaded == not result.shown.run.has_overloads([])
+
   // The search for scalings takes longer than the run, so it doesn't wait to hear if it's needed.
   // For a very short run, starting another core would take longer still.
   is_short = run.last_tick < shortest_shared_run
@@ -54,15 +70,24 @@ fn as_written(run: Trial, should_scale: Bool) -> (Survey, Phosphor?) {
 
 // Returns none if every part seems to fit its scale. Then only rounding could overload one.
 fn advise_if_likely(run: Trial) -> Advice? {
+  claim if result is some(:cured(cured)) { cured.cures(run) }
+
   first = scaling.first_try(run) catch runaway { return :hopeless(runaway) }
   advise(try first)
 }
 
 fn advise(take tried: Survey) -> Advice {
+  proved require tried.rail == fixed.rail
+  claim if result is :cured(cured) { cured.cures(tried.run) }
+
   Advice.cured(scaling.cure(tried) catch runaway { return :hopeless(runaway) })
 }
 
 fn applied(take cured: Survey, lamps: Str, scalings: Str) -> Findings {
+  claim identical(result.shown, cured)
+    and not result.is_overloaded
+    and result.text.starts_with(lamps)
+
   meters = report.meters(cured)
   text = "{lamps}\nRun again with these scalings:\n{scalings}\n{meters}\nNo overloads remain.\n"
   screen = camera.long_exposure(cured)

@@ -120,6 +120,15 @@ fn check(file: cli.File) -> u8 {
 }
 
 fn run_trial(options: Options) -> u8 {
+  // What was found is printed, and the exit code says whether an overload remains.
+  claim if succeeds {
+    any findings.investigate(_, _) returned found {
+      io.printed() is some(out)
+        and out.ends_with(found.text)
+        and result == if found.is_overloaded { 1 } else { 0 }
+    }
+  }
+
   found = findings.investigate(read_trial(options), options.auto_scale)
   io.with_stdout(add => {
     if not found.shown.run.written.objects.is_empty() { add("{braille.draw(found.screen)}\n") }

@@ -39,16 +39,20 @@ pub fn meters(surveyed: Survey) -> Text {
 }
 
 pub fn overloads(parts: [Part], found: [Overload]) -> Text {
+  // There's a line for each, and nothing else.
+  claim found.is_empty()
+    or result == found.flat_map(overload => overload_line(parts, overload).bytes)
+
   if found.is_empty() { return "No overloads.\n" }
   var text = ""
-  for overload in found {
-    part = parts[overload.part]
-    text.add(
-      "Overload: {part.kind.word()} {part.name}, first at {tick_text(overload.first_tick)}\n"
-    )
-  }
+  for overload in found { text.add(overload_line(parts, overload)) }
 
   text
+}
+
+fn overload_line(parts: [Part], overload: Overload) -> Text {
+  part = parts[overload.part]
+  "Overload: {part.kind.word()} {part.name}, first at {tick_text(overload.first_tick)}\n"
 }
 
 // The scales that differ, as lines that can go straight into the patch.

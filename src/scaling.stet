@@ -14,6 +14,8 @@ pub data Runaway { overloads: List<Overload> }
 
 // Runs the trial with the scales that its peaks seem to need. Returns none if it has those already.
 pub fn first_try(run: Trial) -> Survey? {
+  claim if succeeds and result is some(tried) { tried.is_try_of(run) }
+
   (lifted, ahead) = parallel.both_complete(() => lift(run), () => try_ahead(run))
   too_large = lifted.overloads()
   if not too_large.is_empty() { fail Runaway { overloads: too_large } }
@@ -40,6 +42,8 @@ const few_islands = 2
 // A long game has usually shown how far its parts go by an eighth of the way through. So an idle
 // core can try those scales early. Its survey is only used for the islands that it guessed right.
 fn try_ahead(run: Trial) -> Survey? {
+  claim if result is some(tried) { tried.is_try_of(run) }
+
   if run.split.all.size > few_islands or run.last_tick < 8 * survey.stretch_ticks { return none }
   scales = try new_scales(run, lift(run.cut_short(run.last_tick / 8)))
   Survey(run.with_scales(scales))
@@ -48,10 +52,17 @@ fn try_ahead(run: Trial) -> Survey? {
 // A scaled part rounds differently, which can tip another over its rail. So this goes on from a
 // first try until it has scales under which the run has no overload.
 pub fn cure(take first: Survey) -> Survey {
+  proved require first.rail == fixed.rail
+
+  // With these scales, and no other change, a run that takes every tick has no overload.
+  claim if succeeds { result.cures(first.run) }
   claim if succeeds { result.overloads().is_empty() }
 
+  spec run = first.run
   var tried = first
   loop {
+    invariant tried.is_try_of(run)
+
     remaining = tried.overloads()
     if remaining.is_empty() { return tried }
 

@@ -121,7 +121,18 @@ pub fn mark_spacing(run: Trial) -> Size {
   (run.last_tick + 1).ceil_div(count).round_up(stretch_ticks)
 }
 
-pub fn Survey.overloads(self) -> List<Overload> { trial.overloads(@outputs) }
+pub fn Survey.overloads(self) -> List<Overload> {
+  claim if @rail == fixed.rail { @run.has_overloads(result) }
+
+  trial.overloads(@outputs)
+}
+
+// Whether it's of this trial, perhaps with other scales, between the real rails.
+pub spec fn Survey.is_try_of(self, run: Trial) -> Bool {
+  @rail == fixed.rail and @run.is_rescaling_of(run)
+}
+
+pub spec fn Survey.cures(self, run: Trial) -> Bool { @is_try_of(run) and @run.has_overloads([]) }
 
 // The last bookmark that was kept at or before a tick.
 pub fn Survey.bookmark(self, tick: Size) -> Bookmark {

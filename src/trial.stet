@@ -67,6 +67,20 @@ pub fn Trial.run<E>(
 
 pub data Overload { part: Size, first_tick: Size }
 
+// Whether these are just the parts that overload between the real rails, with their first ticks.
+pub spec fn Trial.has_overloads(self, listed: [Overload]) -> Bool {
+  lamps = @true_outputs(fixed.rail)
+  (every overload in listed {
+    overload.part < @written.parts.size
+      and lamps.get(overload.part)?.first_overload == overload.first_tick
+  })
+    and every part in 0..@written.parts.size {
+      if lamps.get(part)?.first_overload is some(first_tick) {
+        listed.has(Overload { part, first_tick })
+      }
+    }
+}
+
 // Returns the overloads, earliest first, since an early one is often the cause of the rest.
 pub fn overloads(outputs: [Output]) -> List<Overload> {
   // Every lamp that's lit is listed with its tick, and nothing else is.
@@ -77,6 +91,8 @@ pub fn overloads(outputs: [Output]) -> List<Overload> {
   claim every listed in result {
     listed.part < outputs.size and outputs[listed.part].first_overload == listed.first_tick
   }
+
+  claim every at in 1..result.size { result[at - 1].first_tick <= result[at].first_tick }
 
   var found = List<Overload>()
   for part, lamp in outputs {
