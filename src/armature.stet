@@ -19,7 +19,7 @@ pub fn Armature.after_waiting(self, is_coil_on: Bool, ticks: Size) -> Armature {
 }
 
 // The armature after a whole history of its coil, which has an item for each tick.
-spec fn after_history(coil: [Bool], delay: Delay) -> Armature {
+pub spec fn after_history(coil: [Bool], delay: Delay) -> Armature {
   claim result.travel < delay and result.travel <= coil.size
   claim every tick in coil.size - result.travel..coil.size { coil[tick] != result.is_pulled }
   claim result.travel == coil.size or coil[coil.size - result.travel - 1] == result.is_pulled

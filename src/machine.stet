@@ -1,13 +1,13 @@
 // The inner loop. A tick has two halves. First the outputs settle, in the order of the evaluation
 // list. Then the integrators and relays advance, which changes no output, so they all see the same
 // instant.
-part ticks, proofs/machine
+part ticks, promises, proofs/machine
 
 import ./armature { Armature }
 import ./controls { Controls, Knob }
 import ./fixed
 import ./output { Output, Swing, Volts }
-import ./wiring { Action, Cord, Integrator, Junction, Step, Wiring, charge_bits, gain_bits }
+import ./wiring { Action, Cord, Integrator, Junction, Relay, Step, Wiring, charge_bits, gain_bits }
 
 // A coil or a reset is on when its sum is above one half, midway between a comparator's outputs.
 pub const threshold = (fixed.one / 2) << gain_bits
