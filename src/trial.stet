@@ -15,7 +15,7 @@ pub type Trial {
   pub readonly split: Islands,
   pub readonly script: Controls,
 }
-  claim Wiring(@written) == @wired
+  claim @wired.has_equations_of(@written.parts)
   claim @wired.is_sound() and @wired.steps.size == @written.parts.size and @split.make_up(@wired)
 
 // Each part's output at the end, if every tick of the whole patch is taken.

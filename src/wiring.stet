@@ -1,5 +1,5 @@
 // Turns a patch, which is in the game's units, into flat lists that the machine runs in volts.
-part proofs/wiring
+part equations, proofs/wiring
 
 import ./fixed { Number, Scale, fraction_bits, max_scale, tick_bits }
 import ./order
@@ -117,10 +117,13 @@ pub fn Wiring.new(written: Patch) -> Wiring {
     result.is_sound() and result.steps.size == written.parts.size
   }
 
+  claim if succeeds { result.has_equations_of(written.parts) }
+
   var wiring = Wiring {}
   list = order.evaluation_list(written.parts)
   for at, part in list {
     invariant wiring.steps.size == at and wiring.has_numbered_stores()
+    invariant wiring.has_equations_of(written.parts)
     invariant every done, step in wiring.steps {
       step.part == list[done] and wiring.reads_only_feeds(step.action, written.parts, step.part)
     }
@@ -129,6 +132,10 @@ pub fn Wiring.new(written: Patch) -> Wiring {
     action = wiring.add_part(written.parts, part)
     wiring.steps.push(Step { part, action })
     proof stores_one_more(before, Step { part, action }, wiring)
+    prove every step in before.steps { wiring.wires(step.action, written.parts, step.part) } by {
+      equation_stays(before, wiring, step.action, written.parts, step.part)
+    }
+
     prove every step in before.steps {
       wiring.reads_only_feeds(step.action, written.parts, step.part)
     } by {
@@ -149,6 +156,12 @@ pub fn Wiring.new(written: Patch) -> Wiring {
     inputs_stay(parts_only, wiring, step.action)
   }
 
+  prove wiring.has_equations_of(written.parts) by {
+    prove every step in wiring.steps { wiring.wires(step.action, written.parts, step.part) } by {
+      equation_stays(parts_only, wiring, step.action, written.parts, step.part)
+    }
+  }
+
   prove wiring.steps.map(step => step.part) == list
   wiring
 }
@@ -156,7 +169,7 @@ pub fn Wiring.new(written: Patch) -> Wiring {
 // A junction that only decides something, such as a coil's, has scale 0, which is the game's units.
 fn Wiring.add_part(edit self, parts: [Part], at: Size) -> Action {
   claim (old self).grows_to(self) and (old self).stores(result, self)
-  claim @reads_only_feeds(result, parts, at)
+  claim @wires(result, parts, at) and @reads_only_feeds(result, parts, at)
 
   part = parts[at]
   match part.kind {
@@ -212,13 +225,12 @@ fn Wiring.join_point(edit self, parts: [Part], point: Point<Sum>) -> Point<Junct
 
 fn Wiring.join(edit self, parts: [Part], terms: [Term], scale: Scale) -> Junction {
   claim (old self).grows_to(self) and (old self).has_same_stores(self)
-  claim @has(result) and @cords_in(result).size == terms.size
-  claim every at, term in terms { @cords_in(result)[at].source == (term.part else parts.size) }
+  claim @carries(result, parts, terms, scale)
 
   start = u32(@cords.size)
   for term in terms {
-    source_scale: Scale = if term.part is some(part) { parts[part].scale } else { 0 }
-    gain = scaled_gain(term.gain, source_scale, scale)
+    its_scale: Scale = if term.part is some(part) { parts[part].scale } else { 0 }
+    gain = scaled_gain(term.gain, its_scale, scale)
     @cords.push(Cord { gain, source: u32(term.part else parts.size) })
   }
 

@@ -118,3 +118,17 @@ proof fn copy_stays(
 
   cases mine
 }
+
+proof fn equation_stays(before: Wiring, after: Wiring, action: Action, parts: [Part], at: Int) {
+  require before.cords.is_prefix_of(after.cords), before.dials.is_prefix_of(after.dials)
+  require before.integrators.is_prefix_of(after.integrators),
+    before.relays.is_prefix_of(after.relays)
+  require before.wires(action, parts, at)
+  claim after.wires(action, parts, at)
+
+  prove every junction: Junction {
+    if before.has(junction) { after.cords_in(junction) == before.cords_in(junction) }
+  }
+
+  cases parts[at].kind
+}
