@@ -98,3 +98,18 @@ test "so is a turn that's too slow for one course to cover" {
     0,
   )
 }
+
+// A coaster that took every tick whole would still be right, so no proof shows this.
+test "a game coasts through nearly all its ticks" {
+  var whole_ticks = 0
+  for seed in 0..20 {
+    run = samples.game_trial(u64(seed), 8192)
+    var fast = Coaster(Machine(run.wired, run.script), 0, run.last_tick)
+    for tick in 1..=run.last_tick {
+      fast.go_to(tick)
+      if fast.course.travelled == 0 { whole_ticks += 1 }
+    }
+  }
+
+  expect whole_ticks < 20 * 8192 / 100
+}

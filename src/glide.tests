@@ -51,3 +51,33 @@ test "a lead that wobbles at its terminal speed keeps its peak" {
   _ = fly(lead, Mover {}, edit flown, ticks)
   expect leaped == flown
 }
+
+// A leap that always gave up would still be right, so no proof shows this.
+test "a ball with a light drag can nearly always leap" {
+  gain = -(1 << charge_bits) / (4 * 8192)
+  (drag, pull) = (Drag(gain), -110 * fixed.one * step / 8192)
+  var rng = random.new(1), leaps = 0
+  for _ in 0..1000 {
+    rate = Rate(pull + charging(gain, any_number(edit rng, 30)))
+    if dragged_offsets(rng.below(1 << charge_bits), rate, drag, 64) is not none { leaps += 1 }
+  }
+
+  expect leaps >= 900
+}
+
+test "the strongest light drag leaps exactly, up to the fastest change of speed" (seed: u64) {
+  var rng = random.new(seed)
+  start = Body { lead: any_level(edit rng), trail: Level {}, contact: Level {} }
+  gain = -each(1, max_strength - 1, max_strength)
+  rate = i128(each(-1, 1)) * ((step << 24) >> rng.below(8)) - each(0, 1 << charge_lift)
+  lead = Mover {
+    bias: rate - charging(gain, start.lead.volts),
+    gains: Gains { lead: gain },
+    low: -fixed.max_value,
+    high: fixed.max_value,
+  }
+
+  var leaped = copy start, flown = copy start
+  expect glide(lead, Mover {}, Drag(gain), edit leaped, 300) == fly(lead, Mover {}, edit flown, 300)
+  expect leaped == flown
+}
