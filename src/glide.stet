@@ -24,32 +24,44 @@ pub type Drag {
   // A voltage that gains 1 in the first tick would gain n in n ticks, but drag holds it back by the
   // nth of these. They have `lag_bits` of fraction.
   lags: [Lag; longest_dragged_leap],
+
+  // These are worked out from those once, and not at each leap.
+  sags: [Sag; longest_dragged_leap],
+  gaps: [Gap; longest_dragged_leap],
 }
-  claim every ticks, lag in @lags { lag == fine_lag(@strength, ticks) >> (fine_bits - lag_bits) }
+  claim every tick in 0..longest_dragged_leap {
+    is_row(@strength, tick, @lags[tick], @sags[tick], @gaps[tick])
+  }
 
 const max_strength = 1 << (charge_bits - 11)
 type Strength = Int where 0 < it <= max_strength
 
 const lag_bits = 31
 const fine_bits = 70
-type Lag = i32 where it >= 0
+const max_lag = (1 << lag_bits) / 32 * 31
+type Lag = u32 where it <= max_lag
+type Sag = Int where 0 <= it <= max_lag << lag_bits
+type Gap = Int where 0 <= it <= 1 << curve_bits
 
 pub fn Drag.new(gain: Int) -> Drag {
   require is_light_drag(gain)
   claim result.strength == -gain
 
-  var lags = [Lag(0); longest_dragged_leap], lag: i128 = 0
-  for ticks in 0..longest_dragged_leap {
-    invariant lag == fine_lag(-gain, ticks)
-    invariant every earlier in 0..ticks {
-      lags[earlier] == fine_lag(-gain, earlier) >> (fine_bits - lag_bits)
+  var lags = [Lag(0); longest_dragged_leap], fine: i128 = 0
+  var sags = [Sag(0); longest_dragged_leap], gaps = [Gap(0); longest_dragged_leap]
+  for tick in 0..longest_dragged_leap {
+    invariant fine == fine_lag(-gain, tick)
+    invariant every earlier in 0..tick {
+      is_row(-gain, earlier, lags[earlier], sags[earlier], gaps[earlier])
     }
 
-    lags[ticks] = Lag(lag >> (fine_bits - lag_bits))
-    lag += (((i128(ticks) << fine_bits) - lag) * -gain) >> charge_bits
+    lag = Int(fine >> (fine_bits - lag_bits))
+    (lags[tick], sags[tick]) = (Lag(lag), Sag(lag * ((1 << lag_bits) - 1)))
+    gaps[tick] = Gap(lag + tick * ((-gain >> spare_bits) + 1))
+    fine += (((i128(tick) << fine_bits) - fine) * -gain) >> charge_bits
   }
 
-  Drag { strength: -gain, lags }
+  Drag { strength: -gain, lags, sags, gaps }
 }
 
 // With a stronger drag, `dragged_offsets` would give up too often to be worth trying.
@@ -190,6 +202,10 @@ type Fine = Int where 0 <= it <= lanes << charge_bits
 // `dragged_offsets` works with this many bits of fraction, and keeps this many of a slope's.
 const curve_bits = lag_bits + slope_bits
 const slope_bits = 7
+const spare_bits = charge_bits - curve_bits
+
+// In steps. No drag holds a curve back by this much.
+const headroom = 1 << 24
 
 // Drag acts on the rounded voltage, which is up to a step below the charge. So the charge stays
 // between two smooth curves, which drift apart by one share of a step at each tick, and by what's
@@ -200,32 +216,39 @@ inline fn dragged_offsets(fraction: Int, rate: Rate, drag: Drag, ticks: Leap) ->
   spec path = Path { fraction, rate: rate >> charge_lift, strength: drag.strength }
   claim if result is some(total) { total == path.offsets(ticks) }
 
-  spare_bits = charge_bits - curve_bits
   slope =
     Int(((rate >> charge_lift) - ((i128(drag.strength) * fraction) >> charge_bits)) >> spare_bits)
-  coarse_slope = try i32.of(slope >> lag_bits)
-  (fine_slope, margin) = (slope & ((1 << curve_bits) - 1), Int(coarse_slope).abs() + 256)
-  drift = (drag.strength >> spare_bits) + 1
-  var total = 0, doubts = 0
+  coarse_slope = try i32.of((slope >> lag_bits) + 1)
+  (fine_slope, margin) = (slope & ((1 << curve_bits) - 1), Int(coarse_slope).abs() + 257)
+
+  // Every processor's vectors can multiply and shift these, since none of them is negative.
+  pull = u32((1 << lag_bits) - 1 - Int(coarse_slope))
+  start = (headroom << curve_bits) + (fraction >> spare_bits) - margin
+  var line = start, total = 0, doubts = 0
   for tick in 0..ticks {
+    invariant line == start + tick * fine_slope and start <= line <= start + (tick << curve_bits)
+    invariant 0 <= total <= tick << 26
     invariant if doubts >> curve_bits == 0 {
-      total + (slope >> curve_bits) * triangle(tick) == path.offsets(tick)
+      total - headroom * tick + (slope >> curve_bits) * triangle(tick) == path.offsets(tick)
     }
 
-    lag = Int(drag.lags[tick])
-    curve = (fraction >> spare_bits) + tick * fine_slope - Int(coarse_slope) * lag
-    (low, high) = (curve - lag - margin, curve + tick * drift + margin)
-    proof stays_between_curves(path, tick, slope, coarse_slope, lag)
-    spec whole_part = (slope >> curve_bits) * tick
+    lag = drag.lags[tick]
+
+    // Neither sum wraps, but a guard would keep the loop out of vectors.
+    low = (line - drag.sags[tick]) +% Int(u64(pull) * lag)
+    high = low +% (drag.gaps[tick] + 2 * margin)
+    prove Int(coarse_slope) * lag >= -(max_lag << lag_bits)
+      and Int(coarse_slope) * lag <= max_lag << lag_bits
+    prove low == line - Int(coarse_slope) * lag and high == low + drag.gaps[tick] + 2 * margin
+    proof stays_between_curves(path, tick, slope, slope >> lag_bits, lag)
+    spec whole_part = (slope >> curve_bits) * tick - headroom
     prove low >> curve_bits <= path.offset(tick) - whole_part <= high >> curve_bits
     proof no_doubt(doubts, low, high)
-    total += low >> curve_bits
+    total += Int(u64.wrap(low) >> curve_bits)
     doubts |= low ^ high
+    line += fine_slope
   }
 
-  if doubts >> curve_bits == 0 {
-    total + (slope >> curve_bits) * (ticks * (ticks - 1) / 2)
-  } else {
-    none
-  }
+  if doubts >> curve_bits != 0 { return none }
+  total - headroom * ticks + (slope >> curve_bits) * (ticks * (ticks - 1) / 2)
 }

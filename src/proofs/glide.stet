@@ -242,6 +242,12 @@ spec fn fine_lag(strength: Int, ticks: Int) -> Int {
   before + (((((ticks - 1) << fine_bits) - before) * strength) >> charge_bits)
 }
 
+spec fn is_row(strength: Int, tick: Int, lag: Int, sag: Int, gap: Int) -> Bool {
+  lag == fine_lag(strength, tick) >> (fine_bits - lag_bits)
+    and sag == lag * ((1 << lag_bits) - 1)
+    and gap == lag + tick * ((strength >> spare_bits) + 1)
+}
+
 spec fn Path.is_lightly_dragged(self) -> Bool {
   0 <= @fraction < 1 << charge_bits and @rate.abs() <= 1 << 71 and 0 < @strength <= max_strength
 }
