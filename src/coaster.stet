@@ -61,8 +61,6 @@ pub fn Coaster.go_to(edit self, tick: Size) {
   claim never allocates
 
   while @tick < tick {
-    invariant @tick <= max(tick, old @tick) and @has_run_from(old self)
-
     spec before = self
     if @course.travelled == @course.length {
       @step()
@@ -83,8 +81,6 @@ pub fn Coaster.watch_to(edit self, tick: Size, parts: [u32], edit waves: [Wave])
   claim never allocates
 
   while @tick < tick {
-    invariant @tick <= max(tick, old @tick) and @has_run_from(old self)
-
     spec before = self
     phase = (@tick + 1) % turn_ticks
     if @course.travelled == @course.length {
@@ -110,7 +106,6 @@ fn Coaster.step(edit self) {
     @course.land(edit @machine, @tick)
   }
 
-  prove @machine.state() == (old self).state()
   @machine.advance()
   @tick += 1
   proof machine.settling_lasts(@machine.state(), @machine.wiring, @tick)

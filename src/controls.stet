@@ -119,8 +119,6 @@ pub inline fn Knob.setting_at(edit self, tick: Size) -> Int {
   claim self == (old self).at(tick) and result == @setting(tick)
 
   while @moves.get(@finished) is some(move) and move.start <= tick {
-    invariant @at(tick) == (old self).at(tick)
-
     if tick < move.end {
       turned = (move.target - @resting).mul_div(tick - move.start, move.end - move.start, :down)
         else panic("part of a turn is less than all of it")

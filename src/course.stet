@@ -4,7 +4,6 @@
 part plans, proofs/planning, proofs/coasting
 
 import ./armature { Armature }
-
 import ./beam { turn_ticks }
 import ./controls { Knob, Move }
 import ./fixed { Scale, max_value }
@@ -105,7 +104,6 @@ pub fn Course.plan(edit self, settled: Machine, tick: Size, length: Size) {
     invariant every moving in @so_far().movers { not moving.is_instant }
 
     spec before = @so_far()
-    prove before.has_done(settled, tick, at, done)
     if step.action is :knob(index, scale) {
       @plan_knob(settled, step.part, settled.knobs[index], scale, tick)
     } else if step.action is :integrator(index) and is_moving(settled, step.part, index) {
@@ -141,7 +139,6 @@ pub fn Course.plan(edit self, settled: Machine, tick: Size, length: Size) {
     invariant @so_far().has_got_to(settled, tick, done)
 
     spec before = @so_far()
-    prove before.has_done(settled, tick, at, done)
     if step.action is :integrator(index) { @plan_integrator(settled, step.part, index) }
     proof progresses(before, @so_far(), settled, tick, at, done, Progress {
       ..done,
@@ -170,7 +167,6 @@ pub fn Course.plan(edit self, settled: Machine, tick: Size, length: Size) {
     settled.wiring.relays.size,
   )
   @planned = proof_only(@so_far())
-  proof unfold @planned.suits(settled, tick)
   proof mover.sets_out(@planned.rig())
 }
 
@@ -241,7 +237,6 @@ fn Course.plan_knob(edit self, settled: Machine, part: u32, knob: Knob, scale: S
   proof {
     turn_gives_setting(knob, move, scale, tick, tick)
     quotients_are_ordered(demand, nearest(knob.setting(tick), scale), bottom)
-    quotients_are_ordered(nearest(knob.setting(tick), scale), demand, bottom)
   }
 
   if demand != output.volts {
@@ -275,7 +270,6 @@ fn Course.plan_knob(edit self, settled: Machine, part: u32, knob: Knob, scale: S
     }
   } by {
     turn_gives_setting(knob, move, scale, tick, later)
-    prove (later - tick + 1) * bottom <= (@length + 1) * bottom
     ramp_gives_turn(turn, charge, bias, later - tick, nearest(knob.setting(later), scale))
   }
 
@@ -401,9 +395,7 @@ inline fn Course.plan_relay(edit self, settled: Machine, index: Size, relay: Rel
 
   armature = settled.armatures[index]
   if @keep_side(settled, relay.coil, threshold) != armature.is_pulled {
-    spec gated = @so_far()
     @end_within(relay.delay - 1 - armature.travel)
-    proof junction_stays(gated, @so_far(), no_part, settled, relay.coil)
   }
 }
 
@@ -527,10 +519,7 @@ inline fn Course.limit(edit self, settled: Machine, input: Reading, way: Directi
   if input.moving_gain == 0 { return }
 
   share = divided(slack, input.moving_gain)
-  if share >= widest {
-    prove widest * input.moving_gain <= share * input.moving_gain
-    return
-  }
+  if share >= widest { return }
 
   @narrow(settled, input.junction, way, Int(share))
   proof shares_add_up(@so_far(), settled.outputs, cords, way, share)
@@ -647,11 +636,7 @@ pub fn Course.land(edit self, edit landed: Machine, tick: Size) {
   }
 
   if @travelled > 0 { landed.wait(@travelled) }
-  prove landed.armatures == state.armatures
   for slot in 1..@slot_count {
-    invariant landed.wiring == settled.wiring
-      and landed.knobs == state.knobs
-      and landed.armatures == state.armatures
     invariant @slots.size == plan.slots.size and every part, its in plan.slots {
       if its < slot {
         @slots[part] == steady and landed.outputs[part] == state.outputs[part]
@@ -667,10 +652,7 @@ pub fn Course.land(edit self, edit landed: Machine, tick: Size) {
     }
 
     (moved, level) = (@movers[slot], @levels[slot])
-    prove plan.slots[moved.part] == slot and exact(level) == levels[slot]
-    prove @planned.shows(settled, levels, state.outputs, moved.part)
     landed.place(moved.part, level.volts, level.peak, tick)
-    prove landed.outputs[moved.part] == state.outputs[moved.part]
     if moved.integrator is some(index) {
       landed.set_charge(index, (level.charge >> charge_lift) - half_charge)
     }

@@ -84,8 +84,5 @@ pub proof fn sum_is_as_written(
   if terms.size > 0 {
     last = terms.size - 1
     sum_is_as_written(cords[..last], parts, terms[..last], scale, volts)
-    prove cords == cords[..last] + [cords[last]] and terms == terms[..last] + [terms[last]]
-    prove cords[last].gain * (volts.get(cords[last].source) else 0) * (1 << scale)
-      == term_value(terms[last], parts, volts) * (1 << max_scale)
   }
 }

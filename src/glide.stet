@@ -25,7 +25,8 @@ pub type Drag {
   // nth of these. They have `lag_bits` of fraction.
   lags: [Lag; longest_dragged_leap],
 
-  // These are worked out from those once, and not at each leap.
+  // What each lag takes off the lower of a leap's two curves, and how far apart it leaves them.
+  // They're worked out once, and not at each leap.
   sags: [Sag; longest_dragged_leap],
   gaps: [Gap; longest_dragged_leap],
 }
@@ -51,9 +52,6 @@ pub fn Drag.new(gain: Int) -> Drag {
   var sags = [Sag(0); longest_dragged_leap], gaps = [Gap(0); longest_dragged_leap]
   for tick in 0..longest_dragged_leap {
     invariant fine == fine_lag(-gain, tick)
-    invariant every earlier in 0..tick {
-      is_row(-gain, earlier, lags[earlier], sags[earlier], gaps[earlier])
-    }
 
     lag = Int(fine >> (fine_bits - lag_bits))
     (lags[tick], sags[tick]) = (Lag(lag), Sag(lag * ((1 << lag_bits) - 1)))
@@ -88,7 +86,6 @@ pub simd fn glide(
   var done: Size = 0, most = longest, trouble_end = 0
   while done < ticks {
     invariant done <= ticks and start.reaches(frame, done, trio(body))
-    invariant frame.can_swing(:flight, body)
 
     spec before = trio(body)
     if done >= trouble_end { most = longest }
@@ -154,7 +151,6 @@ inline fn leap(lead: Mover, trail: Mover, drag: read Drag?, edit body: Body, tic
 
   spec end = start.after(frame, ticks)
   prove lead_charge == end.lead.charge and trail_charge == end.trail.charge
-  prove lead_volts == end.lead.volts and trail_volts == end.trail.volts
   proof goes_one_way(frame, start, ticks)
   body.lead = body.lead.moved(lead_charge, lead_volts)
   body.trail = body.trail.moved(trail_charge, trail_volts)
@@ -227,7 +223,6 @@ inline fn dragged_offsets(fraction: Int, rate: Rate, drag: Drag, ticks: Leap) ->
   var line = start, total = 0, doubts = 0
   for tick in 0..ticks {
     invariant line == start + tick * fine_slope and start <= line <= start + (tick << curve_bits)
-    invariant 0 <= total <= tick << 26
     invariant if doubts >> curve_bits == 0 {
       total - headroom * tick + (slope >> curve_bits) * triangle(tick) == path.offsets(tick)
     }
@@ -237,8 +232,6 @@ inline fn dragged_offsets(fraction: Int, rate: Rate, drag: Drag, ticks: Leap) ->
     // Neither sum wraps, but a guard would keep the loop out of vectors.
     low = (line - drag.sags[tick]) +% Int(u64(pull) * lag)
     high = low +% (drag.gaps[tick] + 2 * margin)
-    prove Int(coarse_slope) * lag >= -(max_lag << lag_bits)
-      and Int(coarse_slope) * lag <= max_lag << lag_bits
     prove low == line - Int(coarse_slope) * lag and high == low + drag.gaps[tick] + 2 * margin
     proof stays_between_curves(path, tick, slope, slope >> lag_bits, lag)
     spec whole_part = (slope >> curve_bits) * tick - headroom

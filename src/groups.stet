@@ -125,14 +125,9 @@ fn link(edit links: [Link], movers: [Mover], feeds: [Feed]) -> ProofOnly<List<In
     invariant firsts.size == movers.size
       and is_forest(links, firsts)
       and are_joined(movers, feeds, firsts, slot)
-    invariant every other in 0..movers.size { links[other].next == absent }
 
     fed_by = fed.feeds_in(feeds)
     for at, feed in fed_by {
-      invariant firsts.size == movers.size
-        and is_forest(links, firsts)
-        and are_joined(movers, feeds, firsts, slot)
-      invariant every other in 0..movers.size { links[other].next == absent }
       invariant every earlier in fed_by[..at] { firsts[earlier.source] == firsts[slot] }
 
       one = first_of(edit links, u32(slot), proof_only(firsts))
@@ -144,7 +139,6 @@ fn link(edit links: [Link], movers: [Mover], feeds: [Feed]) -> ProofOnly<List<In
   }
 
   for slot in reverse 1..movers.size {
-    invariant is_forest(links, firsts)
     invariant every other in 1..movers.size {
       if other >= slot or firsts[other] == other { is_next(firsts, other, links[other].next, slot) }
     }
@@ -166,8 +160,6 @@ fn first_of(edit links: [Link], slot: u32, firsts: ProofOnly<List<Int>>) -> u32 
 
   var at = slot
   while links[at].first != at {
-    invariant is_forest(links, firsts) and at < firsts.size and firsts[at] == firsts[slot]
-
     links[at].first = links[links[at].first].first
     at = links[at].first
   }
@@ -193,8 +185,6 @@ inline fn gather(
 
   var next = start, charged: Size = 0, slot = first
   while slot != absent {
-    invariant start <= next <= members.size
-      and every at in 0..start { members[at] == (old members)[at] }
     invariant if slot == absent {
       next > start
     } else {
@@ -210,10 +200,8 @@ inline fn gather(
       if slot == absent { movers.size } else { Int(slot) },
     )
 
-    spec before = members[start..next]
     members[next] = slot
     next += 1
-    prove members[start..next] == before + [slot]
     charged += Int(not movers[slot].is_instant)
     slot = links[slot].next
   }
@@ -368,8 +356,6 @@ fn Groups.hurry(self, group: Group, movers: Movers, edit after: [Level], ticks: 
       drag = @drags.get(movers.all[lead].gains.lead)
       reached = glide.glide(movers.all[lead], movers.all[trail], drag, edit body, ticks)
       (after[lead], after[trail]) = (body.lead, body.trail)
-      prove glide.flight(movers.all[lead], movers.all[trail])
-        == frame_of(movers, lead, trail, absent)
       proof body_has_moved(movers, lead, trail, absent, body, ticks, reached)
       reached
     }
@@ -407,19 +393,13 @@ fn Groups.walk(
     :tangle(start, first_instant, end) => {
       (charged, instant) = (@members[start..first_instant], @members[first_instant..end])
       members = @members[start..end]
-      prove members == charged + instant
       var reached = ticks
       loop {
         invariant differ_only_at(members, old after, after)
         invariant reached == ticks
           or (reached < ticks and not movers.are_in_windows(members, reached + 1))
 
-        for at, slot in members {
-          invariant differ_only_at(members, old after, after)
-          invariant every earlier in members[..at] { after[earlier] == movers.levels[earlier] }
-
-          after[slot] = movers.levels[slot]
-        }
+        for slot in members { after[slot] = movers.levels[slot] }
 
         safe = mover.tangle(charged, instant, movers, edit after, reached, (done, now) => {
           for slot in members { watch(slot, done, now[slot].volts) }

@@ -223,12 +223,7 @@ fn with_panel_first(whole: Wiring, own: [Step], panel: [u32?]) -> List<Step> {
   prove every at in needed { needed.keys().has(at) and order.has(at) }
   steps = order.map(at => whole.steps[at]) + own.filter(step => panel[step.part] is none)
   prove every step in own { steps.any(its => its.part == step.part) } by {
-    if panel[step.part] is some(at) {
-      prove needed.has(at) and order.has(at)
-      prove steps[order.find(at) else 0].part == step.part
-    } else {
-      prove steps.has(step)
-    }
+    if panel[step.part] is some(at) { prove needed.has(at) and order.has(at) }
   }
 
   steps

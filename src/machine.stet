@@ -109,11 +109,9 @@ pub fn Machine.settle(edit self, tick: Size) {
   claim never allocates
   claim @wiring == old @wiring and @state() == (old self).state().settled(@wiring, tick)
 
-  proof unfold (old self).state().settled(@wiring, tick)
   for at, step in @wiring.steps {
     invariant @state() == (old self).state().after_steps(@wiring, tick, at)
 
-    spec before = @state()
     demand: i128 = match step.action {
       :knob(index, scale) => rounded(@knobs[index].setting_at(tick), scale)
       :summer(input) => rounded(total(input, @wiring.cords, @outputs), gain_bits)
@@ -129,7 +127,6 @@ pub fn Machine.settle(edit self, tick: Size) {
       }
     }
 
-    prove demand == before.demand(@wiring, step.action, before.outputs, tick)
     edit driven = @outputs[step.part]
     driven.drive(demand, tick)
 
@@ -137,8 +134,6 @@ pub fn Machine.settle(edit self, tick: Size) {
     if driven.volts != demand and step.action is :integrator(index) {
       @charges[index] = i128(driven.volts) * (1 << charge_bits)
     }
-
-    prove @state() == before.after_step(@wiring, step, tick)
   }
 }
 
@@ -149,7 +144,6 @@ pub fn Machine.advance(edit self) {
   claim @wiring == old @wiring and @state() == (old self).state().advanced(@wiring)
 
   for index, integrator in @wiring.integrators {
-    invariant @charges.size == @wiring.integrators.size
     invariant every other, charge in @charges {
       charge
         == if other < index {
@@ -163,7 +157,6 @@ pub fn Machine.advance(edit self) {
   }
 
   for index, relay in @wiring.relays {
-    invariant @armatures.size == @wiring.relays.size
     invariant every other, armature in @armatures {
       armature
         == if other < index {

@@ -165,9 +165,6 @@ pub inline fn swing(
 
   var done: Size = 0
   loop {
-    invariant done <= ticks and start.reaches(frame, done, trio(body))
-    invariant frame.can_swing(build, body)
-
     spec (from, at_first) = (done, trio(body))
     done = match build {
       :flight => swing_as(:flight, frame, edit body, done, ticks, watch)
@@ -291,11 +288,7 @@ pub inline fn tangle(
   claim if result == ticks { movers.are_at(members, ticks, levels) }
   claim differ_only_at(members, old levels, levels)
 
-  proof sets_out(movers)
   for done in 0..ticks {
-    invariant movers.are_at(members, done, levels) and movers.keep_in_windows(members, done, done)
-    invariant differ_only_at(members, old levels, levels)
-
     if not tangle_tick(charged, instant, movers, edit levels, proof_only(done)) { return done }
     watch(done, levels)
   }

@@ -71,8 +71,6 @@ pub proof fn relays_are_slow(run: Run, index: Int, tick: Size) {
 
   armature_follows_coil(run, index, tick - 1)
   armature_follows_coil(run, index, tick)
-  prove run.coil_history(relay, tick)[..tick - 1] == run.coil_history(relay, tick - 1)
-  armature.moves_after_its_whole_delay(run.coil_history(relay, tick), relay.delay)
 }
 
 proof fn armature_follows_coil(run: Run, index: Int, tick: Size) {
@@ -86,8 +84,5 @@ proof fn armature_follows_coil(run: Run, index: Int, tick: Size) {
   claim run.at(tick).armatures[index]
     == armature.after_history(run.coil_history(relay, tick), relay.delay)
 
-  if tick > 0 {
-    armature_follows_coil(run, index, tick - 1)
-    prove run.coil_history(relay, tick)[..tick - 1] == run.coil_history(relay, tick - 1)
-  }
+  if tick > 0 { armature_follows_coil(run, index, tick - 1) }
 }

@@ -58,11 +58,8 @@ pub fn cure(take first: Survey) -> Survey {
   claim if succeeds { result.cures(first.run) }
   claim if succeeds { result.overloads().is_empty() }
 
-  spec run = first.run
   var tried = first
   loop {
-    invariant tried.is_try_of(run)
-
     remaining = tried.overloads()
     if remaining.is_empty() { return tried }
 

@@ -103,10 +103,7 @@ fn log_of(run: Trial, island: Island, rail: Swing) -> Log {
   for index in 0..=run.last_tick / spacing {
     invariant running.has_run_from(first) and running.tick <= run.last_tick
 
-    prove index * spacing <= run.last_tick
-    spec before = running
     running.land_at(index * spacing)
-    proof coaster.stretches_join(first, before, running)
     marks.push(running.machine.mark())
   }
 

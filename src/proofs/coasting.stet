@@ -80,13 +80,8 @@ proof fn signal_is_bounded(
   if cords.last() is some(cord) {
     earlier = cords[..cords.size - 1]
     signal_is_bounded(plan, settled, levels, outputs, earlier, way)
-    prove cords == earlier + [cord] and plan.shows(settled, levels, outputs, cord.source)
     prove signed(cord.gain, way) * volts_at(outputs, cord.source)
-        <= plan.furthest_of(settled.outputs, cord, way) by {
-      cases plan.is_steady(cord.source), signed(cord.gain, way) > 0
-    }
-
-    cases way
+      <= plan.furthest_of(settled.outputs, cord, way)
   }
 }
 
@@ -125,17 +120,12 @@ proof fn feeds_add_up(
 
   if cords.last() is some(cord) {
     earlier = cords[..cords.size - 1]
-    prove cords == earlier + [cord] and plan.shows(settled, levels, outputs, cord.source)
     if plan.is_steady(cord.source) {
       feeds_add_up(plan, settled, levels, outputs, feeds, earlier, inlet)
-      prove volts_at(outputs, cord.source) == volts_at(settled.outputs, cord.source)
     } else {
       (feed, others) = (feeds[feeds.size - 1], feeds[..feeds.size - 1])
       feeds_add_up(plan, settled, levels, outputs, others, earlier, inlet)
-      prove feeds == others + [feed] and levels[feed.source].volts == volts_at(outputs, cord.source)
     }
-
-    cases inlet
   }
 }
 
@@ -206,7 +196,6 @@ proof fn step_is_planned(stride: Stride, at: Int) {
         )
     }
 
-  unfold plan.suits(settled, stride.start)
   mover.all_take_a_tick(plan.rig(), stride.ticks)
 }
 
@@ -215,7 +204,6 @@ proof fn armatures_wait(stride: Stride) {
   claim have_waited(stride.settled, stride.ticks + 1, stride.ready.armatures)
 
   (plan, settled) = (stride.plan, stride.settled)
-  unfold plan.suits(settled, stride.start)
   prove every index, relay in settled.wiring.relays {
     plan.follows_relay(settled, index)
       and is_on_at(settled.wiring, relay.coil, stride.now.outputs)
@@ -240,7 +228,6 @@ proof fn knob_is_followed(stride: Stride, at: Int) {
     knob = stride.settled.knobs[index]
     demand = nearest(knob.setting(stride.tick), scale)
     prove plan.follows_knob(step.part, stride.settled.outputs[step.part], knob, scale, stride.start)
-    prove knob.at(stride.tick) == knob
     if not plan.is_steady(step.part) {
       slot = slot_in(plan.slots, step.part)
       mover.lone_charge_is_straight(plan.rig(), slot, stride.ticks + 1)
@@ -275,9 +262,6 @@ proof fn integrator_is_followed(stride: Stride, at: Int) {
 
     if plan.is_steady(step.part) {
       sum_is_bounded(plan, settled, stride.levels(), outputs, integrator.input)
-      prove settled.outputs[step.part].volts == nearest(settled.charges[index], charge_bits)
-      prove will_stay(settled.outputs[step.part], settled.charges[index], wanted)
-      prove stride.has_done(step)
     } else {
       feeds_add_up(
         plan,
@@ -289,9 +273,7 @@ proof fn integrator_is_followed(stride: Stride, at: Int) {
         :charge,
       )
       level = stride.next_levels()[slot_in(plan.slots, step.part)]
-      prove level.charge == (wanted + half_charge) * (1 << charge_lift)
       prove level.volts == nearest(wanted, charge_bits)
-      prove stride.has_done(step)
     }
   }
 }
@@ -315,17 +297,11 @@ proof fn instant_part_is_followed(stride: Stride, at: Int, input: Junction) {
   step_is_planned(stride, at)
   sum_is_bounded(plan, settled, stride.next_levels(), outputs, input)
   demand = stride.ready.demand(settled.wiring, step.action, outputs, stride.tick)
-  if step.action is :comparator(_, _) {
-    prove demand
-      == settled.state().demand(settled.wiring, step.action, settled.outputs, stride.start)
-  } else {
+  if step.action is not :comparator(_, _) {
     armatures_wait(stride)
     prove demand == nearest(signal(cords, outputs), gain_bits)
       and plan.follows_sum(settled, step.part, input)
-    prove settled.outputs[step.part].rests_at(nearest(sum_at(settled, input), gain_bits))
-    if plan.is_steady(step.part) {
-      prove settled.outputs[step.part].rests_at(demand)
-    } else {
+    if not plan.is_steady(step.part) {
       feeds_add_up(
         plan,
         settled,
@@ -402,20 +378,8 @@ proof fn course_gives_ticks(plan: Plan, settled: Machine, start: Size, tick: Siz
   claim plan.is_along(settled, ticks, settled.state().later(settled.wiring, start, tick))
 
   wired = settled.wiring
-  prove plan.is_tidy(settled.outputs) and wired.is_sound() by { unfold plan.suits(settled, start) }
   if ticks == 0 {
     mover.sets_out(plan.rig())
-    unfold plan.suits(settled, start)
-    count = wired.steps.size
-    prove every at, step in wired.steps {
-      plan.shows_memory(settled, plan.rig().after(0), settled.state(), step)
-    } by {
-      prove plan.has_done(settled, start, at, Progress {
-        placed: count,
-        summed: count,
-        connected: count,
-      })
-    }
   } else {
     course_gives_ticks(plan, settled, start, tick - 1)
     now = settled.state().later(wired, start, tick - 1)
@@ -488,8 +452,6 @@ proof fn can_land(plan: Plan, settled: Machine, start: Size, ticks: Int, state: 
     at = wired.steps.map(step => step.action.integrator_index()).find(index) else 0
     prove plan.has_done(settled, start, at, done)
       and plan.shows_memory(settled, levels, state, wired.steps[at])
-    prove charge == settled.charges[index]
-      or plan.movers[slot_in(plan.slots, wired.steps[at].part)].integrator == u32(index)
   }
 }
 
@@ -501,11 +463,5 @@ pub proof fn volts_are_true(course: Course, settled: Machine, tick: Size, part: 
 
   if not course.is_idle(settled.wiring) {
     course_gives_ticks(course.planned, settled, tick - course.travelled, tick)
-    prove course.planned.shows(
-      settled,
-      course.planned.rig().after(course.travelled),
-      state.outputs,
-      part,
-    )
   }
 }

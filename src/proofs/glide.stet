@@ -45,8 +45,6 @@ proof fn takes_a_tick(frame: Frame, start: Trio, tick: Int) {
   claim next.trail.volts == whole(next.trail.charge)
   claim next.lead.peak == max(now.lead.peak, next.lead.volts.abs())
   claim next.trail.peak == max(now.trail.peak, next.trail.volts.abs())
-
-  prove every earlier in 0..=tick { start.after(frame, earlier).contact == start.contact }
 }
 
 proof fn flies_by_offsets(frame: Frame, start: Trio, ticks: Int) {
@@ -75,9 +73,7 @@ proof fn flies_by_offsets(frame: Frame, start: Trio, ticks: Int) {
     takes_a_tick(frame, start, ticks - 1)
     before = start.after(frame, ticks - 1).lead
     prove path.rate * (1 << charge_lift) == lead_rate
-    prove before.charge == start.lead.volts * step + path.charge(ticks - 1) * (1 << charge_lift)
     prove before.volts == start.lead.volts + path.offset(ticks - 1)
-    prove path.offsets(ticks) == path.offsets(ticks - 1) + path.offset(ticks - 1)
   }
 }
 
@@ -94,16 +90,6 @@ proof fn wobble_lasts(lead: Mover, charge: Int, way: Int) {
   spec volts = whole(charge)
   spec next_volts = whole(charge + rate(lead, volts))
   claim if is_clear(lead, next_volts, way) { is_clear(lead, volts, way) }
-
-  drag = -lead.gains.lead * (1 << charge_lift)
-  (gained, lost) = (way * rate(lead, volts), way * (volts - next_volts))
-  prove way * rate(lead, next_volts) == gained + drag * lost by { cases way == 1 }
-  prove (lost - 1) * step <= -gained by { cases way == 1 }
-  if lost <= 1 {
-    prove drag * lost <= max(drag * lost, drag)
-  } else {
-    prove drag * (lost - 1) <= step * (lost - 1)
-  }
 }
 
 spec fn is_between(one: Int, middle: Int, other: Int) -> Bool {
@@ -134,7 +120,6 @@ proof fn lead_goes_one_way(frame: Frame, start: Trio, ticks: Int, way: Int) {
     takes_a_tick(frame, start, ticks - 1)
     wobble_lasts(frame.lead, before.charge, way)
     lead_goes_one_way(frame, start, ticks - 1, way)
-    prove if way == 1 { before.volts <= end.volts } else { before.volts >= end.volts }
   }
 }
 
@@ -158,19 +143,12 @@ proof fn trail_goes_one_way(frame: Frame, start: Trio, ticks: Int, is_falling: B
 
   claim end.peak == max(start.trail.peak, end.volts.abs())
 
-  if ticks > 0 {
-    before = start.after(frame, ticks - 1).trail
-    takes_a_tick(frame, start, ticks - 1)
-    trail_goes_one_way(frame, start, ticks - 1, is_falling)
-    prove if is_falling { before.volts >= end.volts } else { before.volts <= end.volts }
-  }
+  if ticks > 0 { trail_goes_one_way(frame, start, ticks - 1, is_falling) }
 }
 
 proof fn rate_is_between(mover: Mover, one: Int, middle: Int, other: Int) {
   require is_between(one, middle, other)
   claim is_between(rate(mover, one), rate(mover, middle), rate(mover, other))
-
-  cases mover.gains.lead >= 0, one <= other
 }
 
 // What a leap checks at its end is enough for every tick on the way.
@@ -205,9 +183,7 @@ proof fn goes_one_way(frame: Frame, start: Trio, ticks: Int) {
   }
 
   trail_goes_one_way(frame, start, ticks, is_falling)
-  prove every tick in 0..=ticks { start.after(frame, tick).contact == start.contact } by {
-    takes_a_tick(frame, start, tick)
-  }
+  prove every tick in 0..=ticks { start.after(frame, tick).contact == start.contact }
 }
 
 spec fn triangle(count: Int) -> Int {
@@ -228,11 +204,7 @@ proof fn steady_offsets_split(path: Path, whole_rate: Int, fine_rate: Int, ticks
   claim path.offsets(ticks)
     == whole_rate * triangle(ticks) + carried(path.fraction, fine_rate, ticks)
 
-  if ticks > 0 {
-    steady_offsets_split(path, whole_rate, fine_rate, ticks - 1)
-    prove path.offset(ticks - 1)
-      == whole_rate * (ticks - 1) + ((path.fraction + (ticks - 1) * fine_rate) >> charge_bits)
-  }
+  if ticks > 0 { steady_offsets_split(path, whole_rate, fine_rate, ticks - 1) }
 }
 
 // A drag's lag, with `fine_bits` of fraction.
@@ -265,9 +237,6 @@ spec fn Path.excess(self, tick: Int) -> Int {
 proof fn product_is_between(share: Int, most: Int, value: Int, low: Int, high: Int) {
   require 0 <= share <= most, low <= value <= high, low <= 0 <= high
   claim most * low <= share * value <= most * high
-
-  prove share * low <= share * value <= share * high
-  prove most * low <= share * low and share * high <= most * high
 }
 
 // Drag takes its share of the excess too, and each tick's rounding adds only a little.
@@ -286,16 +255,15 @@ proof fn excess_is_small(path: Path, tick: Int) {
     off_charge = charge - path.offset(last) * unit
     off_slope = strength * path.fraction - ((strength * path.fraction) >> charge_bits) * unit
     off_reach = reach * strength - ((reach * strength) >> charge_bits) * unit
-    prove 0 <= off_charge < unit, 0 <= off_slope < unit, 0 <= off_reach < unit
     prove path.offsets(tick) == path.offsets(last) + path.offset(last)
-    prove path.charge(tick) == charge + path.rate - strength * path.offset(last)
     prove path.reach(tick) * unit
       == (reach + (1 << fine_bits)) * unit - reach * strength + off_reach
+
+    // The new excess is what drag leaves of the old one, plus a term for each of those.
     prove path.excess(tick) * unit
       == (unit - strength) * excess
         + ((strength * off_charge - off_slope) << fine_bits)
         - path.slope() * off_reach
-    product_is_between(strength, unit, reach, 0, reach)
     product_is_between(
       unit - strength,
       unit,
@@ -304,7 +272,6 @@ proof fn excess_is_small(path: Path, tick: Int) {
       ((strength + 4) * last) << fine_bits,
     )
     product_is_between(off_charge, unit, strength, 0, strength)
-    product_is_between(path.fraction, unit, strength, 0, max_strength)
     product_is_between(off_reach, unit, path.slope(), -3 << fine_bits, 3 << fine_bits)
   }
 }
@@ -324,6 +291,8 @@ proof fn stays_between_curves(path: Path, tick: Int, slope: Int, coarse_slope: I
   off_slope = path.slope() - (slope << 9)
   off_coarse = slope - (coarse_slope << lag_bits)
   off_lag = fine - (lag << 39)
+
+  // The exact curve is the coarse one, plus a term for each thing that was rounded.
   prove path.slope() * reach
     == off_slope * reach
       + (((tick * slope - coarse_slope * lag) << fine_bits) << 9)

@@ -205,10 +205,6 @@ proof fn set_is_tangle(
   require firsts.size == movers.size,
     lists_set(members, charged, movers, firsts, first, movers.size)
   claim mover.is_tangle(movers, feeds, members, charged)
-
-  prove every slot in members {
-    feeds_of(movers[slot], feeds) == feeds_of(linked[slot], feeds)
-  }
 }
 
 proof fn group_is_untouched(
@@ -234,10 +230,6 @@ proof fn group_is_untouched(
   }
 
   claim group.is_set(new_members, new_end, new_movers, feeds, firsts, first)
-
-  prove group.slots(new_members) == group.slots(members)
-  prove every slot in group.slots(members) { new_movers[slot] == movers[slot] }
-  prove group.suits(new_members, new_movers, feeds) by { cases group }
 }
 
 proof fn sets_cover(
@@ -261,17 +253,6 @@ proof fn sets_cover(
 
   require every slot in 1..movers.size { owners.has(firsts[slot]) }
   claim sorted.cover(movers, feeds)
-
-  prove every at, owner in owners {
-    every slot in sorted.slots(at) { slot < firsts.size and firsts[slot] == owner }
-  }
-
-  prove every slot in 1..movers.size {
-    any at in 0..sorted.count { sorted.slots(at).any(member => member == slot) }
-  } by {
-    at = owners.find(firsts[slot]) else 0
-    prove sorted.slots(at).any(member => member == slot)
-  }
 }
 
 proof fn all_have_moved(sorted: Groups, movers: Movers, after: [Level], ticks: Int) {
@@ -295,9 +276,7 @@ proof fn ramp_is_alone(movers: Movers, slot: u32, ticks: Int) {
     movers.after(tick)[slot] == exact(movers.levels[slot]).ramped(movers.all[slot], tick)
   }
 
-  if ticks == 0 {
-    mover.sets_out(movers)
-  } else {
+  if ticks > 0 {
     ramp_is_alone(movers, slot, ticks - 1)
     mover.all_take_a_tick(movers, ticks - 1)
   }
@@ -329,8 +308,6 @@ proof fn gains_add_up(feeds: [Feed], levels: [mover.Exact], lead: u32, trail: u3
   if feeds.last() is some(last) {
     earlier = feeds[..feeds.size - 1]
     gains_add_up(earlier, levels, lead, trail, contact)
-    prove feeds == earlier + [last]
-    cases last.source == lead, last.source == trail
   }
 }
 
@@ -402,8 +379,5 @@ proof fn body_has_moved(
       == start.after(frame, tick).is_in_windows(frame)
   } by {
     body_follows(movers, lead, trail, contact, tick)
-    mover.spare_stays(movers, tick)
   }
-
-  body_follows(movers, lead, trail, contact, ticks)
 }

@@ -56,24 +56,6 @@ proof fn signals_match(pair: Pair, own: State, all: State, mine: Junction, their
 
   claim signal(piece.cords_in(mine), own.outputs)
     == signal(pair.whole.cords_in(theirs), all.outputs)
-
-  terms_match(piece.cords_in(mine), own.outputs, pair.whole.cords_in(theirs), all.outputs)
-}
-
-proof fn terms_match(mine: [Cord], own: [Output], theirs: [Cord], all: [Output]) {
-  require mine.size == theirs.size
-  require every at, cord in mine {
-    cord.gain == theirs[at].gain and volts_at(own, cord.source) == volts_at(all, theirs[at].source)
-  }
-
-  decreases mine.size
-  claim signal(mine, own) == signal(theirs, all)
-
-  if mine.size > 0 {
-    last = mine.size - 1
-    terms_match(mine[..last], own, theirs[..last], all)
-    prove mine == mine[..last] + [mine[last]] and theirs == theirs[..last] + [theirs[last]]
-  }
 }
 
 proof fn advance_alike(pair: Pair, own: State, all: State) {
@@ -86,11 +68,9 @@ proof fn advance_alike(pair: Pair, own: State, all: State) {
   (piece, whole) = (pair.island.wired, pair.whole)
   prove every at in 0..pair.island.parts.size { pair.shares_memory(own_next, all_next, at) } by {
     step_is_copied(pair, at)
-    prove pair.shares_memory(own, all, at)
     if piece.steps[at].action is :integrator(mine) and pair.step(at).action is :integrator(theirs) {
       signals_match(pair, own, all, piece.integrators[mine].input, whole.integrators[theirs].input)
       signals_match(pair, own, all, piece.integrators[mine].reset, whole.integrators[theirs].reset)
-      prove own.next_charge(piece, mine) == all.next_charge(whole, theirs)
     }
 
     if piece.steps[at].action is :relay(mine, _, _)
@@ -126,14 +106,8 @@ proof fn steps_settle_alike(
     steps_settle_alike(pair, own, all, tick, own_next, all_next, at)
     step_is_copied(pair, at)
     (mine, theirs) = (piece.steps[at].action, pair.step(at).action)
-    prove pair.shares_output(own, all, at) and pair.shares_memory(own, all, at)
-    prove pair.shares_output(own, all, pair.island.parts.size)
     prove every source in 0..=pair.island.parts.size {
       if piece.reads_at_once(mine, source) { pair.shares_output(own_next, all_next, source) }
-    } by {
-      if source < pair.island.parts.size {
-        prove piece.steps[source].part == source and source < at
-      }
     }
 
     if mine is :summer(input) | :comparator(input, _)
@@ -146,15 +120,8 @@ proof fn steps_settle_alike(
       signals_match(pair, own_next, all_next, released, its_released)
     }
 
-    prove own.demand(piece, mine, own_next.outputs, tick)
-        == all.demand(pair.whole, theirs, all_next.outputs, tick) by {
-      cases mine
-    }
-
     prove own.drives(piece, piece.steps[at], tick, own_next)
       and all.drives(pair.whole, pair.step(at), tick, all_next)
-    prove pair.shares_output(own_next, all_next, at)
-    prove pair.shares_memory(own_next, all_next, at) by { cases mine }
   }
 }
 
@@ -165,11 +132,6 @@ proof fn was_safe(pair: Pair, own: State, tick: Size) {
   require pair.is_sound(), own.fits(piece), pair.is_safe(own.settled(piece, tick))
 
   claim pair.is_safe(own)
-
-  prove every at in 0..piece.steps.size {
-    piece.steps[at].part == at
-      and own.drives(piece, piece.steps[at], tick, own.settled(piece, tick))
-  }
 }
 
 proof fn settle_alike(pair: Pair, own: State, all: State, tick: Size) {
@@ -181,7 +143,6 @@ proof fn settle_alike(pair: Pair, own: State, all: State, tick: Size) {
   claim pair.shares(own_next, all_next)
 
   steps_settle_alike(pair, own, all, tick, own_next, all_next, pair.island.parts.size)
-  prove pair.shares_output(own, all, pair.island.parts.size)
 }
 
 proof fn run_alike(pair: Pair, script: Controls, tick: Size) {
@@ -200,13 +161,6 @@ proof fn run_alike(pair: Pair, script: Controls, tick: Size) {
       machine.new_state(piece, script, pair.own_rail),
       machine.new_state(pair.whole, script, pair.rail),
     )
-    was_safe(pair, own, 0)
-    prove every at in 0..pair.island.parts.size {
-      pair.shares_output(own, all, at) and pair.shares_memory(own, all, at)
-    } by {
-      step_is_copied(pair, at)
-      cases piece.steps[at].action
-    }
 
     settle_alike(pair, own, all, 0)
   } else {
@@ -223,6 +177,5 @@ proof fn run_alike(pair: Pair, script: Controls, tick: Size) {
     was_safe(pair, own.advanced(piece), tick)
     run_alike(pair, script, tick - 1)
     advance_alike(pair, own, all)
-    settle_alike(pair, own.advanced(piece), all.advanced(pair.whole), tick)
   }
 }

@@ -97,8 +97,6 @@ pub proof fn settling_lasts(ready: State, wired: Wiring, tick: Size) {
 
   spec after = ready.settled(wired, tick)
   claim after.is_settled(wired, tick)
-
-  prove every step in wired.steps { ready.drives(wired, step, tick, after) }
 }
 
 pub proof fn later_is_settled(state: State, wired: Wiring, from: Size, tick: Size) {
@@ -107,10 +105,7 @@ pub proof fn later_is_settled(state: State, wired: Wiring, from: Size, tick: Siz
   claim state.later(wired, from, tick).fits(wired)
   claim if state.is_settled(wired, from) { state.later(wired, from, tick).is_settled(wired, tick) }
 
-  if from < tick {
-    later_is_settled(state, wired, from, tick - 1)
-    settling_lasts(state.later(wired, from, tick - 1).advanced(wired), wired, tick)
-  }
+  if from < tick { later_is_settled(state, wired, from, tick - 1) }
 }
 
 pub proof fn runs_join(state: State, wired: Wiring, from: Size, middle: Size, tick: Size) {

@@ -16,10 +16,6 @@ pub proof fn legs_join(
     middle.after(frame, tick) == start.after(frame, first + tick)
   }
 
-  prove every tick in first + 1..=first + second {
-    start.after(frame, tick) == middle.after(frame, tick - first)
-  }
-
   if start.can_set_out(frame) {
     prove every tick in 0..=first + second { start.after(frame, tick).can_set_out(frame) }
   }
@@ -48,8 +44,6 @@ pub proof fn ramps_straight(start: Exact, mover: Mover, ticks: Int) {
 pub proof fn sets_out(movers: Movers) {
   require movers.can_set_out()
   claim every slot, level in movers.levels { movers.after(0)[slot] == exact(level) }
-
-  unfold movers.after(0)
 }
 
 pub proof fn all_take_a_tick(movers: Movers, tick: Int) {
@@ -61,7 +55,6 @@ pub proof fn all_take_a_tick(movers: Movers, tick: Int) {
     next[slot] == next_level(mover, movers.feeds, now[slot], now, next)
   }
 
-  unfold movers.after(tick + 1)
   prove every slot, mover in movers.all {
     next[slot] == next_level(mover, movers.feeds, now[slot], now, next)
   } by {
@@ -69,7 +62,6 @@ pub proof fn all_take_a_tick(movers: Movers, tick: Int) {
     earlier = next_levels(movers, now, slot)
     prove next[slot] == next_level(mover, movers.feeds, now[slot], now, earlier)
     earlier_levels_stay(movers, now, slot, movers.all.size)
-    if mover.is_instant { feeds_alike(feeds_of(mover, movers.feeds), earlier, next) }
   }
 }
 
@@ -83,22 +75,12 @@ proof fn earlier_levels_stay(movers: Movers, now: [Exact], early: Int, late: Int
   if early < late { earlier_levels_stay(movers, now, early, late - 1) }
 }
 
-proof fn feeds_alike(feeds: [Feed], one: [Exact], other: [Exact]) {
-  require every feed in feeds {
-    feed.source < one.size and feed.source < other.size and one[feed.source] == other[feed.source]
-  }
-
-  claim fed(feeds, one) == fed(feeds, other)
-}
-
 pub proof fn spare_stays(movers: Movers, tick: Int) {
   require movers.can_set_out(), tick >= 0
   decreases tick
   claim movers.after(tick)[0] == exact(Level {})
 
-  if tick == 0 {
-    sets_out(movers)
-  } else {
+  if tick > 0 {
     spare_stays(movers, tick - 1)
     all_take_a_tick(movers, tick - 1)
   }
@@ -118,9 +100,7 @@ pub proof fn levels_stay_true(movers: Movers, tick: Int) {
       }
   }
 
-  if tick == 0 {
-    sets_out(movers)
-  } else {
+  if tick > 0 {
     levels_stay_true(movers, tick - 1)
     all_take_a_tick(movers, tick - 1)
   }
@@ -136,9 +116,7 @@ pub proof fn lone_charge_is_straight(movers: Movers, slot: Int, ticks: Int) {
 
   claim movers.after(ticks)[slot].charge == movers.levels[slot].charge + ticks * lone.bias
 
-  if ticks == 0 {
-    sets_out(movers)
-  } else {
+  if ticks > 0 {
     lone_charge_is_straight(movers, slot, ticks - 1)
     all_take_a_tick(movers, ticks - 1)
   }
@@ -149,37 +127,8 @@ pub proof fn can_set_out_again(movers: Movers, ticks: Int, again: Movers) {
   require again.all == movers.all, again.feeds == movers.feeds
   claim again.can_set_out()
 
-  sets_out(movers)
   spare_stays(movers, ticks)
   levels_stay_true(movers, ticks)
-  prove every slot, mover in movers.all { movers.after(ticks)[slot].is_in_window(mover) }
-}
-
-proof fn same_next_levels(one: Movers, other: Movers, now: [Exact], count: Int) {
-  require one.all == other.all,
-    one.feeds == other.feeds,
-    0 <= count <= one.all.size,
-    count <= now.size
-  decreases count
-  claim next_levels(one, now, count) == next_levels(other, now, count)
-
-  if count > 0 { same_next_levels(one, other, now, count - 1) }
-}
-
-proof fn goes_on_from(movers: Movers, first: Int, again: Movers, second: Int) {
-  require again.can_set_out(), first >= 0, second >= 0, movers.reach(first, again.levels)
-  require again.all == movers.all, again.feeds == movers.feeds
-  decreases second
-  claim again.after(second) == movers.after(first + second)
-
-  if second == 0 {
-    sets_out(again)
-  } else {
-    goes_on_from(movers, first, again, second - 1)
-    unfold again.after(second)
-    unfold movers.after(first + second)
-    same_next_levels(movers, again, again.after(second - 1), movers.all.size)
-  }
 }
 
 pub proof fn strides_join(movers: Movers, first: Int, again: Movers, second: Int, end: [Level]) {
@@ -188,9 +137,5 @@ pub proof fn strides_join(movers: Movers, first: Int, again: Movers, second: Int
   claim movers.reach(first + second, end) and end[0] == Level {}
 
   spare_stays(again, second)
-  prove every tick in first..=first + second {
-    movers.after(tick) == again.after(tick - first)
-  } by {
-    goes_on_from(movers, first, again, tick - first)
-  }
+  prove every tick in first..=first + second { movers.after(tick) == again.after(tick - first) }
 }

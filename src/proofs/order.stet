@@ -69,10 +69,6 @@ proof fn order_rules_out_loop(parts: [Part], list: [u32], members: [u32]) {
   claim not is_loop(parts, members)
 
   if is_loop(parts, members) {
-    prove every part in members {
-      position(list, part) < list.size and list[position(list, part)] == part
-    }
-
     prove every at in 0..members.size { position(list, members[at]) <= position(list, members[0]) }
   }
 }

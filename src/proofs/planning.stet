@@ -47,12 +47,6 @@ proof fn furthest_shrinks(
   }
 
   claim after.furthest(outputs, cords, way) <= before.furthest(outputs, cords, way)
-
-  prove every cord in cords {
-    after.furthest_of(outputs, cord, way) <= before.furthest_of(outputs, cord, way)
-  } by {
-    cases signed(cord.gain, way) > 0
-  }
 }
 
 proof fn feeds_stay(feeds: [Feed], cords: [Cord], before: [u32], after: [u32], inlet: Inlet) {
@@ -122,13 +116,7 @@ proof fn connection_stays(
 
   if not before.is_steady(other) and before.connects(settled, other, junction, inlet) {
     cords = settled.wiring.cords_in(junction)
-    mover_stays(before, after, part, settled.outputs, other)
-    prove every cord in cords {
-      slot_in(after.slots, cord.source) == slot_in(before.slots, cord.source)
-    }
 
-    prove steady_signal(after.slots, cords, settled.outputs)
-      == steady_signal(before.slots, cords, settled.outputs)
     feeds_stay(
       feeds_of(before.mover_of(other), before.feeds),
       cords,
@@ -168,7 +156,6 @@ proof fn step_stays_done(
       and settled.wiring.integrators.get(index) is some(integrator) {
     junction_stays(before, after, part, settled, integrator.reset)
     junction_stays(before, after, part, settled, integrator.input)
-    connection_stays(before, after, part, settled, step.part, integrator.input, :charge)
   }
 
   if step.action is :comparator(difference, _) and at < done.summed {
@@ -178,10 +165,7 @@ proof fn step_stays_done(
   if contact_of(settled, step.action) is some(input) and at < done.summed {
     junction_stays(before, after, part, settled, input)
     connection_stays(before, after, part, settled, step.part, input, :sum)
-    prove after.follows_sum(settled, step.part, input)
   }
-
-  cases step.action
 }
 
 // Planning one step, in one of the three passes, leaves the others as they were.
@@ -211,7 +195,6 @@ proof fn progresses(
     if other != at { after.has_done(settled, tick, other, next) }
   } by {
     step_stays_done(before, after, part, settled, tick, other, done)
-    cases settled.wiring.steps[other].action
   }
 }
 
@@ -275,13 +258,8 @@ proof fn shares_add_up(plan: Plan, outputs: [Output], cords: [Cord], way: Direct
     prove cords == earlier + [cord]
     (gain, volts) = (signed(cord.gain, way), volts_at(outputs, cord.source))
     if not plan.is_steady(cord.source) {
-      prove plan.level_of(cord.source).volts == volts and plan.holds_back(cord, way, reach)
-      prove plan.furthest_of(outputs, cord, way) <= gain * volts + reach * gain.abs() by {
-        cases gain > 0, gain < 0
-      }
+      prove plan.furthest_of(outputs, cord, way) <= gain * volts + reach * gain.abs()
     }
-
-    cases way, plan.is_steady(cord.source)
   }
 }
 
@@ -308,14 +286,7 @@ proof fn turn_gives_setting(knob: Knob, move: Move, scale: Scale, tick: Size, la
   (turned, unit) = (sweep * gone / span, 1 << scale)
   shifted = knob.resting + (unit >> 1) + turned
   demand = nearest(knob.setting(later), scale)
-  prove (sweep < 0 and sweep * gone <= 0) or (sweep >= 0 and sweep * gone >= 0)
-  prove turned * span
-      <= sweep * gone + (if sweep < 0 { span - 1 } else { 0 })
-      < (turned + 1) * span by {
-    cases sweep < 0
-  }
 
-  prove demand * unit <= shifted < (demand + 1) * unit by { cases scale }
   prove demand * unit * span <= shifted * span
     and (shifted + 1) * span <= (demand + 1) * unit * span
 }
@@ -339,8 +310,6 @@ proof fn ramp_gives_turn(turn: Turn, charge: Int, bias: Int, ticks: Int, demand:
   claim whole(charge + ticks * bias) == demand
 
   (end, bottom) = (charge + ticks * bias, turn.bottom)
-  prove ticks * (turn.sweep * mover.step) <= ticks * (bias * bottom)
-  prove ticks * (bias * bottom) <= ticks * (turn.sweep * mover.step + (bottom << charge_lift))
   quotients_are_ordered(demand * mover.step, end, bottom)
   quotients_are_ordered(end, (demand + 1) * mover.step - 1, bottom)
 }
@@ -352,13 +321,4 @@ proof fn stays_at_rail(turn: Turn, output: Output, demand: Int, ticks: Int, late
     or (turn.sweep < 0) != (demand > 0)
     or ticks * turn.sweep.abs() <= (demand - output.volts).abs() * turn.bottom
   claim output.rests_at(later_demand)
-
-  prove (turn.sweep < 0 and ticks * turn.sweep <= 0)
-    or (turn.sweep >= 0 and ticks * turn.sweep >= 0)
-
-  if demand > 0 {
-    quotients_are_ordered(output.rail, later_demand, turn.bottom)
-  } else {
-    quotients_are_ordered(later_demand, -output.rail, turn.bottom)
-  }
 }

@@ -48,22 +48,6 @@ proof fn inputs_stay(before: Wiring, after: Wiring, action: Action) {
   claim every source: u32 {
     after.reads_at_once(action, source) == before.reads_at_once(action, source)
   }
-
-  if action is :summer(input) | :comparator(input, _) {
-    prove after.cords_in(input) == before.cords_in(input)
-  }
-
-  if action is :relay(_, pulled, released) {
-    prove after.cords_in(pulled) == before.cords_in(pulled)
-    prove after.cords_in(released) == before.cords_in(released)
-  }
-}
-
-proof fn numbers_one_more(indexes: [Int], count: Int, index: Int, new_count: Int) {
-  require numbers_each_once(indexes, count), count >= 0, is_next_index(index, count, new_count)
-  claim numbers_each_once(indexes + [index], new_count)
-
-  prove (indexes + [index])[indexes.size] == index
 }
 
 proof fn stores_one_more(before: Wiring, step: Step, after: Wiring) {
@@ -71,25 +55,6 @@ proof fn stores_one_more(before: Wiring, step: Step, after: Wiring) {
     before.stores(step.action, after),
     after.steps == before.steps + [step]
   claim after.has_numbered_stores()
-
-  numbers_one_more(
-    before.steps.map(each => each.action.dial()),
-    before.dials.size,
-    step.action.dial(),
-    after.dials.size,
-  )
-  numbers_one_more(
-    before.steps.map(each => each.action.integrator_index()),
-    before.integrators.size,
-    step.action.integrator_index(),
-    after.integrators.size,
-  )
-  numbers_one_more(
-    before.steps.map(each => each.action.relay_index()),
-    before.relays.size,
-    step.action.relay_index(),
-    after.relays.size,
-  )
 }
 
 spec fn Wiring.reads_only_before(self, action: Action, at: Int, reference: Int) -> Bool {
@@ -111,12 +76,6 @@ proof fn copy_stays(
     before.relays.is_prefix_of(after.relays)
   require before.copies(mine, whole, theirs, parts)
   claim after.copies(mine, whole, theirs, parts)
-
-  prove every junction: Junction {
-    if before.has(junction) { after.cords_in(junction) == before.cords_in(junction) }
-  }
-
-  cases mine
 }
 
 proof fn equation_stays(before: Wiring, after: Wiring, action: Action, parts: [Part], at: Int) {
@@ -125,10 +84,4 @@ proof fn equation_stays(before: Wiring, after: Wiring, action: Action, parts: [P
     before.relays.is_prefix_of(after.relays)
   require before.wires(action, parts, at)
   claim after.wires(action, parts, at)
-
-  prove every junction: Junction {
-    if before.has(junction) { after.cords_in(junction) == before.cords_in(junction) }
-  }
-
-  cases parts[at].kind
 }
