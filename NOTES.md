@@ -24,7 +24,7 @@
 - Scalings come from the game as it would go with no rails, so a part can get one without having overloaded, or overload without needing one.
 - A new scale leaves a part's peak at 90 V or less where it can. A scale that already holds its part in that game is left alone.
 - If a part would go beyond ±102,400, no scale can hold it. It's named, and no scalings are suggested for that run.
-- A scaled part rounds more coarsely, so a comparator that was right on its edge may switch at another tick.
+- A scaled part rounds more coarsely, so a comparator that was right on its edge may switch at another tick, and a ball that bounces off another may drift further each time.
 - A reset acts on the next tick.
 - Two moves of one knob can't overlap, though one may begin as another ends.
 - A hidden object still takes its turn of the beam. The objects take turns in the order of their lines.

@@ -68,8 +68,8 @@ A second file scripts the players. Its lines can be in any order too. These are 
     at 2.1s press right_hit for 40ms
 
 ## How it runs quickly
-The machine is defined a whole tick at a time, in src/machine.stet. A run gives the same voltages,
-to the last bit, with much less work:
+The machine is defined a whole tick at a time, in src/ticks.stet, and src/machine.stet takes such
+ticks. A run gives the same voltages, to the last bit, with much less work:
 - A patch is split into *islands* that no cord joins, and they run on separate cores.
 - An island takes a whole tick only where something may switch or overload. In between it *coasts*:
   only the voltages that are changing are worked out, and a body in free flight leaps many ticks.
@@ -87,39 +87,56 @@ one island is slower. `bench/time_load.sh tmp/patchboard tmp/load` makes these r
 them, and the environment variable `STET_CORES` limits the cores that the tool uses.
 
 ## What's proved, and what's tested
-Proved of a whole tick, for every input. That coasting does the same is only tested.
-- Every integrator and relay advances from the same voltages, which none of them changes.
-- A part's voltage never passes its rail. Its overload lamp lights exactly when the voltage asked of
-  it is first cut short, and keeps that tick.
-- A relay's armature moves when, and only when, its coil has asked for that throughout its delay.
+The proofs hold for every patch, set of controls and length of run. They begin once the files have
+been read. They're about runs that finish, so they don't rule out one that stops with an error at
+a check, such as one for overflow.
 
-Also proved, for every input:
-- The list of overloads has every lit lamp with its tick, and no other. Gathering the lamps from the
-  islands is only tested.
-- The evaluation list has every part.
-- The formula for the gain between two scaled parts makes up for their scales exactly.
+**Proved of the wiring:**
+- The evaluation list has each part once, after every part whose voltage it needs in that tick.
+- Making the list fails if, and only if, there's a loop with no delay, and it names such a loop.
+- Each part is wired to the sums that were written for it. The gains make up for any scales exactly,
+  so a scale changes only how finely its part is rounded, and where its rails are.
+
+**Proved of a run that takes every tick of the whole patch:**
+- Every integrator and relay advances from the same instant's voltages. Then each part is asked for
+  the voltage that its sums give.
+- No voltage passes a rail, or is cut short within the rails. A part's overload lamp has the first
+  tick at which it was asked for more.
+- A relay moves when, and only when, its coil has asked for that throughout its delay.
+
+**Proved of the run that you get:**
+- It ends with exactly the voltages, peaks and lamps of that plain run, however it's split into
+  islands, coasts and leaps, and even if an island's result is reused under new scalings.
+- The printed report has a line for each of those overloads. The exit code of a run that prints a
+  report is 1 if an overload remains, and otherwise 0.
+
+**Proved of the screen:**
 - The beam's switch gives each object the same number of ticks in each round.
-- No phosphor glows outside the round screen in the picture that's printed or saved as a photo.
+- Nothing glows outside the round screen in the picture that's printed or saved as a photo, or in
+  the frames that a film hands to the GIF writer.
 
 The compiler checks that whole ticks, coasting, moving the beam and exposing a picture to it
 allocate nothing. Setting up a run or a replay does allocate, and so do recording a replay's
 voltages and saving a film or a trace.
 
-Checked on every run: scalings are only suggested once a run with them has had no overload. An
-island whose scales are the same as in an earlier run isn't run again, and that this changes nothing
-is only tested.
+**Checked on every run:**
+- Scalings are only suggested once the trial has been run with them and has had no overload. It's
+  proved that this check is always made, on a trial that differs in nothing but its scales.
+- An island has every part that it reads, in a working order. The tool would stop if it didn't.
 
-Only tested:
-- The wiring, the rails being at 100 V, and the voltage that each part asks for. Every voltage, peak
-  and first overload is compared with a plain model's on generated patches, and shuffling a patch's
-  lines changes none of them.
-- Islands, coasting and replays. They're compared with taking every tick of the whole patch, on
-  generated games.
-- That the evaluation list is in a working order, and that a loop is named if, and only if, there's
-  one with no delay.
-- Finding the scalings, and that a scaled patch still plays the same game.
-- That the beam follows its switch, that the screen's edge is a circle, and that a film shows
-  nothing outside it.
-- Photos, films and traces. They're compared, byte for byte, with those of a plain version that
-  draws and writes a tick at a time.
-- Reading the files, the players' moves and the printed report.
+**Only tested:**
+- Reading the files, and putting the players' moves in order.
+- That src/ticks.stet means what this page says, with its rails at 100 V. Every voltage, peak and
+  first overload is compared with a separate plain model's, for 600 ticks of generated patches and
+  controls.
+- That shuffling a patch's lines changes no voltage.
+- That runs do finish, with no overflow, and that games do coast and leap. The tests play generated
+  games for ten seconds, and the sample games for ten minutes.
+- That scalings are found, and that a scaled game stays close to the written one. Each part stays
+  within 0.01 V for the first second of at least 40 fixed games, and for 400 ticks from a random
+  point of a generated one, unless a switch on its edge parts them first. No limit holds for the
+  whole of every game, since a ball that bounces off another multiplies any rounding.
+- Replays, which feed the pictures and the trace. Photos, films and traces are compared, byte for
+  byte, with those of a plain version that draws and writes a tick at a time.
+- That the beam follows its switch and its objects' sums, and that the screen's edge is a circle.
+- The meters, and the wording and order of the report's lines.
