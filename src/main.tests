@@ -69,6 +69,14 @@ test "a run follows the controls, and prints the meters" with scenarios {
   })
 }
 
+test "a button that's let go as another is pressed isn't down with it" with scenarios {
+  with_tool(() => {
+    write_file("pair", "knob a = 0\nknob b = 0\nsummer both = 60 a + 60 b")
+    write_file("turns", "at 0.1s press a for 0.1s\nat 0.2s press b for 0.1s")
+    expect run_command("run pair turns").stdout.ends_with(" 60.00 V\n\nNo overloads.\n")
+  })
+}
+
 test "every overload is reported with its part and first tick, earliest first" with scenarios {
   // vy passes -100 after 100 / 64 s, which is 12,800 ticks. By then y is at -28.12, and it falls
   // the other 71.88 at 100 a second.
