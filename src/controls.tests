@@ -55,3 +55,62 @@ test "a move may begin as another ends, even between two ticks" {
   expect mistake_in(script) == "accepted"
   expect settings(script) == "5.0 2.0 2.0 2.0 2.0 2.0 2.0"
 }
+
+// The next tests choose times as a student does, with no thought of ticks.
+type Beat = Int where 1 <= it <= 2000  // in milliseconds
+type Beats = Int where 0 <= it <= 6
+
+data Written { verb: Verb, start: Beats, extra: Beats }
+
+fn Written.end(self) -> Int {
+  if @verb is :set { @start } else { @start + 1 + @extra }
+}
+
+fn Written.line(self, beat: Beat) -> Text {
+  (at, length) = ("at {@start * beat}ms", "for {(@end() - @start) * beat}ms")
+  match @verb {
+    :set => "{at} set k to 2"
+    :turn => "{at} turn k to 2 {length}"
+    :press => "{at} press k {length}"
+  }
+}
+
+fn Written.overlaps(self, other: Written) -> Bool {
+  if @verb is :set and other.verb is :set { return @start == other.start }
+  @start < other.end() and other.start < @end()
+}
+
+test "moves are refused just when they overlap as they're written" (
+  beat: Beat,
+  moves: [Written; 3],
+) {
+  [a, b, c] = moves
+  (script, is_clash) = each(
+    ([a, b].map(move => move.line(beat)).join("\n"), a.overlaps(b)),
+    (
+      moves.map(move => move.line(beat)).join("\n"),
+      a.overlaps(b) or a.overlaps(c) or b.overlaps(c),
+    ),
+  )
+  expect (mistake_in(script) != "accepted") == is_clash
+}
+
+type Micros = Int where 1 <= it <= 100_000_000
+
+fn first_tick_from(micros: Int) -> Size { (micros * 8192 + 999_999) / 1_000_000 }
+
+test "a move keeps to its written times, and lasts at least a tick" (start: Micros, span: Micros) {
+  length = each(span, 1 + span % 300)
+  at = "at {start / 1_000_000}.{(start % 1_000_000).zero_pad(6)}s"
+  time = "for {length / 1000}.{(length % 1000).zero_pad(3)}ms"
+  first = first_tick_from(start)
+  end = max(first_tick_from(start + length), first + 1)
+
+  var pressed = parse_script("{at} press k {time}").knob(0, 0)
+  expect [first - 1, first, end - 1, end].map(tick => pressed.setting_at(tick))
+    == [0, fixed.one, fixed.one, 0]
+
+  var turned = parse_script("{at} turn k to 1 {time}").knob(0, 0)
+  expect turned.setting_at(first) == 0
+  expect turned.setting_at(end - 1) < fixed.one and turned.setting_at(end) == fixed.one
+}
