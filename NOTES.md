@@ -26,7 +26,8 @@
 - If a part would go beyond ±102,400, no scale can hold it. It's named, and no scalings are suggested for that run.
 - A scaled part rounds more coarsely, so a comparator that was right on its edge may switch at another tick, and a ball that bounces off another may drift further each time.
 - A reset acts on the next tick.
-- Two moves of one knob can't overlap, though one may begin as another ends.
+- Two moves of one knob can't overlap, though one may begin as another ends. Nor can two sets of it fall on one tick.
+- A turn or a press ends at the first tick at or after its written end, but it lasts at least one tick.
 - A hidden object still takes its turn of the beam. The objects take turns in the order of their lines.
 - The photo is saved first, then the film, then the trace. If one can't be saved, those after it aren't.
 - A picture or a trace is never saved over the patch, the controls or another result of the same run.

@@ -42,7 +42,8 @@ pub fn parse(text: Str, parts: [Part]) -> Controls {
 
 fn read_gesture(edit line: Line, knobs: Map<Text, Size>) -> Gesture {
   line.need("at")
-  start = line.read_time()
+  began = line.read_time()
+  start = began.ticks()
   verb = Verb.all.first_where(each => line.peek_word() == each.name)
     else fail line.expected("`set`, `turn` or `press`")
   line.need(verb.name)
@@ -57,8 +58,11 @@ fn read_gesture(edit line: Line, knobs: Map<Text, Size>) -> Gesture {
 
   if verb is :turn | :press {
     line.need("for")
-    end += line.read_time()
-    if end == start { fail line.mistake("a {verb.name} has to take some time") }
+    length = line.read_time()
+    if length.ticks() == 0 { fail line.mistake("a {verb.name} has to take some time") }
+
+    // Even a move that begins and ends between the same two ticks is seen for one.
+    end = max(began.plus(length).ticks(), start + 1)
   }
 
   line.need_end()

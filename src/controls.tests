@@ -50,6 +50,11 @@ test "two hands can't be on one knob" {
   expect mistake_in(script) == "2: line 1 is moving `k` at the same time"
 }
 
+test "the latest and longest move" {
+  script = parse_script("at 100000s press k for 100000s")
+  expect script.last_tick() == 200_000 * 8192
+}
+
 test "a move may begin as another ends, even between two ticks" {
   script = "at 0.1s turn k to 7 for 0.1s\nat 0.2s turn k to 2 for 0.1s"
   expect mistake_in(script) == "accepted"

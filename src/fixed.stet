@@ -44,10 +44,24 @@ pub table TimeUnit | per_second: Int {
   ms               | 1000
 }
 
-// Returns the first tick at or after a time, so that only a time of zero is no ticks.
-pub fn read_ticks(text: Str, unit: TimeUnit) -> Size? {
+const nanoseconds_per_second = 1_000_000_000
+
+// A time exactly as it was written. Times are added up before they're rounded to ticks, so that
+// two ways of writing one moment give the same tick.
+pub type Time { nanoseconds: Size }
+
+pub fn read_time(text: Str, unit: TimeUnit) -> Time? {
   amount = try Size.of(try read_millionths(text))
-  Size.of(try amount.mul_div(ticks_per_second, millionths * unit.per_second, :ceiling))
+  Time { nanoseconds: amount * (nanoseconds_per_second / millionths / unit.per_second) }
+}
+
+pub fn Time.plus(self, other: Time) -> Time {
+  Time { nanoseconds: @nanoseconds + other.nanoseconds }
+}
+
+// Returns the first tick at or after a time, so that only a time of zero is no ticks.
+pub fn Time.ticks(self) -> Size {
+  (@nanoseconds * ticks_per_second).ceil_div(nanoseconds_per_second)
 }
 
 // Returns the scale that's written as 1/divisor.

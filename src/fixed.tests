@@ -10,6 +10,8 @@ test read_number {
   ""                        => none
 }
 
+fn read_ticks(text: Str, unit: TimeUnit) -> Size? { read_time(text, unit)?.ticks() }
+
 test read_ticks {
   "0", :s          => 0
   "1", :s          => 8192

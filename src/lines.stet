@@ -1,6 +1,6 @@
 // Reads the words, numbers and times of a file that has one statement on each line.
 import scan
-import ./fixed { Number, TimeUnit }
+import ./fixed { Number, Time, TimeUnit }
 
 const digits = ascii_set("0123456789.")
 const letters = ascii_set_where(c => c is 'a'..='z' | 'A'..='Z' | '0'..='9' | '_')
@@ -78,8 +78,8 @@ pub fn Line.read_number(edit self) -> Number {
   )
 }
 
-// Reads a time such as `1.5s` or `8ms`, in ticks.
-pub fn Line.read_time(edit self) -> Size {
+// Reads a time such as `1.5s` or `8ms`.
+pub fn Line.read_time(edit self) -> Time {
   text = @read_digits("a time, such as 1.5s or 8ms")
   unit: TimeUnit = if @eat("s") {
     :s
@@ -89,7 +89,7 @@ pub fn Line.read_time(edit self) -> Size {
     fail @expected("`s` or `ms`")
   }
 
-  fixed.read_ticks(text, unit) else fail @mistake(
+  fixed.read_time(text, unit) else fail @mistake(
     "`{text}` isn't a number up to {fixed.max_number} with at most 6 decimal places"
   )
 }

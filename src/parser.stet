@@ -88,7 +88,7 @@ fn Names.read_kind(self, edit line: Line, word: PartWord) -> Kind {
       line.need("if")
       coil = @read_sum(edit line)
       released = @read_clause(edit line, "else")
-      ticks = if line.eat("after") { line.read_time() } else { default_delay }
+      ticks = if line.eat("after") { line.read_time().ticks() } else { default_delay }
       delay = Delay.of(ticks) else fail line.mistake("a relay needs some time to move")
       :relay(pulled, released, coil, delay)
     }
