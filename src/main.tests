@@ -91,6 +91,16 @@ test "every overload is reported with its part and first tick, earliest first" w
   })
 }
 
+test "a comment ends with its line, even if that's a bare carriage return" with scenarios {
+  with_tool(() => {
+    write_file("old", "# Too loud.\rknob k = 500\r")
+    expect run_command("run old").stdout.contains("Overload: knob k, first at tick 0 ")
+
+    write_file("old_moon", "# Let go.\rat 0.5s set gravity to 0\r")
+    expect run_command("run fall old_moon --for 1s") == run_command("run fall moon --for 1s")
+  })
+}
+
 test "a run lasts until the controls have ended" {
   parts = parser.parse(fall).parts
   expect last_tick(none, Controls()) == 10 * 8192
