@@ -15,6 +15,7 @@
 7. The inner loop allocates nothing.
 
 ## Other rules
+- A file is UTF-8, and its lines end with LF, CR LF or CR.
 - A number in a file is within ±100,000 and has at most six decimal places. A time is at most 100,000 s or 100,000 ms, and is rounded up to a whole tick.
 - A name has letters, digits and `_`, and doesn't begin with a digit. `after`, `else`, `from`, `if`, `radius`, `reset` and `to` can't be names.
 - A wire counts toward a loop even if its gain is 0. If a patch has several loops, one is named at a time.

@@ -11,13 +11,14 @@ pub data Mistake { line: Int, message: Text }
 // A line, and how far it has been read.
 pub type Line { pub readonly number: Int, scanner: scan.Scanner }
 
-// Returns the lines that hold more than blanks and comments.
+// Returns the lines that hold more than blanks and comments. A line ends with LF, CR LF or CR.
 pub fn statements(text: Str) -> List<Line> {
-  var found = List<Line>()
-  for index, whole in text.trim_prefix("\u{feff}").lines() {
-    (code, _) = whole.cut('#')
-    if not code.is_blank() {
-      found.push(Line { number: index + 1, scanner: scan.new(code) })
+  var found = List<Line>(), number = 0
+  for up_to_line_feed in text.trim_prefix("\u{feff}").lines() {
+    for whole in up_to_line_feed.split('\r') {
+      number += 1
+      (code, _) = whole.cut('#')
+      if not code.is_blank() { found.push(Line { number, scanner: scan.new(code) }) }
     }
   }
 

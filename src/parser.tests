@@ -95,5 +95,6 @@ test "a damaged patch is read or refused, and a refusal names one of its lines" 
   if put is some(char) { chars[at] = char } else { chars.truncate(at) }
   text = chars.map(char => "{char}").join("")
   line = parse(text).parts.last()?.line catch mistake { mistake.line }
-  expect line is none or (line is some(number) and 1 <= number <= text.lines().size)
+  line_count = text.replace("\r\n", "\n").replace("\r", "\n").lines().size
+  expect line is none or (line is some(number) and 1 <= number <= line_count)
 }
