@@ -13,7 +13,7 @@ the round screen, reports each overload, and suggests scalings that keep every p
 The first run saves a rally as an animation, which a browser can play. The second overloads, and
 the third cures it. `check` prints the order in which the parts are evaluated. `run --help` has the
 other options, which set a run's length and save its values as CSV. The exit code is 1 if an
-overload remains, and 2 if a file or an option is refused.
+overload remains, and 2 if a file or an option is refused, or a result can't be saved.
 
 ## A first patch
 Save this as tmp/ball.patch, and run it with `tmp/patchboard run tmp/ball.patch`.
@@ -107,13 +107,13 @@ a check, such as one for overflow.
 **Proved of the run that you get:**
 - It ends with exactly the voltages, peaks and lamps of that plain run, however it's split into
   islands, coasts and leaps, and even if an island's result is reused under new scalings.
-- The printed report has a line for each of those overloads. The exit code of a run that prints a
-  report is 1 if an overload remains, and otherwise 0.
+- The printed report has a line for each of those overloads. If the run's results are all saved, its
+  exit code is 1 if an overload remains, and otherwise 0.
 
 **Proved of the screen:**
 - The beam's switch gives each object the same number of ticks in each round.
-- Nothing glows outside the round screen in the picture that's printed or saved as a photo, or in
-  the frames that a film hands to the GIF writer.
+- Nothing glows outside the round screen in a long exposure, or in a film's frames. Turning those
+  into the printed picture or a GIF is only tested.
 
 The compiler checks that whole ticks, coasting, moving the beam and exposing a picture to it
 allocate nothing. Setting up a run or a replay does allocate, and so do recording a replay's
@@ -125,7 +125,7 @@ voltages and saving a film or a trace.
 - An island has every part that it reads, in a working order. The tool would stop if it didn't.
 
 **Only tested:**
-- Reading the files, and putting the players' moves in order.
+- Reading the files, which rounds their numbers and times, and putting the players' moves in order.
 - That src/ticks.stet means what this page says, with its rails at 100 V. Every voltage, peak and
   first overload is compared with a separate plain model's, for 600 ticks of generated patches and
   controls.
@@ -139,4 +139,5 @@ voltages and saving a film or a trace.
 - Replays, which feed the pictures and the trace. Photos, films and traces are compared, byte for
   byte, with those of a plain version that draws and writes a tick at a time.
 - That the beam follows its switch and its objects' sums, and that the screen's edge is a circle.
-- The meters, and the wording and order of the report's lines.
+- The meters, the order of the report's lines, and how a loop, an overload or a scaling is put into
+  words. That includes the names, ticks and scales that are printed.
