@@ -11,7 +11,7 @@ import ./wiring { Wiring }
 // Charges and armatures are compared too, since a slip in one may take a long time to show.
 fn check(patch_text: Str, script_text: Str, last_tick: Size, rail: Swing, seed: u64) {
   written = parser.parse(patch_text)
-  var plain = Machine(Wiring(written), controls.parse(script_text, written.parts), rail)
+  var plain = Machine(Wiring(written), controls.parse(script_text, written.parts).script, rail)
   var fast = Coaster(plain, 0, last_tick), rng = random.new(seed), stop = 0
   plain.run(last_tick, (settled, tick) => {
     if tick < stop { return }

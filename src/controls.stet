@@ -1,6 +1,8 @@
 // The players' controls: a script that says when each knob is set, turned or pressed.
-import ./fixed { Number }
+import ./checks { Check }
+import ./fixed { Number, Time }
 import ./lines { Line, Mistake }
+import ./parser { Names }
 import ./patch { Part }
 
 // A knob goes steadily from wherever it is at tick `start`, and reaches `target` at tick `end`.
@@ -8,6 +10,10 @@ pub data Move { start: Size, end: Size, target: Number } where start <= end
 
 // Each knob's moves, by its position among the parts. They're in order, and none overlap.
 pub type Controls { moves: Map<Size, Frozen<List<Move>>> = Map() }
+
+// A trial is only given the script, so the checks can't change its game. They're in the file's
+// order.
+pub data ControlsFile { script: Controls = Controls(), checks: List<Check> = [] }
 
 type Verb = set | turn | press
 
@@ -17,14 +23,30 @@ type Gesture { line: Int, knob: Size, verb: Verb, start: Size, end: Size, target
 // No hand touches any knob.
 pub fn Controls.new() -> Controls { Controls {} }
 
-pub fn parse(text: Str, parts: [Part]) -> Controls {
+pub fn parse(text: Str, parts: [Part]) -> ControlsFile {
   var knobs = Map<Text, Size>(), gestures = List<Gesture>()
   for at, part in parts {
     if part.kind is :knob(_) { knobs[part.name] = at }
   }
 
-  var statements = lines.statements(text)
-  for edit line in statements { gestures.push(read_gesture(edit line, knobs)) }
+  names = Names(parts)
+  var statements = lines.statements(text), found = List<Check>()
+  for edit line in statements {
+    if line.eat("watch") {
+      found.push(checks.read_watch(edit line, names))
+    } else if line.eat("expect") {
+      found.push(checks.read_expectation(edit line, names))
+    } else if line.eat("at") {
+      time = line.read_time()
+      if line.eat("expect") {
+        found.push(checks.read_expectation_at(edit line, names, time.ticks()))
+      } else {
+        gestures.push(read_gesture(edit line, knobs, time))
+      }
+    } else {
+      fail line.expected("`at`, `watch` or `expect`")
+    }
+  }
 
   gestures.sort_by(gesture => (gesture.knob, gesture.start, gesture.end))
   var moves = Map<Size, List<Move>>()
@@ -37,15 +59,15 @@ pub fn parse(text: Str, parts: [Part]) -> Controls {
     moves.get_or_insert(gesture.knob, []).append(gesture.moves())
   }
 
-  Controls { moves: Map.of_pairs(moves.map((knob, its) => (knob, Frozen.of(its)))) }
+  script = Controls { moves: Map.of_pairs(moves.map((knob, its) => (knob, Frozen.of(its)))) }
+  ControlsFile { script, checks: found }
 }
 
-fn read_gesture(edit line: Line, knobs: Map<Text, Size>) -> Gesture {
-  line.need("at")
-  began = line.read_time()
+// Reads the rest of a line, after `at TIME`.
+fn read_gesture(edit line: Line, knobs: Map<Text, Size>, began: Time) -> Gesture {
   start = began.ticks()
   verb = Verb.all.first_where(each => line.peek_word() == each.name)
-    else fail line.expected("`set`, `turn` or `press`")
+    else fail line.expected("`set`, `turn`, `press` or `expect`")
   line.need(verb.name)
   name = line.read_word("a knob's name")
   knob = knobs.get(name) else fail line.mistake("there's no knob named `{name}`")
@@ -92,6 +114,11 @@ pub fn Controls.last_tick(self) -> Size {
   }
 
   latest
+}
+
+// The latest tick that a move ends at or that a check names.
+pub fn ControlsFile.last_tick(self) -> Size {
+  max(@script.last_tick(), @checks.map(check => check.window.last_named()).max() else 0)
 }
 
 // A knob, partway through its moves.

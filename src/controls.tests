@@ -1,7 +1,7 @@
 import ./parser
 
 fn parse_script(text: Str) -> Controls {
-  parse(text, parser.parse("knob k = 0\nknob other = 0\nsummer s = k").parts)
+  parse(text, parser.parse("knob k = 0\nknob other = 0\nsummer s = k").parts).script
 }
 
 // Returns the setting of k, which starts at 5, at each whole second.
@@ -33,9 +33,9 @@ fn mistake_in(script: Str) -> Text {
 }
 
 test mistake_in {
-  "set k to 1"              => "1: expected `at`, but found `set`"
+  "set k to 1"              => "1: expected `at`, `watch` or `expect`, but found `set`"
   "at -1s set k to 1"       => "1: expected a time, such as 1.5s or 8ms, but found `-1s`"
-  "at 1s push k"            => "1: expected `set`, `turn` or `press`, but found `push`"
+  "at 1s push k"            => "1: expected `set`, `turn`, `press` or `expect`, but found `push`"
   "at 1s set s to 1"        => "1: there's no knob named `s`"
   "at 1s set k to 1 for 1s" => "1: expected the end of the line, but found `for`"
   "at 1s press k for 0s"    => "1: a press has to take some time"

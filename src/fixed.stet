@@ -55,6 +55,10 @@ pub fn read_time(text: Str, unit: TimeUnit) -> Time? {
   Time { nanoseconds: amount * (nanoseconds_per_second / millionths / unit.per_second) }
 }
 
+pub fn Time.zero() -> Time { Time { nanoseconds: 0 } }
+
+pub fn Time.is_after(self, other: Time) -> Bool { @nanoseconds > other.nanoseconds }
+
 pub fn Time.plus(self, other: Time) -> Time {
   Time { nanoseconds: @nanoseconds + other.nanoseconds }
 }

@@ -14,7 +14,7 @@ const tennis_controls: [u8] = embed "../games/tennis.controls"
 
 fn trial_of(patch_file: [u8], controls_file: [u8], seconds: Size) -> Trial {
   written = parser.parse(patch_file.utf8_lossy())
-  Trial(written, controls.parse(controls_file.utf8_lossy(), written.parts), seconds * 8192)
+  Trial(written, controls.parse(controls_file.utf8_lossy(), written.parts).script, seconds * 8192)
 }
 
 fn ten_seconds_of(patch_file: [u8], controls_file: [u8]) -> Trial {

@@ -32,6 +32,12 @@ pub fn Line.expected(self, what: Str) -> Mistake {
   @mistake("expected {what}, but found `{next}`")
 }
 
+// How far the line has been read.
+pub fn Line.offset(self) -> Size { @scanner.offset() }
+
+// What has been read since an offset, without its outer blanks.
+pub fn Line.text_since(self, start: Size) -> Text { @scanner.text_since(start).trim() }
+
 // Consumes a word or a sign if it comes next.
 pub fn Line.eat(edit self, token: Str) -> Bool {
   if letters.has(token[0]) {

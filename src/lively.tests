@@ -117,5 +117,5 @@ pub fn Sample.shuffle(edit self, edit rng: random.Rng) {
 
 pub fn Sample.trial(self, last_tick: Size) -> Trial {
   written = parser.parse(@lines.join("\n"))
-  Trial(written, controls.parse(@moves.join("\n"), written.parts), last_tick)
+  Trial(written, controls.parse(@moves.join("\n"), written.parts).script, last_tick)
 }

@@ -113,8 +113,10 @@ test "shuffling the lines of a patch and its controls changes nothing" (seed: u6
 
 test "a scripted knob acts on its own tick, and can overload" {
   written = parser.parse("integrator x = 8192 button\nknob button = 0\nknob aim = 0\nscale aim 1/2")
-  script =
-    controls.parse("at 125ms press button for 1ms\nat 0s turn aim to 400 for 1s", written.parts)
+  script = controls.parse(
+    "at 125ms press button for 1ms\nat 0s turn aim to 400 for 1s",
+    written.parts,
+  ).script
   var machine = Machine(Wiring(written), script)
   machine.run(second, (settled, tick) => {
     expect settled.outputs[0].volts == (tick - 1024).clamp(0, 9) * one

@@ -6,7 +6,7 @@ import system
 import ./blocks { Blocks }
 import ./braille
 import ./camera
-import ./controls { Controls }
+import ./controls { ControlsFile }
 import ./findings
 import ./fixed { ticks_per_second }
 import ./footage
@@ -60,24 +60,29 @@ fn read_patch(file: cli.File) -> Patch {
   parser.parse(text) catch mistake { fail refusal_of(file, mistake) }
 }
 
-fn read_controls(file: cli.File, written: Patch) -> Controls {
+fn read_controls(file: cli.File, written: Patch) -> ControlsFile {
   text = io.read_text(file.path())
   controls.parse(text, written.parts) catch mistake { fail refusal_of(file, mistake) }
 }
 
-fn last_tick(length: Length?, script: Controls) -> Size {
+fn last_tick(length: Length?, orders: ControlsFile) -> Size {
   if length is some(given) {
     return (given.micros() * ticks_per_second).ceil_div(1_000_000)
   }
 
-  max(10 * ticks_per_second, script.last_tick() + ticks_per_second)
+  max(10 * ticks_per_second, orders.last_tick() + ticks_per_second)
 }
 
 fn read_trial(options: Options) -> Trial {
   written = read_patch(options.patch)
-  script = if options.controls is some(file) { read_controls(file, written) } else { Controls() }
-  last = last_tick(options.length, script)
-  Trial(written, script, last) catch mistake { fail refusal_of(options.patch, mistake) }
+  orders = if options.controls is some(file) {
+    read_controls(file, written)
+  } else {
+    ControlsFile {}
+  }
+
+  last = last_tick(options.length, orders)
+  Trial(written, take orders.script, last) catch mistake { fail refusal_of(options.patch, mistake) }
 }
 
 // A result is never saved over a file that this run has already read or written.

@@ -103,9 +103,16 @@ test "a comment ends with its line, even if that's a bare carriage return" with 
 
 test "a run lasts until the controls have ended" {
   parts = parser.parse(fall).parts
-  expect last_tick(none, Controls()) == 10 * 8192
+  expect last_tick(none, ControlsFile {}) == 10 * 8192
   expect last_tick(none, controls.parse("at 11s press gravity for 1s", parts)) == 13 * 8192
-  expect last_tick(1ms, Controls()) == 9
+  expect last_tick(1ms, ControlsFile {}) == 9
+}
+
+test "a check's times count toward the run's length too" {
+  line =
+    each("at 12s expect y", "watch y to 12s", "watch y from 12s", "expect never y from 11s to 12s")
+  orders = controls.parse("at 11s set gravity to 0\n{line}\nwatch y", parser.parse(fall).parts)
+  expect last_tick(none, orders) == 13 * 8192 and last_tick(1s, orders) == 8192
 }
 
 test "a trace has every part's value" with scenarios {
@@ -136,7 +143,8 @@ test "an interval that's longer than the run gives one row" with scenarios {
 test "a run refuses bad input, and never saves over it" with scenarios {
   with_tool(() => {
     expect run_command("run loop") == run_command("check loop")
-    expect run_command("run fall typo") == refused("typo:1: expected `at`, but found `summer`")
+    expect run_command("run fall typo")
+      == refused("typo:1: expected `at`, `watch` or `expect`, but found `summer`")
     expect run_command("run fall --every 0").exit_code == 2
     expect run_command("run --help").stdout.contains("(at least 1)")
     expect run_command("run fall --for=-1s").exit_code == 2

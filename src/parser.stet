@@ -13,7 +13,14 @@ const reserved: List<Text> = ["after", "else", "from", "if", "radius", "reset", 
 const default_delay = 66  // 8 ms
 
 // Each part's position, by its name.
-type Names { positions: Map<Text, Size> }
+pub type Names { positions: Map<Text, Size> }
+
+pub fn Names.new(parts: [Part]) -> Names {
+  var positions = Map<Text, Size>()
+  for at, part in parts { positions[part.name] = at }
+
+  Names { positions }
+}
 
 pub fn parse(text: Str) -> Patch {
   names = declared_names(text)
@@ -124,7 +131,7 @@ fn Names.read_clause(self, edit line: Line, keyword: Str) -> Sum {
   if line.eat(keyword) { @read_sum(edit line) } else { Sum {} }
 }
 
-fn Names.read_sum(self, edit line: Line) -> Sum {
+pub fn Names.read_sum(self, edit line: Line) -> Sum {
   var terms = List<Term>(), is_negative = line.eat("-")
   loop {
     term = @read_term(edit line)
@@ -143,7 +150,7 @@ fn Names.read_term(self, edit line: Line) -> Term {
 
 fn is_at_name(line: Line) -> Bool { line.peek_word() is some(word) and not reserved.has(word) }
 
-fn Names.read_part(self, edit line: Line) -> Size {
+pub fn Names.read_part(self, edit line: Line) -> Size {
   if not is_at_name(line) { fail line.expected("a part's name") }
   name = line.read_word("a part's name")
   @positions.get(name) else fail line.mistake("there's no part named `{name}`")

@@ -84,5 +84,5 @@ pub fn game(seed: u64, length: Duration = 600ms) -> (Text, Text) {
 pub fn game_trial(seed: u64, last_tick: Size) -> Trial {
   (patch_text, script_text) = game(seed, Duration.from_ms(max(last_tick * 1000 / 8192, 600)))
   written = parser.parse(patch_text)
-  Trial(written, controls.parse(script_text, written.parts), last_tick)
+  Trial(written, controls.parse(script_text, written.parts).script, last_tick)
 }

@@ -89,7 +89,7 @@ test "trying scales early changes none, whether or not the game has shown its pe
   set_time_limit(120s)
   script = "at 1s set k to 150\nat 20s set k to {each(120, 700)}"
   written = parser.parse("knob k = 0\nintegrator x = k - x")
-  run = Trial(written, controls.parse(script, written.parts), 26 * 8192)
+  run = Trial(written, controls.parse(script, written.parts).script, 26 * 8192)
   early = try_ahead(run) else panic("it's long enough")
   expect early.run.written.parts.map(part => part.scale) == [1, 1]
 

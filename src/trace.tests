@@ -51,7 +51,8 @@ test "a dense trace, which has stretches between the marks, is the plain one" {
 test "so is a trace of a quarter of an hour, whose marks are further apart than its stretches" {
   set_time_limit(120s)
   written = parser.parse("knob k = 0\nintegrator x = v\nintegrator v = k - x - 0.01 v")
-  script = controls.parse("at 5s turn k to 60 for 500s\nat 700s press k for 90s", written.parts)
+  script =
+    controls.parse("at 5s turn k to 60 for 500s\nat 700s press k for 90s", written.parts).script
   run = Trial(written, script, 900 * 8192)
   expect survey.mark_spacing(run) > survey.stretch_ticks
   expect traced(run, 4099) == plain.trace_csv(run, 4099).bytes
