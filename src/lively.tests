@@ -30,7 +30,7 @@ fn signed(edit rng: random.Rng, largest: Int) -> (Int, Text) {
 }
 
 // The time is cut short, so it's only right once it has been rounded up to a whole tick.
-fn time(ticks: Int) -> Text {
+pub fn time(ticks: Int) -> Text {
   nanoseconds = ticks * 1_000_000_000 / 8192
   "{nanoseconds / 1_000_000}.{(nanoseconds % 1_000_000).zero_pad(6)}ms"
 }

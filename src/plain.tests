@@ -1,7 +1,9 @@
 // The plain way to make each result, from a whole machine that takes every tick. The tests compare
 // the tool's results with these, byte for byte.
+import ./checks { Check }
 import ./fixed
 import ./gif
+import ./patch { Sum }
 import ./plain_gif
 import ./plain_screen { Screen, stroke }
 import ./trial { Trial }
@@ -21,6 +23,31 @@ pub fn trace_csv(run: Trial, interval: Size) -> Text {
   })
 
   text
+}
+
+fn total(sum: Sum, values: [Int]) -> i128 {
+  sum.terms.sum(term => i128(term.gain) * (term.part.map(at => values[at]) else fixed.one))
+}
+
+// Shows every part's value, in the game's units, at each tick.
+fn each_tick(run: Trial, show: fn(Size, [Int])) {
+  var values = List.filled(run.written.parts.size, 0)
+  _ = run.run((settled, tick) => {
+    for at, part in run.written.parts { values[at] = settled.outputs[at].volts * 2.pow(part.scale) }
+    show(tick, values)
+  })
+}
+
+// Whether each check's test is on, at each tick of the run.
+pub fn histories(run: Trial, all: [Check]) -> List<List<Bool>> {
+  var found = List.filled(all.size, List<Bool>())
+  each_tick(run, (_, values) => {
+    for at, check in all {
+      found[at].push(total(check.test.greater, values) > total(check.test.lesser, values))
+    }
+  })
+
+  found
 }
 
 pub fn long_exposure(run: Trial) -> Screen {

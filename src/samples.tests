@@ -1,7 +1,11 @@
 // Makes up games for the tests, like those that students write.
 import random
+import ./checks { Check, Test, Window, Wish }
 import ./controls
+import ./fixed
 import ./parser
+import ./patch { Sum, Term }
+import ./survey { stretch_ticks }
 import ./trial { Trial }
 
 fn number(edit rng: random.Rng, largest: Int) -> Text { "{rng.below(largest)}.{rng.below(1000)}" }
@@ -85,4 +89,49 @@ pub fn game_trial(seed: u64, last_tick: Size) -> Trial {
   (patch_text, script_text) = game(seed, Duration.from_ms(max(last_tick * 1000 / 8192, 600)))
   written = parser.parse(patch_text)
   Trial(written, controls.parse(script_text, written.parts).script, last_tick)
+}
+
+// A part, a constant or nothing at all, or several added up.
+fn side(edit rng: random.Rng, part_count: Size) -> Sum {
+  terms = List.filled_by(rng.below(3), _ => {
+    if rng.below(3) == 0 {
+      return Term { gain: (rng.below(81) - 40) * fixed.one / 2, part: none }
+    }
+
+    gain = if rng.below(2) == 0 { fixed.one } else { rng.below(6 * fixed.one) - 3 * fixed.one }
+    Term { gain, part: rng.below(part_count) }
+  })
+
+  Sum { terms }
+}
+
+// Windows often open or close beside a turn's start, a mark or the run's end.
+fn edge(edit rng: random.Rng, last_tick: Size) -> Size {
+  anywhere = rng.below(last_tick + 1)
+  near = [0, anywhere, anywhere.round_down(32), anywhere.round_down(stretch_ticks), last_tick]
+  max(near[rng.below(near.size)] + rng.below(5) - 2, 0)
+}
+
+// Makes up a dozen watches and expectations for a trial.
+pub fn checks(seed: u64, run: Trial) -> List<Check> {
+  var rng = random.new(seed)
+  count = run.written.parts.size
+  List.filled_by(12, at => {
+    (one, other) = (edge(edit rng, run.last_tick), edge(edit rng, run.last_tick))
+    window = Window {
+      first: min(one, other),
+      last: if rng.below(3) == 0 { none } else { max(one, other) },
+    }
+
+    wish: Wish = match rng.below(7) {
+      0 => :always_on
+      1 => :never_on
+      2 => :sometime_on
+      3 => :times(rng.below(3))
+      else => :watch(List.filled_by(rng.below(3), _ => rng.below(count)))
+    }
+
+    test = Test { greater: side(edit rng, count), lesser: side(edit rng, count) }
+    Check { text: "check {at}", test, window, wish }
+  })
 }
