@@ -50,6 +50,55 @@ pub fn histories(run: Trial, all: [Check]) -> List<List<Bool>> {
   found
 }
 
+fn at_tick(tick: Size) -> Text { "at tick {tick} ({fixed.seconds_text(tick)} s)" }
+
+// The end of the report, which tells of the watches and expectations.
+pub fn account(run: Trial, all: [Check]) -> Text {
+  var changes = Map<(Size, Size), Bool>(), results = ""
+  for at, history in histories(run, all) {
+    Check { text, window, wish, .. } = all[at]
+    ticks = List
+      .filled_by(history.size, tick => tick)
+      .filter(tick => window.first <= tick <= (window.last else tick))
+    changed = ticks.filter(tick => history[tick] != (tick > 0 and history[tick - 1]))
+    times = changed.count(tick => history[tick])
+    if wish is :watch(_) {
+      for tick in changed.first_items(100) { changes[(tick, at)] = history[tick] }
+      results.add(
+        "Count: {text}, {times}{if changed.size > 100 { ", not all listed" } else { "" }}\n"
+      )
+    } else if window.first > run.last_tick or (window.last else 0) > run.last_tick {
+      results.add("Unchecked: {text}\n")
+    } else if wish is :always_on and ticks.first_where(tick => not history[tick]) is some(tick) {
+      results.add("Failed: {text}, {at_tick(tick)}\n")
+    } else if wish is :never_on and ticks.first_where(tick => history[tick]) is some(tick) {
+      results.add("Failed: {text}, {at_tick(tick)}\n")
+    } else if wish is :sometime_on and not ticks.any(tick => history[tick]) {
+      results.add("Failed: {text}\n")
+    } else if wish is :times(wanted) and wanted != times {
+      results.add("Failed: {text}, counted {times}\n")
+    } else {
+      results.add("Passed: {text}\n")
+    }
+  }
+
+  var listed = ""
+  each_tick(run, (tick, values) => {
+    for at, check in all {
+      :watch(named) = check.wish else continue
+      is_on = changes.get((tick, at)) else continue
+      listed.add("{if is_on { "On" } else { "Off" }}: {check.text}, {at_tick(tick)}")
+      for part in named {
+        listed.add(", {run.written.parts[part].name} = {fixed.value_text(values[part], 2)}")
+      }
+
+      listed.add("\n")
+    }
+  })
+
+  "\n{listed}{results}"
+}
+
 pub fn long_exposure(run: Trial) -> Screen {
   var screen = Screen {}
   _ = run.run((settled, tick) => {

@@ -1,8 +1,10 @@
 // The text that the commands print.
 import unicode
+import ./checks { Check }
 import ./fixed
-import ./output { Output }
+import ./output { Volts }
 import ./patch { Part }
+import ./referee { Account, Verdict }
 import ./scaling { Runaway }
 import ./survey { Survey }
 import ./trial { Overload }
@@ -20,8 +22,8 @@ pub fn evaluation_list(parts: [Part], list: [u32]) -> Text {
 fn tick_text(tick: Size) -> Text { "tick {tick} ({fixed.seconds_text(tick)} s)" }
 
 // A part's output in the game's units.
-fn value_text(part: Part, reading: Output, places: Size) -> Text {
-  fixed.value_text(reading.volts * (1 << part.scale), places)
+fn value_text(part: Part, volts: Volts, places: Size) -> Text {
+  fixed.value_text(volts * (1 << part.scale), places)
 }
 
 pub fn meters(surveyed: Survey) -> Text {
@@ -31,7 +33,7 @@ pub fn meters(surveyed: Survey) -> Text {
     reading = outputs[at]
     scale = if part.scale == 0 { "" } else { fixed.scale_text(part.scale) }
     peak = "{fixed.value_text(reading.peak, 2)} V"
-    rows.push([part.name, part.kind.word(), value_text(part, reading, 2), scale, peak])
+    rows.push([part.name, part.kind.word(), value_text(part, reading.volts, 2), scale, peak])
   }
 
   "At {tick_text(run.last_tick)}:\n"
@@ -75,4 +77,35 @@ pub fn runaway(parts: [Part], found: Runaway) -> Text {
   }
 
   text + "Look for feedback with the wrong sign, or something that never stops falling.\n"
+}
+
+// What the watches saw, and how each check came out. It's empty if there are no checks.
+pub fn account(parts: [Part], all: [Check], judged: Account) -> Text {
+  if all.is_empty() { return "" }
+  var text = "\n"
+  for sighting in judged.sightings {
+    word = if sighting.change.is_on { "On" } else { "Off" }
+    text.add("{word}: {all[sighting.check].text}, at {tick_text(sighting.change.tick)}")
+    for (at, volts) in sighting.named {
+      text.add(", {parts[at].name} = {value_text(parts[at], volts, 2)}")
+    }
+
+    text.add("\n")
+  }
+
+  for at, verdict in judged.verdicts { text.add("{verdict_line(all[at].text, verdict)}\n") }
+
+  text
+}
+
+fn verdict_line(written: Str, verdict: Verdict) -> Text {
+  match verdict {
+    :counted(times, true) => "Count: {written}, {times}"
+    :counted(times, false) => "Count: {written}, {times}, not all listed"
+    :passed => "Passed: {written}"
+    :broken_at(tick) => "Failed: {written}, at {tick_text(tick)}"
+    :never_seen => "Failed: {written}"
+    :miscounted(times) => "Failed: {written}, counted {times}"
+    :unchecked => "Unchecked: {written}"
+  }
 }

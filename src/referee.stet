@@ -1,0 +1,81 @@
+// Says what happened in a run: the changes that were watched, and how each check came out.
+import parallel
+import ./checks { Check }
+import ./coaster { Coaster }
+import ./lookout
+import ./output { Volts }
+import ./survey { Survey }
+import ./tally { Change, Tally }
+
+// A change of the test of the watch that's at `check`, and the voltages of the parts that it names.
+pub data Sighting { check: Size, change: Change, named: List<(Size, Volts)> = [] }
+
+pub type Verdict =
+  | counted(times: Size, is_all_listed: Bool)  // a watch's
+  | passed
+  | broken_at(tick: Size)
+  | never_seen
+  | miscounted(times: Size)
+  | unchecked
+
+// The sightings are earliest first, and there's a verdict for each check.
+pub data Account { sightings: List<Sighting>, verdicts: List<Verdict> }
+
+pub fn judge(shown: Survey, all: [Check]) -> Account {
+  var sightings = List<Sighting>(), verdicts = List<Verdict>()
+  for at, found in lookout.tallies(shown, all) {
+    counted = found else Tally(all[at].window.first, false)
+    verdicts.push(verdict(all[at], counted, shown.run.last_tick))
+    if all[at].wish is :watch(_) {
+      for change in counted.listed { sightings.push(Sighting { check: at, change }) }
+    }
+  }
+
+  // The sort is stable, so ties stay in the file's order.
+  sightings.sort_by(sighting => sighting.change.tick)
+  spacing = survey.mark_spacing(shown.run)
+  stretches = sightings.chunks_by(sighting => sighting.change.tick / spacing)
+  filled = parallel.map(stretches, stretch => with_voltages(shown, all, stretch))
+  Account { sightings: filled.flatten(), verdicts }
+}
+
+// Whether no expectation has failed or gone unchecked.
+pub fn Account.is_as_expected(self) -> Bool {
+  @verdicts.all(each => each is :counted(_, _) | :passed)
+}
+
+fn verdict(check: Check, counted: Tally, last_tick: Size) -> Verdict {
+  // Every tick of the window that the run has was seen, and no other.
+  require counted.start == check.window.first
+  require counted.end == max(min(check.window.last else last_tick, last_tick) + 1, counted.start)
+
+  match check.wish {
+    :watch(_) => :counted(counted.times_on, counted.is_all_listed())
+    _ if check.window.last_named() > last_tick => :unchecked
+    :always_on => if counted.first_off is some(tick) { :broken_at(tick) } else { :passed }
+    :never_on => if counted.first_on is some(tick) { :broken_at(tick) } else { :passed }
+    :sometime_on => if counted.first_on is none { :never_seen } else { :passed }
+    :times(wanted) => if counted.times_on == wanted {
+      :passed
+    } else {
+      :miscounted(counted.times_on)
+    }
+  }
+}
+
+// The sightings have to be in order, and to have no mark between them.
+fn with_voltages(shown: Survey, all: [Check], sightings: [Sighting]) -> List<Sighting> {
+  from = shown.bookmark(sightings[0].change.tick)
+  var replays = Map<u32, Coaster>(), filled = copy sightings
+  for edit sighting in filled {
+    :watch(named) = all[sighting.check].wish else panic("only a watch has sightings")
+    for part in named {
+      home = shown.run.split.homes[part]
+      edit running = replays.get_or_insert_by(home.island, () => shown.resume(from, home.island))
+      running.go_to(sighting.change.tick)
+      sighting.named.push((part, running.volts(home.part)))
+    }
+  }
+
+  filled
+}
