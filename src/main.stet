@@ -6,6 +6,7 @@ import system
 import ./blocks { Blocks }
 import ./braille
 import ./camera
+import ./checks { Check }
 import ./controls { ControlsFile }
 import ./findings
 import ./fixed { ticks_per_second }
@@ -16,6 +17,7 @@ import ./parser
 import ./patch { Patch }
 import ./phosphor { Phosphor }
 import ./recorder
+import ./referee
 import ./report
 import ./survey { Survey }
 import ./trial { Trial }
@@ -23,7 +25,7 @@ import ./trial { Trial }
 // Runs games on a simulated analog computer.
 type Command =
   | check(patch: cli.File)  // print a patch's evaluation list
-  | run(Options)            // make a trial run, and report its overloads
+  | run(Options)            // make a trial run, and report its overloads and checks
 
 data Options {
   patch: cli.File,
@@ -47,6 +49,7 @@ Options is cli.Cli {
 
 const overloaded_code: u8 = 1
 const refused_code: u8 = 2
+const unexpected_code: u8 = 3
 
 // Why a command can't go on, in words for the user.
 type Refusal { message: Text }
@@ -73,7 +76,7 @@ fn last_tick(length: Length?, orders: ControlsFile) -> Size {
   max(10 * ticks_per_second, orders.last_tick() + ticks_per_second)
 }
 
-fn read_trial(options: Options) -> Trial {
+fn read_trial(options: Options) -> (Trial, List<Check>) {
   written = read_patch(options.patch)
   orders = if options.controls is some(file) {
     read_controls(file, written)
@@ -82,7 +85,11 @@ fn read_trial(options: Options) -> Trial {
   }
 
   last = last_tick(options.length, orders)
-  Trial(written, take orders.script, last) catch mistake { fail refusal_of(options.patch, mistake) }
+  run = Trial(written, take orders.script, last) catch mistake {
+    fail refusal_of(options.patch, mistake)
+  }
+
+  (run, take orders.checks)
 }
 
 // A result is never saved over a file that this run has already read or written.
@@ -125,23 +132,41 @@ fn check(file: cli.File) -> u8 {
 }
 
 fn run_trial(options: Options) -> u8 {
-  // What was found is printed, and the exit code says whether an overload remains.
+  // What was found is printed, and then the account of the run that's shown. The exit code says
+  // whether an overload remains, and if none does, whether every expectation was met.
   claim if succeeds {
     any findings.investigate(_, _) returned found {
-      io.printed() is some(out)
-        and out.ends_with(found.text)
-        and result == if found.is_overloaded { 1 } else { 0 }
+      any referee.judge(shown, _) returned judged {
+        any report.account(_, _, worded) returned told {
+          identical(shown, found.shown)
+            and worded == judged
+            and io.printed() is some(out)
+            and out.ends_with(found.text.bytes + told.bytes)
+            and result
+              == if found.is_overloaded { 1 } else if judged.is_as_expected() { 0 } else { 3 }
+        }
+      }
     }
   }
 
-  found = findings.investigate(read_trial(options), options.auto_scale)
+  (run, all_checks) = read_trial(options)
+  found = findings.investigate(run, options.auto_scale)
+  judged = referee.judge(found.shown, all_checks)
+  told = report.account(found.shown.run.written.parts, all_checks, judged)
   io.with_stdout(add => {
     if not found.shown.run.written.objects.is_empty() { add("{braille.draw(found.screen)}\n") }
     add(found.text)
+    add(told)
   })
 
   save_results(options, found.shown, found.screen)
-  if found.is_overloaded { overloaded_code } else { 0 }
+  if found.is_overloaded {
+    overloaded_code
+  } else if judged.is_as_expected() {
+    0
+  } else {
+    unexpected_code
+  }
 }
 
 // The results are saved in this order, and none is saved after one that fails.
