@@ -13,7 +13,8 @@ the round screen, reports each overload, and suggests scalings that keep every p
 The first run saves a rally as an animation, which a browser can play. The second overloads, and
 the third cures it. `check` prints the order in which the parts are evaluated. `run --help` has the
 other options, which set a run's length and save its values as CSV. The exit code is 1 if an
-overload remains, and 2 if a file or an option is refused, or a result can't be saved.
+overload remains, and 2 if a file or an option is refused, or a result can't be saved. Failing
+those, it's 3 if an expectation is failed or unchecked.
 
 ## A first patch
 Save this as tmp/ball.patch, and run it with `tmp/patchboard run tmp/ball.patch`.
@@ -66,6 +67,40 @@ A second file scripts the players. Its lines can be in any order too. These are 
     at 0.3s press left_hit for 40ms  # sets the knob to 1, and then to 0
     at 1s turn right_aim to 90 for 0.5s
     at 2.1s press right_hit for 40ms
+
+## Watches and expectations
+The controls can also say what to look out for, and what should happen. A TEST is a sum, which is on
+above 0.5, or `SUM > SUM` or `SUM < SUM`, in the game's units. It *comes on* at a tick where it's on
+but was off the tick before, and it's off before tick 0.
+
+| Line | What it does |
+|-|-|
+| `watch TEST [from TIME] [to TIME] [: NAME, NAME ...]` | Lists the first 100 times that the test comes on or goes off, with the named parts' values, and counts every time that it comes on. |
+| `expect always TEST [from TIME] [to TIME]` | Wants the test on at every tick. `never` wants it on at none, and `sometime` at one or more. |
+| `expect N times TEST [from TIME] [to TIME]` | Wants it to come on exactly N times, for a whole N from 0 to 100,000. |
+| `at TIME expect TEST` | Wants it on at that tick. |
+
+`from` and `to` give a window, which includes both ends and is otherwise the whole run. Times round
+up to ticks, and by default a run goes on until 1 s after the latest of them.
+
+Both sample scripts have a few. Tennis watches the ball cross the net, and expects that only the
+last shot hits it. The hole watches each serve and the ball being sunk, and expects that only the
+second ball is. That's only so once it's scaled, so without `--auto-scale` its report ends:
+
+    On: serve, at tick 33793 (4.1251 s)
+    Off: serve, at tick 35842 (4.3752 s)
+    On: serve, at tick 77571 (9.4691 s)
+    Off: serve, at tick 79620 (9.7192 s)
+    Count: sunk, 0
+    Count: serve, 2
+    Passed: expect never sunk to 4.2s
+    Failed: expect 1 times sunk, counted 0
+    Passed: expect 2 times serve
+    Failed: at 8.2s expect sunk, at tick 67175 (8.2001 s)
+
+The changes come first, earliest first, and then a result for each line, in the file's order. A
+failed `always`, `never` or `at` gives the first tick that broke it. An expectation that names a
+tick beyond the run's last is `Unchecked`. All this is of the run that the meters show.
 
 ## How it runs quickly
 The machine is defined a whole tick at a time, in src/ticks.stet, and src/machine.stet takes such

@@ -3,6 +3,7 @@ import ./controls
 import ./fixed { one }
 import ./output { Output }
 import ./parser
+import ./referee
 import ./scaling
 import ./survey { Survey }
 import ./trial { Trial }
@@ -51,6 +52,27 @@ test "the tennis ball crosses the net three times, and then is stopped by it" {
   expect Survey(run).overloads().is_empty()
   expect flips(run, "is_right") == [11, 29, 48]
   expect flips(run, "in_net") == [64, 65]
+}
+
+// How each of a sample script's checks comes out, in the 10 s that it runs for by default.
+fn verdicts(shown: Survey, controls_file: [u8]) -> List<referee.Verdict> {
+  orders = controls.parse(controls_file.utf8_lossy(), shown.run.written.parts)
+  expect orders.last_tick() <= 9 * 8192
+  referee.judge(shown, orders.checks).verdicts
+}
+
+test "tennis goes as its script expects" {
+  expect verdicts(Survey(ten_seconds_of(tennis_patch, tennis_controls)), tennis_controls)
+    == [:counted(2, true), :counted(1, true), :passed, :passed, :passed, :passed]
+}
+
+test "so does the hole, but only once it's scaled" {
+  as_written = ten_seconds_of(hole_patch, hole_controls)
+  expect verdicts(Survey(as_written), hole_controls).has(:miscounted(0))
+
+  cured = scaling.cure(scaling.first_try(as_written) else panic("it needs scales"))
+  expect verdicts(cured, hole_controls)
+    == [:counted(1, true), :counted(2, true), :passed, :passed, :passed, :passed]
 }
 
 test "a tennis player can't hit a ball that's on the other side" {
