@@ -45,7 +45,10 @@ data Lookout { check: Size, leads: List<Lead>, constant: i128, end: Size, counte
 
 // An island that's being replayed, with the latest turn's wave from each of the parts that are
 // read.
-data Probe { running: Coaster?, parts: List<u32>, waves: List<Wave> }
+data Probe { running: Coaster?, parts: List<u32>, waves: List<Wave>, spans: List<Span> }
+
+// A wave's lowest and highest voltages.
+data Span { low: i32 = 0, high: i32 = 0 }
 
 // A stretch has the ticks after its mark, through the next mark's. So it can always look at the
 // tick before, to tell whether a test has changed. The first has tick 0 too.
@@ -66,6 +69,7 @@ fn replay(shown: Survey, all: [Check], stretch: Size) -> List<Lookout> {
     running: if taps[island].is_empty() { none } else { shown.resume(from, island) },
     parts: taps[island].keys(),
     waves: List.filled(taps[island].size, [i32(0); turn_ticks]),
+    spans: List.filled(taps[island].size, Span {}),
   })
 
   sweep(waiting, edit probes, last)
@@ -118,7 +122,15 @@ fn Probe.record(edit self, turn: Size, last_tick: Size) {
     replayed.go_to(turn)
     for at, part in @parts { @waves[at].fill(i32(replayed.volts(part))) }
     replayed.watch_to(last_tick, @parts, edit @waves)
+    for at, wave in @waves { @spans[at] = span_of(wave) }
   }
+}
+
+fn span_of(wave: Wave) -> Span {
+  var low = wave[0], high = wave[0]
+  for volts in wave { (low, high) = (min(low, volts), max(high, volts)) }
+
+  Span { low, high }
 }
 
 fn Lookout.look(edit self, probes: [Probe], turn: Size) {
@@ -140,6 +152,17 @@ fn Lookout.look(edit self, probes: [Probe], turn: Size) {
 // A bit for each tick of the turn, from the lowest up, which is set if the test is on.
 fn Lookout.states(self, probes: [Probe]) -> u32 {
   claim never allocates
+
+  // In most turns, the sum can't get near zero.
+  var least = @constant, most = @constant
+  for lead in @leads {
+    span = probes[lead.island].spans[lead.wave]
+    (one, other) = (i128(lead.gain) * span.low, i128(lead.gain) * span.high)
+    (least, most) = (least + min(one, other), most + max(one, other))
+  }
+
+  if least > 0 { return u32.max_value() }
+  if most <= 0 { return 0 }
 
   var sums = [@constant; turn_ticks], bits: u32 = 0
   for lead in @leads {
