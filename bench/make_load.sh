@@ -33,6 +33,23 @@ BEGIN {
   print "at 598.9s press serve for 100ms"
 }' > "$1/tennis.controls"
 
+# The same tennis is played again with a dozen checks.
+cp "$games/tennis.patch" "$1/checked.patch"
+cat "$1/tennis.controls" - > "$1/checked.controls" <<'CHECKS'
+watch is_right: x, y, vx
+watch in_net: x, y
+watch is_down: x, vy
+watch serve
+watch y > 10 from 100s: x
+watch vx + vy > 0.5 x - y
+expect always y > -45
+expect never x > 200
+expect never left_swing + right_swing > 1.5
+expect sometime left_x + right_x < -20
+expect 75 times serve
+at 500s expect x < 100
+CHECKS
+
 awk "$random"' BEGIN {
   print "knob gravity = 120\nknob kick = 0"
   for (n = 0; n < 20; n++) {

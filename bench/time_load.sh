@@ -13,7 +13,7 @@ timed() {
   echo "$(basename "$game") $label: $((($(date +%s%N) - start) / 1000000)) ms"
 }
 
-for game in "$2/hole" "$2/tennis" "$2/balls"; do
+for game in "$2/hole" "$2/tennis" "$2/checked" "$2/balls"; do
   timed written
   timed scaled --auto-scale --photo "$game.photo.gif" --film "$game.film.gif" --trace "$game.csv"
 done

@@ -1,6 +1,6 @@
 #!/bin/sh
-# Runs $PROGRAM on patches and scripts far larger than a class would write. Each takes under a
-# second, so the time limit only catches work that grows faster than its input.
+# Runs $PROGRAM on patches and scripts far larger than a class would write. Each takes about a
+# second at most, so the time limit only catches work that grows faster than its input.
 set -eu
 
 # Runs the program, checks its exit code, and saves all that it prints in the file out.
@@ -55,3 +55,30 @@ expect_lines 1 '^k +knob +5.00 +6.00 V$'
 # The beam spends nearly all of 100 s far from the screen.
 echo 'circle 0, 0 radius 100000' > far.patch
 expect_exit 0 run far.patch --for 100s
+
+# Each of the player's 100,000 moves is checked too, in a line of its own.
+awk 'BEGIN { for (i = 100000; i > 0; i--) print "at " i "ms expect k > " i % 7 " - 0.5" }' > checks
+cat checks busy.controls > checked.controls
+expect_exit 0 run knob.patch checked.controls
+expect_lines 100000 '^Passed: at [0-9]+ms expect k > '
+
+# The longest run has a press of one tick near its end.
+printf 'knob k = 0\nintegrator x = 0.0005\n' > long.patch
+cat > long.controls <<'CONTROLS'
+at 99999s press k for 0.001ms
+watch k: x
+expect 1 times k to 100000s
+expect never k
+CONTROLS
+expect_exit 3 run long.patch long.controls --for 100000s
+expect_lines 1 '^On: k, at tick 819191808 \(99999.0000 s\), x = 50.00$'
+expect_lines 1 '^Off: k, at tick 819191809 '
+expect_lines 1 '^Passed: expect 1 times k to 100000s$'
+expect_lines 1 '^Failed: expect never k, at tick 819191808 '
+
+# The most times that can be expected.
+echo 'relay buzz = 1 if 1 - buzz after 0.1ms' > buzz.patch
+printf 'watch buzz\nexpect 100000 times buzz to 24.414s\n' > buzz.controls
+expect_exit 0 run buzz.patch buzz.controls
+expect_lines 100 '^(On|Off): buzz, '
+expect_lines 1 '^Count: buzz, 104096, not all listed$'

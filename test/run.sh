@@ -48,10 +48,12 @@ relay squash = -40 - y - 0.0002 vy if is_low after 2ms
 spot x, y
 circle x, 0 radius 5 if is_low
 PATCH
+printf 'watch is_low: x, vy\nwatch y > x from 20s\nexpect always y > -50\n' > ball.controls
 for cores in 1 4; do
-  expect_exit 0 env STET_CORES=$cores "$PROGRAM" run ball.patch --for 60s --auto-scale \
+  expect_exit 0 env STET_CORES=$cores "$PROGRAM" run ball.patch ball.controls --for 60s --auto-scale \
     --photo photo$cores --film film$cores --trace trace$cores
   mv out report$cores
 done
 
 for result in report photo film trace; do cmp ${result}1 ${result}4; done
+expect_text report4 'Passed: expect always y > -50'
