@@ -109,12 +109,14 @@ ticks. A run gives the same voltages, to the last bit, with much less work:
 - An island takes a whole tick only where something may switch or overload. In between it *coasts*:
   only the voltages that are changing are worked out, and a body in free flight leaps many ticks.
 - A first run finds the overloads and leaves marks on the way. The pictures and the trace are made
-  by *replaying* the stretches between the marks, again on separate cores.
+  by *replaying* the stretches between the marks, again on separate cores. Watches and expectations
+  are judged from a replay too, so they can't change the game.
 
 | On four cores | As it's written | With `--auto-scale`, a photo, a film and a trace |
 |-|-|-|
 | Ten minutes of the hole | 0.02 s | 0.08 s |
 | Ten minutes of tennis | 0.03 s | 0.09 s |
+| The same, with a dozen watches and expectations | 0.09 s | 0.15 s |
 | Two minutes of twenty balls | 0.04 s | 0.13 s |
 
 Each of those takes 5 to 18 MB, and up to four times as long on one core. A large patch that's all
@@ -143,21 +145,29 @@ a check, such as one for overflow.
 - It ends with exactly the voltages, peaks and lamps of that plain run, however it's split into
   islands, coasts and leaps, and even if an island's result is reused under new scalings.
 - The printed report has a line for each of those overloads. If the run's results are all saved, its
-  exit code is 1 if an overload remains, and otherwise 0.
+  exit code is 1 if an overload remains. Otherwise it's 0 or 3.
+
+**Proved of watches and expectations,** once a replay has said at which ticks a test is on:
+- The tally of those ticks has the first 100 changes, in order, with none missed or made up. It
+  counts every time that the test came on, however the run was cut into stretches.
+- Each result follows from its tally as this page says, and a failed `always`, `never` or `at` has
+  the first tick that broke it. An expectation is unchecked just when it names a tick beyond the run.
 
 **Proved of the screen:**
 - The beam's switch gives each object the same number of ticks in each round.
 - Nothing glows outside the round screen in a long exposure, or in a film's frames. Turning those
   into the printed picture or a GIF is only tested.
 
-The compiler checks that whole ticks, coasting, moving the beam and exposing a picture to it
-allocate nothing. Setting up a run or a replay does allocate, and so do recording a replay's
-voltages and saving a film or a trace.
+The compiler checks that whole ticks, coasting, working out a test, moving the beam and exposing a
+picture to it allocate nothing. Setting up a run or a replay does allocate, and so do recording a
+replay's voltages, opening a window, listing a change and saving a film or a trace.
 
 **Checked on every run:**
 - Scalings are only suggested once the trial has been run with them and has had no overload. It's
   proved that this check is always made, on a trial that differs in nothing but its scales.
 - An island has every part that it reads, in a working order. The tool would stop if it didn't.
+- A watch's or an expectation's tally covers just the ticks of its window that the run has, and its
+  stretches meet with no gap.
 
 **Only tested:**
 - Reading the files, which rounds their numbers and times, and putting the players' moves in order.
@@ -173,6 +183,11 @@ voltages and saving a film or a trace.
   whole of every game, since a ball that bounces off another multiplies any rounding.
 - Replays, which feed the pictures and the trace. Photos, films and traces are compared, byte for
   byte, with those of a plain version that draws and writes a tick at a time.
+- Finding the ticks at which a test is on, the named parts' values, and the order and wording of the
+  lines that tell of them. Those lines are compared with a plain version's, which takes every tick,
+  for generated games of over six seconds. A press of one tick is also found after 99,999 s.
+- That the exit code is 3 just when an expectation is failed or unchecked, and that watching changes
+  none of a run's other results.
 - That the beam follows its switch and its objects' sums, and that the screen's edge is a circle.
 - The meters, the order of the report's lines, and how a loop, an overload or a scaling is put into
   words. That includes the names, ticks and scales that are printed.

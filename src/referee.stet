@@ -1,11 +1,11 @@
 // Says what happened in a run: the changes that were watched, and how each check came out.
 import parallel
-import ./checks { Check }
+import ./checks { Check, Wish }
 import ./coaster { Coaster }
 import ./lookout
 import ./output { Volts }
 import ./survey { Survey }
-import ./tally { Change, Tally }
+import ./tally { Change, Tally, changes_in, is_first, stays, times_on_in }
 
 // A change of the test of the watch that's at `check`, and the voltages of the parts that it names.
 pub data Sighting { check: Size, change: Change, named: List<(Size, Volts)> = [] }
@@ -17,6 +17,23 @@ pub type Verdict =
   | never_seen
   | miscounted(times: Size)
   | unchecked
+
+// Whether it's what a wish deserves, for the ticks of a test's history from `start` up to `end`.
+spec fn Verdict.is_fair(self, wish: Wish, history: [Bool], start: Int, end: Int) -> Bool {
+  times = times_on_in(history, start, end)
+  match (wish, self) {
+    (:watch(_), :counted(count, is_all_listed)) =>
+      count == times and is_all_listed == (changes_in(history, start, end).size <= 100)
+    (:always_on, :passed) => stays(history, start, end, true)
+    (:always_on, :broken_at(tick)) => is_first(tick, history, start, end, false)
+    (:never_on, :passed) | (:sometime_on, :never_seen) => stays(history, start, end, false)
+    (:never_on, :broken_at(tick)) => is_first(tick, history, start, end, true)
+    (:sometime_on, :passed) => not stays(history, start, end, false)
+    (:times(wanted), :passed) => times == wanted
+    (:times(wanted), :miscounted(count)) => count == times and times != wanted
+    else => false
+  }
+}
 
 // The sightings are earliest first, and there's a verdict for each check.
 pub data Account { sightings: List<Sighting>, verdicts: List<Verdict> }
@@ -48,6 +65,15 @@ fn verdict(check: Check, counted: Tally, last_tick: Size) -> Verdict {
   // Every tick of the window that the run has was seen, and no other.
   require counted.start == check.window.first
   require counted.end == max(min(check.window.last else last_tick, last_tick) + 1, counted.start)
+
+  // An expectation is unchecked just when it names a tick beyond the run's last.
+  claim (result is :unchecked)
+    == (check.wish is not :watch(_) and (check.window.last else check.window.first) > last_tick)
+  claim every history: [Bool] {
+    if counted.is_of(history) and result is not :unchecked {
+      result.is_fair(check.wish, history, counted.start, counted.end)
+    }
+  }
 
   match check.wish {
     :watch(_) => :counted(counted.times_on, counted.is_all_listed())

@@ -1,4 +1,5 @@
 // What a test did during some ticks in a row.
+part history
 
 const most_listed = 100
 
@@ -19,12 +20,22 @@ pub type Tally {
 }
 
 pub fn Tally.new(start: Size, was_on: Bool) -> Tally {
+  claim every history: [Bool] {
+    if was_on == is_on_at(history, start - 1) { result.is_of(history) }
+  }
+
   Tally { start, end: start, was_on, is_on: was_on }
 }
 
 // Sees some more ticks, at all of which the test is on, or at all of which it's off.
 pub fn Tally.see(edit self, is_on: Bool, ticks: Size) {
   require ticks > 0
+  claim @start == old @start and @end == old @end + ticks
+  claim every history: [Bool] {
+    if (old self).is_of(history) and stays(history, old @end, @end, is_on) { @is_of(history) }
+  } by {
+    spell_changes_once(history, @start, old @end, @end, is_on)
+  }
 
   if is_on { @first_on = @first_on else @end } else { @first_off = @first_off else @end }
   if is_on != @is_on {
@@ -39,6 +50,12 @@ pub fn Tally.see(edit self, is_on: Bool, ticks: Size) {
 // Goes on through the ticks of a tally that begins just where this one ends.
 pub fn Tally.join(edit self, later: Tally) {
   require later.start == @end, later.was_on == @is_on
+  claim @start == old @start and @end == later.end
+  claim every history: [Bool] {
+    if (old self).is_of(history) and later.is_of(history) { @is_of(history) }
+  } by {
+    changes_join(history, @start, later.start, @end)
+  }
 
   (@end, @is_on) = (later.end, later.is_on)
   @first_on = @first_on else later.first_on
