@@ -116,12 +116,12 @@ ticks. A run gives the same voltages, to the last bit, with much less work:
 |-|-|-|
 | Ten minutes of the hole | 0.02 s | 0.08 s |
 | Ten minutes of tennis | 0.03 s | 0.09 s |
-| The same, with a dozen watches and expectations | 0.09 s | 0.15 s |
 | Two minutes of twenty balls | 0.04 s | 0.13 s |
 
 Each of those takes 5 to 18 MB, and up to four times as long on one core. A large patch that's all
 one island is slower. `bench/time_load.sh tmp/patchboard tmp/load` makes these runs and times
-them, and the environment variable `STET_CORES` limits the cores that the tool uses.
+them, and the environment variable `STET_CORES` limits the cores that the tool uses. A dozen
+watches and expectations make the written tennis take about twice as long.
 
 ## What's proved, and what's tested
 The proofs hold for every patch, set of controls and length of run. They begin once the files have
@@ -145,7 +145,8 @@ a check, such as one for overflow.
 - It ends with exactly the voltages, peaks and lamps of that plain run, however it's split into
   islands, coasts and leaps, and even if an island's result is reused under new scalings.
 - The printed report has a line for each of those overloads. If the run's results are all saved, its
-  exit code is 1 if an overload remains. Otherwise it's 0 or 3.
+  exit code is 1 if an overload remains. Otherwise it's 3 if an expectation was judged failed or
+  unchecked, and 0 if none was.
 
 **Proved of watches and expectations,** once a replay has said at which ticks a test is on:
 - The tally of those ticks has the first 100 changes, in order, with none missed or made up. It
@@ -186,8 +187,7 @@ replay's voltages, opening a window, listing a change and saving a film or a tra
 - Finding the ticks at which a test is on, the named parts' values, and the order and wording of the
   lines that tell of them. Those lines are compared with a plain version's, which takes every tick,
   for generated games of over six seconds. A press of one tick is also found after 99,999 s.
-- That the exit code is 3 just when an expectation is failed or unchecked, and that watching changes
-  none of a run's other results.
+- That watching changes none of a run's other results.
 - That the beam follows its switch and its objects' sums, and that the screen's edge is a circle.
 - The meters, the order of the report's lines, and how a loop, an overload or a scaling is put into
   words. That includes the names, ticks and scales that are printed.

@@ -39,11 +39,14 @@ spec fn Verdict.is_fair(self, wish: Wish, history: [Bool], start: Int, end: Int)
 pub data Account { sightings: List<Sighting>, verdicts: List<Verdict> }
 
 pub fn judge(shown: Survey, all: [Check]) -> Account {
+  claim result.verdicts.size == all.size
+
+  tallies = lookout.tallies(shown, all)
   var sightings = List<Sighting>(), verdicts = List<Verdict>()
-  for at, found in lookout.tallies(shown, all) {
-    counted = found else Tally(all[at].window.first, false)
-    verdicts.push(verdict(all[at], counted, shown.run.last_tick))
-    if all[at].wish is :watch(_) {
+  for at, check in all {
+    counted = tallies[at] else Tally(check.window.first, false)
+    verdicts.push(verdict(check, counted, shown.run.last_tick))
+    if check.wish is :watch(_) {
       for change in counted.listed { sightings.push(Sighting { check: at, change }) }
     }
   }
@@ -58,6 +61,10 @@ pub fn judge(shown: Survey, all: [Check]) -> Account {
 
 // Whether no expectation has failed or gone unchecked.
 pub fn Account.is_as_expected(self) -> Bool {
+  claim result == not any each in @verdicts {
+    each is :broken_at(_) | :never_seen | :miscounted(_) | :unchecked
+  }
+
   @verdicts.all(each => each is :counted(_, _) | :passed)
 }
 
