@@ -1,7 +1,7 @@
 # Notes
 
 ## Open questions
-None.
+- Should a `from` be able to depend on its own integrator, as in `integrator vx = 0 from -vx reset hit`? That has a meaning at a reset, but none at tick 0, where nothing delays the loop. So for now rule 2 refuses it. Allowing it would need a rule for where it starts.
 
 ## Rules that must always hold
 1. All integrators advance from the same instant. Shuffling the lines of my patch never changes a voltage.
@@ -13,12 +13,14 @@ None.
 7. The inner loop allocates nothing.
 8. A watch or an expectation misses nothing and makes nothing up. A test that's on for just one tick is seen at that very tick, however long the run.
 9. Watching never changes the game. For the same length of run, the meters, overloads, scalings, pictures and trace are the same without the watches and expectations.
+10. A served ball starts just where its `from` says, up to rounding, whatever the scales.
+11. A patch in which every `from` is a plain number gives the same results as it did before a `from` could be a sum, and as fast.
 
 ## Other rules
 - A file is UTF-8, and its lines end with LF, CR LF or CR.
 - A number in a file is within ±100,000 and has at most six decimal places. It's rounded to the nearest 1/2²⁴, so the smallest gain, 0.000001, is 1.3% too large. A time is at most 100,000 s or 100,000 ms, and is rounded up to a whole tick.
 - A name has ASCII letters, digits and `_`, and doesn't begin with a digit. `after`, `else`, `from`, `if`, `radius`, `reset` and `to` can't be names. `tick` and `seconds` can, and a trace then has two columns with that heading.
-- A relay's coil delays a loop, but its contacts don't. A wire counts toward a loop even if its gain is 0. If a patch has several loops, one is named at a time.
+- An integrator's input and reset delay a loop, but its `from` doesn't, since it acts at once at tick 0. A relay's coil delays a loop, but its contacts don't, even the one that's open at tick 0. A wire counts toward a loop even if its gain is 0. If a patch has several loops, one is named at a time.
 - Exactly ±100 V is in range. An overloaded part stops at the rail and the run goes on, and an integrator loses the excess. There's no margin for rounding, so `0.1 f` overloads when f is 1000, since 0.1 is held as a little more.
 - Only a part's output can overload. The sums that feed parts, coils and the beam have no rails, except that the beam's deflection stops at ±102,400. A ball that leaves the screen just isn't drawn.
 - Overloads are listed earliest first. With `--auto-scale`, those of the patch as it's written are still listed, but the meters, pictures and trace are of the scaled run.
@@ -27,7 +29,9 @@ None.
 - A new scale leaves a part's peak at 90 V or less where it can. A scale that already holds its part in that game is left alone, unless the part overloads once the others are scaled.
 - If a part would go beyond ±102,400, no scale can hold it. It's named, and no scalings are suggested for that run, even for the other parts.
 - A scaled part rounds more coarsely, so a comparator that was right on its edge may switch at another tick or stay the other way, and a ball that bounces off another may drift further each time. A run doesn't warn of that.
-- A reset acts on the next tick.
+- At tick 0 an integrator has the value that its `from` has at tick 0, so `check` lists it after the parts that its `from` names. A knob that's set at 0s already has its new value then.
+- A reset acts on the next tick. The integrator then has the value that its `from` had at the tick when the reset was on. At other times the `from` has no effect.
+- A `from` reads each part's output, so it sees a scaled part's rounding and an overloaded part's rail. One that's beyond the integrator's rails only overloads it when it's used.
 - Two moves of one knob can't overlap, though one may begin as another ends. Nor can two sets of it fall on one tick.
 - A turn or a press ends at the first tick at or after its written end, but it lasts at least one tick.
 - A hidden object still takes its turn of the beam. The objects take turns in the order of their lines.
@@ -35,7 +39,7 @@ None.
 - A picture or a trace is never saved over the patch, the controls or another result of the same run. So only one of them can be /dev/null.
 - A watch's or an expectation's test reads each part's output, so it sees a scaled part's rounding and an overloaded part's rail. Its own sums are exact and have no rails, and a tie is off.
 - A test that's already on as its window opens hasn't come on there, unless it was off at the tick before. A change at the window's first tick is listed.
-- A `from` is compared with its `to` as they're written, so it's refused if it's later, even if both round up to one tick. It has to come first on the line.
-- A `from` with no `to` counts toward the default length too, and leaves an expectation unchecked if it's beyond the run. A watch whose window begins after the run counts 0.
+- A window's `from` is compared with its `to` as they're written, so it's refused if it's later, even if both round up to one tick. It has to come first on the line.
+- A window's `from` with no `to` counts toward the default length too, and leaves an expectation unchecked if it's beyond the run. A watch whose window begins after the run counts 0.
 - The N of `N times` is written like any number, so `2.0` is whole. It's `1 times`, and never `1 time`.
 - A watch's 100 listed changes include the offs as well as the ons.
