@@ -8,7 +8,9 @@ import ./beam { turn_ticks }
 import ./controls { Knob, Move }
 import ./fixed { Scale, max_value }
 import ./groups { Groups }
-import ./machine { Machine, State, is_on_at, nearest, rounded, signal, threshold, volts_at }
+import ./machine {
+  Machine, State, is_on_at, nearest, rounded, signal, start_charge, threshold, volts_at,
+}
 import ./mover {
   Exact, Feed, Level, Mover, Movers, Wave, charge_lift, exact, feeds_of, gain_lift, max_bias,
   sum_lift, whole,
@@ -315,7 +317,9 @@ fn Course.plan_integrator(edit self, settled: Machine, part: u32, index: u32) {
   if @slots[part] != steady {
     @connect(settled, @slots[part], integrator.input, :charge)
   } else if is_reset {
-    is_held = stays(settled.outputs[part], settled.charges[index], integrator.start_charge)
+    // One that rides on a moving start takes whole ticks.
+    start = machine.charge_of(@keep_sum(settled, integrator.start))
+    is_held = stays(settled.outputs[part], settled.charges[index], start)
     if not is_held { @end_within(0) }
   } else {
     @keep_pressed(settled, integrator.input)
@@ -500,6 +504,18 @@ inline fn Course.keep_side(edit self, settled: Machine, junction: Junction, leve
   }
 
   above > 0
+}
+
+// Returns a junction's sum, and narrows the windows to keep it just as it is.
+inline fn Course.keep_sum(edit self, settled: Machine, junction: Junction) -> i128 {
+  proved require @so_far().is_tidy(settled.outputs)
+  claim @so_far().is_tidy(settled.outputs) and (old self).so_far().narrows_to(@so_far())
+  claim result == sum_at(settled, junction) and @so_far().keeps_sum(settled, junction)
+
+  input = @read(settled, junction)
+  @limit(settled, input, :falling, 0)
+  @limit(settled, input, :rising, 0)
+  input.total
 }
 
 type Direction = rising | falling

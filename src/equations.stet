@@ -39,8 +39,8 @@ spec fn Wiring.wires(self, action: Action, parts: [Part], at: Int) -> Bool {
     :integrator(input, start, reset) => action is :integrator(index)
       and @integrators.get(index) is some(wired)
       and @carries(wired.input, parts, input.terms, part.scale)
+      and @carries(wired.start, parts, start.terms, part.scale)
       and @carries(wired.reset, parts, reset.terms, 0)
-      and wired.start_charge * (1 << part.scale) == start * (1 << charge_bits)
     :comparator(greater, lesser) => action is :comparator(difference, high)
       and @carries(
         difference,

@@ -11,6 +11,7 @@ test names_by_island {
   "" => ""
   "knob k = 1\nsummer a = k\nsummer b = k\nknob idle = 2" => "a k, b k, idle"
   "integrator a = 1\nintegrator b = 1 reset a\nintegrator c = 1" => "a b, c"
+  "integrator a = 1 from b\nintegrator b = 1 from k\nintegrator c = 1 from k\nknob k = 1" => "a b k, c k"
   "integrator a = 1\nintegrator b = 1\nrelay r = 0 if a else b" => "a b r"
 }
 

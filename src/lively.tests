@@ -56,6 +56,12 @@ fn part(edit rng: random.Rng, at: Int, count: Int, pace: Int) -> (Kind, Text) {
   (gate, gate_text) = sum(edit rng, count, 2)
   (input, input_text) = sum(edit rng, count, pace)
   (start, start_text) = signed(edit rng, 110)
+  (from, from_text) = if rng.below(2) == 0 {
+    (first, first_text)
+  } else {
+    (Sum { terms: [Term { gain: start, part: none }] }, " {start_text}")
+  }
+
   delay = 1 + rng.below(1 << rng.below(7))
   match rng.below(10) {
     0 | 1 => (:knob(start), "knob p{at} = {start_text}")
@@ -67,10 +73,10 @@ fn part(edit rng: random.Rng, at: Int, count: Int, pace: Int) -> (Kind, Text) {
       "relay p{at} ={first_text} if{gate_text} else{second_text} after {time(delay)}",
     )
     7 => (
-      :integrator(input, start, gate),
-      "integrator p{at} ={input_text} from {start_text} reset{gate_text}",
+      :integrator(input, from, gate),
+      "integrator p{at} ={input_text} from{from_text} reset{gate_text}",
     )
-    else => (:integrator(input, start, Sum {}), "integrator p{at} ={input_text} from {start_text}")
+    else => (:integrator(input, from, Sum {}), "integrator p{at} ={input_text} from{from_text}")
   }
 }
 

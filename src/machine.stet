@@ -32,7 +32,7 @@ pub fn Machine.new(take wired: Wiring, script: Controls, rail: Swing = fixed.rai
   var outputs = List.filled(wired.steps.size + 1, Output(rail))
   outputs[wired.steps.size].drive(fixed.one, 0)
   knobs = wired.dials.map(dial => script.knob(dial.part, dial.start))
-  charges = wired.integrators.map(integrator => integrator.start_charge)
+  charges = List.filled(wired.integrators.size, i128(0))
   armatures = List.filled(wired.relays.size, Armature {})
   Machine { wiring: wired, outputs, knobs, charges, armatures }
 }
@@ -115,7 +115,14 @@ pub fn Machine.settle(edit self, tick: Size) {
     demand: i128 = match step.action {
       :knob(index, scale) => rounded(@knobs[index].setting_at(tick), scale)
       :summer(input) => rounded(total(input, @wiring.cords, @outputs), gain_bits)
-      :integrator(index) => rounded(@charges[index], charge_bits)
+      :integrator(index) => {
+        if tick == 0 {
+          @charges[index] =
+            charge_of(total(@wiring.integrators[index].start, @wiring.cords, @outputs))
+        }
+
+        rounded(@charges[index], charge_bits)
+      }
       :comparator(difference, high) => if total(difference, @wiring.cords, @outputs) > 0 {
         high
       } else {
@@ -177,8 +184,18 @@ inline fn next_charge(
   cords: [Cord],
   outputs: [Output],
 ) -> i128 {
-  if is_on(integrator.reset, cords, outputs) { return integrator.start_charge }
+  if is_on(integrator.reset, cords, outputs) {
+    return charge_of(total(integrator.start, cords, outputs))
+  }
+
   charge + total(integrator.input, cords, outputs)
+}
+
+// The charge at which an integrator gives a junction's sum.
+pub inline fn charge_of(sum: i128) -> i128 {
+  claim result == charge_for(sum)
+
+  sum * fixed.ticks_per_second
 }
 
 inline fn is_on(junction: Junction, cords: [Cord], outputs: [Output]) -> Bool {

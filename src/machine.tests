@@ -50,6 +50,29 @@ test "a reset takes an integrator back to its start on the next tick" {
   expect first_at(text, second + 1).volts > 3 * one and first_at(text, second + 2).volts == 2 * one
 }
 
+test "a start can name any kind of part, on a later line, and has its value at tick 0" {
+  source = each(
+    "knob p = 7",
+    "summer p = 2 k + 1",
+    "integrator p = 8192 from k + 4",
+    "relay p = 50 if 1 else k + 4",
+  )
+  expect volts_at("integrator x = 0 from 2 p - c\ncomparator c = p > 6\n{source}\nknob k = 3", 0)
+    == "13.00"
+}
+
+test "a ball rides one tick behind its paddle while it's reset, and then flies free" {
+  text =
+    "integrator x = 0 from paddle + 5 reset c\nintegrator paddle = 8192\ncomparator c = paddle < 3"
+  expect List.filled_by(6, tick => first_at(text, tick).volts / one) == [5, 5, 6, 7, 7, 7]
+}
+
+test "a start beyond the rails only overloads when it's used" {
+  text = "integrator x = 0 from 3 paddle reset paddle - 60\nintegrator paddle = 8192"
+  expect first_at(text, 61).first_overload is none and first_at(text, 62).first_overload == 62
+  expect first_at("integrator x = 0 from -3 k\nknob k = 50", 9).first_overload == 0
+}
+
 test "an overload has its first tick, whatever kind of part it's in" {
   expect first_at("integrator x = 100", second).first_overload is none
   expect first_at("integrator x = -100", 2 * second).first_overload == second + 1

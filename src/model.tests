@@ -21,15 +21,11 @@ pub type Model {
 }
 
 pub fn Model.new(parts: [Part], hands: [Hand]) -> Model {
-  areas = parts.map(part => {
-    if part.kind is :integrator(_, start, _) { start * unit * rate } else { i128(0) }
-  })
-
   count = parts.size
   Model {
     parts,
     hands,
-    areas,
+    areas: List.filled(count, i128(0)),
     coils: List.filled(count, List<Bool>()),
     pulled: List.filled(count, false),
   }
@@ -70,13 +66,18 @@ fn Model.setting(self, at: Int, first: Int) -> i128 {
   setting
 }
 
+// At tick 0, an integrator has the value that its `from` has then.
+fn Model.area(self, at: Int, start: Sum) -> i128 {
+  if @tick == 0 { @total(start) * rate } else { @areas[at] }
+}
+
 // The volts that a part would give if it had no rails.
 fn Model.wanted(self, at: Int) -> i128 {
   divisor = @divisor(at)
   match @parts[at].kind {
     :knob(start) => nearest(@setting(at, start), divisor)
     :summer(sum) => nearest(@total(sum), unit * divisor)
-    :integrator(_, _, _) => nearest(@areas[at], unit * rate * divisor)
+    :integrator(_, start, _) => nearest(@area(at, start), unit * rate * divisor)
     :comparator(greater, lesser) => if @total(greater) > @total(lesser) {
       unit / divisor
     } else {
@@ -95,8 +96,13 @@ pub fn Model.next(self) -> Model {
   var next = Model { ..self, tick: @tick + 1 }
   for at, part in @parts {
     if part.kind is :integrator(input, start, reset) {
-      kept = if @is_overloaded(at) { @volts(at) * @divisor(at) * unit * rate } else { @areas[at] }
-      next.areas[at] = if @is_on(reset) { start * unit * rate } else { kept + @total(input) }
+      kept = if @is_overloaded(at) {
+        @volts(at) * @divisor(at) * unit * rate
+      } else {
+        @area(at, start)
+      }
+
+      next.areas[at] = if @is_on(reset) { @total(start) * rate } else { kept + @total(input) }
     }
 
     if part.kind is :relay(_, _, coil, delay) {

@@ -4,12 +4,12 @@ part proofs/order
 import ./lines { Mistake }
 import ./patch { Kind, Part, Sum }
 
-// Whether a part's output depends on `source` within the same tick. An integrator's inputs and a
-// relay's coil only act on a later one.
+// Whether a part's output depends on `source` within the same tick. An integrator's does on its
+// start, at tick 0. Its input and reset, and a relay's coil, only act on a later tick.
 pub spec fn feeds(source: Int, target: Part) -> Bool {
   match target.kind {
-    :knob(_) | :integrator(_, _, _) => false
-    :summer(sum) => reads(sum, source)
+    :knob(_) => false
+    :summer(sum) | :integrator(_, sum, _) => reads(sum, source)
     :comparator(one, other) | :relay(one, other, _, _) => reads(one, source) or reads(other, source)
   }
 }
@@ -70,8 +70,8 @@ fn instant_sources(target: Part) -> List<u32> {
   }
 
   terms = match target.kind {
-    :knob(_) | :integrator(_, _, _) => []
-    :summer(sum) => sum.terms
+    :knob(_) => []
+    :summer(sum) | :integrator(_, sum, _) => sum.terms
     :comparator(greater, lesser) => greater.terms + lesser.terms
     :relay(pulled, released, _, _) => pulled.terms + released.terms
   }

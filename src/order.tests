@@ -15,19 +15,24 @@ test sorted_names {
   "summer c = b + a\nsummer b = a\nknob a = 1" => "a b c"
   "summer a = x\nintegrator x = a reset a" => "x a"
   "summer a = r\nrelay r = 1 if a"         => "r a"
+  "integrator x = 1 from s\nsummer s = y\nintegrator y = x reset x" => "y s x"
+  "integrator x = 1 from r\nrelay r = 1 if x" => "r x"
+  "integrator x = 1 from x"                => "loop x -> x"
+  "integrator x = 1 from r\nrelay r = x if 1" => "loop x -> r -> x"
   "summer a = a"                           => "loop a -> a"
   "summer a = 0 a"                         => "loop a -> a"
   "summer out = a\nsummer a = c\ncomparator b = 0 > a\nrelay c = 1 if 1 else b" => "loop a -> b -> c -> a"
 }
 
 // Each way that a part can use two others, A and B, and whether each acts within the tick.
-table Form   | text: Str                  | a_is_instant: Bool | b_is_instant: Bool {
-  knob       | "knob N = 0"               | false              | false
-  summer     | "summer N = A - B"         | true               | true
-  integrator | "integrator N = A reset B" | false              | false
-  comparator | "comparator N = A > B"     | true               | true
-  pulled     | "relay N = A if B"         | true               | false
-  released   | "relay N = 1 if A else B"  | false              | true
+table Form   | text: Str                         | a_is_instant: Bool | b_is_instant: Bool {
+  knob       | "knob N = 0"                      | false              | false
+  summer     | "summer N = A - B"                | true               | true
+  integrator | "integrator N = A reset B"        | false              | false
+  served     | "integrator N = B from A reset B" | true               | false
+  comparator | "comparator N = A > B"            | true               | true
+  pulled     | "relay N = A if B"                | true               | false
+  released   | "relay N = 1 if A else B"         | false              | true
 }
 
 type Drawn = List<(Form, u8, u8)> where it.size <= 8

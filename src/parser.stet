@@ -1,5 +1,5 @@
 // Reads a patch file. README.md describes the language.
-import ./fixed { Number }
+import ./fixed
 import ./lines { Line }
 import ./patch { Delay, Kind, Object, Part, Patch, Point, Shape, Sum, Term }
 
@@ -81,7 +81,7 @@ fn Names.read_kind(self, edit line: Line, word: PartWord) -> Kind {
     :summer => :summer(@read_sum(edit line))
     :integrator => {
       input = @read_sum(edit line)
-      start: Number = if line.eat("from") { line.read_number() } else { 0 }
+      start = @read_clause(edit line, "from")
       :integrator(input, start, @read_clause(edit line, "reset"))
     }
     :comparator => {

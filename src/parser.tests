@@ -7,8 +7,10 @@ fn just(part: Size) -> Sum { Sum { terms: [Term { gain: one, part }] } }
 test "each kind of part" {
   expect kind_of("knob k = -2") == :knob(-2 * one)
   expect kind_of("summer s = b") == :summer(just(1))
-  expect kind_of("integrator x = a") == :integrator(just(0), 0, Sum {})
-  expect kind_of("integrator x = x from -3 reset b") == :integrator(just(2), -3 * one, just(1))
+  expect kind_of("integrator x = a") == :integrator(just(0), Sum {}, Sum {})
+  minus_three = Sum { terms: [Term { gain: -3 * one, part: none }] }
+  expect kind_of("integrator x = x from -3 reset b") == :integrator(just(2), minus_three, just(1))
+  expect kind_of("integrator x = x from a reset b") == :integrator(just(2), just(0), just(1))
   expect kind_of("comparator c = a > b") == :comparator(just(0), just(1))
   expect kind_of("comparator c = a < b") == :comparator(just(1), just(0))
   expect kind_of("relay r = a if b") == kind_of("relay r = a if b after 8ms")
@@ -68,6 +70,8 @@ test mistake_in {
   "summer s = b"                   => "2: there's no part named `b`"
   "summer s = a +"                 => "2: expected a part's name, but the line ends"
   "summer s = a * a"               => "2: expected the end of the line, but found `*`"
+  "integrator x = 1 from b + 5"    => "2: there's no part named `b`"
+  "integrator x = 1 from reset a"  => "2: expected a part's name, but found `reset`"
   "comparator c = a"               => "2: expected `<` or `>`, but the line ends"
   "relay r = a"                    => "2: expected `if`, but the line ends"
   "relay r = a if a after 5"       => "2: expected `s` or `ms`, but the line ends"

@@ -14,7 +14,7 @@ pub type Delay = Size where it >= 1  // in ticks
 pub type Kind =
   | knob(start: Number)
   | summer(Sum)
-  | integrator(input: Sum, start: Number, reset: Sum)
+  | integrator(input: Sum, start: Sum, reset: Sum)
   | comparator(greater: Sum, lesser: Sum)
   | relay(pulled: Sum, released: Sum, coil: Sum, delay: Delay)
 

@@ -185,7 +185,9 @@ spec fn Plan.follows_integrator(self, settled: Machine, part: Int, index: u32) -
     and if not @is_steady(part) {
       @length == 0 or @connects(settled, part, integrator.input, :charge)
     } else if sum_at(settled, integrator.reset) > threshold {
-      @length == 0 or will_stay(output, settled.charges[index], integrator.start_charge)
+      start = start_charge(settled.wiring, index, settled.outputs)
+      @keeps_sum(settled, integrator.start)
+        and (@length == 0 or will_stay(output, settled.charges[index], start))
     } else if sum_at(settled, integrator.input) > 0 {
       @lowest(settled, integrator.input) >= half_charge
     } else if sum_at(settled, integrator.input) < 0 {

@@ -25,13 +25,13 @@ pub spec fn new_state(wired: Wiring, script: Controls, rail: Swing) -> State {
   claim every part in 0..wired.steps.size { result.outputs[part] == Output(rail) }
   claim result.outputs[wired.steps.size] == Output(rail).driven(fixed.one, 0)
   claim every at, dial in wired.dials { result.knobs[at] == script.knob(dial.part, dial.start) }
-  claim every at, integrator in wired.integrators { result.charges[at] == integrator.start_charge }
+  claim every charge in result.charges { charge == 0 }
   claim every armature in result.armatures { armature == Armature {} }
 
   State {
     outputs: wired.steps.map(_ => Output(rail)) + [Output(rail).driven(fixed.one, 0)],
     knobs: wired.dials.map(dial => script.knob(dial.part, dial.start)),
-    charges: wired.integrators.map(integrator => integrator.start_charge),
+    charges: wired.integrators.map(_ => 0),
     armatures: wired.relays.map(_ => Armature {}),
   }
 }
@@ -43,6 +43,19 @@ pub spec fn signal(cords: [Cord], outputs: [Output]) -> Int {
 }
 
 pub spec fn nearest(exact: Int, bits: Size) -> Int { (exact + ((1 << bits) >> 1)) >> bits }
+
+pub spec fn charge_for(sum: Int) -> Int { sum * (1 << (charge_bits - gain_bits)) }
+
+// The charge that an integrator's `from` asks for.
+pub spec fn start_charge(wired: Wiring, index: Int, outputs: [Output]) -> Int {
+  integrator = wired.integrators.get(index) else return 0
+  charge_for(signal(wired.cords_in(integrator.start), outputs))
+}
+
+// An integrator's charge as a tick settles. At tick 0, it comes from that very tick's outputs.
+pub spec fn State.charge(self, wired: Wiring, index: Int, outputs: [Output], tick: Size) -> Int {
+  if tick == 0 { start_charge(wired, index, outputs) } else { @charges.get(index) else 0 }
+}
 
 // The voltage that's asked of a part, given what the machine remembers and the other outputs.
 pub spec fn State.demand(
@@ -59,7 +72,7 @@ pub spec fn State.demand(
       0
     }
     :summer(input) => nearest(signal(wired.cords_in(input), outputs), gain_bits)
-    :integrator(index) => nearest(@charges.get(index) else 0, charge_bits)
+    :integrator(index) => nearest(@charge(wired, index, outputs, tick), charge_bits)
     :comparator(difference, high) => if signal(wired.cords_in(difference), outputs) > 0 {
       Int(high)
     } else {
@@ -91,7 +104,11 @@ pub spec fn State.drives(self, wired: Wiring, step: Step, tick: Size, after: Sta
     :integrator(index) => index < @charges.size
       and index < after.charges.size
       and after.charges[index]
-        == if driven.volts == demand { @charges[index] } else { driven.volts * (1 << charge_bits) }
+        == if driven.volts == demand {
+          @charge(wired, index, after.outputs, tick)
+        } else {
+          driven.volts * (1 << charge_bits)
+        }
     :summer(_) | :comparator(_, _) | :relay(_, _, _) => true
   }
 }
@@ -115,7 +132,7 @@ pub spec fn State.rests(self, wired: Wiring, step: Step, tick: Size) -> Bool {
   demand = @demand(wired, step.action, @outputs, tick)
   @outputs.get(step.part) is some(output) and output.rests_at(demand) and match step.action {
     :knob(index, _) => @knobs.get(index) is some(knob) and knob.at(tick) == knob
-    :integrator(_) => output.volts == demand
+    :integrator(index) => output.volts == nearest(@charges.get(index) else 0, charge_bits)
     :summer(_) | :comparator(_, _) | :relay(_, _, _) => true
   }
 }
@@ -130,7 +147,7 @@ pub spec fn is_on_at(wired: Wiring, gate: Junction, outputs: [Output]) -> Bool {
 
 pub spec fn State.next_charge(self, wired: Wiring, index: Int) -> Int {
   integrator = wired.integrators.get(index) else return 0
-  if is_on_at(wired, integrator.reset, @outputs) { return integrator.start_charge }
+  if is_on_at(wired, integrator.reset, @outputs) { return start_charge(wired, index, @outputs) }
   (@charges.get(index) else 0) + signal(wired.cords_in(integrator.input), @outputs)
 }
 

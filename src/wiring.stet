@@ -30,7 +30,7 @@ pub type Action =
 
 pub data Step { part: u32, action: Action }
 pub data Dial { part: Size, start: Number }  // `part` is its position in the whole patch
-pub data Integrator { input: Junction, reset: Junction, start_charge: i128 }
+pub data Integrator { input: Junction, start: Junction, reset: Junction }
 pub data Relay { coil: Junction, delay: Delay }
 
 pub type Wiring {
@@ -56,7 +56,8 @@ pub spec fn Wiring.reads(self, junction: Junction, source: Int) -> Bool {
 
 pub spec fn Wiring.reads_at_once(self, action: Action, source: Int) -> Bool {
   match action {
-    :knob(_, _) | :integrator(_) => false
+    :knob(_, _) => false
+    :integrator(index) => @integrators.get(index) is some(its) and @reads(its.start, source)
     :summer(input) | :comparator(input, _) => @reads(input, source)
     :relay(_, pulled, released) => @reads(pulled, source) or @reads(released, source)
   }
@@ -181,8 +182,8 @@ fn Wiring.add_part(edit self, parts: [Part], at: Size) -> Action {
     :integrator(input, start, reset) => {
       integrator = Integrator {
         input: @join(parts, input.terms, part.scale),
+        start: @join(parts, start.terms, part.scale),
         reset: @join(parts, reset.terms, 0),
-        start_charge: i128(start) * (1 << (charge_bits - part.scale)),
       }
 
       @integrators.push(integrator)
@@ -250,7 +251,10 @@ pub fn Wiring.each_source(self, step: Step, visit: fn(u32)) {
   junctions: List<Junction> = match step.action {
     :knob(_, _) => []
     :summer(input) | :comparator(input, _) => [input]
-    :integrator(index) => [@integrators[index].input, @integrators[index].reset]
+    :integrator(index) => {
+      integrator = @integrators[index]
+      [integrator.input, integrator.start, integrator.reset]
+    }
     :relay(index, pulled, released) => [@relays[index].coil, pulled, released]
   }
 
@@ -292,8 +296,8 @@ pub spec fn Wiring.copies(self, mine: Action, whole: Wiring, theirs: Action, par
     :integrator(index) => theirs is :integrator(its)
       and @integrators.get(index) is some(copied)
       and whole.integrators.get(its) is some(original)
-      and copied.start_charge == original.start_charge
       and @copies_cords(copied.input, whole, original.input, parts)
+      and @copies_cords(copied.start, whole, original.start, parts)
       and @copies_cords(copied.reset, whole, original.reset, parts)
     :comparator(difference, high) => theirs is :comparator(its, its_high)
       and high == its_high
@@ -362,7 +366,8 @@ fn Wiring.copy_action(edit self, from: Cutting, action: Action, at: Size) -> Act
     :integrator(index) => {
       had = whole.integrators[index]
       (input, reset) = (@copy_cords(from, had.input, all), @copy_cords(from, had.reset, all))
-      @integrators.push(Integrator { ..had, input, reset })
+      start = @copy_cords(from, had.start, at)
+      @integrators.push(Integrator { input, start, reset })
       :integrator(u32(@integrators.size - 1))
     }
     :comparator(difference, high) => :comparator(@copy_cords(from, difference, at), high)

@@ -255,7 +255,7 @@ proof fn integrator_is_followed(stride: Stride, at: Int) {
     sum_is_bounded(plan, settled, stride.levels(), outputs, integrator.reset)
     prove wanted
       == if sum_at(settled, integrator.reset) > threshold {
-        integrator.start_charge
+        start_charge(settled.wiring, index, outputs)
       } else {
         stride.now.charges[index] + signal(cords, outputs)
       }

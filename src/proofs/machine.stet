@@ -10,8 +10,12 @@ spec fn State.after_step(self, wired: Wiring, step: Step, tick: Size) -> State {
     next.knobs[index] = @knobs[index].at(tick)
   }
 
-  if step.action is :integrator(index) and index < @charges.size and driven.volts != demand {
-    next.charges[index] = driven.volts * (1 << charge_bits)
+  if step.action is :integrator(index) and index < @charges.size {
+    next.charges[index] = if driven.volts == demand {
+      @charge(wired, index, @outputs, tick)
+    } else {
+      driven.volts * (1 << charge_bits)
+    }
   }
 
   next
