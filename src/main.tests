@@ -699,3 +699,12 @@ test "an unknown part in a start is refused, with its file and line" with scenar
       == refused("game.patch:2: there's no part named `padle`")
   })
 }
+
+test "a loop through a start is refused, and says why its integrator is no help" with scenarios {
+  with_tool(() => {
+    expect play("knob serve = 0\nintegrator y = 1 from s reset serve\nsummer s = y + 5", "")
+      == refused(
+        "game.patch:2: nothing delays the feedback loop y -> s -> y; put an integrator or a relay's coil in it (an integrator's `from` is no delay, since it acts at once at tick 0)"
+      )
+  })
+}

@@ -157,8 +157,10 @@ fn name_loop(parts: [Part], members: [u32]) -> Mistake {
   var path = copy first.name
   for member in reverse members { path.add(" -> {parts[member].name}") }
 
-  Mistake {
-    line: first.line,
-    message: "nothing delays the feedback loop {path}; put an integrator or a relay's coil in it",
+  var advice = "put an integrator or a relay's coil in it"
+  if members.any(member => parts[member].kind is :integrator(_, _, _)) {
+    advice.add(" (an integrator's `from` is no delay, since it acts at once at tick 0)")
   }
+
+  Mistake { line: first.line, message: "nothing delays the feedback loop {path}; {advice}" }
 }
