@@ -12,6 +12,10 @@ import ./wiring { Action, Cord, Integrator, Junction, Relay, Step, Wiring, charg
 // A coil or a reset is on when its sum is above one half, midway between a comparator's outputs.
 pub const threshold = (fixed.one / 2) << gain_bits
 
+// This sum is beyond even the lifted rails. A start that's further still would overload just the
+// same, and its charge might not fit an i128.
+const far_start: i128 = (2 * fixed.max_value) << gain_bits
+
 pub type Machine {
   pub readonly wiring: Wiring,
   pub readonly outputs: List<Output>,  // each part's, in the patch's order, and then the reference
@@ -195,7 +199,7 @@ inline fn next_charge(
 pub inline fn charge_of(sum: i128) -> i128 {
   claim result == charge_for(sum)
 
-  sum * fixed.ticks_per_second
+  sum.clamp(-far_start, far_start) * fixed.ticks_per_second
 }
 
 inline fn is_on(junction: Junction, cords: [Cord], outputs: [Output]) -> Bool {

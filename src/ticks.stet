@@ -44,7 +44,9 @@ pub spec fn signal(cords: [Cord], outputs: [Output]) -> Int {
 
 pub spec fn nearest(exact: Int, bits: Size) -> Int { (exact + ((1 << bits) >> 1)) >> bits }
 
-pub spec fn charge_for(sum: Int) -> Int { sum * (1 << (charge_bits - gain_bits)) }
+pub spec fn charge_for(sum: Int) -> Int {
+  max(-far_start, min(sum, far_start)) * (1 << (charge_bits - gain_bits))
+}
 
 // The charge that an integrator's `from` asks for.
 pub spec fn start_charge(wired: Wiring, index: Int, outputs: [Output]) -> Int {

@@ -46,6 +46,15 @@ awk 'BEGIN {
 expect_exit 0 run springs.patch
 expect_lines 500 '^x[0-9]+ +integrator +-4.20 '
 
+# A start with the largest gains and values overloads, though its exact charge wouldn't fit an i128.
+awk 'BEGIN {
+  printf "knob k = 100000\nscale k 1/1024\nintegrator y = 0 from "
+  for (i = 0; i < 7500000; i++) printf "100000k+"
+  print "1 reset 1"
+}' > start.patch
+expect_exit 1 run start.patch --for 1ms
+expect_lines 1 '^Overload: integrator y, first at tick 0 '
+
 # A player moves a knob 100,000 times, and the script lists the moves backward.
 echo 'knob k = 0' > knob.patch
 awk 'BEGIN { for (i = 100000; i > 0; i--) print "at " i "ms set k to " i % 7 }' > busy.controls
