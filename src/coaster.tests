@@ -53,6 +53,12 @@ test "coasting changes nothing in a game of 10 s" (seed: u64, is_lifted: Bool) {
   check(patch_text, script_text, 10 * 8192, rail, seed)
 }
 
+test "nor in one whose balls are served from other parts" (seed: u64, is_lifted: Bool) {
+  (patch_text, script_text) = samples.serving_game(seed)
+  trace(patch_text)
+  check(patch_text, script_text, 5000, if is_lifted { fixed.max_value } else { fixed.rail }, seed)
+}
+
 test "coasting stops for whatever happens on an exact tick" {
   patch_text = each(
     "integrator x = 8192\ncomparator c = x > 50\nintegrator n = 8192 c",
@@ -63,6 +69,10 @@ test "coasting stops for whatever happens on an exact tick" {
     "integrator x = 8192 from -60\nintegrator pressed = 900 x from -100\nintegrator n = pressed",
     "integrator x = 0.000001 from 100",
     "integrator x = 1 from 300 reset 1",
+    "integrator x = 1 from p reset 1\nintegrator p = 0.000005",
+    "integrator x = 1 from p reset 1\nintegrator p = -0.000005",
+    "integrator x = 1 from 3 p reset 1\nintegrator p = -8192 from 90",
+    "integrator x = 1 from p - q reset 1\nintegrator p = 8192\nintegrator q = 8192",
     "integrator x = 8192\nintegrator y = 8192 from 0.000001\ncomparator c = y > x",
     "knob k = 90\nscale k 1/1024\nintegrator x = 0.01\nsummer s = 100000 k - 100000 x\nscale x 1/1024",
     "knob k = 90000\nscale k 1/1024\nintegrator x = 100000 k from -100",
@@ -112,4 +122,16 @@ test "a game coasts through nearly all its ticks" {
   }
 
   expect whole_ticks < 20 * 8192 / 100
+}
+
+test "a ball coasts while it's held on a still paddle, and while it flies from a moving one" {
+  written = parser.parse(
+    each(
+      "integrator y = 1 from paddle + 5 reset 1\nknob paddle = 20\nintegrator t = 1",
+      "integrator y = 1 from paddle + 5\nintegrator paddle = 20",
+    )
+  )
+  var fast = Coaster(Machine(Wiring(written), controls.Controls()), 0, 8192)
+  fast.go_to(8192)
+  expect fast.course.travelled > 8100
 }

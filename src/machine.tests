@@ -73,6 +73,19 @@ test "a start beyond the rails only overloads when it's used" {
   expect first_at("integrator x = 0 from -3 k\nknob k = 50", 9).first_overload == 0
 }
 
+test "a served ball starts just where its start says, whatever the scales" {
+  (ball_scale, paddle_scale) = (each(0..=10), each(0..=10))
+  text = """
+    integrator y = 8192 from 0.5 paddle - 7.25 reset y - 30
+    knob paddle = 60.5
+    scale y 1/{1 << ball_scale}
+    scale paddle 1/{1 << paddle_scale}
+    """
+  for (tick, wanted) in [(0, 23), (8, 31), (9, 23)] {
+    expect first_at(text, tick).volts * (1 << ball_scale) == wanted * one
+  }
+}
+
 test "an overload has its first tick, whatever kind of part it's in" {
   expect first_at("integrator x = 100", second).first_overload is none
   expect first_at("integrator x = -100", 2 * second).first_overload == second + 1

@@ -85,8 +85,32 @@ pub fn game(seed: u64, length: Duration = 600ms) -> (Text, Text) {
   (text, script)
 }
 
+// The same game with two more balls, which are served from parts that may be moving or overloaded.
+pub fn serving_game(seed: u64, length: Duration = 600ms) -> (Text, Text) {
+  var rng = random.new(~seed)
+  var (text, script) = game(seed, length)
+  for (ball, other) in [("first", "x0"), ("second", "first")] {
+    start = pick(edit rng, ["aim + 5", "4 aim", "gravity", "kick", "9 lowy0", "vy0 - aim", other])
+    reset = pick(edit rng, ["button", "button", "1 - button", "1", "lowx0", "{ball} - 10"])
+    text.add("integrator {ball} = {number(edit rng, 90)} from {start} reset {reset}\n")
+    text.add("scale {ball} 1/{1 << rng.below(3)}\n")
+  }
+
+  (text + "spot first, second\n", script)
+}
+
 pub fn game_trial(seed: u64, last_tick: Size) -> Trial {
-  (patch_text, script_text) = game(seed, Duration.from_ms(max(last_tick * 1000 / 8192, 600)))
+  trial_of(game(seed, length_of(last_tick)), last_tick)
+}
+
+pub fn serving_trial(seed: u64, last_tick: Size) -> Trial {
+  trial_of(serving_game(seed, length_of(last_tick)), last_tick)
+}
+
+fn length_of(last_tick: Size) -> Duration { Duration.from_ms(max(last_tick * 1000 / 8192, 600)) }
+
+fn trial_of(texts: (Text, Text), last_tick: Size) -> Trial {
+  (patch_text, script_text) = texts
   written = parser.parse(patch_text)
   Trial(written, controls.parse(script_text, written.parts).script, last_tick)
 }

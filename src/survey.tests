@@ -14,6 +14,11 @@ test "so do those of a game that's long enough to have several marks" (seed: u64
   expect Survey(run).outputs == run.run((_, _) => {})
 }
 
+test "so do those of a game with served balls" (seed: u64) {
+  run = samples.serving_trial(seed, 3000)
+  expect Survey(run).outputs == run.run((_, _) => {})
+}
+
 test "so do those of any patch" (seed: u64) {
   run = lively.sample(seed).trial(2000)
   expect Survey(run).outputs == run.run((_, _) => {})

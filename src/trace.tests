@@ -16,6 +16,12 @@ test "a game's trace is the plain one" (seed: u64, extra: u8) {
   expect traced(run, 20 + Int(extra)) == plain.trace_csv(run, 20 + Int(extra)).bytes
 }
 
+test "so is that of a game with served balls, past its first mark" (seed: u64, extra: u8) {
+  set_time_limit(120s)
+  run = samples.serving_trial(seed, survey.stretch_ticks + 3000)
+  expect traced(run, 200 + Int(extra)) == plain.trace_csv(run, 200 + Int(extra)).bytes
+}
+
 test "a trace goes on from stretch to stretch, whatever its interval" {
   run = Trial(parser.parse("integrator x = -9 from 3\nscale x 1/4"), controls.Controls(), 60_000)
   interval = each(77, 26_240, 30_000, 1 << 56)
