@@ -514,7 +514,9 @@ inline fn Course.keep_sum(edit self, settled: Machine, junction: Junction) -> i1
 
   input = @read(settled, junction)
   @limit(settled, input, :falling, 0)
+  spec floored = @so_far()
   @limit(settled, input, :rising, 0)
+  proof junction_stays(floored, @so_far(), no_part, settled, junction)
   input.total
 }
 

@@ -54,6 +54,13 @@ pub proof fn demands_agree(
   }
 
   claim state.demand(wired, action, one, tick) == state.demand(wired, action, other, tick)
+  claim if action is :integrator(index) {
+    start_charge(wired, index, one) == start_charge(wired, index, other)
+  }
+
+  if action is :integrator(index) and wired.integrators.get(index) is some(integrator) {
+    signals_agree(wired.cords_in(integrator.start), one, other)
+  }
 
   if action is :summer(input) | :comparator(input, _) {
     signals_agree(wired.cords_in(input), one, other)
@@ -89,6 +96,7 @@ proof fn steps_settle(ready: State, wired: Wiring, tick: Size, count: Int) {
       demands_agree(ready, wired, wired.steps[at].action, before.outputs, after.outputs, tick)
     }
 
+    demands_agree(ready, wired, step.action, before.outputs, after.outputs, tick)
     prove ready.agrees_on(step, before)
     prove before.demand(wired, step.action, before.outputs, tick)
       == ready.demand(wired, step.action, before.outputs, tick)

@@ -29,7 +29,8 @@ spec fn Wiring.has(self, junction: Junction) -> Bool {
 
 spec fn Wiring.has_inputs(self, action: Action) -> Bool {
   match action {
-    :knob(_, _) | :integrator(_) => true
+    :knob(_, _) => true
+    :integrator(index) => @integrators.get(index) is some(its) and @has(its.start)
     :summer(input) | :comparator(input, _) => @has(input)
     :relay(_, pulled, released) => @has(pulled) and @has(released)
   }
@@ -43,7 +44,8 @@ spec fn Wiring.reads_only_feeds(self, action: Action, parts: [Part], at: Int) ->
 }
 
 proof fn inputs_stay(before: Wiring, after: Wiring, action: Action) {
-  require before.cords.is_prefix_of(after.cords), before.has_inputs(action)
+  require before.cords.is_prefix_of(after.cords), before.integrators.is_prefix_of(after.integrators)
+  require before.has_inputs(action)
   claim after.has_inputs(action)
   claim every source: u32 {
     after.reads_at_once(action, source) == before.reads_at_once(action, source)
