@@ -27,7 +27,7 @@ pub spec fn are_cords_of(cords: [Cord], parts: [Part], terms: [Term], scale: Sca
 
 // Whether an action does what was written for a part. A junction that only decides something is in
 // the game's units.
-spec fn Wiring.wires(self, action: Action, parts: [Part], at: Int) -> Bool {
+pub spec fn Wiring.wires(self, action: Action, parts: [Part], at: Int) -> Bool {
   part = parts.get(at) else return false
   match part.kind {
     :knob(start) => action is :knob(index, scale)
@@ -63,7 +63,7 @@ pub spec fn Wiring.has_equations_of(self, parts: [Part]) -> Bool {
 }
 
 // A term's value in the game's units, given each part's voltage and then the reference's.
-spec fn term_value(term: Term, parts: [Part], volts: [Int]) -> Int {
+pub spec fn term_value(term: Term, parts: [Part], volts: [Int]) -> Int {
   term.gain * ((volts.get(term.part else parts.size) else 0) * (1 << source_scale(parts, term)))
 }
 

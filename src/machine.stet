@@ -7,6 +7,7 @@ import ./armature { Armature }
 import ./controls { Controls, Knob }
 import ./fixed
 import ./output { Output, Swing, Volts }
+import ./patch { Part, Sum }
 import ./wiring { Action, Cord, Integrator, Junction, Relay, Step, Wiring, charge_bits, gain_bits }
 
 // A coil or a reset is on when its sum is above one half, midway between a comparator's outputs.

@@ -41,6 +41,58 @@ pub proof fn lamps_are_true(run: Run, step: Step, tick: Size) {
   prove run.before(tick).drives(run.wired, step, tick, run.at(tick))
 }
 
+// A written sum's value at a tick, in the game's units, with twice a number's bits of fraction.
+pub spec fn Run.value(self, parts: [Part], sum: Sum, tick: Size) -> Int {
+  sum.terms.sum(
+    term => term.gain
+      * if term.part is some(source) {
+        volts_at(@at(tick).outputs, source) * (1 << (parts.get(source)?.scale else 0))
+      } else {
+        fixed.one
+      }
+  )
+}
+
+// At tick 0, and at the tick after its reset was on, an integrator is within half a step of what
+// its `from` was, whatever the scales. If that's beyond a rail, it's overloaded at that rail.
+pub proof fn serves_are_true(
+  run: Run,
+  parts: [Part],
+  step: Step,
+  start: Sum,
+  reset: Sum,
+  tick: Size,
+) {
+  require run.wired.is_sound(), run.wired.steps.has(step)
+  require run.wired.has_equations_of(parts), run.wired.steps.size == parts.size
+  require run.rail >= fixed.one
+  require parts[step.part].kind is :integrator(_, its_start, its_reset)
+    and its_start == start
+    and its_reset == reset
+  require tick == 0 or 2 * run.value(parts, reset, tick - 1) > fixed.one * fixed.one
+
+  spec from = run.value(parts, start, max(tick - 1, 0))
+  spec unit = fixed.one * (1 << parts[step.part].scale)  // the value of one step of its voltage
+  spec volts = volts_at(run.at(tick).outputs, step.part)
+  spec limit = run.rail * unit
+  claim 2 * (volts * unit - max(-limit, min(from, limit))).abs() <= unit
+  claim if from.abs() <= limit { not run.is_overloaded(step, tick) }
+  claim if from.abs() >= limit + unit { run.is_overloaded(step, tick) }
+
+  (asked, scale) = (max(tick - 1, 0), parts[step.part].scale)
+  prove run.wired.wires(step.action, parts, step.part)
+  if step.action is :integrator(index) {
+    integrator = run.wired.integrators[index]
+    cords = run.wired.cords_in(integrator.start)
+    signal_is_value(run, parts, run.wired.cords_in(integrator.reset), reset, 0, asked)
+    signal_is_value(run, parts, cords, start, scale, asked)
+    sum = signal(cords, run.at(asked).outputs)
+    start_is_asked(run, step, index, tick)
+    volts_are_wanted(run, step, tick)
+    start_is_rounded(sum, from, scale, run.rail)
+  }
+}
+
 pub spec fn Run.is_pulled(self, relay: Int, tick: Size) -> Bool {
   @at(tick).armatures.get(relay)?.is_pulled == true
 }

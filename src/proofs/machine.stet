@@ -128,3 +128,67 @@ pub proof fn runs_join(state: State, wired: Wiring, from: Size, middle: Size, ti
 
   if middle < tick { runs_join(state, wired, from, middle, tick - 1) }
 }
+
+proof fn reference_stays(run: Run, tick: Size) {
+  require run.wired.is_sound()
+  decreases tick
+  claim run.at(tick).fits(run.wired)
+  claim run.at(tick).outputs[run.wired.steps.size] == Output(run.rail).driven(fixed.one, 0)
+
+  if tick > 0 { reference_stays(run, tick - 1) }
+}
+
+// Undoing its scale makes a junction's sum the value of the one that was written.
+proof fn signal_is_value(
+  run: Run,
+  parts: [Part],
+  cords: [Cord],
+  sum: Sum,
+  scale: fixed.Scale,
+  tick: Size,
+) {
+  require run.wired.is_sound(), run.wired.steps.size == parts.size, run.rail >= fixed.one
+  require wiring.are_cords_of(cords, parts, sum.terms, scale)
+  claim signal(cords, run.at(tick).outputs) * (1 << scale)
+    == run.value(parts, sum, tick) * (1 << fixed.max_scale)
+
+  volts = run.at(tick).outputs.map(output => Int(output.volts))
+  reference_stays(run, tick)
+  wiring.sum_is_as_written(cords, parts, sum.terms, scale, volts)
+  prove signal(cords, run.at(tick).outputs)
+    == cords.sum(cord => cord.gain * (volts.get(cord.source) else 0))
+  prove run.value(parts, sum, tick) == sum.terms.sum(term => wiring.term_value(term, parts, volts))
+}
+
+proof fn volts_are_wanted(run: Run, step: Step, tick: Size) {
+  require run.wired.is_sound(), run.wired.steps.has(step)
+  claim volts_at(run.at(tick).outputs, step.part)
+    == max(-run.rail, min(run.wanted(step, tick), run.rail))
+
+  if tick > 0 { lamps_are_true(run, step, tick - 1) }
+  prove run.before(tick).drives(run.wired, step, tick, run.at(tick))
+}
+
+proof fn start_is_asked(run: Run, step: Step, index: u32, tick: Size) {
+  spec outputs = run.at(max(tick - 1, 0)).outputs
+
+  require step.action == :integrator(index), index < run.wired.integrators.size
+  require tick == 0 or is_on_at(run.wired, run.wired.integrators[index].reset, outputs)
+
+  claim run.wanted(step, tick) == nearest(start_charge(run.wired, index, outputs), charge_bits)
+}
+
+proof fn start_is_rounded(sum: Int, from: Int, scale: fixed.Scale, rail: Swing) {
+  require sum * (1 << scale) == from * (1 << fixed.max_scale)
+
+  spec wanted = nearest(charge_for(sum), charge_bits)
+  spec unit = fixed.one * (1 << scale)
+  spec limit = rail * unit
+  claim 2 * (max(-rail, min(wanted, rail)) * unit - max(-limit, min(from, limit))).abs()
+      <= unit by {
+    cases scale
+  }
+
+  claim if from.abs() <= limit { wanted.abs() <= rail } by { cases scale }
+  claim if from.abs() >= limit + unit { wanted.abs() > rail } by { cases scale }
+}
