@@ -189,6 +189,6 @@ proof fn start_is_rounded(sum: Int, from: Int, scale: fixed.Scale, rail: Swing) 
     cases scale
   }
 
-  claim if from.abs() <= limit { wanted.abs() <= rail } by { cases scale }
-  claim if from.abs() >= limit + unit { wanted.abs() > rail } by { cases scale }
+  claim if from.abs() <= limit { wanted.abs() <= rail }
+  claim if from.abs() >= limit + unit { wanted.abs() > rail }
 }
