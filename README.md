@@ -47,7 +47,7 @@ brackets can be left out.
 |-|-|
 | `knob NAME = NUMBER` | Gives a value that a player can change. |
 | `summer NAME = SUM` | Gives the sum. |
-| `integrator NAME = SUM [from NUMBER] [reset SUM]` | Changes by the sum each second. It starts from the number, or 0, and is held there while the reset is on. |
+| `integrator NAME = SUM [from SUM] [reset SUM]` | Changes by the first sum each second. It starts at the value of its `from`, or 0, and is held at that sum while the reset is on. |
 | `comparator NAME = SUM > SUM`, or `<` | Gives 1 while that's true, and otherwise 0. |
 | `relay NAME = SUM if COIL [else SUM] [after TIME]` | Gives the first sum while it's pulled in, and otherwise the second, or 0. It starts released, and moves once the sum COIL has been on, or off, for the whole time, which is 8ms if it isn't given. |
 | `scale NAME 1/4` | Makes the part use a quarter of the volts. The gains around it make up for that, so no other line changes. Scales are powers of two, down to 1/1024. |
@@ -58,7 +58,8 @@ brackets can be left out.
 The screen has a radius of 100, with 0, 0 in the middle and y going up. Its one beam spends 32 of
 each second's 8,192 ticks on an object, and then switches to the next, so a crowded screen flickers.
 
-Every feedback loop has to go through an integrator or a relay's coil.
+Every feedback loop has to go through an integrator's input or reset, or a relay's coil. A `from`
+is no delay, since it acts at once at tick 0.
 
 ## Controls
 A second file scripts the players. Its lines can be in any order too. These are for tennis:
@@ -67,6 +68,22 @@ A second file scripts the players. Its lines can be in any order too. These are 
     at 0.3s press left_hit for 40ms  # sets the knob to 1, and then to 0
     at 1s turn right_aim to 90 for 0.5s
     at 2.1s press right_hit for 40ms
+
+## Serving from the paddle
+A `from` can name parts of any kind, so a ball can start wherever the player has put the paddle:
+
+    knob paddle = 20
+    knob serve = 0
+    integrator y = 10 from paddle + 5 reset serve
+
+At tick 0, `y` has the value that its `from` has then, which is 25. These controls move the paddle,
+which doesn't move the ball in flight, and then serve it again from -25:
+
+    at 1s set paddle to -30
+    at 2s press serve for 0.5s
+
+A reset acts on the next tick, so while it's held the ball rides on the paddle, one tick behind. A
+start that's beyond the rails overloads the integrator, and gets a scaling like any other overload.
 
 ## Watches and expectations
 The controls can also say what to look out for, and what should happen. A TEST is a sum, which is on
@@ -108,6 +125,7 @@ ticks. A run gives the same voltages, to the last bit, with much less work:
 - A patch is split into *islands* that no cord joins, and they run on separate cores.
 - An island takes a whole tick only where something may switch or overload. In between it *coasts*:
   only the voltages that are changing are worked out, and a body in free flight leaps many ticks.
+  It doesn't coast while a ball is held on a moving paddle.
 - A first run finds the overloads and leaves marks on the way. The pictures and the trace are made
   by *replaying* the stretches between the marks, again on separate cores. Watches and expectations
   are judged from a replay too, so they can't change the game.
@@ -139,6 +157,9 @@ a check, such as one for overflow.
   the voltage that its sums give.
 - No voltage passes a rail, or is cut short within the rails. A part's overload lamp has the first
   tick at which it was asked for more.
+- At tick 0, and at the tick after its reset was on, an integrator has the value that its `from` had,
+  to within half of its smallest step, whatever the scales. If that value is a step or more beyond a
+  rail, it's overloaded at that rail. At any other tick it only adds up its input.
 - A relay moves when, and only when, its coil has asked for that throughout its delay.
 
 **Proved of the run that you get:**

@@ -33,6 +33,12 @@ tr ' ' '\n' < out | grep -E '^p[0-9]+;?$' | tr -d ';' | sort -u > names
 mv names out
 expect_lines 200001 '^p'
 
+# A backward chain of starts settles within tick 0.
+awk 'BEGIN { for (i = 0; i < 200000; i++) print "integrator p" i " = 0 from p" i + 1 }' > starts.patch
+echo 'knob p200000 = 7' >> starts.patch
+expect_exit 0 run starts.patch --for 0s
+expect_lines 200000 'integrator +7.00 '
+
 # No overload or scaling is left out of a long report.
 awk 'BEGIN { for (i = 0; i < 200000; i++) print "knob p" i " = 500" }' > overloaded.patch
 expect_exit 1 run overloaded.patch --for 0s
