@@ -318,7 +318,12 @@ fn Course.plan_integrator(edit self, settled: Machine, part: u32, index: u32) {
     @connect(settled, @slots[part], integrator.input, :charge)
   } else if is_reset {
     // One that rides on a moving start takes whole ticks.
-    start = machine.charge_of(@keep_sum(settled, integrator.start))
+    start = if integrator.start.is_empty() {
+      integrator.preset
+    } else {
+      machine.charge_of(@keep_sum(settled, integrator.start))
+    }
+
     is_held = stays(settled.outputs[part], settled.charges[index], start)
     if not is_held { @end_within(0) }
   } else {
@@ -474,6 +479,7 @@ data Reading { junction: Junction, total: i128, moving_gain: i128 }
 
 inline fn Course.read(self, settled: Machine, junction: Junction) -> Reading {
   claim result.junction == junction and result.is_of(@slots, settled)
+  claim junction.start <= junction.end <= settled.wiring.cords.size
 
   var total: i128 = 0, gain: i128 = 0
   cords = settled.wiring.cords[junction.start..junction.end]
@@ -511,6 +517,7 @@ inline fn Course.keep_sum(edit self, settled: Machine, junction: Junction) -> i1
   proved require @so_far().is_tidy(settled.outputs)
   claim @so_far().is_tidy(settled.outputs) and (old self).so_far().narrows_to(@so_far())
   claim result == sum_at(settled, junction) and @so_far().keeps_sum(settled, junction)
+  claim junction.start <= junction.end <= settled.wiring.cords.size
 
   input = @read(settled, junction)
   @limit(settled, input, :falling, 0)

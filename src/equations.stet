@@ -39,8 +39,13 @@ pub spec fn Wiring.wires(self, action: Action, parts: [Part], at: Int) -> Bool {
     :integrator(input, start, reset) => action is :integrator(index)
       and @integrators.get(index) is some(wired)
       and @carries(wired.input, parts, input.terms, part.scale)
-      and @carries(wired.start, parts, start.terms, part.scale)
       and @carries(wired.reset, parts, reset.terms, 0)
+      and if start.number() is some(number) {
+        @carries(wired.start, parts, [], part.scale)
+          and wired.preset * (1 << part.scale) == number * (1 << charge_bits)
+      } else {
+        @carries(wired.start, parts, start.terms, part.scale)
+      }
     :comparator(greater, lesser) => action is :comparator(difference, high)
       and @carries(
         difference,

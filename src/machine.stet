@@ -122,8 +122,7 @@ pub fn Machine.settle(edit self, tick: Size) {
       :summer(input) => rounded(total(input, @wiring.cords, @outputs), gain_bits)
       :integrator(index) => {
         if tick == 0 {
-          @charges[index] =
-            charge_of(total(@wiring.integrators[index].start, @wiring.cords, @outputs))
+          @charges[index] = starting_charge(@wiring.integrators[index], @wiring.cords, @outputs)
         }
 
         rounded(@charges[index], charge_bits)
@@ -189,11 +188,14 @@ inline fn next_charge(
   cords: [Cord],
   outputs: [Output],
 ) -> i128 {
-  if is_on(integrator.reset, cords, outputs) {
-    return charge_of(total(integrator.start, cords, outputs))
-  }
+  if is_on(integrator.reset, cords, outputs) { return starting_charge(integrator, cords, outputs) }
 
   charge + total(integrator.input, cords, outputs)
+}
+
+inline fn starting_charge(integrator: Integrator, cords: [Cord], outputs: [Output]) -> i128 {
+  if integrator.start.is_empty() { return integrator.preset }
+  charge_of(total(integrator.start, cords, outputs))
 }
 
 // The charge at which an integrator gives a junction's sum.

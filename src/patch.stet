@@ -9,6 +9,15 @@ pub fn Term.negated(self) -> Term { Term { gain: -@gain, part: @part } }
 
 pub data Sum { terms: List<Term> = [] }
 
+// A sum's value, if it's a plain number or was left out.
+pub fn Sum.number(self) -> Number? {
+  match @terms {
+    [] => 0
+    [Term { gain, part: none }] => gain
+    else => none
+  }
+}
+
 pub type Delay = Size where it >= 1  // in ticks
 
 pub type Kind =

@@ -83,13 +83,19 @@ pub proof fn serves_are_true(
   prove run.wired.wires(step.action, parts, step.part)
   if step.action is :integrator(index) {
     integrator = run.wired.integrators[index]
-    cords = run.wired.cords_in(integrator.start)
     signal_is_value(run, parts, run.wired.cords_in(integrator.reset), reset, 0, asked)
-    signal_is_value(run, parts, cords, start, scale, asked)
-    sum = signal(cords, run.at(asked).outputs)
     start_is_asked(run, step, index, tick)
     volts_are_wanted(run, step, tick)
-    start_is_rounded(sum, from, scale, run.rail)
+    if start.number() is some(number) {
+      prove from == number * fixed.one
+      sum = number * (1 << (gain_bits - scale))
+      preset_is_charge(integrator.preset, number, scale)
+      start_is_rounded(sum, from, scale, run.rail)
+    } else {
+      cords = run.wired.cords_in(integrator.start)
+      signal_is_value(run, parts, cords, start, scale, asked)
+      start_is_rounded(signal(cords, run.at(asked).outputs), from, scale, run.rail)
+    }
   }
 }
 

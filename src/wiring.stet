@@ -21,6 +21,8 @@ pub data Cord { gain: Gain, source: u32 }
 // A run of cords whose signals are added together.
 pub data Junction { start: u32, end: u32 }
 
+pub inline fn Junction.is_empty(self) -> Bool { @start == @end }
+
 pub type Action =
   | knob(index: u32, scale: Scale)
   | summer(Junction)
@@ -30,7 +32,10 @@ pub type Action =
 
 pub data Step { part: u32, action: Action }
 pub data Dial { part: Size, start: Number }  // `part` is its position in the whole patch
-pub data Integrator { input: Junction, start: Junction, reset: Junction }
+
+// A start that's a plain number has no cords. Its charge is worked out once, as `preset`.
+pub data Integrator { input: Junction, start: Junction, reset: Junction, preset: i128 }
+
 pub data Relay { coil: Junction, delay: Delay }
 
 pub type Wiring {
@@ -180,10 +185,12 @@ fn Wiring.add_part(edit self, parts: [Part], at: Size) -> Action {
     }
     :summer(sum) => :summer(@join(parts, sum.terms, part.scale))
     :integrator(input, start, reset) => {
+      number = start.number()
       integrator = Integrator {
         input: @join(parts, input.terms, part.scale),
-        start: @join(parts, start.terms, part.scale),
+        start: @join(parts, if number is none { start.terms } else { [] }, part.scale),
         reset: @join(parts, reset.terms, 0),
+        preset: i128(number else 0) * (1 << (charge_bits - part.scale)),
       }
 
       @integrators.push(integrator)
@@ -296,6 +303,7 @@ pub spec fn Wiring.copies(self, mine: Action, whole: Wiring, theirs: Action, par
     :integrator(index) => theirs is :integrator(its)
       and @integrators.get(index) is some(copied)
       and whole.integrators.get(its) is some(original)
+      and copied.preset == original.preset
       and @copies_cords(copied.input, whole, original.input, parts)
       and @copies_cords(copied.start, whole, original.start, parts)
       and @copies_cords(copied.reset, whole, original.reset, parts)
@@ -367,7 +375,7 @@ fn Wiring.copy_action(edit self, from: Cutting, action: Action, at: Size) -> Act
       had = whole.integrators[index]
       (input, reset) = (@copy_cords(from, had.input, all), @copy_cords(from, had.reset, all))
       start = @copy_cords(from, had.start, at)
-      @integrators.push(Integrator { input, start, reset })
+      @integrators.push(Integrator { ..had, input, start, reset })
       :integrator(u32(@integrators.size - 1))
     }
     :comparator(difference, high) => :comparator(@copy_cords(from, difference, at), high)

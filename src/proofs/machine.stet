@@ -178,6 +178,15 @@ proof fn start_is_asked(run: Run, step: Step, index: u32, tick: Size) {
   claim run.wanted(step, tick) == nearest(start_charge(run.wired, index, outputs), charge_bits)
 }
 
+proof fn preset_is_charge(preset: Int, number: fixed.Number, scale: fixed.Scale) {
+  require preset * (1 << scale) == number * (1 << charge_bits)
+
+  spec sum = number * (1 << (gain_bits - scale))
+  claim preset == charge_for(sum) and sum * (1 << scale) == number * (1 << gain_bits) by {
+    cases scale
+  }
+}
+
 proof fn start_is_rounded(sum: Int, from: Int, scale: fixed.Scale, rail: Swing) {
   require sum * (1 << scale) == from * (1 << fixed.max_scale)
 
