@@ -182,9 +182,7 @@ proof fn preset_is_charge(preset: Int, number: fixed.Number, scale: fixed.Scale)
   require preset * (1 << scale) == number * (1 << charge_bits)
 
   spec sum = number * (1 << (gain_bits - scale))
-  claim preset == charge_for(sum) and sum * (1 << scale) == number * (1 << gain_bits) by {
-    cases scale
-  }
+  claim preset == charge_for(sum) and sum * (1 << scale) == number * (1 << gain_bits)
 }
 
 proof fn start_is_rounded(sum: Int, from: Int, scale: fixed.Scale, rail: Swing) {
@@ -193,10 +191,7 @@ proof fn start_is_rounded(sum: Int, from: Int, scale: fixed.Scale, rail: Swing) 
   spec wanted = nearest(charge_for(sum), charge_bits)
   spec unit = fixed.one * (1 << scale)
   spec limit = rail * unit
-  claim 2 * (max(-rail, min(wanted, rail)) * unit - max(-limit, min(from, limit))).abs()
-      <= unit by {
-    cases scale
-  }
+  claim 2 * (max(-rail, min(wanted, rail)) * unit - max(-limit, min(from, limit))).abs() <= unit
 
   claim if from.abs() <= limit { wanted.abs() <= rail }
   claim if from.abs() >= limit + unit { wanted.abs() > rail }
