@@ -157,9 +157,9 @@ a check, such as one for overflow.
   the voltage that its sums give.
 - No voltage passes a rail, or is cut short within the rails. A part's overload lamp has the first
   tick at which it was asked for more.
-- At tick 0, and at the tick after its reset was on, an integrator has the value that its `from` had,
-  to within half of its smallest step, whatever the scales. If that value is a step or more beyond a
-  rail, it's overloaded at that rail. At any other tick it only adds up its input.
+- At tick 0 an integrator has the value that its `from` has then, and at the tick after its reset was
+  on, the value that its `from` had then. That's to within half of its smallest step, whatever the
+  scales. A start beyond a rail stops at the rail, and overloads it if it's a step or more beyond.
 - A relay moves when, and only when, its coil has asked for that throughout its delay.
 
 **Proved of the run that you get:**
