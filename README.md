@@ -142,41 +142,44 @@ them, and the environment variable `STET_CORES` limits the cores that the tool u
 watches and expectations make the written tennis take about twice as long.
 
 ## What's proved, and what's tested
-The proofs hold for every patch, set of controls and length of run. They begin once the files have
-been read. They're about runs that finish, so they don't rule out one that stops with an error at
-a check, such as one for overflow.
+The proofs hold for every patch, set of controls and length of run. They begin once the files and
+options have been read. They're about runs that finish, so they don't rule out one that stops with
+an internal error, such as an overflow.
 
 **Proved of the wiring:**
 - The evaluation list has each part once, after every part whose voltage it needs in that tick.
 - Making the list fails if, and only if, there's a loop with no delay, and it names such a loop.
 - Each part is wired to the sums that were written for it. The gains make up for any scales exactly,
-  so a scale changes only how finely its part is rounded, and where its rails are.
+  so a scale changes only how finely its part is rounded, and where its rails are. That rounding can
+  still tip a comparator that's on its edge, and so change the game.
 
-**Proved of a run that takes every tick of the whole patch:**
+**Proved of the plain run,** which works out every part at every tick:
 - Every integrator and relay advances from the same instant's voltages. Then each part is asked for
   the voltage that its sums give.
-- No voltage passes a rail, or is cut short within the rails. A part's overload lamp has the first
-  tick at which it was asked for more.
-- At tick 0 an integrator has the value that its `from` has then, and at the tick after its reset was
-  on, the value that its `from` had then. That's to within half of its smallest step, whatever the
-  scales. A start beyond a rail stops at the rail, and overloads it if it's a step or more beyond.
+- A part gives the voltage that it's asked for, unless that's beyond a *rail*, the limit of its
+  range. Then it stops at the rail, and the first such tick is kept as its overload.
+- An integrator starts where its `from` says, at tick 0 and one tick after its reset was on. It's
+  rounded to the nearest value that its scale allows, and overloads if that's beyond a rail. The
+  `from` reads the other parts as they are, so a paddle that's overloaded serves from its rail.
 - A relay moves when, and only when, its coil has asked for that throughout its delay.
 
 **Proved of the run that you get:**
-- It ends with exactly the voltages, peaks and lamps of that plain run, however it's split into
-  islands, coasts and leaps, and even if an island's result is reused under new scalings.
-- The printed report has a line for each of those overloads. If the run's results are all saved, its
-  exit code is 1 if an overload remains. Otherwise it's 3 if an expectation was judged failed or
-  unchecked, and 0 if none was.
+- It ends with exactly the voltages, peaks and overloads of the plain run, despite its shortcuts.
+- The printed report has a line for each overload of the patch as it's written.
+- Unless a result can't be saved, the exit code is 1 if an overload remains. Otherwise it's 3 if an
+  expectation was judged failed or unchecked, and 0 if none was.
 
-**Proved of watches and expectations,** once a replay has said at which ticks a test is on:
-- The tally of those ticks has the first 100 changes, in order, with none missed or made up. It
-  counts every time that the test came on, however the run was cut into stretches.
-- Each result follows from its tally as this page says, and a failed `always`, `never` or `at` has
-  the first tick that broke it. An expectation is unchecked just when it names a tick beyond the run.
+**Proved of watches and expectations.** Just the counting and the judging are proved. Finding the
+ticks at which a test is on, handing them to the count, and getting each line's count judged and
+into the report are only tested.
+- The count keeps a test's first 100 changes, in order, with none missed or made up. It includes
+  every time that the test came on.
+- An expectation is judged from its count as this page says, and a failed `always`, `never` or `at`
+  has the first tick that broke it. It's unchecked just when it names a tick beyond the run.
 
 **Proved of the screen:**
-- The beam's switch gives each object the same number of ticks in each round.
+- The beam's timetable gives each object the same number of ticks in each round. That the beam keeps
+  to it is only tested.
 - Nothing glows outside the round screen in a long exposure, or in a film's frames. Turning those
   into the printed picture or a GIF is only tested.
 
@@ -188,27 +191,30 @@ replay's voltages, opening a window, listing a change and saving a film or a tra
 - Scalings are only suggested once the trial has been run with them and has had no overload. It's
   proved that this check is always made, on a trial that differs in nothing but its scales.
 - An island has every part that it reads, in a working order. The tool would stop if it didn't.
-- A watch's or an expectation's tally covers just the ticks of its window that the run has, and its
-  stretches meet with no gap.
+- A watch's or an expectation's count covers just the ticks of its window that the run has, with no
+  gap.
 
 **Only tested:**
 - Reading the files, which rounds their numbers and times, and putting the players' moves in order.
+- Working out how long a run is, and that `--auto-scale` applies the scalings that were found.
 - That src/ticks.stet means what this page says, with its rails at 100 V. Every voltage, peak and
   first overload is compared with a separate plain model's, for 600 ticks of generated patches and
   controls.
 - That shuffling a patch's lines changes no voltage.
 - That runs do finish, with no overflow, and that games do coast and leap. The tests play generated
   games for ten seconds, and the sample games for ten minutes.
-- That scalings are found, and that a scaled game stays close to the written one. Each part stays
-  within 0.01 V for the first second of at least 40 fixed games, and for 400 ticks from a random
-  point of a generated one, unless a switch on its edge parts them first. No limit holds for the
-  whole of every game, since a ball that bounces off another multiplies any rounding.
+- That scalings are found. "No scaling can cure this run" can be wrong if a comparator is right on
+  its edge, as REVIEWS.md shows.
+- That a scaled game stays close to the written one. Each part stays within 0.01 V for the first
+  second of at least 40 fixed games, and for 400 ticks from a random point of a generated one,
+  unless a switch on its edge parts them first. No limit holds for the whole of every game, since a
+  ball that bounces off another multiplies any rounding.
 - Replays, which feed the pictures and the trace. Photos, films and traces are compared, byte for
   byte, with those of a plain version that draws and writes a tick at a time.
-- Finding the ticks at which a test is on, the named parts' values, and the order and wording of the
-  lines that tell of them. Those lines are compared with a plain version's, which takes every tick,
-  for generated games of over six seconds. A press of one tick is also found after 99,999 s.
+- The report's lines for watches and expectations, with the named parts' values. They're compared
+  with a plain version's, which takes every tick, for generated games of over six seconds. A press
+  of one tick is also found after 99,999 s.
 - That watching changes none of a run's other results.
-- That the beam follows its switch and its objects' sums, and that the screen's edge is a circle.
+- That the beam follows its objects' sums, and that the screen's edge is a circle.
 - The meters, the order of the report's lines, and how a loop, an overload or a scaling is put into
   words. That includes the names, ticks and scales that are printed.
