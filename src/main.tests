@@ -708,3 +708,68 @@ test "a loop through a start is refused, and says why its integrator is no help"
       )
   })
 }
+
+// With no rails, this ball is soon hit too high, and then it falls forever.
+fn paddle_game(height: Int) -> Text {
+  """
+    integrator p = 9 q from 10
+    integrator q = -9 p - 0.01 q
+    integrator y = vy from {height}
+    integrator vy = 6000 squash - 240
+    comparator touches = y < p - 40
+    relay squash = p - 40 - y - 0.004 vy if touches - out after 2ms
+    comparator is_high = y > 80
+    relay out = 1 if is_high + out
+    """
+}
+
+test "a game that runs away with no rails is cured by halving what overloads" with scenarios {
+  stdout = """
+    Overload: integrator vy, first at tick 3414 (0.4167 s)
+
+    Run again with these scalings:
+      scale vy 1/4
+
+    At tick 491520 (60.0000 s):
+    part     kind         value  scale     peak
+    p        integrator    9.35         10.00 V
+    q        integrator    3.45         10.00 V
+    y        integrator  -12.74         77.05 V
+    vy       integrator  109.72    1/4  68.97 V
+    touches  comparator    0.00          1.00 V
+    squash   relay         0.00          3.47 V
+    is_high  comparator    0.00          0.00 V
+    out      relay         0.00          0.00 V
+
+    No overloads remain.
+
+    """
+  with_tool(() => {
+    expect play(paddle_game(53), "", "--for 60s --auto-scale") == CommandResult { stdout }
+  })
+}
+
+test "a part that only overloads on the way to a cure is halved too" with scenarios {
+  stdout = """
+    At tick 491520 (60.0000 s):
+    part     kind         value  scale      peak
+    p        integrator    9.35          10.00 V
+    q        integrator    3.45          10.00 V
+    y        integrator  -25.09          47.70 V
+    vy       integrator  -72.96         100.00 V
+    touches  comparator    0.00           1.00 V
+    squash   relay         0.00           1.92 V
+    is_high  comparator    0.00           0.00 V
+    out      relay         0.00           0.00 V
+
+    Overload: integrator vy, first at tick 3414 (0.4167 s)
+
+    Put these scalings in the patch, or use --auto-scale:
+      scale y 1/2
+      scale vy 1/8
+
+    """
+  with_tool(() => {
+    expect play(paddle_game(5), "", "--for 60s") == CommandResult { exit_code: 1, stdout }
+  })
+}
