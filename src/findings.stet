@@ -28,6 +28,10 @@ pub fn investigate(run: Trial, should_scale: Bool) -> Findings {
       and any cured: Survey { cured.cures(run) and cured.run.written.parts == scaled }
   }
 
+  // If halving what overloads would cure the run, it gets scalings, which apply if asked for.
+  claim run.has_overloads([]) or run.defies_halving() or report.scalings called
+  claim if should_scale and result.is_overloaded { run.defies_halving() }
+
   // What's shown is this trial, with other scales only if they were asked for.
   claim result.shown.is_try_of(run) and (should_scale or identical(result.shown.run, run))
   claim result.is_overloaded == not result.shown.run.has_overloads([])

@@ -99,6 +99,33 @@ pub fn serving_game(seed: u64, length: Duration = 600ms) -> (Text, Text) {
   (text + "spot first, second\n", script)
 }
 
+// Each of this patch's comparators is right on its edge, so a scale can tip it. That switches a
+// large value on or off, or something that runs away within 200 ticks.
+pub fn edgy_patch(seed: u64) -> Text {
+  var rng = random.new(seed), text = ""
+  for at in 0..=rng.below(4) {
+    level = number(edit rng, 400)
+    source = if at == 0 or rng.below(2) == 0 { "" } else { "on{rng.below(at)}" }
+    switched = pick(edit rng, [
+      "summer s{at} = {number(edit rng, 800)} on{at}",
+      "summer s{at} = {90 + rng.below(10)} on{at} + {90 + rng.below(10)} on{rng.below(at + 1)}",
+      "integrator v{at} = {number(edit rng, 90_000)} on{at}\nintegrator y{at} = 30000 v{at}",
+    ])
+    text += """
+      summer k{at} = {level} {source}
+      scale k{at} 1/{1 << rng.below(4)}
+      comparator c{at} = k{at} {pick(edit rng, ["<", ">"])} {level}
+      summer on{at} = {pick(edit rng, ["c{at}", "1 - c{at}"])}
+      {switched}
+
+      """
+  }
+
+  text
+}
+
+pub fn edgy_trial(seed: u64) -> Trial { trial_of((edgy_patch(seed), ""), 200) }
+
 pub fn game_trial(seed: u64, last_tick: Size) -> Trial {
   trial_of(game(seed, length_of(last_tick)), last_tick)
 }

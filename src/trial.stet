@@ -81,6 +81,31 @@ pub spec fn Trial.has_overloads(self, listed: [Overload]) -> Bool {
     }
 }
 
+pub spec fn Trial.overloads_part(self, part: Int) -> Bool {
+  @true_outputs(fixed.rail).get(part)?.first_overload is not none
+}
+
+// The scales once each part that overloads has had its own halved. There are none if such a part is
+// already at 1/1024.
+pub spec fn Trial.halved_scales(self) -> List<Scale>? {
+  parts = @written.parts
+  if any at, part in parts { @overloads_part(at) and part.scale == fixed.max_scale } { return none }
+  List.filled_by(parts.size, at => Scale(parts[at].scale + Int(@overloads_part(at))))
+}
+
+// Whether there's no overload once what overloads has been halved, in this many rounds or fewer.
+pub spec fn Trial.is_cured_by_halving(self, rounds: Size) -> Bool {
+  decreases rounds
+
+  if @has_overloads([]) { return true }
+  scales = @halved_scales() else return false
+  rounds > 0 and @with_scales(scales).is_cured_by_halving(rounds - 1)
+}
+
+pub spec fn Trial.defies_halving(self) -> Bool {
+  every rounds: Size { not @is_cured_by_halving(rounds) }
+}
+
 // Returns the overloads, earliest first, since an early one is often the cause of the rest.
 pub fn overloads(outputs: [Output]) -> List<Overload> {
   // Every lamp that's lit is listed with its tick, and nothing else is.
