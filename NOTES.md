@@ -15,6 +15,7 @@
 9. Watching never changes the game. For the same length of run, the meters, overloads, scalings, pictures and trace are the same without the watches and expectations.
 10. A served ball starts just where its `from` says, up to rounding, whatever the scales.
 11. A patch in which every `from` is a plain number gives the same results as it did before a `from` could be a sum, and as fast.
+12. If halving each overloaded part's scale would cure my run, I'm given scalings that cure it.
 
 ## Other rules
 - A file is UTF-8, and its lines end with LF, CR LF or CR.
@@ -25,9 +26,9 @@
 - Only a part's output can overload. The sums that feed parts, coils and the beam have no rails, except that the beam's deflection stops at ±102,400. A ball that leaves the screen just isn't drawn.
 - Overloads are listed earliest first. With `--auto-scale`, those of the patch as it's written are still listed, but the meters, pictures and trace are of the scaled run.
 - Scalings are only suggested, so that students see what an overload does, unless `--auto-scale` asks for them.
-- Scalings come from the game as it would go with no rails, so a part can get one without having overloaded, or overload without needing one.
+- The first search's scalings come from the game as it would go with no rails, so a part can get one without having overloaded, or overload without needing one.
 - A new scale leaves a part's peak at 90 V or less where it can. A scale that already holds its part in that game is left alone, unless the part overloads once the others are scaled.
-- If a part would go beyond ±102,400, no scale can hold it. It's named, and no scalings are suggested for that run, even for the other parts.
+- A run that neither search cures gets no scalings at all, even for the parts that could be held. The parts that went beyond ±102,400 in the first search are named.
 - A scaled part rounds more coarsely, so a comparator that was right on its edge may switch at another tick or stay the other way, and a ball that bounces off another may drift further each time. A run doesn't warn of that.
 - At tick 0 an integrator has the value that its `from` has at tick 0, so `check` lists it after the parts that its `from` names. A knob that's set at 0s already has its new value then.
 - A reset acts on the next tick. The integrator then has the value that its `from` had at the tick when the reset was on. At other times the `from` has no effect.

@@ -61,6 +61,16 @@ each second's 8,192 ticks on an object, and then switches to the next, so a crow
 Every feedback loop has to go through an integrator's input or reset, or a relay's coil. A `from`
 is no delay, since it acts at once at tick 0.
 
+## Scalings
+A run that overloads has up to two searches for scalings:
+1. The first plays the game with its rails lifted to ±102,400, and picks scales for the peaks that
+   it sees. If a part still overloads with those, its scale is halved.
+2. If that finds nothing, the second starts again from the patch as it's written. It halves the
+   scale of every part that overloads and runs again, until nothing overloads. It gives up when a
+   part overloads at 1/1024.
+
+The searches can miss a cure. Other scales round differently, and so may play another game.
+
 ## Controls
 A second file scripts the players. Its lines can be in any order too. These are for tennis:
 
@@ -166,6 +176,8 @@ an internal error, such as an overflow.
 **Proved of the run that you get:**
 - It ends with exactly the voltages, peaks and overloads of the plain run, despite its shortcuts.
 - The printed report has a line for each overload of the patch as it's written.
+- If halving the scale of every part that overloads, for any number of rounds, would cure the run,
+  then scalings are found, and with `--auto-scale` no overload remains.
 - Unless a result can't be saved, the exit code is 1 if an overload remains. Otherwise it's 3 if an
   expectation was judged failed or unchecked, and 0 if none was.
 
@@ -196,15 +208,14 @@ replay's voltages, opening a window, listing a change and saving a film or a tra
 
 **Only tested:**
 - Reading the files, which rounds their numbers and times, and putting the players' moves in order.
-- Working out how long a run is, and that `--auto-scale` applies the scalings that were found.
+- Working out how long a run is, and that `--auto-scale` applies just the scalings that it prints.
 - That src/ticks.stet means what this page says, with its rails at 100 V. Every voltage, peak and
   first overload is compared with a separate plain model's, for 600 ticks of generated patches and
   controls.
 - That shuffling a patch's lines changes no voltage.
 - That runs do finish, with no overflow, and that games do coast and leap. The tests play generated
   games for ten seconds, and the sample games for ten minutes.
-- That scalings are found. "No scaling can cure this run" can be wrong if a comparator is right on
-  its edge, as REVIEWS.md shows.
+- Which scalings are picked.
 - That a scaled game stays close to the written one. Each part stays within 0.01 V for the first
   second of at least 40 fixed games, and for 400 ticks from a random point of a generated one,
   unless a switch on its edge parts them first. No limit holds for the whole of every game, since a

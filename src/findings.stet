@@ -42,7 +42,7 @@ pub fn investigate(run: Trial, should_scale: Bool) -> Findings {
   ((written, photo), early_advice) = if is_short {
     (as_written(run, should_scale), none)
   } else {
-    parallel.both_complete(() => as_written(run, should_scale), () => advise_if_likely(run))
+    parallel.both_complete(() => as_written(run, should_scale), () => by_peaks(run))
   }
 
   parts = run.written.parts
@@ -50,8 +50,8 @@ pub fn investigate(run: Trial, should_scale: Bool) -> Findings {
   lamps = report.overloads(parts, overloads)
   var text = "{report.meters(written)}\n{lamps}"
   if not overloads.is_empty() {
-    likely = if is_short { advise_if_likely(run) } else { early_advice }
-    match take (likely else advise(written)) {
+    likely = if is_short { by_peaks(run) } else { early_advice }
+    match take or_by_halving(likely, written) {
       :hopeless(runaway) => text.add("\n{report.runaway(parts, runaway)}")
       :cured(cured) => {
         scalings = report.scalings(parts, cured.run.written.parts)
@@ -72,19 +72,25 @@ fn as_written(run: Trial, should_scale: Bool) -> (Survey, Phosphor?) {
   (surveyed, photo)
 }
 
-// Returns none if every part seems to fit its scale. Then only rounding could overload one.
-fn advise_if_likely(run: Trial) -> Advice? {
+// The first search goes by the peaks of the game with no rails. It returns none if every part seems
+// to fit its scale. Then only rounding could overload one.
+fn by_peaks(run: Trial) -> Advice? {
   claim if result is some(:cured(cured)) { cured.cures(run) }
 
   first = scaling.first_try(run) catch runaway { return :hopeless(runaway) }
-  advise(try first)
+  Advice.cured(scaling.cure(try first) catch runaway { return :hopeless(runaway) })
 }
 
-fn advise(take tried: Survey) -> Advice {
-  proved require tried.rail == fixed.rail
-  claim if result is :cured(cured) { cured.cures(tried.run) }
+// That game may run away where one with other scales doesn't. So unless the first search found a
+// cure, the second starts again from the patch as it's written. If both fail, the first says why.
+fn or_by_halving(take first: Advice?, written: Survey) -> Advice {
+  proved require written.rail == fixed.rail
+  proved require if first is some(:cured(cured)) { cured.cures(written.run) }
+  claim if result is :cured(cured) { cured.cures(written.run) }
+  claim if result is :hopeless(_) { written.run.defies_halving() }
 
-  Advice.cured(scaling.cure(tried) catch runaway { return :hopeless(runaway) })
+  if first is some(:cured(cured)) { return :cured(cured) }
+  Advice.cured(scaling.cure(written) catch runaway { return first else :hopeless(runaway) })
 }
 
 fn applied(take cured: Survey, lamps: Str, scalings: Str) -> Findings {

@@ -49,8 +49,8 @@ fn try_ahead(run: Trial) -> Survey? {
   Survey(run.with_scales(scales))
 }
 
-// A scaled part rounds differently, which can tip another over its rail. So this goes on from a
-// first try until it has scales under which the run has no overload.
+// Halves the scale of every part that overloads, and runs again, until none does. Even a first try
+// can need this, since a scaled part rounds differently, which can tip another over its rail.
 pub fn cure(take first: Survey) -> Survey {
   proved require first.rail == fixed.rail
 
@@ -58,16 +58,46 @@ pub fn cure(take first: Survey) -> Survey {
   claim if succeeds { result.cures(first.run) }
   claim if succeeds { result.overloads().is_empty() }
 
+  // It only gives up if no number of rounds would do.
+  claim if fails { first.run.defies_halving() }
+
+  spec start = first.run
   var tried = first
   loop {
+    invariant if tried.run.defies_halving() { start.defies_halving() }
+
     remaining = tried.overloads()
     if remaining.is_empty() { return tried }
 
     var scales = tried.run.written.parts.map(part => part.scale)
     stuck = remaining.filter(overload => scales[overload.part] == max_scale)
-    if not stuck.is_empty() { fail Runaway { overloads: stuck } }
-    for overload in remaining { scales[overload.part] += 1 }
+    if not stuck.is_empty() {
+      prove tried.run.halved_scales() is none
+      proof halving_goes_on(tried.run)
+      fail Runaway { overloads: stuck }
+    }
+
+    for at, output in tried.outputs {
+      invariant scales.size == tried.outputs.size and every part, scale in scales {
+        scale
+          == tried.run.written.parts[part].scale + Int(part < at and tried.run.overloads_part(part))
+      }
+
+      if output.first_overload is not none { scales[at] += 1 }
+    }
+
+    prove tried.run.halved_scales() == scales
+    proof halving_goes_on(tried.run)
     tried = tried.rescaled(scales)
+  }
+}
+
+proof fn halving_goes_on(run: Trial) {
+  require not run.has_overloads([])
+  claim if run.halved_scales() is some(scales) {
+    if run.with_scales(scales).defies_halving() { run.defies_halving() }
+  } else {
+    run.defies_halving()
   }
 }
 

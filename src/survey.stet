@@ -58,6 +58,7 @@ pub fn Survey.new(take run: Trial, rail: Swing = fixed.rail) -> Survey {
 // its wiring is the same and it has already kept within those.
 pub fn Survey.rescaled(self, scales: [Scale]) -> Survey {
   claim result.rail == fixed.rail and result.run.is_rescaling_of(@run)
+  claim identical(result.run, @run.with_scales(scales))
 
   run = @run.with_scales(scales)
   logs = parallel.filled_by(run.split.all.size, at => {
