@@ -773,3 +773,57 @@ test "a part that only overloads on the way to a cure is halved too" with scenar
     expect play(paddle_game(5), "", "--for 60s") == CommandResult { exit_code: 1, stdout }
   })
 }
+
+// At its own scale, `lift` rounds up and holds the ball still. With no scale, it would let it fall.
+const held_ball = """
+  knob lift = 200.1
+  scale lift 1/4
+  comparator held = lift > 200.1
+  integrator vy = 240 held - 240
+  integrator y = vy
+  knob other = 150
+  """
+
+test "parts that never move get no scalings" with scenarios {
+  stdout = """
+    At tick 81920 (10.0000 s):
+    part   kind         value  scale      peak
+    lift   knob        200.10    1/4   50.03 V
+    held   comparator    1.00           1.00 V
+    vy     integrator    0.00           0.00 V
+    y      integrator    0.00           0.00 V
+    other  knob        100.00         100.00 V
+
+    Overload: knob other, first at tick 0 (0.0000 s)
+
+    Put these scalings in the patch, or use --auto-scale:
+      scale other 1/2
+
+    """
+  with_tool(() => {
+    expect play(held_ball, "", "--for 10s") == CommandResult { exit_code: 1, stdout }
+  })
+}
+
+test "nor do they in a longer run" with scenarios {
+  stdout = """
+    Overload: knob other, first at tick 0 (0.0000 s)
+
+    Run again with these scalings:
+      scale other 1/2
+
+    At tick 245760 (30.0000 s):
+    part   kind         value  scale     peak
+    lift   knob        200.10    1/4  50.03 V
+    held   comparator    1.00          1.00 V
+    vy     integrator    0.00          0.00 V
+    y      integrator    0.00          0.00 V
+    other  knob        150.00    1/2  75.00 V
+
+    No overloads remain.
+
+    """
+  with_tool(() => {
+    expect play(held_ball, "", "--for 30s --auto-scale") == CommandResult { stdout }
+  })
+}
