@@ -1,6 +1,7 @@
 // These judge the advice on scalings by whole machines that take every tick.
-import ./fixed { Scale, max_scale }
+import ./fixed { Scale, max_scale, one }
 import ./lively
+import ./patch { Part }
 import ./samples
 
 fn Trial.scales(self) -> List<Scale> { @written.parts.map(part => part.scale) }
@@ -28,4 +29,15 @@ test "if halving what overloads would cure a run, its scalings cure it" (seed: u
   found = investigate(run, true)
   expect found.is_overloaded == not found.shown.run.overloaded().is_empty()
   if can_cure_by_hand(run) { expect not found.is_overloaded }
+}
+
+test "a game that has no overload keeps its scales when a knob beside it has one" (seed: u64) {
+  drawn = each(samples.edgy_trial(seed), lively.sample(seed).trial(200))
+  sound = investigate(drawn, true).shown.run
+  if not sound.overloaded().is_empty() { return }
+
+  var written = copy sound.written
+  written.parts.push(Part { name: "other", line: 0, kind: :knob(150 * one) })
+  found = investigate(Trial(written, sound.script, sound.last_tick), true)
+  expect found.shown.run.scales() == sound.scales() + [1]
 }

@@ -61,6 +61,14 @@ test "no scale is suggested for a part that runs away" {
   expect suggest(trial_of(at_the_edge, 0)) fails Runaway { .. }
 }
 
+test "a runaway is named as it passes 102,400 in the game's units, whatever its scale" {
+  // y passes that after 5.12 s, and then stays there. So `half` stays in range.
+  text = "integrator y = -20000\nsummer half = 0.5 y\nscale y 1/{1 << each(0..=10)}"
+  expect suggest(trial_of(text, 11 * 8192)) fails Runaway {
+    overloads: [Overload { part: 0, first_tick: 41_944 }],
+  }
+}
+
 test "scaling changes nothing in a patch but its scales, and cures it" (seed: u64) {
   run = lively.sample(seed).trial(each(40, 600))
   cured = suggest(run) catch runaway {
