@@ -63,8 +63,8 @@ is no delay, since it acts at once at tick 0.
 
 ## Scalings
 A run that overloads has up to two searches for scalings:
-1. The first plays the game with its rails lifted to ±102,400, and picks scales for the peaks that
-   it sees. If a part still overloads with those, its scale is halved.
+1. The first plays the game with its own scales, but with room for values up to ±102,400, and picks
+   scales for the peaks that it sees. If a part still overloads with those, its scale is halved.
 2. If that finds nothing, the second starts again from the patch as it's written. It halves the
    scale of every part that overloads and runs again, until nothing overloads. It gives up when a
    part overloads at 1/1024.

@@ -72,8 +72,8 @@ fn as_written(run: Trial, should_scale: Bool) -> (Survey, Phosphor?) {
   (surveyed, photo)
 }
 
-// The first search goes by the peaks of the game with no rails. It returns none if every part seems
-// to fit its scale. Then only rounding could overload one.
+// The first search goes by the peaks of the game with no rails. It returns none if every part fits
+// its scale there.
 fn by_peaks(run: Trial) -> Advice? {
   claim if result is some(:cured(cured)) { cured.cures(run) }
 

@@ -7,6 +7,7 @@ part proofs/islands
 
 import graph
 import ./controls { Controls }
+import ./fixed
 import ./machine { State, signal, state_at, volts_at }
 import ./output { Output, Swing, are_clear }
 import ./wiring { Cord, Junction, Step, Wiring }
@@ -29,6 +30,7 @@ pub spec fn Island.is_cut_from(self, whole: Wiring) -> Bool {
   @wired.is_sound() and @parts.size == @wired.steps.size and every at, step in @wired.steps {
     step.part == at
       and @parts[at] < whole.steps.size
+      and @wired.scales.get(at) == whole.scales.get(@parts[at])
       and whole.steps.get(whole.step_of(@parts[at])) is some(original)
       and @wired.copies(step.action, whole, original.action, @parts)
   }

@@ -34,7 +34,8 @@ pub spec fn Machine.state(self) -> State {
 pub fn Machine.new(take wired: Wiring, script: Controls, rail: Swing = fixed.rail) -> Machine {
   claim result.wiring == wired and result.state() == new_state(wired, script, rail)
 
-  var outputs = List.filled(wired.steps.size + 1, Output(rail))
+  var outputs = List.filled_by(wired.steps.size, part => Output(wired.rail_of(part, rail)))
+  outputs.push(Output(rail))
   outputs[wired.steps.size].drive(fixed.one, 0)
   knobs = wired.dials.map(dial => script.knob(dial.part, dial.start))
   charges = List.filled(wired.integrators.size, i128(0))

@@ -11,13 +11,15 @@ pub spec fn Run.before(self, tick: Size) -> State {
   if tick == 0 { new_state(@wired, @script, @rail) } else { @at(tick - 1).advanced(@wired) }
 }
 
+pub spec fn Run.rail_of(self, step: Step) -> Swing { @wired.rail_of(step.part, @rail) }
+
 // The voltage that a part would give at a tick, if it had no rails.
 pub spec fn Run.wanted(self, step: Step, tick: Size) -> Int {
   @before(tick).demand(@wired, step.action, @at(tick).outputs, tick)
 }
 
 pub spec fn Run.is_overloaded(self, step: Step, tick: Size) -> Bool {
-  @wanted(step, tick).abs() > @rail
+  @wanted(step, tick).abs() > @rail_of(step)
 }
 
 // No voltage leaves the rails or is cut short within them, and a lamp has the first tick at which
@@ -28,7 +30,7 @@ pub proof fn lamps_are_true(run: Run, step: Step, tick: Size) {
   claim run.at(tick).fits(run.wired)
 
   spec output = run.at(tick).outputs[step.part]
-  claim output.rail == run.rail and output.volts.abs() <= run.rail
+  claim output.rail == run.rail_of(step) and output.volts.abs() <= run.rail
   claim run.is_overloaded(step, tick) or output.volts == run.wanted(step, tick)
   claim if output.first_overload is some(first) { first <= tick and run.is_overloaded(step, first) }
   claim every earlier: Size {
@@ -74,7 +76,7 @@ pub proof fn serves_are_true(
   spec from = run.value(parts, start, max(tick - 1, 0))
   spec unit = fixed.one * (1 << parts[step.part].scale)  // the value of one step of its voltage
   spec volts = volts_at(run.at(tick).outputs, step.part)
-  spec limit = run.rail * unit
+  spec limit = run.rail_of(step) * unit
   claim 2 * (volts * unit - max(-limit, min(from, limit))).abs() <= unit
   claim if from.abs() <= limit { not run.is_overloaded(step, tick) }
   claim if from.abs() >= limit + unit { run.is_overloaded(step, tick) }
@@ -90,11 +92,11 @@ pub proof fn serves_are_true(
       prove from == number * fixed.one
       sum = number * (1 << (gain_bits - scale))
       preset_is_charge(integrator.preset, number, scale)
-      start_is_rounded(sum, from, scale, run.rail)
+      start_is_rounded(sum, from, scale, run.rail_of(step))
     } else {
       cords = run.wired.cords_in(integrator.start)
       signal_is_value(run, parts, cords, start, scale, asked)
-      start_is_rounded(signal(cords, run.at(asked).outputs), from, scale, run.rail)
+      start_is_rounded(signal(cords, run.at(asked).outputs), from, scale, run.rail_of(step))
     }
   }
 }

@@ -25,14 +25,16 @@ pub fn first_try(run: Trial) -> Survey? {
 }
 
 // Once one voltage is cut short, the rest of the run is some other game. So the peaks are measured
-// with the rails lifted, and unscaled, where volts are the game's units.
-fn lift(run: Trial) -> Survey {
-  Survey(run.with_scales(List.filled(run.written.parts.size, Scale(0))), fixed.max_value)
-}
+// with the rails lifted. The patch keeps its own scales, since other rounding could tip a
+// comparator and make it another game too.
+fn lift(take run: Trial) -> Survey { Survey(run, fixed.max_value) }
 
 fn new_scales(run: Trial, lifted: Survey) -> List<Scale>? {
   parts = run.written.parts
-  scales = List.filled_by(parts.size, at => scale_for(lifted.outputs[at].peak, parts[at].scale))
+  scales = List.filled_by(parts.size, at => {
+    scale_for(lifted.outputs[at].peak << parts[at].scale, parts[at].scale)
+  })
+
   if scales == parts.map(part => part.scale) { none } else { scales }
 }
 

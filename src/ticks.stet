@@ -22,14 +22,18 @@ pub spec fn new_state(wired: Wiring, script: Controls, rail: Swing) -> State {
   opaque
 
   claim result.fits(wired)
-  claim every part in 0..wired.steps.size { result.outputs[part] == Output(rail) }
+  claim every part in 0..wired.steps.size {
+    result.outputs[part] == Output(wired.rail_of(part, rail))
+  }
+
   claim result.outputs[wired.steps.size] == Output(rail).driven(fixed.one, 0)
   claim every at, dial in wired.dials { result.knobs[at] == script.knob(dial.part, dial.start) }
   claim every charge in result.charges { charge == 0 }
   claim every armature in result.armatures { armature == Armature {} }
 
   State {
-    outputs: wired.steps.map(_ => Output(rail)) + [Output(rail).driven(fixed.one, 0)],
+    outputs: range_list(0, wired.steps.size).map(part => Output(wired.rail_of(part, rail)))
+      + [Output(rail).driven(fixed.one, 0)],
     knobs: wired.dials.map(dial => script.knob(dial.part, dial.start)),
     charges: wired.integrators.map(_ => 0),
     armatures: wired.relays.map(_ => Armature {}),

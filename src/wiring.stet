@@ -3,6 +3,7 @@ part equations, proofs/wiring
 
 import ./fixed { Number, Scale, fraction_bits, max_scale, tick_bits }
 import ./order
+import ./output { Swing }
 import ./patch { Delay, Object, Part, Patch, Point, Shape, Sum, Term }
 
 // A gain has more fraction bits than a number does, so that no choice of scales has to round it.
@@ -39,12 +40,22 @@ pub data Integrator { input: Junction, start: Junction, reset: Junction, preset:
 pub data Relay { coil: Junction, delay: Delay }
 
 pub type Wiring {
-  pub readonly steps: List<Step> = [],  // one for each part, in the order of evaluation
+  pub readonly steps: List<Step> = [],    // one for each part, in the order of evaluation
+  pub readonly scales: List<Scale> = [],  // each part's, by its position
   pub readonly cords: List<Cord> = [],
   pub readonly dials: List<Dial> = [],
   pub readonly integrators: List<Integrator> = [],
   pub readonly relays: List<Relay> = [],
   pub readonly objects: List<Object<Junction>> = [],
+}
+
+// A part's rail in volts, when the machine's are at `rail`. However far those are lifted, a part
+// stops at the largest value that any scale could hold.
+pub fn Wiring.rail_of(self, part: Int, rail: Swing) -> Swing {
+  // The real rails are the same for every part.
+  claim if rail <= fixed.rail { result == rail }
+
+  min(rail, fixed.max_value >> (@scales.get(part) else 0))
 }
 
 pub spec fn Wiring.cords_in(self, junction: Junction) -> [Cord] {
@@ -125,7 +136,7 @@ pub fn Wiring.new(written: Patch) -> Wiring {
 
   claim if succeeds { result.has_equations_of(written.parts) }
 
-  var wiring = Wiring {}
+  var wiring = Wiring { scales: written.parts.map(part => part.scale) }
   list = order.evaluation_list(written.parts)
   for at, part in list {
     invariant wiring.steps.size == at and wiring.has_numbered_stores()
@@ -328,12 +339,13 @@ data Cutting { whole: read Wiring, parts: [u32], places: [u32] }
 pub fn Wiring.cut(self, steps: [Step], parts: [u32], places: [u32]) -> Wiring {
   proved require parts.size == steps.size
   claim result.is_sound() and result.steps.size == steps.size
+  claim every at, part in parts { result.scales.get(at) == @scales.get(part) }
   claim every at, step in result.steps {
     step.part == at and result.copies(step.action, self, steps[at].action, parts)
   }
 
   cutting = Cutting { whole: self, parts, places }
-  var piece = Wiring {}
+  var piece = Wiring { scales: parts.map(part => @scales[part]) }
   for at, step in steps {
     invariant piece.steps.size == at and piece.has_numbered_stores()
     invariant every done, its in piece.steps {

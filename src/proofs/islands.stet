@@ -16,12 +16,17 @@ spec fn Pair.is_safe(self, own: State) -> Bool {
   @own_rail == @rail or are_clear(own.outputs, @rail)
 }
 
+// The furthest that one of the island's outputs can have its rail lifted.
+spec fn Pair.room(self, at: Int) -> Swing {
+  if at < @island.parts.size { @island.wired.rail_of(at, fixed.max_value) } else { fixed.max_value }
+}
+
 spec fn Pair.shares_output(self, own: State, all: State, at: Int) -> Bool {
   own.outputs.get(at) is some(mine)
     and all.outputs.get(@part(at)) is some(theirs)
     and mine.reads_as(theirs)
-    and mine.rail == @own_rail
-    and theirs.rail == @rail
+    and mine.rail == min(@own_rail, @room(at))
+    and theirs.rail == min(@rail, @room(at))
 }
 
 spec fn Pair.shares_memory(self, own: State, all: State, at: Int) -> Bool {

@@ -163,7 +163,7 @@ proof fn signal_is_value(
 proof fn volts_are_wanted(run: Run, step: Step, tick: Size) {
   require run.wired.is_sound(), run.wired.steps.has(step)
   claim volts_at(run.at(tick).outputs, step.part)
-    == max(-run.rail, min(run.wanted(step, tick), run.rail))
+    == max(-run.rail_of(step), min(run.wanted(step, tick), run.rail_of(step)))
 
   if tick > 0 { lamps_are_true(run, step, tick - 1) }
   prove run.before(tick).drives(run.wired, step, tick, run.at(tick))

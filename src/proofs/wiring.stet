@@ -2,7 +2,7 @@ part of wiring
 
 // A junction's cords stay as they are while more are added.
 spec fn Wiring.grows_to(self, after: Wiring) -> Bool {
-  @cords.is_prefix_of(after.cords) and after.steps == @steps
+  @cords.is_prefix_of(after.cords) and after.steps == @steps and after.scales == @scales
 }
 
 spec fn Wiring.has_same_stores(self, other: Wiring) -> Bool {
