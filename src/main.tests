@@ -827,3 +827,46 @@ test "nor do they in a longer run" with scenarios {
     expect play(held_ball, "", "--for 30s --auto-scale") == CommandResult { stdout }
   })
 }
+
+test "a spring that swings ever wider is told of damping" with scenarios {
+  stdout = """
+    At tick 163840 (20.0000 s):
+    part  kind         value  scale      peak
+    x     integrator   49.88         100.00 V
+    v     integrator  -87.41         100.00 V
+
+    Overload: integrator v, first at tick 31004 (3.7847 s)
+    Overload: integrator x, first at tick 31132 (3.8003 s)
+
+    No scalings were found. In a trial with more room, these went beyond ±102400:
+      x, at tick 124044 (15.1421 s)
+      v, at tick 124172 (15.1577 s)
+    Look for feedback with the wrong sign, a spring with no damping, or something that never stops falling.
+
+    """
+  with_tool(() => {
+    expect play("integrator x = 100 v from 10\nintegrator v = -100 x", "", "--for 20s")
+      == CommandResult { exit_code: 1, stdout }
+  })
+}
+
+test "a run that isn't cured gets no scalings, and the first search's runaways" with scenarios {
+  stdout = """
+    At tick 81920 (10.0000 s):
+    part  kind         value  scale      peak
+    k     knob        100.00         100.00 V
+    y     integrator  100.00         100.00 V
+
+    Overload: knob k, first at tick 0 (0.0000 s)
+    Overload: integrator y, first at tick 41 (0.0050 s)
+
+    No scalings were found. In a trial with more room, these went beyond ±102400:
+      y, at tick 41944 (5.1201 s)
+    Look for feedback with the wrong sign, a spring with no damping, or something that never stops falling.
+
+    """
+  with_tool(() => {
+    expect play("knob k = 150\nintegrator y = 20000", "", "--auto-scale")
+      == CommandResult { exit_code: 1, stdout }
+  })
+}
