@@ -1,6 +1,8 @@
 // These judge the advice on scalings by whole machines that take every tick.
+import ./controls { Controls }
 import ./fixed { Scale, max_scale, one }
 import ./lively
+import ./parser
 import ./patch { Part }
 import ./samples
 
@@ -40,4 +42,28 @@ test "a game that has no overload keeps its scales when a knob beside it has one
   written.parts.push(Part { name: "other", line: 0, kind: :knob(150 * one) })
   found = investigate(Trial(written, sound.script, sound.last_tick), true)
   expect found.shown.run.scales() == sound.scales() + [1]
+}
+
+// Each of these springs would outgrow every scale within 10 s.
+type SpringGain = Int where 200 <= it <= 1000
+
+test "any spring that runs away is told of damping, and the README's amount holds it level" (
+  a: SpringGain,
+  b: SpringGain,
+) {
+  spring = "integrator x = {a} v from 10\nintegrator v = -{b} x"
+  undamped = investigate(Trial(parser.parse(spring), Controls(), 10 * 8192), true)
+  expect undamped.is_overloaded and undamped.text.contains("a spring with no damping")
+
+  damping = (F64(a * b) / 8192.0).to_fixed(6)
+  damped = investigate(Trial(parser.parse("{spring} - {damping} v"), Controls(), 10 * 8192), false)
+  expect not damped.is_overloaded and damped.shown.outputs[0].peak < 101 * one / 10
+
+  // It's still swinging as far at the end.
+  var last_peak = 0
+  _ = damped.shown.run.run((settled, tick) => {
+    if tick > 9 * 8192 { last_peak = max(last_peak, settled.outputs[0].volts) }
+  })
+
+  expect last_peak > 99 * one / 10
 }
