@@ -28,7 +28,7 @@
 - Scalings are only suggested, so that students see what an overload does, unless `--auto-scale` asks for them.
 - The first search's scalings come from the game as it would go with no rails, so a part can get one without having overloaded, or overload without needing one. That game rounds as the patch's own scales do, and each part of it stops at ±102,400 in the game's units, whatever its scale.
 - A new scale leaves a part's peak at 90 V or less where it can. A scale that already holds its part in that game is left alone, unless the part overloads once the others are scaled.
-- A run that neither search cures gets no scalings at all, even for the parts that could be held. The parts that went beyond ±102,400 in the first search are named.
+- A run that neither search cures gets no scalings at all, even for the parts that could be held.
 - A scaled part rounds more coarsely, so a comparator that was right on its edge may switch at another tick or stay the other way, and a ball that bounces off another may drift further each time. A run doesn't warn of that.
 - At tick 0 an integrator has the value that its `from` has at tick 0, so `check` lists it after the parts that its `from` names. A knob that's set at 0s already has its new value then.
 - A reset acts on the next tick. The integrator then has the value that its `from` had at the tick when the reset was on. At other times the `from` has no effect.

@@ -69,7 +69,18 @@ A run that overloads has up to two searches for scalings:
    scale of every part that overloads and runs again, until nothing overloads. It gives up when a
    part overloads at 1/1024.
 
-The searches can miss a cure. Other scales round differently, and so may play another game.
+If both fail, the report lists the parts that went beyond ±102,400 in the first. The searches can
+miss a cure, since other scales round differently, and so may play another game.
+
+## Damp your springs
+The machine advances in ticks, so a spring or a bounce with no damping gains energy. This one swings
+ever wider, though it's wired correctly, and in the end no scale holds it:
+
+    integrator x = 100 v from 10
+    integrator v = -100 x
+
+To hold a spring level, multiply its two gains and divide by 8,192, and damp it by that much. Here
+that's `integrator v = -100 x - 1.220703 v`. With more it dies away, and with less it still grows.
 
 ## Controls
 A second file scripts the players. Its lines can be in any order too. These are for tennis:
@@ -215,7 +226,8 @@ replay's voltages, opening a window, listing a change and saving a film or a tra
 - That shuffling a patch's lines changes no voltage.
 - That runs do finish, with no overflow, and that games do coast and leap. The tests play generated
   games for ten seconds, and the sample games for ten minutes.
-- Which scalings are picked.
+- Which scalings are picked, and which parts are named if none are found.
+- That the damping above holds a spring level.
 - That a scaled game stays close to the written one. Each part stays within 0.01 V for the first
   second of at least 40 fixed games, and for 400 ticks from a random point of a generated one,
   unless a switch on its edge parts them first. No limit holds for the whole of every game, since a

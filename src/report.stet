@@ -71,12 +71,15 @@ pub fn scalings(before: [Part], after: [Part]) -> Text {
 }
 
 pub fn runaway(parts: [Part], found: Runaway) -> Text {
-  var text = "No scaling can cure this run, since these go beyond ±{fixed.max_value / fixed.one}:\n"
+  room = fixed.max_value / fixed.one
+  var text = "No scalings were found. In a trial with more room, these went beyond ±{room}:\n"
   for overload in found.overloads {
     text.add("  {parts[overload.part].name}, at {tick_text(overload.first_tick)}\n")
   }
 
-  text + "Look for feedback with the wrong sign, or something that never stops falling.\n"
+  text
+    + "Look for feedback with the wrong sign, a spring with no damping, "
+    + "or something that never stops falling.\n"
 }
 
 // What the watches saw, and how each check came out. It's empty if there are no checks.

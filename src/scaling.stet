@@ -9,7 +9,7 @@ import ./trial { Overload, Trial }
 // same.
 const comfortable_peak = 90 * fixed.one
 
-// These parts outgrow even the smallest scale.
+// In one search, these parts outgrew even the smallest scale.
 pub data Runaway { overloads: List<Overload> }
 
 // Runs the trial with the scales that its peaks seem to need. Returns none if it has those already.
