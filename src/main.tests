@@ -870,3 +870,41 @@ test "a run that isn't cured gets no scalings, and the first search's runaways" 
       == CommandResult { exit_code: 1, stdout }
   })
 }
+
+test "a large circle that passes outside the screen isn't on it" with scenarios {
+  stdout = """
+                      ⣀⣀⡠⠤⠤⠤⠤⠤⠤⢄⣀⣀
+                 ⣀⠤⠖⠊⠉            ⠉⠑⠲⠤⣀
+              ⣠⠔⠋                      ⠙⠢⣄
+           ⢀⡤⠊                            ⠑⢤⡀
+          ⡠⠋                                ⠙⢄
+        ⢀⠞                                    ⠳⡀
+       ⢠⠋                                      ⠙⡄
+      ⢠⠇                                        ⠸⡄
+      ⡎                                          ⢱
+     ⢸                                            ⡇
+     ⡎                                            ⢱
+     ⡇                                            ⢸
+     ⡇                                            ⢸
+     ⢇                                            ⡸
+     ⢸                                            ⡇
+      ⢇                                          ⡸
+      ⠘⡆                                        ⢰⠃
+       ⠘⣄                                      ⣠⠃
+        ⠈⢦                                    ⡴⠁
+          ⠑⣄                                ⣠⠊
+           ⠈⠓⢄                            ⡠⠚⠁
+              ⠙⠢⣄                      ⣠⠔⠋
+                 ⠉⠒⠦⢄⣀            ⣀⡠⠴⠒⠉
+                      ⠉⠉⠑⠒⠒⠒⠒⠒⠒⠊⠉⠉
+
+    At tick 8192 (1.0000 s):
+    part  kind  value  scale  peak
+
+    No overloads.
+
+    """
+  with_tool(() => {
+    expect play("circle -49610, -4886 radius 50000", "", "--for 1s") == CommandResult { stdout }
+  })
+}
