@@ -16,6 +16,7 @@
 10. A served ball starts just where its `from` says, up to rounding, whatever the scales.
 11. A patch in which every `from` is a plain number gives the same results as it did before a `from` could be a sum, and as fast.
 12. If halving each overloaded part's scale would cure my run, I'm given scalings that cure it.
+13. A circle is drawn where it is, and nowhere else.
 
 ## Other rules
 - A file is UTF-8, and its lines end with LF, CR LF or CR.
@@ -23,7 +24,7 @@
 - A name has ASCII letters, digits and `_`, and doesn't begin with a digit. `after`, `else`, `from`, `if`, `radius`, `reset` and `to` can't be names. `tick` and `seconds` can, and a trace then has two columns with that heading.
 - An integrator's input and reset delay a loop, but its `from` doesn't, since it acts at once at tick 0. A relay's coil delays a loop, but its contacts don't, even the one that's open at tick 0. A wire counts toward a loop even if its gain is 0. If a patch has several loops, one is named at a time.
 - Exactly ±100 V is in range. An overloaded part stops at the rail and the run goes on, and an integrator loses the excess. There's no margin for rounding, so `0.1 f` overloads when f is 1000, since 0.1 is held as a little more.
-- Only a part's output can overload. The sums that feed parts, coils and the beam have no rails, except that the beam's deflection stops at ±102,400. A ball that leaves the screen just isn't drawn.
+- Only a part's output can overload. The sums that feed parts, coils and the beam have no rails, except that a line's ends stop at ±102,400. A ball that leaves the screen just isn't drawn.
 - Overloads are listed earliest first. With `--auto-scale`, those of the patch as it's written are still listed, but the meters, pictures and trace are of the scaled run.
 - Scalings are only suggested, so that students see what an overload does, unless `--auto-scale` asks for them.
 - The first search's scalings come from the game as it would go with no rails, so a part can get one without having overloaded, or overload without needing one. That game rounds as the patch's own scales do, and each part of it stops at ±102,400 in the game's units, whatever its scale.
@@ -36,6 +37,7 @@
 - Two moves of one knob can't overlap, though one may begin as another ends. Nor can two sets of it fall on one tick.
 - A turn or a press ends at the first tick at or after its written end, but it lasts at least one tick.
 - A hidden object still takes its turn of the beam. The objects take turns in the order of their lines.
+- The beam traces a 32nd of a circle in each tick, however large it is, so the part of a large one that's on the screen may get only a tick or two of each turn.
 - The photo is saved first, then the film, then the trace. If one can't be saved, those after it aren't.
 - A picture or a trace is never saved over the patch, the controls or another result of the same run. So only one of them can be /dev/null.
 - A watch's or an expectation's test reads each part's output, so it sees a scaled part's rounding and an overloaded part's rail. Its own sums are exact and have no rails, and a tie is off.

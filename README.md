@@ -57,6 +57,8 @@ brackets can be left out.
 
 The screen has a radius of 100, with 0, 0 in the middle and y going up. Its one beam spends 32 of
 each second's 8,192 ticks on an object, and then switches to the next, so a crowded screen flickers.
+A circle of any size is drawn within half a unit of its outline, so `circle 0, -1050 radius 1000`
+makes a moon's ground.
 
 Every feedback loop has to go through an integrator's input or reset, or a relay's coil. A `from`
 is no delay, since it acts at once at tick 0.
@@ -238,6 +240,8 @@ replay's voltages, opening a window, listing a change and saving a film or a tra
   with a plain version's, which takes every tick, for generated games of over six seconds. A press
   of one tick is also found after 99,999 s.
 - That watching changes none of a run's other results.
+- That a circle is drawn where it is, and nowhere else. Every pixel of generated circles' photos and
+  films is compared with the true outline.
 - That the beam follows its objects' sums, and that the screen's edge is a circle.
 - The meters, the order of the report's lines, and how a loop, an overload or a scaling is put into
   words. That includes the names, ticks and scales that are printed.

@@ -2,6 +2,7 @@
 // the voltages of the moment. So a fast ball leaves a row of dots, and a crowded screen flickers.
 import masks
 import math { tau }
+import ./arc
 import ./fixed { fraction_bits, max_value, one, rail }
 import ./machine { threshold }
 import ./mover { Wave }
@@ -12,7 +13,10 @@ import ./taps { Input }
 import ./wiring { gain_bits }
 
 pub const turn_ticks = 32
-type Phase = Int where 0 <= it < turn_ticks
+pub type Phase = Int where 0 <= it < turn_ticks
+
+// A circle has one side for each tick, as long as that keeps it within half a unit of its outline.
+const largest_small_radius = 100 * one
 
 const circle_bits = 16
 
@@ -117,8 +121,28 @@ pub simd fn trace(shape: Shape<Input>, waves: [Wave], lit_ticks: u32, edit expos
     }
     :circle(center, radius) => {
       (middle, reach) = (deflected(center, waves), deflections(radius, waves))
-      exposed.sweep(circle_places(middle, reach, 0), circle_places(middle, reach, 1), lit_ticks)
+      large = masks.bitmask_x32(phase => reach[phase].abs() > largest_small_radius) & lit_ticks
+      small = lit_ticks & ~large
+      exposed.sweep(circle_places(middle, reach, 0), circle_places(middle, reach, 1), small)
+      if large != 0 { trace_arcs(center, radius, waves, large, edit exposed) }
     }
+  }
+}
+
+// A large circle's center and radius aren't stopped as a deflection is, since its outline can cross
+// the screen however large they are.
+fn trace_arcs(center: Point<Input>, radius: Input, waves: [Wave], ticks: u32, edit exposed: Plate) {
+  (xs, ys) = (exact_sums(center.x, waves), exact_sums(center.y, waves))
+  for phase, sum in exact_sums(radius, waves) {
+    if (ticks >> phase) & 1 == 0 { continue }
+    middle = Point {
+      x: machine.rounded(xs[phase], gain_bits),
+      y: machine.rounded(ys[phase], gain_bits),
+    }
+
+    arc.each_side(middle, machine.rounded(sum, gain_bits), phase, (from, to) => {
+      exposed.sweep_once(place(from), place(to))
+    })
   }
 }
 
@@ -142,12 +166,16 @@ inline fn circle_places(center: Point<Deflections>, radius: Deflections, ahead: 
 }
 
 inline fn places(x: fn(Phase) -> Int, y: fn(Phase) -> Int) -> Places {
-  middle = side * pixel / 2
   var across = [Subpixels(0); turn_ticks], down = [Subpixels(0); turn_ticks]
-  for phase in 0..turn_ticks { across[phase] = Subpixels(middle + to_subpixels(x(phase))) }
-  for phase in 0..turn_ticks { down[phase] = Subpixels(middle - to_subpixels(y(phase))) }
+  for phase in 0..turn_ticks { across[phase] = from_left(x(phase)) }
+  for phase in 0..turn_ticks { down[phase] = from_top(y(phase)) }
   Point { x: across, y: down }
 }
+
+fn place(at: Point<Int>) -> Point<Subpixels> { Point { x: from_left(at.x), y: from_top(at.y) } }
+
+inline fn from_left(x: Int) -> Subpixels { Subpixels(side * pixel / 2 + to_subpixels(x)) }
+inline fn from_top(y: Int) -> Subpixels { Subpixels(side * pixel / 2 - to_subpixels(y)) }
 
 // This is `value * glass_radius * pixel / rail`, in a form that vector lanes can work out.
 inline fn to_subpixels(value: Int) -> Int {

@@ -35,6 +35,12 @@ test "a circle goes around its center, and closes" {
   expect made[31] is :sweep(_, end) and end == xy(15, 20)
 }
 
+test "a circle has one side for each tick, until its radius is beyond 100" {
+  sign = each("", "-")
+  expect strokes("circle 0, 0 radius {sign}100", 1) is [:sweep(_, _)]
+  expect strokes("circle 0, 0 radius {sign}100.000001", 1) is [:arc(_, _, _)]
+}
+
 test "the beam follows the voltages of the moment, at any scale" {
   for tick, made in strokes("integrator x = 8192\nspot x, 0\nscale x {each("1", "1/64")}", 40) {
     expect made == :dwell(xy(tick, 0))
@@ -43,6 +49,8 @@ test "the beam follows the voltages of the moment, at any scale" {
 
 test "the largest deflections don't overflow" {
   far = "100000 k + ".repeat(99) + "0"
-  made = strokes("knob k = 100000\nscale k 1/1024\ncircle 0, 0 radius {far}", 1)
+  made =
+    strokes("knob k = 100000\nscale k 1/1024\nline {far}, 0 to 0, 0\ncircle 0, 0 radius {far}", 33)
   expect made[0] is :sweep(start, _) and start == xy(102_400, 0)
+  expect made[32] is :arc(_, radius, 0) and radius == i128(990_000_000_000) * one
 }

@@ -40,6 +40,9 @@ test "so is a photo of odd shapes, and one that takes several stretches" {
     ("circle 0, 0 radius {"100000 x + ".repeat(20)} 0", 200),
     ("circle 0, 0 radius 101\nspot 0, 0 if 1 - 1000 x", 70),
     ("{List.filled_by(40, at => "line {at}, 0 to 0, {2 * at}\n").join("")}spot 0, 0 if 0", 1400),
+    ("circle 30, -20 radius 100\ncircle -9, 40 radius -100", 63),
+    ("circle 20, 5 radius 100 + 20 x\ncircle x, 7 radius -103 - 9 x", 600),
+    ("circle 90 x, -1050 radius 1000 if 0.3 x + 0.6\ncircle 3000, 4000 - 50 x radius -5000", 600),
     ("comparator c = x > 3\nline 0, 0 to 30 c, 50", 1200),
   )
   run = trial_of("integrator x = 30 from -1\n{shape}", last_tick)

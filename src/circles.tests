@@ -1,21 +1,25 @@
 // These compare pictures with true circles, so they would catch a slip that the plain beam shared.
 import math { tau }
 import random
+import ./beam
 import ./camera
 import ./controls { Controls }
 import ./footage
 import ./parser
+import ./patch { Point }
 import ./phosphor { falloff }
+import ./plate { Plate }
 import ./projector
 import ./survey { Survey }
+import ./taps { Input }
 import ./trial { Trial }
 import ./tube
 
 // In whole units of the game.
-pub data Circle { x: i128, y: i128, radius: i128 }
+data Circle { x: i128, y: i128, radius: i128 }
 
 // One whose radius has up to this many bits, and that crosses the screen or passes close by.
-pub fn near_circle(seed: u64, bits: Int) -> Circle {
+fn near_circle(seed: u64, bits: Int) -> Circle {
   var rng = random.new(seed)
   angle = tau * if rng.below(4) == 0 { F64(rng.below(32)) / 32.0 } else { rng.float() }
   distance = rng.float().ldexp(6 + rng.below(bits - 5))
@@ -42,7 +46,7 @@ fn glow_at(distance: F64, strength: Int) -> Int {
 
 // Expects each pixel on the glass to be as bright as a beam within half a unit of the outline could
 // leave it. The beam is at least as strong as `weakest`, and lights the screen once in each pixel.
-pub fn Circle.expect_in(self, picture: [u8], weakest: Int) {
+fn Circle.expect_in(self, picture: [u8], weakest: Int) {
   leeway = 1.1 + 0.125  // half a unit, and rounding to sixteenths of a pixel
   for at, color in picture {
     (column, row) = (at % 480, at / 480)
@@ -71,4 +75,19 @@ test "any circle is drawn within half a unit of its outline, and nowhere else" (
   })
 
   circle.expect_in(projector.play(film)[0].pixels, 127)
+}
+
+fn constant(value: i128) -> Input { Input { constant: value << 58, cords: [], is_whole: false } }
+
+// A patch would need millions of terms for these.
+test "so is one that's too large for a float to place" (seed: u64) {
+  circle = near_circle(seed, each(48, 58))
+  center = Point { x: constant(circle.x), y: constant(circle.y) }
+  var exposed = Plate(), picture = List.filled(480 * 480, u8(0))
+  beam.trace(:circle(center, constant(circle.radius)), [], u32.max_value(), edit exposed)
+  exposed.develop((index, span) => {
+    for at, held in span { picture[index * 32 + at] = plate.glow(held, 127) }
+  })
+
+  circle.expect_in(picture, 127)
 }

@@ -65,6 +65,12 @@ test "a game's film is the plain one" (seed: u64, extra: u16) {
   expect filmed(run) == plain.film_gif(run)
 }
 
+test "so is a film of large circles that move, shrink and flash" {
+  shapes = "circle x, -1050 radius 1000 if 0.1 x\ncircle 9, 0.1 x radius 2 x - 110"
+  run = trial_of("integrator x = 500 from -50\n{shapes}", 1300)
+  expect filmed(run) == plain.film_gif(run)
+}
+
 test "a film and a trace that are made together, in several stretches, are the plain ones" {
   set_time_limit(120s)
   (seed, interval) = each((1, 50), (2, 2))

@@ -53,11 +53,11 @@ test "nothing shows outside the round screen" (x: i8, y: i8, to_x: i8, to_y: i8)
 
 test "a lander rests on a moon's ground" {
   // The ground goes through 70, -52.45, and a roof of two lines would be ten pixels below that.
-  screen = exposed("circle 0, -1050 radius 1000", 31)
+  screen = exposed("circle 0, -1050 radius 1000", 8191)
   expect screen.at(394, 355) > 80 and screen.at(394, 365) == 0
 }
 
 test "a circle that's larger than any deflection is still where it's written" {
-  screen = exposed("circle 0, -100000 - 100000 - 50 radius 100000 + 100000", 31)
+  screen = exposed("circle 0, -100000 - 100000 - 50 radius 100000 + 100000", 8191)
   expect screen.at(250, 350) > 80 and screen.at(250, 240) == 0
 }

@@ -8,7 +8,11 @@ import ./phosphor { falloff }
 import ./wiring { Junction }
 
 // What the beam does during one tick, in the game's units.
-pub type Stroke = blank | dwell(Point<Int>) | sweep(from: Point<Int>, to: Point<Int>)
+pub type Stroke =
+  | blank
+  | dwell(Point<Int>)
+  | sweep(from: Point<Int>, to: Point<Int>)
+  | arc(center: Point<i128>, radius: i128, phase: Int)
 
 pub fn stroke(settled: Machine, tick: Size) -> Stroke {
   objects = settled.wiring.objects
@@ -24,13 +28,22 @@ pub fn stroke(settled: Machine, tick: Size) -> Stroke {
     }
     :circle(center, radius) => {
       (middle, reach) = (position(settled, center), deflection(settled, radius))
+      if reach.abs() > 100 * fixed.one {
+        far = Point { x: value(settled, center.x), y: value(settled, center.y) }
+        return :arc(far, value(settled, radius), phase)
+      }
+
       :sweep(along_circle(middle, reach, phase), along_circle(middle, reach, phase + 1))
     }
   }
 }
 
+fn value(settled: Machine, junction: Junction) -> i128 {
+  machine.rounded(settled.total(junction), 34)
+}
+
 fn deflection(settled: Machine, junction: Junction) -> Int {
-  Int(machine.rounded(settled.total(junction), 34).clamp(-fixed.max_value, fixed.max_value))
+  Int(value(settled, junction).clamp(-fixed.max_value, fixed.max_value))
 }
 
 fn position(settled: Machine, point: Point<Junction>) -> Point<Int> {
@@ -57,6 +70,30 @@ pub fn Screen.expose(edit self, made: Stroke, strength: Int) {
     :blank => {}
     :dwell(at) => @stamp(to_subpixels(at), 3, strength)
     :sweep(from, to) => @sweep(to_subpixels(from), to_subpixels(to), strength)
+    :arc(center, radius, phase) => @arc(center, radius, phase, strength)
+  }
+}
+
+// A large circle has a corner at every 8 units, both ways from its nearest point to the middle of
+// the screen, and one where each tick ends. This works out every corner from the center.
+fn Screen.arc(edit self, center: Point<i128>, radius: i128, phase: Int, strength: Int) {
+  nearest = F64(-center.y).atan2(F64(-center.x))
+  var ticks = F64(phase + if radius < 0 { 16 } else { 0 }) - nearest / tau * 32.0
+  while ticks > 15.0 { ticks -= 32.0 }
+  (size, side) = (F64(radius.abs()), F64(8 * fixed.one))
+  (start, end) = (ticks * size * tau / 32.0, (ticks + 1.0) * size * tau / 32.0)
+  var last: Point<Int>? = none
+  for index in (start / side).floor().to_int_clamped()..=(end / side).ceil().to_int_clamped() {
+    angle = nearest + (F64(index) * side).clamp(start, end) / size
+    (x, y) = (F64(center.x) + size * angle.cos(), F64(center.y) + size * angle.sin())
+    if x.abs() + y.abs() > F64(2 * fixed.rail) {
+      last = none
+      continue
+    }
+
+    corner = to_subpixels(Point { x: x.round().to_int_clamped(), y: y.round().to_int_clamped() })
+    if last is some(before) { @sweep(before, corner, strength) }
+    last = corner
   }
 }
 

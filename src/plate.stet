@@ -128,27 +128,43 @@ pub simd fn Plate.dwell(edit self, places: Places, lit: u32) {
   @lift(pen)
 }
 
-// Sweeps the beam between each pair of places whose bit is set, and stamps it at least once in each
-// pixel of the way. A runaway can swing the beam a thousand screens wide, so the steps that are
-// outside the picture are never visited.
+// Sweeps the beam between each pair of places whose bit is set.
 pub simd fn Plate.sweep(edit self, from: Places, to: Places, lit: u32) {
   var pen = Pen<stamp_width * sharp_rows> {}, left = u64(lit)
   while left != 0 {
     phase = masks.first_set_bit(left)
     left = masks.clear_first_set_bit(left)
-    (x, y) = (Int(from.x[phase]), Int(from.y[phase]))
-    (across, down) = (to.x[phase] - x, to.y[phase] - y)
-    steps = max(across.abs(), down.abs()) / pixel + 1
-    (first_across, last_across) = steps_in_picture(x, across, steps)
-    (first_down, last_down) = steps_in_picture(y, down, steps)
-    for step in max(first_across, first_down)..=min(last_across, last_down) {
-      at = Point { x: i32(x + across * step / steps), y: i32(y + down * step / steps) }
-      (corner, kind) = locate(at, sharp_rows)
-      @stamp(edit pen, corner, sharp[kind])
-    }
+    start = Point { x: from.x[phase], y: from.y[phase] }
+    @stroke(edit pen, start, Point { x: to.x[phase], y: to.y[phase] })
   }
 
   @lift(pen)
+}
+
+pub simd fn Plate.sweep_once(edit self, from: Point<Subpixels>, to: Point<Subpixels>) {
+  var pen = Pen<stamp_width * sharp_rows> {}
+  @stroke(edit pen, from, to)
+  @lift(pen)
+}
+
+// Stamps the beam at least once in each pixel of the way. A runaway can swing the beam a thousand
+// screens wide, so the steps that are outside the picture are never visited.
+inline fn Plate.stroke(
+  edit self,
+  edit pen: Pen<stamp_width * sharp_rows>,
+  from: Point<Subpixels>,
+  to: Point<Subpixels>,
+) {
+  (x, y) = (Int(from.x), Int(from.y))
+  (across, down) = (to.x - x, to.y - y)
+  steps = max(across.abs(), down.abs()) / pixel + 1
+  (first_across, last_across) = steps_in_picture(x, across, steps)
+  (first_down, last_down) = steps_in_picture(y, down, steps)
+  for step in max(first_across, first_down)..=min(last_across, last_down) {
+    at = Point { x: i32(x + across * step / steps), y: i32(y + down * step / steps) }
+    (corner, kind) = locate(at, sharp_rows)
+    @stamp(edit pen, corner, sharp[kind])
+  }
 }
 
 // Returns the first and last steps at which one coordinate of a sweep may be inside the picture.

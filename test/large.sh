@@ -1,6 +1,6 @@
 #!/bin/sh
 # Runs $PROGRAM on patches and scripts far larger than a class would write. Each takes about a
-# second at most, so the time limit only catches work that grows faster than its input.
+# second or two, so the time limit only catches work that grows faster than its input.
 set -eu
 
 # Runs the program, checks its exit code, and saves all that it prints in the file out.
@@ -70,6 +70,19 @@ expect_lines 1 '^k +knob +5.00 +6.00 V$'
 # The beam spends nearly all of 100 s far from the screen.
 echo 'circle 0, 0 radius 100000' > far.patch
 expect_exit 0 run far.patch --for 100s
+
+# A circle whose radius is 10^14 looks just like the line that it touches.
+awk 'function far(sign) { for (i = 0; i < 10000; i++) printf "%s100000k", sign }
+BEGIN {
+  printf "knob k = 100000\nscale k 1/1024\ncircle 0, -52"; far("-")
+  printf " radius 0"; far("+")
+  print ""
+}' > flat.patch
+printf 'knob k = 100000\nscale k 1/1024\nline -110, -52 to 110, -52\n' > line.patch
+expect_exit 0 run line.patch --for 1s
+mv out line
+expect_exit 0 run flat.patch --for 1s
+cmp out line
 
 # Each of the player's 100,000 moves is checked too, in a line of its own.
 awk 'BEGIN { for (i = 100000; i > 0; i--) print "at " i "ms expect k > " i % 7 " - 0.5" }' > checks
