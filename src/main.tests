@@ -908,3 +908,30 @@ test "a large circle that passes outside the screen isn't on it" with scenarios 
     expect play("circle -49610, -4886 radius 50000", "", "--for 1s") == CommandResult { stdout }
   })
 }
+
+test "a new scale that leaves a peak above 90 V is halved again" with scenarios {
+  game = """
+    knob k = 200.1
+    comparator c = k > 200.1
+    summer s = 380 c
+    """
+  stdout = """
+    Overload: knob k, first at tick 0 (0.0000 s)
+
+    Run again with these scalings:
+      scale k 1/4
+      scale s 1/8
+
+    At tick 8192 (1.0000 s):
+    part  kind         value  scale     peak
+    k     knob        200.10    1/4  50.03 V
+    c     comparator    1.00          1.00 V
+    s     summer      380.00    1/8  47.50 V
+
+    No overloads remain.
+
+    """
+  with_tool(() => {
+    expect play(game, "", "--for 1s --auto-scale") == CommandResult { stdout }
+  })
+}
