@@ -44,6 +44,20 @@ test "a game that has no overload keeps its scales when a knob beside it has one
   expect found.shown.run.scales() == sound.scales() + [1]
 }
 
+test "a new scale only leaves a peak above 90 V if halving again wouldn't do" (seed: u64) {
+  run = each(samples.edgy_trial(seed), lively.sample(seed).trial(200))
+  scaled = investigate(run, true).shown.run
+  var crowded = List<Size>()
+  for part, output in scaled.run((_, _) => {}) {
+    is_new = scaled.scales()[part] != run.scales()[part]
+    if is_new and output.peak > 90 * one and scaled.scales()[part] < max_scale {
+      crowded.push(part)
+    }
+  }
+
+  expect crowded.is_empty() or not scaled.halving(crowded).overloaded().is_empty()
+}
+
 // Each of these springs would outgrow every scale within 10 s.
 type SpringGain = Int where 200 <= it <= 1000
 
