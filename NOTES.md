@@ -28,7 +28,8 @@
 - Overloads are listed earliest first. With `--auto-scale`, those of the patch as it's written are still listed, but the meters, pictures and trace are of the scaled run.
 - Scalings are only suggested, so that students see what an overload does, unless `--auto-scale` asks for them.
 - The first search's scalings come from the game as it would go with no rails, so a part can get one without having overloaded, or overload without needing one. That game rounds as the patch's own scales do, and each part of it stops at ±102,400 in the game's units, whatever its scale.
-- A new scale leaves a part's peak at 90 V or less where it can. A scale that already holds its part in that game is left alone, unless the part overloads once the others are scaled.
+- The first search picks a new scale for a peak of 90 V or less where it can. A scale that already holds its part in that game is left alone, unless the part overloads once the others are scaled.
+- The newly scaled parts that peak above 90 V are halved again all together, apart from any at 1/1024. That's repeated while there are such parts. A round that brings back an overload is undone for all of them, and is the last.
 - A run that neither search cures gets no scalings at all, even for the parts that could be held.
 - A scaled part rounds more coarsely, so a comparator that was right on its edge may switch at another tick or stay the other way, and a ball that bounces off another may drift further each time. A run doesn't warn of that.
 - At tick 0 an integrator has the value that its `from` has at tick 0, so `check` lists it after the parts that its `from` names. A knob that's set at 0s already has its new value then.

@@ -53,7 +53,8 @@ pub fn investigate(run: Trial, should_scale: Bool) -> Findings {
     likely = if is_short { by_peaks(run) } else { early_advice }
     match take or_by_halving(likely, written) {
       :hopeless(runaway) => text.add("\n{report.runaway(parts, runaway)}")
-      :cured(cured) => {
+      :cured(found) => {
+        cured = scaling.with_room(found, run)
         scalings = report.scalings(parts, cured.run.written.parts)
         if should_scale { return applied(cured, lamps, scalings) }
         text.add("\nPut these scalings in the patch, or use --auto-scale:\n{scalings}")

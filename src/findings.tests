@@ -58,6 +58,34 @@ test "a new scale only leaves a peak above 90 V if halving again wouldn't do" (s
   expect crowded.is_empty() or not scaled.halving(crowded).overloaded().is_empty()
 }
 
+// `c` is off with no rails, and on once `k` is scaled. So what it feeds is only found by halving.
+fn divisors_after_tipping(lines: Str) -> List<Int> {
+  written = parser.parse("knob k = 200.1\ncomparator c = k > 200.1\n{lines}")
+  found = investigate(Trial(written, Controls(), 0), true)
+  expect not found.is_overloaded
+  found.shown.run.scales()[2..].map(scale => 1 << scale)
+}
+
+test "exactly 90 V is room enough, and a scale that the patch gave is left alone" {
+  expect divisors_after_tipping("summer a = 180 c\nsummer b = 180.001 c") == [2, 4]
+  expect divisors_after_tipping("summer a = 95 c\nsummer b = 190 c\nscale b 1/2") == [1, 2]
+}
+
+test "a part that's at 1/1024 stays there, and the others still get their room" {
+  expect divisors_after_tipping("summer a = 100000 c\nsummer b = 380 c") == [1024, 8]
+}
+
+// At 1/8, `s` rounds down, and only then are both of these on.
+const tipped_again = "summer s = 380.1 c\ncomparator under = s < 380.1 c\ncomparator near = s > 380"
+
+test "a part isn't halved again if that brings back an overload" {
+  expect divisors_after_tipping("{tipped_again}\nsummer t = 60 under + 60 near") == [4, 1, 1, 1]
+}
+
+test "a part that halving again leaves above 90 V is halved in its turn" {
+  expect divisors_after_tipping("{tipped_again}\nsummer t = 20 under + 170 near") == [8, 1, 1, 4]
+}
+
 // Each of these springs would outgrow every scale within 10 s.
 type SpringGain = Int where 200 <= it <= 1000
 

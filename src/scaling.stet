@@ -103,6 +103,31 @@ proof fn halving_goes_on(run: Trial) {
   }
 }
 
+// Halving stops as soon as a part fits. So this halves again the parts that have new scales and
+// peak above 90 V, for as long as that brings back no overload. It halves them all together, so
+// that the order of the patch's lines makes no difference.
+pub fn with_room(take cured: Survey, run: Trial) -> Survey {
+  proved require cured.cures(run)
+  claim result.cures(run)
+
+  var best = cured
+  loop {
+    invariant best.cures(run)
+
+    had = best.run.written.parts.map(part => part.scale)
+    scales = List.filled_by(had.size, at => {
+      is_crowded =
+        had[at] != run.written.parts[at].scale and best.outputs[at].peak > comfortable_peak
+      Scale(if is_crowded and had[at] < max_scale { had[at] + 1 } else { had[at] })
+    })
+
+    if scales == had { return best }
+    tried = best.rescaled(scales)
+    if not tried.overloads().is_empty() { return best }
+    best = tried
+  }
+}
+
 // The scale for a part whose value reaches `peak`, in the game's units.
 fn scale_for(peak: Swing, current: Scale) -> Scale {
   // The peak fits, and a scale that already worked is left alone.
