@@ -1,7 +1,8 @@
 # Notes
 
 ## Open questions
-- Should a `from` be able to depend on its own integrator, as in `integrator vx = 0 from -vx reset hit`? That has a meaning at a reset, but none at tick 0, where nothing delays the loop. So for now rule 2 refuses it. Allowing it would need a rule for where it starts.
+- If halving again the parts that peak above 90 V brings back an overload, should the harmless ones among them still be halved? For now none of them is. Trying them one at a time would need an order, and the order of the lines mustn't matter.
+- Should a line's ends still stop at ±102,400? A line to a point beyond that is drawn at the wrong slope. Only circles were asked for, so lines are as they were.
 
 ## Rules that must always hold
 1. All integrators advance from the same instant. Shuffling the lines of my patch never changes a voltage.
@@ -14,7 +15,7 @@
 8. A watch or an expectation misses nothing and makes nothing up. A test that's on for just one tick is seen at that very tick, however long the run.
 9. Watching never changes the game. For the same length of run, the meters, overloads, scalings, pictures and trace are the same without the watches and expectations.
 10. A served ball starts just where its `from` says, up to rounding, whatever the scales.
-11. A patch in which every `from` is a plain number gives the same results as it did before a `from` could be a sum, and as fast.
+11. A patch in which every `from` is a plain number gives the same results as it did before a `from` could be a sum, and as fast. That leaves out the advice on scalings, with the run that it leads to, and circles whose radius is beyond ±100, which the owner has since had changed.
 12. If halving each overloaded part's scale would cure my run, I'm given scalings that cure it.
 13. A circle is drawn where it is, and nowhere else.
 
@@ -22,7 +23,7 @@
 - A file is UTF-8, and its lines end with LF, CR LF or CR.
 - A number in a file is within ±100,000 and has at most six decimal places. It's rounded to the nearest 1/2²⁴, so the smallest gain, 0.000001, is 1.3% too large. A time is at most 100,000 s or 100,000 ms, and is rounded up to a whole tick.
 - A name has ASCII letters, digits and `_`, and doesn't begin with a digit. `after`, `else`, `from`, `if`, `radius`, `reset` and `to` can't be names. `tick` and `seconds` can, and a trace then has two columns with that heading.
-- An integrator's input and reset delay a loop, but its `from` doesn't, since it acts at once at tick 0. A relay's coil delays a loop, but its contacts don't, even the one that's open at tick 0. A wire counts toward a loop even if its gain is 0. If a patch has several loops, one is named at a time.
+- An integrator's input and reset delay a loop, but its `from` doesn't, since it acts at once at tick 0. So one that leads back to its own integrator is refused as a loop. A relay's coil delays a loop, but its contacts don't, even the one that's open at tick 0. A wire counts toward a loop even if its gain is 0. If a patch has several loops, one is named at a time.
 - Exactly ±100 V is in range. An overloaded part stops at the rail and the run goes on, and an integrator loses the excess. There's no margin for rounding, so `0.1 f` overloads when f is 1000, since 0.1 is held as a little more.
 - Only a part's output can overload. The sums that feed parts, coils and the beam have no rails, except that a line's ends stop at ±102,400. A ball that leaves the screen just isn't drawn.
 - Overloads are listed earliest first. With `--auto-scale`, those of the patch as it's written are still listed, but the meters, pictures and trace are of the scaled run.
@@ -31,7 +32,7 @@
 - The first search picks a new scale for a peak of 90 V or less where it can. A scale that already holds its part in that game is left alone, unless the part overloads once the others are scaled.
 - The newly scaled parts that peak above 90 V are halved again all together, apart from any at 1/1024. That's repeated while there are such parts. A round that brings back an overload is undone for all of them, and is the last.
 - A run that neither search cures gets no scalings at all, even for the parts that could be held.
-- A scaled part rounds more coarsely, so a comparator that was right on its edge may switch at another tick or stay the other way, and a ball that bounces off another may drift further each time. A run doesn't warn of that.
+- Rounding can tip a tie either way. A scaled part rounds more coarsely, so a comparator that was right on its edge may switch at another tick or stay the other way, and a ball that bounces off another may drift further each time. A run doesn't warn of that.
 - At tick 0 an integrator has the value that its `from` has at tick 0, so `check` lists it after the parts that its `from` names. A knob that's set at 0s already has its new value then.
 - A reset acts on the next tick. The integrator then has the value that its `from` had at the tick when the reset was on. At other times the `from` has no effect.
 - A `from` reads each part's output, so it sees a scaled part's rounding and an overloaded part's rail. One that's beyond the integrator's rails only overloads it when it's used.

@@ -85,6 +85,16 @@ ever wider, though it's wired correctly, and in the end no scale holds it:
 To hold a spring level, multiply its two gains and divide by 8,192, and damp it by that much. Here
 that's `integrator v = -100 x - 1.220703 v`. With more it dies away, and with less it still grows.
 
+## Leave a margin
+Numbers and times are rounded, and a scale changes how. That can tip a tie either way, with no
+warning, so don't let a game depend on one:
+- **In a comparison.** With `knob k = 200.1`, `k > 200.1` is on at some scales and off at others.
+  Write `k > 200` or `k > 200.2`, whichever you mean.
+- **Between a served ball and its paddle.** A ball that starts `from paddle` may be just above it or
+  just below. Start it `from paddle + 1`.
+- **Between a press and a relay's delay.** A press of 40ms pulls in a relay of 40ms at 1s, but not at
+  2.1s. Press for 41ms or more.
+
 ## Controls
 A second file scripts the players. Its lines can be in any order too. These are for tennis:
 
