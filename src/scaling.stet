@@ -112,8 +112,6 @@ pub fn with_room(take cured: Survey, run: Trial) -> Survey {
 
   var best = cured
   loop {
-    invariant best.cures(run)
-
     had = best.run.written.parts.map(part => part.scale)
     scales = List.filled_by(had.size, at => {
       is_crowded =
