@@ -94,6 +94,7 @@ pub fn cure(take first: Survey) -> Survey {
   }
 }
 
+// A run that overloads defies halving if it has no next round, or if that round does.
 proof fn halving_goes_on(run: Trial) {
   require not run.has_overloads([])
   claim if run.halved_scales() is some(scales) {

@@ -44,6 +44,7 @@ pub spec fn Trial.is_rescaling_of(self, other: Trial) -> Bool {
 pub fn Trial.with_scales(self, scales: [Scale]) -> Trial {
   require scales.size == @written.parts.size
   claim result.is_rescaling_of(self)
+  claim every at, scale in scales { result.written.parts[at].scale == scale }
 
   var written = copy @written
   for at, scale in scales { written.parts[at].scale = scale }
@@ -102,6 +103,7 @@ pub spec fn Trial.is_cured_by_halving(self, rounds: Size) -> Bool {
   rounds > 0 and @with_scales(scales).is_cured_by_halving(rounds - 1)
 }
 
+// Whether no number of rounds would do.
 pub spec fn Trial.defies_halving(self) -> Bool {
   every rounds: Size { not @is_cured_by_halving(rounds) }
 }
