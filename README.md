@@ -72,7 +72,9 @@ A run that overloads has up to two searches for scalings:
    part overloads at 1/1024.
 
 Once either has a cure, the newly scaled parts that peak above 90 V are halved again, unless that
-passes 1/1024 or brings back an overload. If both fail, the report lists the parts that went beyond ±102,400 in the first. The searches can
+passes 1/1024 or brings back an overload.
+
+If both fail, the report lists the parts that went beyond ±102,400 in the first. The searches can
 miss a cure, since other scales round differently, and so may play another game.
 
 ## Damp your springs
