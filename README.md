@@ -58,12 +58,17 @@ brackets can be left out.
 The screen has a radius of 100, with 0, 0 in the middle and y going up. Its one beam spends 32 of
 each second's 8,192 ticks on an object, and then switches to the next, so a crowded screen flickers.
 A circle of any size is drawn within half a unit of its outline, so `circle 0, -1050 radius 1000`
-makes a moon's ground.
+makes a moon's ground. A line's ends stop at ±102,400, so a line to a point beyond that has the
+wrong slope.
 
 Every feedback loop has to go through an integrator's input or reset, or a relay's coil. A `from`
 is no delay, since it acts at once at tick 0.
 
 ## Scalings
+Scalings are only suggested, so that you can see what an overload does, unless `--auto-scale` asks
+for them. Then the report still lists the overloads of the patch as it's written, but the meters,
+the pictures and the trace are of the scaled run.
+
 A run that overloads has up to two searches for scalings:
 1. The first plays the game with its own scales, but with room for values up to ±102,400, and picks
    scales for the peaks that it sees. If a part still overloads with those, its scale is halved.
