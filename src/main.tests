@@ -41,6 +41,31 @@ test "check prints the evaluation list" with scenarios {
   with_tool(() => { expect run_command("check fall") == CommandResult { stdout } })
 }
 
+test "check lists an integrator after the parts that its start names" with scenarios {
+  game = """
+    # A ball that's served from a paddle.
+    comparator is_low = y < floor
+    integrator y = -30 from paddle + 5 reset serve
+    summer floor = 0.5 paddle - 60
+    relay serve = 1 if is_low
+    knob paddle = 20
+    spot 0, y
+    """
+  stdout = """
+    step  part    kind        line
+       1  paddle  knob           6
+       2  floor   summer         4
+       3  y       integrator     3
+       4  is_low  comparator     2
+       5  serve   relay          5
+
+    """
+  with_tool(() => {
+    write_file("game.patch", game)
+    expect run_command("check game.patch") == CommandResult { stdout }
+  })
+}
+
 test "a bad patch is refused, with its file and line" with scenarios {
   with_tool(() => {
     expect run_command("check loop") == refused(
@@ -66,6 +91,46 @@ test "a run follows the controls, and prints the meters" with scenarios {
     """
   with_tool(() => {
     expect run_command("run fall moon --for 1s") == CommandResult { stdout }
+  })
+}
+
+test "a turned knob passes through each setting on its way" with scenarios {
+  game = """
+    knob aim = -20
+    comparator is_up = aim > 0
+    relay push = 30 if is_up else -10 after 250ms
+    integrator x = push
+    """
+  script = """
+    at 1s turn aim to 60 for 1s
+    watch is_up: aim
+    watch push > 0: aim, x
+    """
+  stdout = """
+    At tick 24576 (3.0000 s):
+    part   kind        value  scale     peak
+    aim    knob        60.00         60.00 V
+    is_up  comparator   1.00          1.00 V
+    push   relay       30.00         30.00 V
+    x      integrator  30.00         30.00 V
+
+    No overloads.
+
+    On: is_up, at tick 10241 (1.2501 s), aim = 0.01
+    On: push > 0, at tick 12289 (1.5001 s), aim = 20.01, x = -15.00
+    Count: is_up, 1
+    Count: push > 0, 1
+
+    """
+  with_tool(() => {
+    expect play(game, script, "--for 3s") == CommandResult { stdout }
+  })
+}
+
+test "two moves of one knob that overlap are refused" with scenarios {
+  with_tool(() => {
+    expect play("knob aim = 0\n", "at 1s turn aim to 60 for 2s\nat 2s set aim to 0\n")
+      == refused("game.controls:2: line 1 is moving `aim` at the same time")
   })
 }
 
@@ -172,6 +237,30 @@ test "the suggested lines, put in the patch, give the run that --auto-scale does
   })
 }
 
+test "a replaced scale is noted, and a part that it was hiding gets one too" with scenarios {
+  game = """
+    knob thrust = 500
+    scale thrust 1/2
+    integrator v = 0.1 thrust
+    """
+  stdout = """
+    At tick 24576 (3.0000 s):
+    part    kind         value  scale      peak
+    thrust  knob        200.00    1/2  100.00 V
+    v       integrator   60.00          60.00 V
+
+    Overload: knob thrust, first at tick 0 (0.0000 s)
+
+    Put these scalings in the patch, or use --auto-scale:
+      scale thrust 1/8  # in place of 1/2
+      scale v 1/2
+
+    """
+  with_tool(() => {
+    expect play(game, "", "--for 3s") == CommandResult { exit_code: 1, stdout }
+  })
+}
+
 test "a scale that's too large is replaced, and a runaway is named" with scenarios {
   with_tool(() => {
     expect run_command("run big --for 0s").stdout.ends_with("  scale k 1/8  # in place of 1/2\n")
@@ -190,6 +279,53 @@ test "a run draws the whole path of what's on the screen" with scenarios {
   })
 }
 
+test "the screen shows a spot, a line and circles, but not one that's hidden" with scenarios {
+  game = """
+    integrator x = 50 from -50
+    spot x, 40
+    line 0, -50 to 0, 0
+    circle 0, -1050 radius 1000
+    circle 50, 0 radius 20
+    circle -50, 0 radius 20 if 0
+    """
+  stdout = """
+                      ⣀⣀⡠⠤⠤⠤⠤⠤⠤⢄⣀⣀
+                 ⣀⠤⠖⠊⠉            ⠉⠑⠲⠤⣀
+              ⣠⠔⠋                      ⠙⠢⣄
+           ⢀⡤⠊                            ⠑⢤⡀
+          ⡠⠋                                ⠙⢄
+        ⢀⠞                                    ⠳⡀
+       ⢠⠋                                      ⠙⡄
+      ⢠⠇        ⠠⠤⠤⠤⠤⠤⠤⠤⠤⠤⠤⠴⠶⠶⠶⠶⠶⠶⠶⠶⠶⠶⠶⠆        ⠸⡄
+      ⡎                                          ⢱
+     ⢸                               ⣀⣀⣀⣀         ⡇
+     ⡎                             ⡴⠋⠁  ⠈⠙⢦       ⢱
+     ⡇                     ⢀⡀     ⢸⠁      ⠈⡇      ⢸
+     ⡇                     ⢸⡇     ⢸⡀      ⢀⡇      ⢸
+     ⢇                     ⢸⡇      ⠳⣄⡀  ⢀⣠⠞       ⡸
+     ⢸                     ⢸⡇        ⠉⠉⠉⠉         ⡇
+      ⢇                    ⢸⡇                    ⡸
+      ⠘⡆                   ⢸⡇                   ⢰⠃
+       ⠘⣄⣀⣀⣠⣤⣤⣤⠤⠤⠤⠤⠤⠤⠶⠶⠶⠶⠶⠶⠾⠷⠶⠶⠶⠶⠶⠶⠤⠤⠤⠤⠤⠤⣤⣤⣤⣄⣀⣀⣠⠃
+        ⠈⢦                                    ⡴⠁
+          ⠑⣄                                ⣠⠊
+           ⠈⠓⢄                            ⡠⠚⠁
+              ⠙⠢⣄                      ⣠⠔⠋
+                 ⠉⠒⠦⢄⣀            ⣀⡠⠴⠒⠉
+                      ⠉⠉⠑⠒⠒⠒⠒⠒⠒⠊⠉⠉
+
+    At tick 16384 (2.0000 s):
+    part  kind        value  scale     peak
+    x     integrator  50.00         50.00 V
+
+    No overloads.
+
+    """
+  with_tool(() => {
+    expect play(game, "", "--for 2s") == CommandResult { stdout }
+  })
+}
+
 test "a photo is a GIF of the run" with scenarios {
   with_tool(() => {
     write_file("left", "spot -5, 0")
@@ -200,6 +336,23 @@ test "a photo is a GIF of the run" with scenarios {
       and photo.starts_with("GIF89a")
       and photo.ends_with(";")
     expect read_file_bytes("left.gif") != read_file_bytes("right.gif")
+  })
+}
+
+test "a trace isn't saved over the patch, though the report is printed" with scenarios {
+  game = "integrator x = 12.5 from 1\n"
+  stdout = """
+    At tick 8192 (1.0000 s):
+    part  kind        value  scale     peak
+    x     integrator  13.50         13.50 V
+
+    No overloads.
+
+    """
+  with_tool(() => {
+    expect play(game, "", "--for 1s --trace game.patch")
+      == CommandResult { ..refused("game.patch: this run already uses that file"), stdout }
+    expect read_file("game.patch") == game
   })
 }
 
@@ -709,6 +862,15 @@ test "a loop through a start is refused, and says why its integrator is no help"
   })
 }
 
+test "check refuses an integrator that starts from itself" with scenarios {
+  with_tool(() => {
+    write_file("game.patch", "knob hit = 0\nintegrator vx = 0 from -vx reset hit\n")
+    expect run_command("check game.patch") == refused(
+      "game.patch:2: nothing delays the feedback loop vx -> vx; put an integrator or a relay's coil in it (an integrator's `from` is no delay, since it acts at once at tick 0)"
+    )
+  })
+}
+
 // With no rails, this ball is soon hit too high, and then it falls forever.
 fn paddle_game(height: Int) -> Text {
   """
@@ -927,6 +1089,42 @@ test "a new scale that leaves a peak above 90 V is halved again" with scenarios 
     k     knob        200.10    1/4  50.03 V
     c     comparator    1.00          1.00 V
     s     summer      380.00    1/8  47.50 V
+
+    No overloads remain.
+
+    """
+  with_tool(() => {
+    expect play(game, "", "--for 1s --auto-scale") == CommandResult { stdout }
+  })
+}
+
+test "a round of halving that brings back an overload is undone for all its parts" with scenarios {
+  game = """
+    knob k = 200.1
+    comparator c = k > 200.1
+    summer s = 380.1 c
+    comparator under = s < 380.1 c
+    comparator near = s > 380
+    summer t = 60 under + 60 near
+    summer harmless = 380 c
+    """
+  stdout = """
+    Overload: knob k, first at tick 0 (0.0000 s)
+
+    Run again with these scalings:
+      scale k 1/4
+      scale s 1/4
+      scale harmless 1/4
+
+    At tick 8192 (1.0000 s):
+    part      kind         value  scale     peak
+    k         knob        200.10    1/4  50.03 V
+    c         comparator    1.00          1.00 V
+    s         summer      380.10    1/4  95.03 V
+    under     comparator    0.00          0.00 V
+    near      comparator    1.00          1.00 V
+    t         summer       60.00         60.00 V
+    harmless  summer      380.00    1/4  95.00 V
 
     No overloads remain.
 
