@@ -42,7 +42,7 @@ test "the hole needs scaling, and then only the second ball drops in" {
       .map(overload => as_written.written.parts[overload.part].name)
     == ["gravity", "vy"]
 
-  cured = scaling.cure(scaling.first_try(as_written) else panic("it needs scales")).run
+  cured = scaling.suggest(as_written).run
   expect flips(cured, "serve") == [41, 43, 85, 87]
   expect flips(cured, "sunk") == [79, 85]
 }
@@ -70,7 +70,7 @@ test "so does the hole, but only once it's scaled" {
   as_written = ten_seconds_of(hole_patch, hole_controls)
   expect verdicts(Survey(as_written), hole_controls).has(:miscounted(0))
 
-  cured = scaling.cure(scaling.first_try(as_written) else panic("it needs scales"))
+  cured = scaling.suggest(as_written)
   expect verdicts(cured, hole_controls)
     == [:counted(1, true), :counted(2, true), :passed, :passed, :passed, :passed]
 }
@@ -108,7 +108,8 @@ test "so do ten minutes of the hole, with its suggested scalings" {
   set_time_limit(120s)
   turns = List.filled_by(30, at => "at {20 * at}s turn speed to {25 + at * 7 % 25} for 17s\n")
   run = trial_of(hole_patch, turns.join(""), 600)
-  cured = scaling.cure(scaling.first_try(run) else panic("it needs scales"))
+  cured = scaling.suggest(run)
+  expect cured.run.written.parts != run.written.parts
   expect cured.outputs.map(output => readings(output))
     == cured.run.run((_, _) => {}).map(output => readings(output))
 }

@@ -26,7 +26,21 @@ fn value_text(part: Part, volts: Volts, places: Size) -> Text {
   fixed.value_text(volts * (1 << part.scale), places)
 }
 
-pub fn meters(surveyed: Survey) -> Text {
+// `lamps` has the lines for the overloads of the patch as it's written, in this and the next.
+pub fn written_run(written: Survey, lamps: Str, advice: Str?) -> Text {
+  claim result.contains(lamps)
+
+  text = "{meters(written)}\n{lamps}"
+  if advice is some(given) { "{text}\n{given}" } else { text }
+}
+
+pub fn scaled_run(cured: Survey, lamps: Str, scale_lines: Str) -> Text {
+  claim result.starts_with(lamps)
+
+  "{lamps}\nRun again with these scalings:\n{scale_lines}\n{meters(cured)}\nNo overloads remain.\n"
+}
+
+fn meters(surveyed: Survey) -> Text {
   (run, outputs) = (surveyed.run, surveyed.outputs)
   var rows: List<List<Text>> = [["part", "kind", "value", "scale", "peak"]]
   for at, part in run.written.parts {
@@ -68,6 +82,10 @@ pub fn scalings(before: [Part], after: [Part]) -> Text {
   }
 
   text
+}
+
+pub fn suggestion(scale_lines: Str) -> Text {
+  "Put these scalings in the patch, or use --auto-scale:\n{scale_lines}"
 }
 
 pub fn runaway(parts: [Part], found: Runaway) -> Text {

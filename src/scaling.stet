@@ -1,4 +1,5 @@
-// Finds scales that keep every voltage of a trial run in range.
+// The search for scalings, which keep every voltage of a trial run in range. `advise` is the whole
+// of it, and the rest of this file is its steps, in order.
 import parallel
 import ./fixed { Scale, max_scale, rail }
 import ./output { Swing }
@@ -12,8 +13,50 @@ const comfortable_peak = 90 * fixed.one
 // In one search, these parts outgrew even the smallest scale.
 pub data Runaway { overloads: List<Overload> }
 
+pub type Advice = cured(Survey) | hopeless(Runaway)
+
+// Searches by the peaks, and failing that by halving, and then gives the new scales some room.
+pub fn advise(written: Survey, take head_start: HeadStart? = none) -> Advice {
+  proved require written.rail == fixed.rail
+  proved require if head_start is some(early) { early.is_for(written.run) }
+
+  // A cure has no overload, and differs in nothing but its scales.
+  claim if result is :cured(cured) { cured.cures(written.run) }
+
+  // There's always one if halving what overloads would do.
+  claim if result is :hopeless(_) { written.run.defies_halving() }
+
+  first = if take head_start is some(early) { take early.advice } else { by_peaks(written.run) }
+  match take or_by_halving(first, written) {
+    :cured(cured) => :cured(with_room(cured, written.run))
+    :hopeless(runaway) => :hopeless(runaway)
+  }
+}
+
+// The first search doesn't need the run as it's written, so another core can make it meanwhile.
+pub type HeadStart { advice: Advice? }
+
+pub fn HeadStart.new(run: Trial) -> HeadStart {
+  claim result.is_for(run)
+
+  HeadStart { advice: by_peaks(run) }
+}
+
+pub spec fn HeadStart.is_for(self, run: Trial) -> Bool {
+  if @advice is some(:cured(cured)) { cured.cures(run) } else { true }
+}
+
+// The first search goes by the peaks of the game with no rails. It returns none if every part fits
+// its scale there.
+fn by_peaks(run: Trial) -> Advice? {
+  claim if result is some(:cured(cured)) { cured.cures(run) }
+
+  first = first_try(run) catch runaway { return :hopeless(runaway) }
+  Advice.cured(cure(try first) catch runaway { return :hopeless(runaway) })
+}
+
 // Runs the trial with the scales that its peaks seem to need. Returns none if it has those already.
-pub fn first_try(run: Trial) -> Survey? {
+fn first_try(run: Trial) -> Survey? {
   claim if succeeds and result is some(tried) { tried.is_try_of(run) }
 
   (lifted, ahead) = parallel.both_complete(() => lift(run), () => try_ahead(run))
@@ -38,6 +81,22 @@ fn new_scales(run: Trial, lifted: Survey) -> List<Scale>? {
   if scales == parts.map(part => part.scale) { none } else { scales }
 }
 
+// The scale for a part whose value reaches `peak`, in the game's units.
+fn scale_for(peak: Swing, current: Scale) -> Scale {
+  // The peak fits, and a scale that already worked is left alone.
+  claim peak <= rail * (1 << result)
+  claim if peak <= rail * (1 << current) { result == current }
+
+  // A new scale doesn't waste the range: the peak is still above 45 V.
+  claim if result != current { peak > 45 * fixed.one * (1 << result) }
+
+  if peak <= rail << current { return current }
+  var scale = current
+  while scale < max_scale and peak > comfortable_peak << scale { scale += 1 }
+
+  scale
+}
+
 // A patch with so few islands leaves a core idle.
 const few_islands = 2
 
@@ -51,14 +110,26 @@ fn try_ahead(run: Trial) -> Survey? {
   Survey(run.with_scales(scales))
 }
 
+// The game with no rails may run away where one with other scales doesn't. So unless the first
+// search found a cure, the second starts again from the patch as it's written. If both fail, the
+// first says why.
+fn or_by_halving(take first: Advice?, written: Survey) -> Advice {
+  proved require written.rail == fixed.rail
+  proved require if first is some(:cured(cured)) { cured.cures(written.run) }
+  claim if result is :cured(cured) { cured.cures(written.run) }
+  claim if result is :hopeless(_) { written.run.defies_halving() }
+
+  if first is some(:cured(cured)) { return :cured(cured) }
+  Advice.cured(cure(written) catch runaway { return first else :hopeless(runaway) })
+}
+
 // Halves the scale of every part that overloads, and runs again, until none does. Even a first try
 // can need this, since a scaled part rounds differently, which can tip another over its rail.
-pub fn cure(take first: Survey) -> Survey {
+fn cure(take first: Survey) -> Survey {
   proved require first.rail == fixed.rail
 
   // With these scales, and no other change, a run that takes every tick has no overload.
   claim if succeeds { result.cures(first.run) }
-  claim if succeeds { result.overloads().is_empty() }
 
   // It only gives up if no number of rounds would do.
   claim if fails { first.run.defies_halving() }
@@ -107,7 +178,7 @@ proof fn halving_goes_on(run: Trial) {
 // Halving stops as soon as a part fits. So this halves again the parts that have new scales and
 // peak above 90 V, for as long as that brings back no overload. It halves them all together, so
 // that the order of the patch's lines makes no difference.
-pub fn with_room(take cured: Survey, run: Trial) -> Survey {
+fn with_room(take cured: Survey, run: Trial) -> Survey {
   proved require cured.cures(run)
   claim result.cures(run)
 
@@ -125,20 +196,4 @@ pub fn with_room(take cured: Survey, run: Trial) -> Survey {
     if not tried.overloads().is_empty() { return best }
     best = tried
   }
-}
-
-// The scale for a part whose value reaches `peak`, in the game's units.
-fn scale_for(peak: Swing, current: Scale) -> Scale {
-  // The peak fits, and a scale that already worked is left alone.
-  claim peak <= rail * (1 << result)
-  claim if peak <= rail * (1 << current) { result == current }
-
-  // A new scale doesn't waste the range: the peak is still above 45 V.
-  claim if result != current { peak > 45 * fixed.one * (1 << result) }
-
-  if peak <= rail << current { return current }
-  var scale = current
-  while scale < max_scale and peak > comfortable_peak << scale { scale += 1 }
-
-  scale
 }

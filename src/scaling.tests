@@ -19,15 +19,25 @@ fn trial_of(text: Str, last_tick: Size) -> Trial {
   Trial(parser.parse(text), Controls(), last_tick)
 }
 
-fn suggest(run: Trial) -> Trial { cure(first_try(run) else Survey(run)).run }
+// The run with the scalings that the tool suggests. Fails with the runaway if there are none.
+pub fn suggest(run: Trial) -> Survey {
+  match take advise(Survey(run)) {
+    :cured(cured) => cured
+    :hopeless(runaway) => fail runaway
+  }
+}
 
 // The overloads of a whole machine that takes every tick.
 fn Trial.overloads(self) -> List<Overload> {
   trial.overloads(@run((_, _) => {}))
 }
 
+// The first search has to find these by itself, or else the second could hide its mistakes.
 fn suggested_divisors(text: Str, last_tick: Size) -> List<Int> {
-  suggest(trial_of(text, last_tick)).written.parts.map(part => 1 << part.scale)
+  run = trial_of(text, last_tick)
+  parts = suggest(run).run.written.parts
+  expect by_peaks(run) is some(:cured(first)) and first.run.written.parts == parts
+  parts.map(part => 1 << part.scale)
 }
 
 test "an overload that another one was hiding gets its scale too" {
@@ -49,7 +59,7 @@ test "a part that rounding tips over its rail is caught by the second run" {
 test "no scale is suggested for a part that runs away" {
   // x doubles at each tick, and 2^17 is the first power of two above 102,400.
   run = trial_of("knob k = 0\nintegrator x = 8192 x from 1", 99)
-  overloads = suggest(run).overloads() catch runaway { runaway.overloads }
+  overloads = suggest(run).run.overloads() catch runaway { runaway.overloads }
   expect overloads == [Overload { part: 1, first_tick: 17 }]
 
   // Unscaled, s is exactly 102,400. Rounding k takes it over, and there's no smaller scale.
@@ -71,7 +81,7 @@ test "a runaway is named as it passes 102,400 in the game's units, whatever its 
 
 test "scaling changes nothing in a patch but its scales, and cures it" (seed: u64) {
   run = lively.sample(seed).trial(each(40, 600))
-  cured = suggest(run) catch runaway {
+  cured = suggest(run).run catch runaway {
     expect not runaway.overloads.is_empty() and not run.overloads().is_empty()
     return
   }
@@ -85,7 +95,7 @@ test "scaling changes nothing in a patch but its scales, and cures it" (seed: u6
 
 test "a scaled patch follows the equations that were written" {
   // x is 5000 cos 20t, and v is 20 times as large. Euler's method adds 0.6% in a quarter second.
-  cured = suggest(trial_of("integrator x = v from 5000\nintegrator v = -400 x", 2048))
+  cured = suggest(trial_of("integrator x = v from 5000\nintegrator v = -400 x", 2048)).run
   scale = cured.written.parts[0].scale
   _ = cured.run((settled, tick) => {
     x = F64(settled.outputs[0].volts * (1 << scale)) / F64(one)
@@ -119,7 +129,8 @@ fn switches(settled: Machine) -> List<Bool> {
 // part if something that's right on its edge switches a tick early or late, so this returns the
 // last tick that it compared, or none if no scalings are suggested.
 fn last_in_agreement(run: Trial, start: Size) -> Size? {
-  cured = (cure(try first_try(run)) catch _ { return none }).run
+  if Survey(run).overloads().is_empty() { return none }
+  cured = suggest(run).run catch _ { return none }
   var scaled = Machine(cured.wired, run.script)
   if start > 0 {
     scaled.run(start - 1, (_, _) => {})
@@ -170,7 +181,7 @@ test "so does one that multiplies its rounding" {
 
 test "a cured game has no overload when every tick of the whole patch is taken" (seed: u64) {
   run = samples.game_trial(seed, 8192)
-  cured = cure(first_try(run) else Survey(run)) catch _ { return }
+  cured = suggest(run) catch _ { return }
   whole = cured.run.run((_, _) => {})
   expect whole.all(output => output.first_overload is none)
   expect whole.map(output => (output.volts, output.peak))
