@@ -1,5 +1,7 @@
 // These tests run the real main on a simulated machine.
-import server/scenarios { CommandResult, read_file, read_file_bytes, run_command, write_file }
+import server/scenarios {
+  CommandResult, main_host, read_file, read_file_bytes, run_command, write_file,
+}
 import ./projector
 
 const fall = """
@@ -387,6 +389,55 @@ test "a film is saved even if the trace can't be, but not the other way around" 
 
     expect run_command("run fall --for 0s --film no/b.gif --trace b.csv").exit_code == 2
     expect read_file("b.csv") is none
+  })
+}
+
+test "a film or a trace that's thrown away leaves the other as it would be" with scenarios {
+  with_tool(() => {
+    expect run_command("run fall --for 50ms --film a.gif --trace a.csv").exit_code == 0
+    expect run_command("run fall --for 50ms --film b.gif --trace /dev/null").exit_code == 0
+    expect run_command("run fall --for 50ms --film /dev/null --trace b.csv").exit_code == 0
+    expect read_file_bytes("b.gif") == read_file_bytes("a.gif")
+    expect read_file("b.csv") == read_file("a.csv")
+
+    both = run_command("run fall --for 50ms --film /dev/null --trace /dev/null")
+    expect both.exit_code == 2 and both.stderr.contains("/dev/null: this run already uses")
+  })
+}
+
+test "a trace isn't saved over a new film that the disk knows by another name" with scenarios {
+  with_tool(() => {
+    main_host().edit_disk(disk => { disk.ignores_case = true })
+    result = run_command("run fall --for 0s --film out --trace OUT")
+    expect result.exit_code == 2 and result.stderr.contains("OUT: this run already uses that file")
+    expect read_file_bytes("out") is some(film) and projector.play(film).size == 1
+  })
+}
+
+test "the photo, film and trace are saved in that order, and none after a failure" with scenarios {
+  results = ["photo", "film", "trace"]
+  options = "--for 0.5s --every 2 --photo photo --film film --trace trace"
+  with_tool(() => {
+    expect run_command("run fall {options}").exit_code == 0
+    whole = results.map(path => read_file_bytes(path))
+
+    // The disk fails at each of a run's changes in turn.
+    var counts = Set<Int>()
+    for change in 0..40 {
+      for path in results { write_file(path, "old") }
+      main_host().edit_disk(disk => { disk.failing_changes = [change] })
+      exit_code = run_command("run fall {options}").exit_code
+      main_host().edit_disk(disk => { disk.failing_changes = [] })
+
+      saved = results.map(path => read_file_bytes(path))
+      count = results.count(path => read_file(path) != "old")
+      expect saved[..count] == whole[..count]
+      expect results[count..].all(path => read_file(path) == "old")
+      expect exit_code == 2 or (exit_code == 0 and count == 3)
+      counts.add(count)
+    }
+
+    expect counts.size == 4
   })
 }
 
