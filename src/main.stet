@@ -92,38 +92,6 @@ fn read_trial(options: Options) -> (Trial, List<Check>) {
   (run, take orders.checks)
 }
 
-// A result is never saved over a file that this run has already read or written.
-fn claim_file(edit used: List<cli.File>, file: cli.File) {
-  for other in used {
-    if io.is_same_file(file.path(), other.path()) {
-      fail Refusal { message: "{file.text()}: this run already uses that file" }
-    }
-  }
-
-  used.push(file)
-}
-
-// Calls `fill` once, with a writer for the wanted file, and then saves that. If the file can't be
-// opened, `fill` is still called first, with no writer, since it may have an earlier result to
-// save.
-fn with_draft<E>(wanted: cli.File?, fill: fn(edit Writer?) fails E) {
-  var draft: Writer? = none, was_opened = false
-  file = wanted else return fill(edit draft)
-  file_changes.save_by_writer(file.path(), (edit out) => {
-    was_opened = true
-    draft = out.take()
-    fill(edit draft)
-    out = draft.take() else panic("a draft is only written to")
-  }) catch io.Error(error) {
-    if was_opened { fail error }
-    fill(edit draft)
-
-    // A writer can't be opened on /dev/null, but a save can.
-    if error.reason is not :invalid { fail error }
-    io.save_with(file.path(), _ => {})
-  }
-}
-
 fn check(file: cli.File) -> u8 {
   parts = read_patch(file).parts
   list = order.evaluation_list(parts) catch mistake { fail refusal_of(file, mistake) }
@@ -169,42 +137,107 @@ fn run_trial(options: Options) -> u8 {
   }
 }
 
-// The results are saved in this order, and none is saved after one that fails.
+// The photo is saved, then the film, then the trace. Nothing is saved after a failure.
 fn save_results(options: Options, shown: Survey, screen: Phosphor) {
   var used: List<cli.File> = [options.patch]
   if options.controls is some(file) { used.push(file) }
-  if options.photo is some(file) {
-    claim_file(edit used, file)
-    io.save_with(file.path(), add => add(camera.photo_gif(screen)))
+
+  // Every interval that's longer than the run gives just the first row.
+  interval = min(options.interval, shown.run.last_tick + 1)
+
+  if options.photo is some(photo) {
+    refuse_if_used(photo, used)
+    used.push(photo)
+    io.save_with(photo.path(), add => add(camera.photo_gif(screen)))
   }
 
-  if options.film is some(file) { claim_file(edit used, file) }
-  with_draft(options.trace, (edit trace_draft) => {
-    with_draft(options.film, (edit film_draft) => {
-      write_footage(shown, options.interval, edit film_draft, edit trace_draft)
-    })
+  if options.film is some(film) {
+    refuse_if_used(film, used)
+    used.push(film)
+    if options.trace is some(trace) and save_in_one_replay(film, trace, shown, interval, used) {
+      return
+    }
 
-    if options.trace is some(file) { claim_file(edit used, file) }
+    save_film(film, shown)
+  }
+
+  if options.trace is some(trace) {
+    refuse_if_used(trace, used)
+    save_trace(trace, shown, interval)
+  }
+}
+
+// A result is never saved over a file that this run has already read or written.
+fn refuse_if_used(file: cli.File, used: [cli.File]) {
+  for other in used {
+    if io.is_same_file(file.path(), other.path()) {
+      fail Refusal { message: "{file.text()}: this run already uses that file" }
+    }
+  }
+}
+
+// A device can't have a draft. A plain save accepts /dev/null, and refuses any other.
+fn save_by_draft(file: cli.File, fill: fn(edit Writer) fails io.Error) {
+  if io.stat(file.path())?.kind == :char_device {
+    return io.save_with(file.path(), _ => {})
+  }
+
+  file_changes.save_by_writer(file.path(), fill)
+}
+
+fn save_film(file: cli.File, shown: Survey) {
+  save_by_draft(file, (edit draft) => {
+    draft = footage.make(shown, true, none, draft.take(), (edit out, take piece) => {
+      add_all(edit out, piece.film)
+    })
   })
 }
 
-type Drafts { film: Writer?, trace: Writer? }
+fn save_trace(file: cli.File, shown: Survey, interval: recorder.Interval) {
+  save_by_draft(file, (edit draft) => {
+    draft = footage.make(shown, false, interval, draft.take(), (edit out, take piece) => {
+      add_all(edit out, piece.trace)
+    })
+  })
+}
 
-fn write_footage(shown: Survey, interval: Interval, edit film: Writer?, edit trace: Writer?) {
-  if film is none and trace is none { return }
-  has_film = film is not none
+// A shortcut for `save_film` and then `save_trace`, which together take about a tenth longer.
+// Returns false, having saved nothing, if the trace's file is in use or a draft can't be opened.
+fn save_in_one_replay(
+  film: cli.File,
+  trace: cli.File,
+  shown: Survey,
+  interval: recorder.Interval,
+  used: [cli.File],
+) -> Bool {
+  refuse_if_used(trace, used) catch _ { return false }
 
-  // Every interval that's longer than the run gives just the first row.
-  ticks = min(interval, shown.run.last_tick + 1)
-  rows: recorder.Interval? = if trace is none { none } else { ticks }
+  // A draft is saved as its block ends, so the film's is saved first.
+  var has_begun = false
+  file_changes.save_by_writer(trace.path(), (edit trace_draft) => {
+    file_changes.save_by_writer(film.path(), (edit film_draft) => {
+      has_begun = true
+      fill_drafts(edit film_draft, edit trace_draft, shown, interval)
+    })
+
+    // Two new names can only be told to be one file once that exists.
+    refuse_if_used(trace, [film])
+  }) catch io.Error(error) {
+    if has_begun { fail error }
+  }
+
+  has_begun
+}
+
+type Drafts { film: Writer, trace: Writer }
+
+fn fill_drafts(edit film: Writer, edit trace: Writer, shown: Survey, interval: recorder.Interval) {
   drafts = Drafts { film: film.take(), trace: trace.take() }
-  filled = footage.make(shown, has_film, rows, drafts, (edit out, take piece) => {
-    if edit out.film is some(file) { add_all(edit file, piece.film) }
+  filled = footage.make(shown, true, interval, drafts, (edit out, take piece) => {
+    add_all(edit out.film, piece.film)
 
     // A writer that has failed can't be saved, so this is reported after the film is safe.
-    if edit out.trace is some(file) {
-      add_all(edit file, piece.trace) catch _ {}
-    }
+    add_all(edit out.trace, piece.trace) catch _ {}
   })
 
   (film, trace) = (take filled.film, take filled.trace)

@@ -32,6 +32,7 @@ expect_text err 'no such file or folder'
 # A result can be thrown away, but it can't go to a stream.
 for result in --photo --film --trace; do
   expect_exit 0 "$PROGRAM" run good.patch --for 1s $result /dev/null
+  expect_exit 0 "$PROGRAM" run good.patch --for 1s $result /dev/./null
   expect_exit 2 "$PROGRAM" run good.patch --for 1s $result /dev/stdout
 done
 
