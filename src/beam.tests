@@ -1,14 +1,12 @@
 // These say what the plain beam does. camera.tests and film.tests compare the tool's pictures with
 // its.
-import ./controls { Controls }
 import ./fixed { one }
-import ./parser
+import ./helpers { trial_of }
 import ./plain_screen { Stroke, stroke }
-import ./trial { Trial }
 
 fn strokes(text: Str, count: Size) -> List<Stroke> {
   var made = List<Stroke>()
-  run = Trial(parser.parse(text), Controls(), count - 1)
+  run = trial_of(text, count - 1)
   _ = run.run((settled, tick) => made.push(stroke(settled, tick)))
   made
 }

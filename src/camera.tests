@@ -1,18 +1,8 @@
-import ./controls { Controls }
-import ./parser
+import ./helpers { glide, glide_row, trial_of }
 import ./plain
 import ./plain_gif
 import ./projector
 import ./samples
-import ./trial { Trial }
-
-fn trial_of(text: Str, last_tick: Size) -> Trial {
-  Trial(parser.parse(text), Controls(), last_tick)
-}
-
-// This spot goes 20 to the right in each frame, which is 44 pixels.
-const glide = "integrator x = 500 from -50\nspot x, 5"
-const glide_row = 229 * side
 
 test "a photo is dimmer where the beam was earlier" {
   [photo] =

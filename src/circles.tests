@@ -3,16 +3,13 @@ import math { tau }
 import random
 import ./beam
 import ./camera
-import ./controls { Controls }
-import ./footage
-import ./parser
+import ./helpers { filmed, trial_of }
 import ./patch { Point }
 import ./phosphor { falloff }
 import ./plate { Plate }
 import ./projector
 import ./survey { Survey }
 import ./taps { Input }
-import ./trial { Trial }
 import ./tube
 
 // In whole units of the game.
@@ -67,14 +64,9 @@ fn sum_for(value: i128) -> Text {
 test "any circle is drawn within half a unit of its outline, and nowhere else" (seed: u64) {
   circle = near_circle(seed, each(9, 17, 33))
   shape = "circle {sum_for(circle.x)}, {sum_for(circle.y)} radius {sum_for(circle.radius)}"
-  shown = Survey(Trial(parser.parse("knob k = 100000\nscale k 1/1024\n{shape}"), Controls(), 31))
-  circle.expect_in(camera.long_exposure(shown).glow, 44)
-
-  film = footage.make(shown, true, none, List<u8>(), (edit file, take piece) => {
-    file.extend(piece.film.all.flatten())
-  })
-
-  circle.expect_in(projector.play(film)[0].pixels, 127)
+  run = trial_of("knob k = 100000\nscale k 1/1024\n{shape}", 31)
+  circle.expect_in(camera.long_exposure(Survey(run)).glow, 44)
+  circle.expect_in(projector.play(filmed(run))[0].pixels, 127)
 }
 
 fn constant(value: i128) -> Input { Input { constant: value << 58, cords: [], is_whole: false } }

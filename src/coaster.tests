@@ -1,17 +1,15 @@
 import random
-import ./controls
 import ./fixed
+import ./helpers { trial_of }
 import ./lively
 import ./output { Swing }
-import ./parser
 import ./samples
-import ./wiring { Wiring }
 
 // Coasts to the last tick, and at each stop on the way, compares that with taking every tick whole.
 // Charges and armatures are compared too, since a slip in one may take a long time to show.
 fn check(patch_text: Str, script_text: Str, last_tick: Size, rail: Swing, seed: u64) {
-  written = parser.parse(patch_text)
-  var plain = Machine(Wiring(written), controls.parse(script_text, written.parts).script, rail)
+  run = trial_of(patch_text, last_tick, script_text)
+  var plain = Machine(run.wired, run.script, rail)
   var fast = Coaster(plain, 0, last_tick), rng = random.new(seed), stop = 0
   plain.run(last_tick, (settled, tick) => {
     if tick < stop { return }
@@ -125,13 +123,12 @@ test "a game coasts through nearly all its ticks" {
 }
 
 test "a ball coasts while it's held on a still paddle, and while it flies from a moving one" {
-  written = parser.parse(
-    each(
-      "integrator y = 1 from paddle + 5 reset 1\nknob paddle = 20\nintegrator t = 1",
-      "integrator y = 1 from paddle + 5\nintegrator paddle = 20",
-    )
+  patch_text = each(
+    "integrator y = 1 from paddle + 5 reset 1\nknob paddle = 20\nintegrator t = 1",
+    "integrator y = 1 from paddle + 5\nintegrator paddle = 20",
   )
-  var fast = Coaster(Machine(Wiring(written), controls.Controls()), 0, 8192)
+  run = trial_of(patch_text, 8192)
+  var fast = Coaster(Machine(run.wired, run.script), 0, 8192)
   fast.go_to(8192)
   expect fast.course.travelled > 8100
 }

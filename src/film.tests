@@ -1,28 +1,7 @@
-import ./controls { Controls }
-import ./footage
-import ./parser
+import ./helpers { filmed, footage_of, glide, glide_row, trial_of }
 import ./plain
 import ./projector
 import ./samples
-import ./survey { Survey }
-
-fn trial_of(text: Str, last_tick: Size) -> Trial {
-  Trial(parser.parse(text), Controls(), last_tick)
-}
-
-fn filmed(run: Trial) -> List<u8> {
-  footage.make(
-    Survey(run),
-    true,
-    none,
-    List<u8>(),
-    (edit file, take piece) => file.extend(piece.film.all.flatten()),
-  )
-}
-
-// This spot goes 20 to the right in each frame, which is 44 pixels.
-const glide = "integrator x = 500 from -50\nspot x, 5"
-const glide_row = 229 * side
 
 fn frame_count(last_tick: Size) -> Int { projector.play(filmed(trial_of("", last_tick))).size }
 
@@ -75,16 +54,6 @@ test "a film and a trace that are made together, in several stretches, are the p
   set_time_limit(120s)
   (seed, interval) = each((1, 50), (2, 2))
   run = samples.game_trial(u64(seed), 33_000)
-  made = footage.make(
-    Survey(run),
-    true,
-    interval,
-    (List<u8>(), List<u8>()),
-    (edit all, take piece) => {
-      all.0.extend(piece.film.all.flatten())
-      all.1.extend(piece.trace.all.flatten())
-    },
-  )
-
-  expect made.0 == plain.film_gif(run) and made.1 == plain.trace_csv(run, interval).bytes
+  made = footage_of(run, true, interval)
+  expect made.film == plain.film_gif(run) and made.trace == plain.trace_csv(run, interval).bytes
 }

@@ -1,16 +1,11 @@
 // These judge the advice on scalings by whole machines that take every tick.
-import ./controls { Controls }
 import ./fixed { Scale, max_scale, one }
+import ./helpers { plain_outputs, plain_overloads, trial_of }
 import ./lively
-import ./parser
 import ./patch { Part }
 import ./samples
 
 fn Trial.scales(self) -> List<Scale> { @written.parts.map(part => part.scale) }
-
-fn Trial.overloaded(self) -> List<Size> {
-  trial.overloads(@run((_, _) => {})).map(overload => overload.part)
-}
 
 fn Trial.halving(self, parts: [Size]) -> Trial {
   var scales = @scales()
@@ -20,7 +15,7 @@ fn Trial.halving(self, parts: [Size]) -> Trial {
 
 // What a patient student would do. Returns false once a part overloads at 1/1024.
 fn can_cure_by_hand(run: Trial) -> Bool {
-  overloaded = run.overloaded()
+  overloaded = plain_overloads(run).map(overload => overload.part)
   if overloaded.is_empty() { return true }
   overloaded.all(part => run.scales()[part] < max_scale)
     and can_cure_by_hand(run.halving(overloaded))
@@ -29,14 +24,14 @@ fn can_cure_by_hand(run: Trial) -> Bool {
 test "if halving what overloads would cure a run, its scalings cure it" (seed: u64) {
   run = each(samples.edgy_trial(seed), lively.sample(seed).trial(200))
   found = investigate(run, true)
-  expect found.is_overloaded == not found.shown.run.overloaded().is_empty()
+  expect found.is_overloaded == not plain_overloads(found.shown.run).is_empty()
   if can_cure_by_hand(run) { expect not found.is_overloaded }
 }
 
 test "a game that has no overload keeps its scales when a knob beside it has one" (seed: u64) {
   drawn = each(samples.edgy_trial(seed), lively.sample(seed).trial(200))
   sound = investigate(drawn, true).shown.run
-  if not sound.overloaded().is_empty() { return }
+  if not plain_overloads(sound).is_empty() { return }
 
   var written = copy sound.written
   written.parts.push(Part { name: "other", line: 0, kind: :knob(150 * one) })
@@ -48,20 +43,19 @@ test "a new scale only leaves a peak above 90 V if halving again wouldn't do" (s
   run = each(samples.edgy_trial(seed), lively.sample(seed).trial(200))
   scaled = investigate(run, true).shown.run
   var crowded = List<Size>()
-  for part, output in scaled.run((_, _) => {}) {
+  for part, output in plain_outputs(scaled) {
     is_new = scaled.scales()[part] != run.scales()[part]
     if is_new and output.peak > 90 * one and scaled.scales()[part] < max_scale {
       crowded.push(part)
     }
   }
 
-  expect crowded.is_empty() or not scaled.halving(crowded).overloaded().is_empty()
+  expect crowded.is_empty() or not plain_overloads(scaled.halving(crowded)).is_empty()
 }
 
 // `c` is off with no rails, and on once `k` is scaled. So what it feeds is only found by halving.
 fn divisors_after_tipping(lines: Str) -> List<Int> {
-  written = parser.parse("knob k = 200.1\ncomparator c = k > 200.1\n{lines}")
-  found = investigate(Trial(written, Controls(), 0), true)
+  found = investigate(trial_of("knob k = 200.1\ncomparator c = k > 200.1\n{lines}", 0), true)
   expect not found.is_overloaded
   found.shown.run.scales()[2..].map(scale => 1 << scale)
 }
@@ -94,11 +88,11 @@ test "any spring that runs away is told of damping, and the README's amount hold
   b: SpringGain,
 ) {
   spring = "integrator x = {a} v from 10\nintegrator v = -{b} x"
-  undamped = investigate(Trial(parser.parse(spring), Controls(), 10 * 8192), true)
+  undamped = investigate(trial_of(spring, 10 * 8192), true)
   expect undamped.is_overloaded and undamped.text.contains("a spring with no damping")
 
   damping = (F64(a * b) / 8192.0).to_fixed(6)
-  damped = investigate(Trial(parser.parse("{spring} - {damping} v"), Controls(), 10 * 8192), false)
+  damped = investigate(trial_of("{spring} - {damping} v", 10 * 8192), false)
   expect not damped.is_overloaded and damped.shown.outputs[0].peak < 101 * one / 10
 
   // It's still swinging as far at the end.

@@ -1,25 +1,19 @@
 // Plays the games in games/, and checks that each goes as its script says it does.
 import ./controls
 import ./fixed { one }
-import ./output { Output }
-import ./parser
+import ./helpers { plain_outputs, readings, trial_of }
 import ./referee
 import ./scaling
 import ./survey { Survey }
 import ./trial { Trial }
 
-const hole_patch: [u8] = embed "../games/hole.patch"
-const hole_controls: [u8] = embed "../games/hole.controls"
-const tennis_patch: [u8] = embed "../games/tennis.patch"
-const tennis_controls: [u8] = embed "../games/tennis.controls"
+const hole_patch: Str = embed "../games/hole.patch"
+const hole_controls: Str = embed "../games/hole.controls"
+const tennis_patch: Str = embed "../games/tennis.patch"
+const tennis_controls: Str = embed "../games/tennis.controls"
 
-fn trial_of(patch_file: [u8], controls_file: [u8], seconds: Size) -> Trial {
-  written = parser.parse(patch_file.utf8_lossy())
-  Trial(written, controls.parse(controls_file.utf8_lossy(), written.parts).script, seconds * 8192)
-}
-
-fn ten_seconds_of(patch_file: [u8], controls_file: [u8]) -> Trial {
-  trial_of(patch_file, controls_file, 10)
+fn ten_seconds_of(patch_text: Str, controls_text: Str) -> Trial {
+  trial_of(patch_text, 10 * 8192, controls_text)
 }
 
 // The moments when a comparator or a latch turns on or off, in tenths of a second.
@@ -55,8 +49,8 @@ test "the tennis ball crosses the net three times, and then is stopped by it" {
 }
 
 // How each of a sample script's checks comes out, in the 10 s that it runs for by default.
-fn verdicts(shown: Survey, controls_file: [u8]) -> List<referee.Verdict> {
-  orders = controls.parse(controls_file.utf8_lossy(), shown.run.written.parts)
+fn verdicts(shown: Survey, controls_text: Str) -> List<referee.Verdict> {
+  orders = controls.parse(controls_text, shown.run.written.parts)
   expect orders.last_tick() <= 9 * 8192
   referee.judge(shown, orders.checks).verdicts
 }
@@ -100,20 +94,15 @@ fn rally(start: Int) -> Text {
 
 test "ten minutes of tennis end as they do when every tick is taken whole" {
   set_time_limit(120s)
-  run = trial_of(tennis_patch, List.filled_by(75, at => rally(8 * at)).join(""), 600)
-  expect Survey(run).outputs == run.run((_, _) => {})
+  run = trial_of(tennis_patch, 600 * 8192, List.filled_by(75, at => rally(8 * at)).join(""))
+  expect Survey(run).outputs == plain_outputs(run)
 }
 
 test "so do ten minutes of the hole, with its suggested scalings" {
   set_time_limit(120s)
   turns = List.filled_by(30, at => "at {20 * at}s turn speed to {25 + at * 7 % 25} for 17s\n")
-  run = trial_of(hole_patch, turns.join(""), 600)
+  run = trial_of(hole_patch, 600 * 8192, turns.join(""))
   cured = scaling.suggest(run)
   expect cured.run.written.parts != run.written.parts
-  expect cured.outputs.map(output => readings(output))
-    == cured.run.run((_, _) => {}).map(output => readings(output))
-}
-
-fn readings(output: Output) -> (Int, Int, Size?) {
-  (output.volts, output.peak, output.first_overload)
+  expect readings(cured.outputs) == readings(plain_outputs(cured.run))
 }

@@ -1,9 +1,8 @@
 // Makes up small patches with plenty of feedback, always through a delay, and hands that move their
 // knobs. Each is given both as text and as what was meant, so a slip in reading it shows too.
 import random
-import ./controls
+import ./helpers { trial_of }
 import ./model { Hand }
-import ./parser
 import ./patch { Kind, Part, Sum, Term }
 import ./trial { Trial }
 
@@ -122,6 +121,5 @@ pub fn Sample.shuffle(edit self, edit rng: random.Rng) {
 }
 
 pub fn Sample.trial(self, last_tick: Size) -> Trial {
-  written = parser.parse(@lines.join("\n"))
-  Trial(written, controls.parse(@moves.join("\n"), written.parts).script, last_tick)
+  trial_of(@lines.join("\n"), last_tick, @moves.join("\n"))
 }

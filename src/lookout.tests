@@ -1,6 +1,6 @@
 import ./controls
+import ./helpers { trial_of }
 import ./lively
-import ./parser
 import ./plain
 import ./samples
 import ./survey { stretch_ticks }
@@ -29,9 +29,8 @@ test "every tick is seen in a game with several stretches" (seed: u64, extra: u8
 }
 
 fn tallies_of(patch_text: Str, controls_text: Str, last_tick: Size) -> List<Tally?> {
-  written = parser.parse(patch_text)
-  orders = controls.parse(controls_text, written.parts)
-  tallies(Survey(Trial(written, orders.script, last_tick)), orders.checks)
+  run = trial_of(patch_text, last_tick, controls_text)
+  tallies(Survey(run), controls.parse(controls_text, run.written.parts).checks)
 }
 
 fn change_ticks(counted: Tally?) -> List<Size> {

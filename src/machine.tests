@@ -1,18 +1,14 @@
 import random
 import ./fixed { one }
+import ./helpers { plain_outputs, trial_of }
 import ./lively { Sample, busy_ticks }
 import ./model { Model }
-import ./parser
 import ./survey { Survey }
 
 const second = 8192
 
 // Returns the first part's output at a tick.
-fn first_at(text: Str, tick: Size) -> Output {
-  var machine = Machine(Wiring(parser.parse(text)), Controls())
-  machine.run(tick, (_, _) => {})
-  machine.outputs[0]
-}
+fn first_at(text: Str, tick: Size) -> Output { plain_outputs(trial_of(text, tick))[0] }
 
 fn volts_at(text: Str, tick: Size) -> Text { fixed.value_text(first_at(text, tick).volts, 2) }
 
@@ -148,15 +144,11 @@ test "shuffling the lines of a patch and its controls changes nothing" (seed: u6
 }
 
 test "a scripted knob acts on its own tick, and can overload" {
-  written = parser.parse("integrator x = 8192 button\nknob button = 0\nknob aim = 0\nscale aim 1/2")
-  script = controls.parse(
-    "at 125ms press button for 1ms\nat 0s turn aim to 400 for 1s",
-    written.parts,
-  ).script
-  var machine = Machine(Wiring(written), script)
-  machine.run(second, (settled, tick) => {
+  text = "integrator x = 8192 button\nknob button = 0\nknob aim = 0\nscale aim 1/2"
+  script = "at 125ms press button for 1ms\nat 0s turn aim to 400 for 1s"
+  last = trial_of(text, second, script).run((settled, tick) => {
     expect settled.outputs[0].volts == (tick - 1024).clamp(0, 9) * one
   })
 
-  expect machine.outputs[2].first_overload == second / 2 + 1
+  expect last[2].first_overload == second / 2 + 1
 }

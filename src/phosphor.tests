@@ -1,13 +1,7 @@
 import ./camera
-import ./controls { Controls }
-import ./parser
+import ./helpers { trial_of }
 import ./plain
 import ./survey { Survey }
-import ./trial { Trial }
-
-fn trial_of(objects: Str, last_tick: Size) -> Trial {
-  Trial(parser.parse(objects), Controls(), last_tick)
-}
 
 fn exposed(objects: Str, last_tick: Size) -> Phosphor {
   camera.long_exposure(Survey(trial_of(objects, last_tick)))

@@ -1,9 +1,8 @@
 // Makes up games for the tests, like those that students write.
 import random
 import ./checks { Check, Test, Window, Wish }
-import ./controls
 import ./fixed
-import ./parser
+import ./helpers { trial_of }
 import ./patch { Sum, Term }
 import ./survey { stretch_ticks }
 import ./trial { Trial }
@@ -124,23 +123,19 @@ pub fn edgy_patch(seed: u64) -> Text {
   text
 }
 
-pub fn edgy_trial(seed: u64) -> Trial { trial_of((edgy_patch(seed), ""), 200) }
+pub fn edgy_trial(seed: u64) -> Trial { trial_of(edgy_patch(seed), 200) }
 
 pub fn game_trial(seed: u64, last_tick: Size) -> Trial {
-  trial_of(game(seed, length_of(last_tick)), last_tick)
+  (patch_text, controls_text) = game(seed, length_of(last_tick))
+  trial_of(patch_text, last_tick, controls_text)
 }
 
 pub fn serving_trial(seed: u64, last_tick: Size) -> Trial {
-  trial_of(serving_game(seed, length_of(last_tick)), last_tick)
+  (patch_text, controls_text) = serving_game(seed, length_of(last_tick))
+  trial_of(patch_text, last_tick, controls_text)
 }
 
 fn length_of(last_tick: Size) -> Duration { Duration.from_ms(max(last_tick * 1000 / 8192, 600)) }
-
-fn trial_of(texts: (Text, Text), last_tick: Size) -> Trial {
-  (patch_text, script_text) = texts
-  written = parser.parse(patch_text)
-  Trial(written, controls.parse(script_text, written.parts).script, last_tick)
-}
 
 // A part, a constant or nothing at all, or several added up.
 fn side(edit rng: random.Rng, part_count: Size) -> Sum {

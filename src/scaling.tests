@@ -1,8 +1,7 @@
-import ./controls { Controls }
 import ./fixed { one }
+import ./helpers { plain_outputs, plain_overloads, trial_of }
 import ./lively
 import ./machine { Machine }
-import ./parser
 import ./samples
 
 test scale_for {
@@ -15,21 +14,12 @@ test scale_for {
   102_400 * one, 0 => 10
 }
 
-fn trial_of(text: Str, last_tick: Size) -> Trial {
-  Trial(parser.parse(text), Controls(), last_tick)
-}
-
 // The run with the scalings that the tool suggests. Fails with the runaway if there are none.
 pub fn suggest(run: Trial) -> Survey {
   match take advise(Survey(run)) {
     :cured(cured) => cured
     :hopeless(runaway) => fail runaway
   }
-}
-
-// The overloads of a whole machine that takes every tick.
-fn Trial.overloads(self) -> List<Overload> {
-  trial.overloads(@run((_, _) => {}))
 }
 
 // The first search has to find these by itself, or else the second could hide its mistakes.
@@ -46,7 +36,7 @@ test "an overload that another one was hiding gets its scale too" {
 
 test "a part that only overloads because another did keeps its scale" {
   text = "knob k = 700\nsummer error = k - 700"
-  expect trial_of(text, 0).overloads().size == 2
+  expect plain_overloads(trial_of(text, 0)).size == 2
   expect suggested_divisors(text, 0) == [8, 1]
 }
 
@@ -59,7 +49,7 @@ test "a part that rounding tips over its rail is caught by the second run" {
 test "no scale is suggested for a part that runs away" {
   // x doubles at each tick, and 2^17 is the first power of two above 102,400.
   run = trial_of("knob k = 0\nintegrator x = 8192 x from 1", 99)
-  overloads = suggest(run).run.overloads() catch runaway { runaway.overloads }
+  overloads = plain_overloads(suggest(run).run) catch runaway { runaway.overloads }
   expect overloads == [Overload { part: 1, first_tick: 17 }]
 
   // Unscaled, s is exactly 102,400. Rounding k takes it over, and there's no smaller scale.
@@ -82,11 +72,11 @@ test "a runaway is named as it passes 102,400 in the game's units, whatever its 
 test "scaling changes nothing in a patch but its scales, and cures it" (seed: u64) {
   run = lively.sample(seed).trial(each(40, 600))
   cured = suggest(run).run catch runaway {
-    expect not runaway.overloads.is_empty() and not run.overloads().is_empty()
+    expect not runaway.overloads.is_empty() and not plain_overloads(run).is_empty()
     return
   }
 
-  expect cured.last_tick == run.last_tick and cured.overloads().is_empty()
+  expect cured.last_tick == run.last_tick and plain_overloads(cured).is_empty()
   for at, part in run.written.parts {
     scaled = cured.written.parts[at]
     expect scaled.name == part.name and scaled.kind == part.kind and scaled.scale >= part.scale
@@ -106,8 +96,7 @@ test "a scaled patch follows the equations that were written" {
 test "trying scales early changes none, whether or not the game has shown its peaks by then" {
   set_time_limit(120s)
   script = "at 1s set k to 150\nat 20s set k to {each(120, 700)}"
-  written = parser.parse("knob k = 0\nintegrator x = k - x")
-  run = Trial(written, controls.parse(script, written.parts).script, 26 * 8192)
+  run = trial_of("knob k = 0\nintegrator x = k - x", 26 * 8192, script)
   early = try_ahead(run) else panic("it's long enough")
   expect early.run.written.parts.map(part => part.scale) == [1, 1]
 
@@ -182,7 +171,7 @@ test "so does one that multiplies its rounding" {
 test "a cured game has no overload when every tick of the whole patch is taken" (seed: u64) {
   run = samples.game_trial(seed, 8192)
   cured = suggest(run) catch _ { return }
-  whole = cured.run.run((_, _) => {})
+  whole = plain_outputs(cured.run)
   expect whole.all(output => output.first_overload is none)
   expect whole.map(output => (output.volts, output.peak))
     == cured.outputs.map(output => (output.volts, output.peak))

@@ -1,31 +1,26 @@
-import ./controls
+import ./helpers { plain_outputs, readings, trial_of }
 import ./lively
-import ./parser
 import ./samples
 
 test "a game's islands end as its whole machine does" (seed: u64) {
   run = samples.game_trial(seed, 3000)
-  expect Survey(run).outputs == run.run((_, _) => {})
+  expect Survey(run).outputs == plain_outputs(run)
 }
 
 test "so do those of a game that's long enough to have several marks" (seed: u64) {
   set_time_limit(120s)
   run = samples.game_trial(seed, 10 * 8192)
-  expect Survey(run).outputs == run.run((_, _) => {})
+  expect Survey(run).outputs == plain_outputs(run)
 }
 
 test "so do those of a game with served balls" (seed: u64) {
   run = samples.serving_trial(seed, 3000)
-  expect Survey(run).outputs == run.run((_, _) => {})
+  expect Survey(run).outputs == plain_outputs(run)
 }
 
 test "so do those of any patch" (seed: u64) {
   run = lively.sample(seed).trial(2000)
-  expect Survey(run).outputs == run.run((_, _) => {})
-}
-
-fn readings(outputs: [Output]) -> List<(Int, Int, Size?)> {
-  outputs.map(output => (Int(output.volts), Int(output.peak), output.first_overload))
+  expect Survey(run).outputs == plain_outputs(run)
 }
 
 test "skipping the islands that a scaling leaves alone changes no reading" (seed: u64, part: u8) {
@@ -33,7 +28,7 @@ test "skipping the islands that a scaling leaves alone changes no reading" (seed
   var scales = run.written.parts.map(each => each.scale)
   scales[part % scales.size] = 4
   rescaled = Survey(run, each(fixed.rail, fixed.max_value)).rescaled(scales)
-  expect readings(rescaled.outputs) == readings(run.with_scales(scales).run((_, _) => {}))
+  expect readings(rescaled.outputs) == readings(plain_outputs(run.with_scales(scales)))
 }
 
 test "a run that's taken up at any tick ends with the same voltages" (seed: u64, tick: u16) {
@@ -47,6 +42,6 @@ test "a run that's taken up at any tick ends with the same voltages" (seed: u64,
 }
 
 test "the longest run keeps no more marks than a short one may" {
-  surveyed = Survey(Trial(parser.parse("knob k = 1"), controls.Controls(), 100_000 * 8192))
+  surveyed = Survey(trial_of("knob k = 1", 100_000 * 8192))
   expect 200 < surveyed.logs[0].marks.size <= most_marks
 }

@@ -1,15 +1,7 @@
-import ./controls
-import ./footage
-import ./parser
+import ./helpers { traced, trial_of }
 import ./plain
 import ./samples
 import ./survey { Survey }
-
-fn traced(run: Trial, interval: Size) -> List<u8> {
-  footage.make(Survey(run), false, interval, List<u8>(), (edit file, take piece) => {
-    file.extend(piece.trace.all.flatten())
-  })
-}
 
 test "a game's trace is the plain one" (seed: u64, extra: u8) {
   run = samples.game_trial(seed, 3000)
@@ -23,7 +15,7 @@ test "so is that of a game with served balls, past its first mark" (seed: u64, e
 }
 
 test "a trace goes on from stretch to stretch, whatever its interval" {
-  run = Trial(parser.parse("integrator x = -9 from 3\nscale x 1/4"), controls.Controls(), 60_000)
+  run = trial_of("integrator x = -9 from 3\nscale x 1/4", 60_000)
   interval = each(77, 26_240, 30_000, 1 << 56)
   expect traced(run, interval) == plain.trace_csv(run, interval).bytes
 }
@@ -50,16 +42,14 @@ test "any value is written as the meters would write it" (volts: i32, scale: Sca
 test "a dense trace, which has stretches between the marks, is the plain one" {
   set_time_limit(120s)
   text = List.filled_by(200, at => "integrator x{at} = {at}.5 - 3 x{at}").join("\n")
-  run = Trial(parser.parse(text), controls.Controls(), 2700)
+  run = trial_of(text, 2700)
   expect traced(run, 2) == plain.trace_csv(run, 2).bytes
 }
 
 test "so is a trace of a quarter of an hour, whose marks are further apart than its stretches" {
   set_time_limit(120s)
-  written = parser.parse("knob k = 0\nintegrator x = v\nintegrator v = k - x - 0.01 v")
-  script =
-    controls.parse("at 5s turn k to 60 for 500s\nat 700s press k for 90s", written.parts).script
-  run = Trial(written, script, 900 * 8192)
+  script = "at 5s turn k to 60 for 500s\nat 700s press k for 90s"
+  run = trial_of("knob k = 0\nintegrator x = v\nintegrator v = k - x - 0.01 v", 900 * 8192, script)
   expect survey.mark_spacing(run) > survey.stretch_ticks
   expect traced(run, 4099) == plain.trace_csv(run, 4099).bytes
 }
