@@ -16,14 +16,14 @@ test "a game's photo is the plain one" (seed: u64, extra: u16) {
   expect long_exposure(Survey(run)).glow == plain.long_exposure(run).glow
 }
 
-test "its file is the plain one too" {
+test "a photo's file is the plain one, byte for byte" {
   run = trial_of(glide, 100)
   frame = plain_gif.frame(480, plain.picture(plain.long_exposure(run)), 0)
   expect photo_gif(long_exposure(Survey(run)))
     == concat([gif.header(480, tube.palette), frame, ";"])
 }
 
-test "so is a photo of odd shapes, and one that takes several stretches" {
+test "a photo of odd shapes, or of several stretches, is the plain one" {
   (shape, last_tick) = each(
     ("spot 102 - 2 x, 0.5 x - 20\nspot 0, 9\nspot 9, x", 27_000),
     ("line -9000, x to 9000, 0 if 0.3 x + 1", 200),

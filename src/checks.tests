@@ -1,6 +1,6 @@
 import ./controls
 
-// The words of the new lines aren't reserved, so some of these parts have them as names.
+// The words of watches and expectations aren't reserved, so some of these parts have them as names.
 const names: List<Text> = ["x", "y", "always", "times", "watch", "expect"]
 
 fn read_checks(text: Str) -> List<Check> {

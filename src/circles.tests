@@ -72,7 +72,7 @@ test "any circle is drawn within half a unit of its outline, and nowhere else" (
 fn constant(value: i128) -> Input { Input { constant: value << 58, cords: [], is_whole: false } }
 
 // A patch would need millions of terms for these.
-test "so is one that's too large for a float to place" (seed: u64) {
+test "a circle that's too large for a float to place is still drawn on its outline" (seed: u64) {
   circle = near_circle(seed, each(48, 58))
   center = Point { x: constant(circle.x), y: constant(circle.y) }
   var exposed = Plate(), picture = List.filled(480 * 480, u8(0))

@@ -51,7 +51,7 @@ test "coasting changes nothing in a game of 10 s" (seed: u64, is_lifted: Bool) {
   check(patch_text, script_text, 10 * 8192, rail, seed)
 }
 
-test "nor in one whose balls are served from other parts" (seed: u64, is_lifted: Bool) {
+test "coasting changes nothing in a game with served balls" (seed: u64, is_lifted: Bool) {
   (patch_text, script_text) = samples.serving_game(seed)
   trace(patch_text)
   check(patch_text, script_text, 5000, if is_lifted { fixed.max_value } else { fixed.rail }, seed)
@@ -90,12 +90,12 @@ test "a knob that's turned has each tick's setting, at any scale and through its
   check("{knob}\nintegrator area = 16 k", turn, 700, fixed.rail, 0)
 }
 
-test "the slowest turn is exact too" {
+test "coasting follows a knob's slowest turn exactly" {
   patch_text = "knob k = 90000\nscale k 1/1024\nintegrator area = 0.001 k"
   check(patch_text, "at 0s turn k to -77777.777777 for 100000s", 2000, fixed.rail, 0)
 }
 
-test "so is a turn that's too slow for one course to cover" {
+test "coasting exactly follows a turn that's too slow for one course to cover" {
   // A course can follow this turn for about 8,400 ticks.
   patch_text = "knob k = 90000\nscale k 1/1024\nintegrator area = 0.0001 k"
   check(

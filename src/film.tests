@@ -44,7 +44,7 @@ test "a game's film is the plain one" (seed: u64, extra: u16) {
   expect filmed(run) == plain.film_gif(run)
 }
 
-test "so is a film of large circles that move, shrink and flash" {
+test "a film of large circles that move, shrink and flash is the plain one" {
   shapes = "circle x, -1050 radius 1000 if 0.1 x\ncircle 9, 0.1 x radius 2 x - 110"
   run = trial_of("integrator x = 500 from -50\n{shapes}", 1300)
   expect filmed(run) == plain.film_gif(run)

@@ -60,7 +60,7 @@ test "tennis goes as its script expects" {
     == [:counted(2, true), :counted(1, true), :passed, :passed, :passed, :passed]
 }
 
-test "so does the hole, but only once it's scaled" {
+test "the hole goes as its script expects, but only once it's scaled" {
   as_written = ten_seconds_of(hole_patch, hole_controls)
   expect verdicts(Survey(as_written), hole_controls).has(:miscounted(0))
 
@@ -98,7 +98,7 @@ test "ten minutes of tennis end as they do when every tick is taken whole" {
   expect Survey(run).outputs == plain_outputs(run)
 }
 
-test "so do ten minutes of the hole, with its suggested scalings" {
+test "ten minutes of the scaled hole end as they do when every tick is taken whole" {
   set_time_limit(120s)
   turns = List.filled_by(30, at => "at {20 * at}s turn speed to {25 + at * 7 % 25} for 17s\n")
   run = trial_of(hole_patch, 600 * 8192, turns.join(""))

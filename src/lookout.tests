@@ -44,7 +44,7 @@ test "a press of one tick is seen at that tick, on either side of a mark or a tu
   expect change_ticks(found[0]) == [tick, tick + 1]
 }
 
-test "so is a body in free flight that's over a line for just one tick" {
+test "a body in free flight that's over a line for just one tick is seen at that tick" {
   // Its speed turns from 0.5 to -0.5 at tick 50, where it's at 50² / 2 / 8192 = 0.152588.
   patch_text = "integrator v = -8192 from 49.5\nintegrator y = v"
   expect change_ticks(tallies_of(patch_text, "watch y > 0.15256", 100)[0]) == [50, 51]

@@ -158,7 +158,7 @@ test "a run lasts until the controls have ended" {
   expect last_tick(1ms, ControlsFile {}) == 9
 }
 
-test "a check's times count toward the run's length too" {
+test "a check's times count toward the run's length" {
   line =
     each("at 12s expect y", "watch y to 12s", "watch y from 12s", "expect never y from 11s to 12s")
   orders = controls.parse("at 11s set gravity to 0\n{line}\nwatch y", parser.parse(fall).parts)

@@ -17,7 +17,7 @@ test "the account of a patch that keeps switching is the plain one" (seed: u64, 
   check_account(lively.sample(seed).trial(length % 1000), seed)
 }
 
-test "so is that of a game with several stretches" (seed: u64, extra: u8) {
+test "the account of a game with several stretches is the plain one" (seed: u64, extra: u8) {
   set_time_limit(120s)
   check_account(samples.game_trial(seed, 2 * stretch_ticks - 2 + extra % 40), seed)
 }

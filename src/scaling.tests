@@ -163,7 +163,7 @@ test "any scaled game follows the written one from wherever it has got" (seed: u
   _ = last_in_agreement(samples.game_trial(seed, start / 8 + 400), start / 8)
 }
 
-test "so does one that multiplies its rounding" {
+test "a scaled game that multiplies its rounding follows the written one for 400 ticks" {
   start = each(7000, 7400, 7800)
   expect last_in_agreement(samples.game_trial(33_554_450, start + 400), start) == start + 400
 }

@@ -7,18 +7,18 @@ test "a game's islands end as its whole machine does" (seed: u64) {
   expect Survey(run).outputs == plain_outputs(run)
 }
 
-test "so do those of a game that's long enough to have several marks" (seed: u64) {
+test "the islands of a game with several marks end as its whole machine does" (seed: u64) {
   set_time_limit(120s)
   run = samples.game_trial(seed, 10 * 8192)
   expect Survey(run).outputs == plain_outputs(run)
 }
 
-test "so do those of a game with served balls" (seed: u64) {
+test "the islands of a game with served balls end as its whole machine does" (seed: u64) {
   run = samples.serving_trial(seed, 3000)
   expect Survey(run).outputs == plain_outputs(run)
 }
 
-test "so do those of any patch" (seed: u64) {
+test "the islands of any patch end as its whole machine does" (seed: u64) {
   run = lively.sample(seed).trial(2000)
   expect Survey(run).outputs == plain_outputs(run)
 }

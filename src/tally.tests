@@ -25,7 +25,7 @@ test "only the first 100 changes are listed, but all are counted" {
   expect counted.is_all_listed() == (ticks <= 100) and counted.times_on == (ticks + 1) / 2
 }
 
-test "it doesn't matter where the ticks are cut in two" (
+test "two tallies join into the whole one, wherever the ticks are cut" (
   was_on: Bool,
   drawn: List<Bool>,
   blinks: u8,

@@ -8,7 +8,7 @@ test "a game's trace is the plain one" (seed: u64, extra: u8) {
   expect traced(run, 20 + Int(extra)) == plain.trace_csv(run, 20 + Int(extra)).bytes
 }
 
-test "so is that of a game with served balls, past its first mark" (seed: u64, extra: u8) {
+test "a trace of served balls is the plain one, past its first mark" (seed: u64, extra: u8) {
   set_time_limit(120s)
   run = samples.serving_trial(seed, survey.stretch_ticks + 3000)
   expect traced(run, 200 + Int(extra)) == plain.trace_csv(run, 200 + Int(extra)).bytes
@@ -46,7 +46,7 @@ test "a dense trace, which has stretches between the marks, is the plain one" {
   expect traced(run, 2) == plain.trace_csv(run, 2).bytes
 }
 
-test "so is a trace of a quarter of an hour, whose marks are further apart than its stretches" {
+test "a long trace, whose marks are further apart than its stretches, is the plain one" {
   set_time_limit(120s)
   script = "at 5s turn k to 60 for 500s\nat 700s press k for 90s"
   run = trial_of("knob k = 0\nintegrator x = v\nintegrator v = k - x - 0.01 v", 900 * 8192, script)

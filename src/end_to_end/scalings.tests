@@ -51,7 +51,7 @@ test "a replaced scale is noted, and a part that it was hiding gets one too" wit
   })
 }
 
-test "a part that only rounding overloads is cured too" with scenarios {
+test "a part that only rounding overloads is cured" with scenarios {
   // Unscaled, s is exactly 100, so nothing seems to need a new scale.
   with_tool(() => {
     write_file("edge", "knob k = 300.000001\nscale k 1/4\nsummer s = 400.000001 - k\nspot 0.5 s, 0")
@@ -102,7 +102,7 @@ test "a game that runs away with no rails is cured by halving what overloads" wi
   })
 }
 
-test "a part that only overloads on the way to a cure is halved too" with scenarios {
+test "a part that only overloads on the way to a cure is halved" with scenarios {
   stdout = """
     At tick 491520 (60.0000 s):
     part     kind         value  scale      peak
@@ -158,7 +158,7 @@ test "parts that never move get no scalings" with scenarios {
   })
 }
 
-test "nor do they in a longer run" with scenarios {
+test "parts that never move get no scalings in a run of 30 s" with scenarios {
   stdout = """
     Overload: knob other, first at tick 0 (0.0000 s)
 
