@@ -1,9 +1,6 @@
-// These tests run the real main on a simulated machine. They cover reading the files, the controls
-// and the meters. Those in end_to_end/ use the same helpers, and have a file for each other
-// subject.
-import server/scenarios {
-  CommandResult, main_host, read_file, read_file_bytes, run_command, write_file,
-}
+// These tests run the real main on a simulated machine, and cover the files, the controls and the
+// meters. Each other subject has a file in end_to_end/, which uses the helpers here.
+import server/scenarios { CommandResult, read_file, run_command, write_file }
 
 pub const fall = """
   comparator is_low = y < 0
@@ -20,8 +17,6 @@ pub fn with_tool(scene: fn()) {
       ("fall", fall),
       ("loop", "knob k = 1\nsummer a = k - b\nsummer b = 2 a"),
       ("typo", "summer a = b"),
-      ("big", "knob k = 500\nscale k 1/2"),
-      ("wild", "integrator x = 8192 x from 1"),
       ("moon", "at 0.5s set gravity to 0"),
     ],
     scene,

@@ -19,7 +19,10 @@ test "the suggested lines, put in the patch, give the run that --auto-scale does
 
 test "a scale that's too large is replaced, and a runaway is named" with scenarios {
   with_tool(() => {
+    write_file("big", "knob k = 500\nscale k 1/2")
     expect run_command("run big --for 0s").stdout.ends_with("  scale k 1/8  # in place of 1/2\n")
+
+    write_file("wild", "integrator x = 8192 x from 1")
     result = run_command("run wild --for 9ms --auto-scale")
     expect result.exit_code == 1
     expect result.stdout.contains("Overload: integrator x, first at tick 7 ")
