@@ -318,10 +318,9 @@ fn Course.plan_integrator(edit self, settled: Machine, part: u32, index: u32) {
     @connect(settled, @slots[part], integrator.input, :charge)
   } else if is_reset {
     // One that rides on a moving start takes whole ticks.
-    start = if integrator.start.is_empty() {
-      integrator.preset
-    } else {
-      machine.charge_of(@keep_sum(settled, integrator.start))
+    start = match integrator.start {
+      :preset(charge) => charge
+      :sum(junction) => machine.charge_of(@keep_sum(settled, junction))
     }
 
     is_held = stays(settled.outputs[part], settled.charges[index], start)

@@ -24,6 +24,19 @@ pub spec fn Wiring.copies_cords(
     }
 }
 
+pub spec fn Wiring.copies_start(
+  self,
+  mine: Start,
+  whole: Wiring,
+  theirs: Start,
+  parts: [u32],
+) -> Bool {
+  match mine {
+    :preset(_) => theirs == mine
+    :sum(junction) => theirs is :sum(its) and @copies_cords(junction, whole, its, parts)
+  }
+}
+
 // Whether an action of a piece does what one of the whole patch's does.
 pub spec fn Wiring.copies(self, mine: Action, whole: Wiring, theirs: Action, parts: [u32]) -> Bool {
   match mine {
@@ -35,9 +48,8 @@ pub spec fn Wiring.copies(self, mine: Action, whole: Wiring, theirs: Action, par
     :integrator(index) => theirs is :integrator(its)
       and @integrators.get(index) is some(copied)
       and whole.integrators.get(its) is some(original)
-      and copied.preset == original.preset
       and @copies_cords(copied.input, whole, original.input, parts)
-      and @copies_cords(copied.start, whole, original.start, parts)
+      and @copies_start(copied.start, whole, original.start, parts)
       and @copies_cords(copied.reset, whole, original.reset, parts)
     :comparator(difference, high) => theirs is :comparator(its, its_high)
       and high == its_high
@@ -107,8 +119,12 @@ fn Wiring.copy_action(edit self, from: Cutting, action: Action, at: Size) -> Act
     :integrator(index) => {
       had = whole.integrators[index]
       (input, reset) = (@copy_cords(from, had.input, all), @copy_cords(from, had.reset, all))
-      start = @copy_cords(from, had.start, at)
-      @integrators.push(Integrator { ..had, input, start, reset })
+      start: Start = match had.start {
+        :preset(charge) => :preset(charge)
+        :sum(junction) => :sum(@copy_cords(from, junction, at))
+      }
+
+      @integrators.push(Integrator { input, start, reset })
       :integrator(u32(@integrators.size - 1))
     }
     :comparator(difference, high) => :comparator(@copy_cords(from, difference, at), high)

@@ -40,11 +40,11 @@ pub spec fn Wiring.wires(self, action: Action, parts: [Part], at: Int) -> Bool {
       and @integrators.get(index) is some(wired)
       and @carries(wired.input, parts, input.terms, part.scale)
       and @carries(wired.reset, parts, reset.terms, 0)
-      and if start.number() is some(number) {
-        @carries(wired.start, parts, [], part.scale)
-          and wired.preset * (1 << part.scale) == number * (1 << charge_bits)
-      } else {
-        @carries(wired.start, parts, start.terms, part.scale)
+      and match wired.start {
+        :preset(charge) => start.number() is some(number)
+          and charge * (1 << part.scale) == number * (1 << charge_bits)
+        :sum(junction) =>
+          start.number() is none and @carries(junction, parts, start.terms, part.scale)
       }
     :comparator(greater, lesser) => action is :comparator(difference, high)
       and @carries(

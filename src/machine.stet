@@ -8,7 +8,9 @@ import ./controls { Controls, Knob }
 import ./fixed
 import ./output { Output, Swing, Volts }
 import ./patch { Part, Sum }
-import ./wiring { Action, Cord, Integrator, Junction, Relay, Step, Wiring, charge_bits, gain_bits }
+import ./wiring {
+  Action, Cord, Integrator, Junction, Relay, Start, Step, Wiring, charge_bits, gain_bits,
+}
 
 // A coil or a reset is on when its sum is above one half, midway between a comparator's outputs.
 pub const threshold = (fixed.one / 2) << gain_bits
@@ -122,11 +124,12 @@ pub fn Machine.settle(edit self, tick: Size) {
       :knob(index, scale) => rounded(@knobs[index].setting_at(tick), scale)
       :summer(input) => rounded(total(input, @wiring.cords, @outputs), gain_bits)
       :integrator(index) => {
+        edit charge = @charges[index]
         if tick == 0 {
-          @charges[index] = starting_charge(@wiring.integrators[index], @wiring.cords, @outputs)
+          charge = starting_charge(@wiring.integrators[index].start, @wiring.cords, @outputs)
         }
 
-        rounded(@charges[index], charge_bits)
+        rounded(charge, charge_bits)
       }
       :comparator(difference, high) => if total(difference, @wiring.cords, @outputs) > 0 {
         high
@@ -189,14 +192,18 @@ inline fn next_charge(
   cords: [Cord],
   outputs: [Output],
 ) -> i128 {
-  if is_on(integrator.reset, cords, outputs) { return starting_charge(integrator, cords, outputs) }
+  if is_on(integrator.reset, cords, outputs) {
+    return starting_charge(integrator.start, cords, outputs)
+  }
 
   charge + total(integrator.input, cords, outputs)
 }
 
-inline fn starting_charge(integrator: Integrator, cords: [Cord], outputs: [Output]) -> i128 {
-  if integrator.start.is_empty() { return integrator.preset }
-  charge_of(total(integrator.start, cords, outputs))
+inline fn starting_charge(start: Start, cords: [Cord], outputs: [Output]) -> i128 {
+  match start {
+    :sum(junction) => charge_of(total(junction, cords, outputs))
+    :preset(charge) => charge
+  }
 }
 
 // The charge at which an integrator gives a junction's sum.

@@ -186,7 +186,7 @@ spec fn Plan.follows_integrator(self, settled: Machine, part: Int, index: u32) -
       @length == 0 or @connects(settled, part, integrator.input, :charge)
     } else if sum_at(settled, integrator.reset) > threshold {
       start = start_charge(settled.wiring, index, settled.outputs)
-      @keeps_sum(settled, integrator.start)
+      @keeps_sum(settled, integrator.start.junction())
         and (@length == 0 or will_stay(output, settled.charges[index], start))
     } else if sum_at(settled, integrator.input) > 0 {
       @lowest(settled, integrator.input) >= half_charge

@@ -88,13 +88,15 @@ pub proof fn serves_are_true(
     signal_is_value(run, parts, run.wired.cords_in(integrator.reset), reset, 0, asked)
     start_is_asked(run, step, index, tick)
     volts_are_wanted(run, step, tick)
-    if start.number() is some(number) {
+    if integrator.start is :preset(charge) and start.number() is some(number) {
       prove from == number * fixed.one
       sum = number * (1 << (gain_bits - scale))
-      preset_is_charge(integrator.preset, number, scale)
+      preset_is_charge(charge, number, scale)
       start_is_rounded(sum, from, scale, run.rail_of(step))
-    } else {
-      cords = run.wired.cords_in(integrator.start)
+    }
+
+    if integrator.start is :sum(junction) {
+      cords = run.wired.cords_in(junction)
       signal_is_value(run, parts, cords, start, scale, asked)
       start_is_rounded(signal(cords, run.at(asked).outputs), from, scale, run.rail_of(step))
     }

@@ -55,8 +55,10 @@ pub spec fn charge_for(sum: Int) -> Int {
 // The charge that an integrator's `from` asks for.
 pub spec fn start_charge(wired: Wiring, index: Int, outputs: [Output]) -> Int {
   integrator = wired.integrators.get(index) else return 0
-  cords = wired.cords_in(integrator.start)
-  if cords.is_empty() { integrator.preset } else { charge_for(signal(cords, outputs)) }
+  match integrator.start {
+    :preset(charge) => charge
+    :sum(junction) => charge_for(signal(wired.cords_in(junction), outputs))
+  }
 }
 
 // An integrator's charge as a tick settles. At tick 0, it comes from that very tick's outputs.

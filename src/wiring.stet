@@ -22,8 +22,6 @@ pub data Cord { gain: Gain, source: u32 }
 // A run of cords whose signals are added together.
 pub data Junction { start: u32, end: u32 }
 
-pub inline fn Junction.is_empty(self) -> Bool { @start == @end }
-
 pub type Action =
   | knob(index: u32, scale: Scale)
   | summer(Junction)
@@ -34,8 +32,20 @@ pub type Action =
 pub data Step { part: u32, action: Action }
 pub data Dial { part: Size, start: Number }  // `part` is its position in the whole patch
 
-// A start that's a plain number has no cords. Its charge is worked out once, as `preset`.
-pub data Integrator { input: Junction, start: Junction, reset: Junction, preset: i128 }
+// What an integrator's `from` gives. A plain number could be a cord from the reference, like any
+// other constant, but that made patches that keep switching 9% to 28% slower. So its charge is
+// worked out once.
+pub type Start = preset(charge: i128) | sum(Junction)
+
+// The cords that a start reads. A preset has none.
+pub fn Start.junction(self) -> Junction {
+  match self {
+    :preset(_) => Junction { start: 0, end: 0 }
+    :sum(junction) => junction
+  }
+}
+
+pub data Integrator { input: Junction, start: Start, reset: Junction }
 
 pub data Relay { coil: Junction, delay: Delay }
 
@@ -73,7 +83,8 @@ pub spec fn Wiring.reads(self, junction: Junction, source: Int) -> Bool {
 pub spec fn Wiring.reads_at_once(self, action: Action, source: Int) -> Bool {
   match action {
     :knob(_, _) => false
-    :integrator(index) => @integrators.get(index) is some(its) and @reads(its.start, source)
+    :integrator(index) =>
+      @integrators.get(index) is some(its) and @reads(its.start.junction(), source)
     :summer(input) | :comparator(input, _) => @reads(input, source)
     :relay(_, pulled, released) => @reads(pulled, source) or @reads(released, source)
   }
@@ -196,12 +207,10 @@ fn Wiring.add_part(edit self, parts: [Part], at: Size) -> Action {
     }
     :summer(sum) => :summer(@join(parts, sum.terms, part.scale))
     :integrator(input, start, reset) => {
-      number = start.number()
       integrator = Integrator {
         input: @join(parts, input.terms, part.scale),
-        start: @join(parts, if number is none { start.terms } else { [] }, part.scale),
+        start: @join_start(parts, start, part.scale),
         reset: @join(parts, reset.terms, 0),
-        preset: i128(number else 0) * (1 << (charge_bits - part.scale)),
       }
 
       @integrators.push(integrator)
@@ -222,6 +231,11 @@ fn Wiring.add_part(edit self, parts: [Part], at: Size) -> Action {
       )
     }
   }
+}
+
+fn Wiring.join_start(edit self, parts: [Part], start: Sum, scale: Scale) -> Start {
+  if start.number() is some(number) { return :preset(i128(number) * (1 << (charge_bits - scale))) }
+  :sum(@join(parts, start.terms, scale))
 }
 
 // The screen is marked in the game's units, so scaling a part doesn't move the picture.
@@ -271,7 +285,7 @@ pub fn Wiring.each_source(self, step: Step, visit: fn(u32)) {
     :summer(input) | :comparator(input, _) => [input]
     :integrator(index) => {
       integrator = @integrators[index]
-      [integrator.input, integrator.start, integrator.reset]
+      [integrator.input, integrator.start.junction(), integrator.reset]
     }
     :relay(index, pulled, released) => [@relays[index].coil, pulled, released]
   }

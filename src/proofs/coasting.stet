@@ -261,7 +261,7 @@ proof fn integrator_is_followed(stride: Stride, at: Int) {
       }
 
     if plan.is_steady(step.part) {
-      sum_is_bounded(plan, settled, stride.levels(), outputs, integrator.start)
+      sum_is_bounded(plan, settled, stride.levels(), outputs, integrator.start.junction())
       sum_is_bounded(plan, settled, stride.levels(), outputs, integrator.input)
     } else {
       feeds_add_up(

@@ -75,7 +75,13 @@ proof fn advance_alike(pair: Pair, own: State, all: State) {
     step_is_copied(pair, at)
     if piece.steps[at].action is :integrator(mine) and pair.step(at).action is :integrator(theirs) {
       signals_match(pair, own, all, piece.integrators[mine].input, whole.integrators[theirs].input)
-      signals_match(pair, own, all, piece.integrators[mine].start, whole.integrators[theirs].start)
+      signals_match(
+        pair,
+        own,
+        all,
+        piece.integrators[mine].start.junction(),
+        whole.integrators[theirs].start.junction(),
+      )
       signals_match(pair, own, all, piece.integrators[mine].reset, whole.integrators[theirs].reset)
     }
 
@@ -123,7 +129,7 @@ proof fn steps_settle_alike(
 
     if mine is :integrator(index) and theirs is :integrator(its) {
       (start, its_start) = (piece.integrators[index].start, pair.whole.integrators[its].start)
-      signals_match(pair, own_next, all_next, start, its_start)
+      signals_match(pair, own_next, all_next, start.junction(), its_start.junction())
     }
 
     if mine is :relay(_, pulled, released) and theirs is :relay(_, its_pulled, its_released) {

@@ -59,7 +59,7 @@ pub proof fn demands_agree(
   }
 
   if action is :integrator(index) and wired.integrators.get(index) is some(integrator) {
-    signals_agree(wired.cords_in(integrator.start), one, other)
+    signals_agree(wired.cords_in(integrator.start.junction()), one, other)
   }
 
   if action is :summer(input) | :comparator(input, _) {

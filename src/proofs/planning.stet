@@ -155,7 +155,7 @@ proof fn step_stays_done(
       and at < done.connected
       and settled.wiring.integrators.get(index) is some(integrator) {
     junction_stays(before, after, part, settled, integrator.reset)
-    junction_stays(before, after, part, settled, integrator.start)
+    junction_stays(before, after, part, settled, integrator.start.junction())
     junction_stays(before, after, part, settled, integrator.input)
   }
 

@@ -30,7 +30,7 @@ spec fn Wiring.has(self, junction: Junction) -> Bool {
 spec fn Wiring.has_inputs(self, action: Action) -> Bool {
   match action {
     :knob(_, _) => true
-    :integrator(index) => @integrators.get(index) is some(its) and @has(its.start)
+    :integrator(index) => @integrators.get(index) is some(its) and @has(its.start.junction())
     :summer(input) | :comparator(input, _) => @has(input)
     :relay(_, pulled, released) => @has(pulled) and @has(released)
   }
