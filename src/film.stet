@@ -4,7 +4,7 @@ import masks
 import ./beam { turn_ticks }
 import ./blocks { Blocks }
 import ./fixed { ticks_per_second }
-import ./gif { Change }
+import ./gif { SpanUpdate }
 import ./painter { Painter }
 import ./phosphor { brightest, side }
 import ./plate { Picture, Spans, row_spans, span_pixels }
@@ -23,7 +23,7 @@ pub type Film {
   brush: Painter,
   last_tick: Size,
   frame: Size,
-  changes: List<Change> = [],
+  updates: List<SpanUpdate> = [],
 
   // Glow that the graticule hides stays hidden as it fades, so the last picture is all that the
   // next one needs. Outside these spans it's just the unlit screen.
@@ -32,10 +32,10 @@ pub type Film {
 }
   // Nothing shows outside the round screen.
   claim every at, color in @shown { tube.is_glass_or_bezel(at, color) }
-  claim every change in @changes { is_on_glass(change) }
+  claim every update in @updates { is_on_glass(update) }
 
-spec fn is_on_glass(change: Change) -> Bool {
-  every at in 0..span_pixels { tube.is_glass_or_bezel(change.start + at, change.pixels[at]) }
+spec fn is_on_glass(update: SpanUpdate) -> Bool {
+  every at in 0..span_pixels { tube.is_glass_or_bezel(update.start + at, update.pixels[at]) }
 }
 
 // Starts with an unlit screen at some tick.
@@ -50,8 +50,8 @@ pub fn header() -> List<u8> { gif.header(side, tube.palette) + gif.repeat_foreve
 // `start`.
 pub fn Film.shoot(edit self, reel: Reel, start: Size, edit out: Blocks) {
   // No frame puts anything but the bezel outside the round screen.
-  claim before gif.add_frame(_, _, changes, _) {
-    every change in changes { is_on_glass(change) }
+  claim before gif.add_frame(_, _, updates, _) {
+    every update in updates { is_on_glass(update) }
   }
 
   var tick = reel.start
@@ -65,8 +65,8 @@ pub fn Film.shoot(edit self, reel: Reel, start: Size, edit out: Blocks) {
     @brush.finish()
     @develop()
     if frame_end > start {
-      if @frame == 0 { @changes = gif.every_pixel(@shown) }
-      gif.add_frame(edit out, side, @changes, 100 / frames_per_second)
+      if @frame == 0 { @updates = gif.every_pixel(@shown) }
+      gif.add_frame(edit out, side, @updates, 100 / frames_per_second)
     }
 
     @frame += 1
@@ -75,11 +75,11 @@ pub fn Film.shoot(edit self, reel: Reel, start: Size, edit out: Blocks) {
 
 // Takes away a quarter of the glow, and adds what the beam has lit since the last frame.
 simd fn Film.develop(edit self) {
-  @changes.clear()
+  @updates.clear()
   @brush.exposed.touch(replace(edit @glowing, [u16(0); side]))
   @brush.exposed.develop((index, exposed) => {
     invariant every at, color in @shown { tube.is_glass_or_bezel(at, color) }
-    invariant every change in @changes { is_on_glass(change) }
+    invariant every update in @updates { is_on_glass(update) }
 
     (before, unlit) = (plate.span_at(@shown, index), plate.span_at(tube.unlit, index))
     var pixels = [u8(0); span_pixels]
@@ -93,7 +93,7 @@ simd fn Film.develop(edit self) {
     @glowing[index / row_spans] |= u16(is_glowing) << (index % row_spans)
     changed = masks.bitmask_x32(at => pixels[at] != before[at])
     if changed != 0 {
-      @changes.push(Change { start: u32(index * span_pixels), changed, pixels })
+      @updates.push(SpanUpdate { start: u32(index * span_pixels), changed, pixels })
     }
   })
 }

@@ -27,13 +27,13 @@ pub fn repeat_forever() -> List<u8> { concat([[0x21, 0xff, 11], "NETSCAPE2.0", [
 
 // Some of the 32 pixels from `start` on. Those whose bits aren't set in `changed` are transparent,
 // and the others mustn't be.
-pub data Change { start: u32, changed: u32, pixels: [u8; 32] }
+pub data SpanUpdate { start: u32, changed: u32, pixels: [u8; 32] }
 
-pub fn every_pixel(pixels: [u8]) -> List<Change> {
+pub fn every_pixel(pixels: [u8]) -> List<SpanUpdate> {
   claim result.size == pixels.size.ceil_div(32)
-  claim every index, change in result {
-    change.start == 32 * index and every at in 0..32 {
-      if 32 * index + at < pixels.size { change.pixels[at] == pixels[32 * index + at] }
+  claim every index, update in result {
+    update.start == 32 * index and every at in 0..32 {
+      if 32 * index + at < pixels.size { update.pixels[at] == pixels[32 * index + at] }
     }
   }
 
@@ -42,15 +42,15 @@ pub fn every_pixel(pixels: [u8]) -> List<Change> {
     var span = [transparent; 32]
     span[..given.size].copy_from(given)
     changed = masks.bitmask_x32(at => span[at] != transparent)
-    Change { start: u32(32 * index), changed, pixels: span }
+    SpanUpdate { start: u32(32 * index), changed, pixels: span }
   })
 }
 
-// The changes have to be in order.
-pub fn add_frame(edit out: Blocks, side: u16, changes: [Change], centiseconds: u16) {
+// The updates have to be in order.
+pub fn add_frame(edit out: Blocks, side: u16, updates: [SpanUpdate], centiseconds: u16) {
   require side > 0
 
-  compressed = lzw.compress(Int(side) * side, changes)
+  compressed = lzw.compress(Int(side) * side, updates)
   out.add([0x21, 0xf9, 4, 0b101])  // Draw over the last frame, with a transparent color.
   out.add(centiseconds.le_bytes())
   out.add([transparent, 0])

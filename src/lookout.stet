@@ -45,10 +45,10 @@ data Lookout { check: Size, leads: List<Lead>, constant: i128, end: Size, counte
 
 // An island that's being replayed, with the latest turn's wave from each of the parts that are
 // read.
-data Probe { running: Coaster?, parts: List<u32>, waves: List<Wave>, spans: List<Span> }
+data Probe { running: Coaster?, parts: List<u32>, waves: List<Wave>, extremes: List<Extremes> }
 
 // A wave's lowest and highest voltages.
-data Span { low: i32 = 0, high: i32 = 0 }
+data Extremes { low: i32 = 0, high: i32 = 0 }
 
 // A stretch has the ticks after its mark, through the next mark's. So it can always look at the
 // tick before, to tell whether a test has changed. The first has tick 0 too.
@@ -69,7 +69,7 @@ fn replay(shown: Survey, all: [Check], stretch: Size) -> List<Lookout> {
     running: if taps[island].is_empty() { none } else { shown.resume(from, island) },
     parts: taps[island].keys(),
     waves: List.filled(taps[island].size, [i32(0); turn_ticks]),
-    spans: List.filled(taps[island].size, Span {}),
+    extremes: List.filled(taps[island].size, Extremes {}),
   })
 
   sweep(waiting, edit probes, last)
@@ -122,15 +122,15 @@ fn Probe.record(edit self, turn: Size, last_tick: Size) {
     replayed.go_to(turn)
     for at, part in @parts { @waves[at].fill(i32(replayed.volts(part))) }
     replayed.watch_to(last_tick, @parts, edit @waves)
-    for at, wave in @waves { @spans[at] = span_of(wave) }
+    for at, wave in @waves { @extremes[at] = extremes_of(wave) }
   }
 }
 
-fn span_of(wave: Wave) -> Span {
+fn extremes_of(wave: Wave) -> Extremes {
   var low = wave[0], high = wave[0]
   for volts in wave { (low, high) = (min(low, volts), max(high, volts)) }
 
-  Span { low, high }
+  Extremes { low, high }
 }
 
 fn Lookout.look(edit self, probes: [Probe], turn: Size) {
@@ -156,8 +156,8 @@ fn Lookout.states(self, probes: [Probe]) -> u32 {
   // In most turns, the sum can't get near zero.
   var least = @constant, most = @constant
   for lead in @leads {
-    span = probes[lead.island].spans[lead.wave]
-    (one, other) = (i128(lead.gain) * span.low, i128(lead.gain) * span.high)
+    its = probes[lead.island].extremes[lead.wave]
+    (one, other) = (i128(lead.gain) * its.low, i128(lead.gain) * its.high)
     (least, most) = (least + min(one, other), most + max(one, other))
   }
 

@@ -2,7 +2,7 @@
 // pixels one by one. It still makes just the codes that doing so would.
 import masks
 import cursor/low_bits
-import ./gif { Change, transparent }
+import ./gif { SpanUpdate, transparent }
 
 const clear_code = 256
 const end_code = 257
@@ -51,27 +51,27 @@ data Cursor { word: Word, free: Word }
 // Bytes, and the bits that don't yet make one.
 type Packer { bytes: List<u8>, bits: u64 = clear_code, bit_count: Int = 9 }
 
-// Compresses `count` pixels, which are transparent except for the changes. Those have to be in
+// Compresses `count` pixels, which are transparent except for the updates. Those have to be in
 // order.
-pub simd fn compress(count: Size, changes: [Change]) -> List<u8> {
+pub simd fn compress(count: Size, updates: [SpanUpdate]) -> List<u8> {
   require count > 0
 
   var known = Dictionary {}, out = Packer { bytes: [] }
   known.runs[1] = u16(single(transparent))
-  is_first_changed = changes.first() is some(first) and first.start == 0 and first.changed & 1 != 0
-  first_pixel = if is_first_changed { changes[0].pixels[0] } else { transparent }
+  is_first_changed = updates.first() is some(first) and first.start == 0 and first.changed & 1 != 0
+  first_pixel = if is_first_changed { updates[0].pixels[0] } else { transparent }
   var at = Cursor { word: single(first_pixel), free: first_free }, position = 1
-  for change in changes {
-    var left = u64(change.changed) & ~u64(change.start == 0)
+  for update in updates {
+    var left = u64(update.changed) & ~u64(update.start == 0)
     while left != 0 {
       from = masks.first_set_bit(left)
       carried = left + (u64(1) << from)
       to = masks.first_set_bit(carried)
       left &= carried
-      gap = change.start + from - position
+      gap = update.start + from - position
       if gap > 0 { known.read_transparent(edit at, gap, edit out) }
-      for pixel in change.pixels[from..to] { known.read_color(edit at, pixel, edit out) }
-      position = change.start + to
+      for pixel in update.pixels[from..to] { known.read_color(edit at, pixel, edit out) }
+      position = update.start + to
     }
   }
 

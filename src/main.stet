@@ -30,16 +30,18 @@ type Command =
 data Options {
   patch: cli.File,
   controls: cli.File?,
-  length: Length?,          // run this long (default: 10s, or until 1s after the controls end)
-  auto_scale: Bool,         // apply the suggested scalings, and show that run
-  photo: cli.File?,         // save a long exposure of the screen as a GIF
-  film: cli.File?,          // save the game as an animated GIF
-  trace: cli.File?,         // save every part's values as CSV
-  interval: Interval = 64,  // ticks between the rows of --trace
+  length: Length?,               // run this long (default: 10s, or until 1s after the controls end)
+  auto_scale: Bool,              // apply the suggested scalings, and show that run
+  photo: cli.File?,              // save a long exposure of the screen as a GIF
+  film: cli.File?,               // save the game as an animated GIF
+  trace: cli.File?,              // save every part's values as CSV
+  interval: GivenInterval = 64,  // ticks between the rows of --trace
 }
 
 type Length = Duration where 0s <= it <= 100_000s, "must be from 0s to 100000s"
-type Interval = Int where it >= 1
+
+// Unlike the recorder's, this may be longer than any run.
+type GivenInterval = Int where it >= 1
 
 Command is cli.Cli
 
