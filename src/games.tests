@@ -49,23 +49,23 @@ test "the tennis ball crosses the net three times, and then is stopped by it" {
 }
 
 // How each of a sample script's checks comes out, in the 10 s that it runs for by default.
-fn verdicts(shown: Survey, controls_text: Str) -> List<referee.Verdict> {
+fn results(shown: Survey, controls_text: Str) -> List<referee.CheckResult> {
   orders = controls.parse(controls_text, shown.run.written.parts)
   expect orders.last_tick() <= 9 * 8192
-  referee.judge(shown, orders.checks).verdicts
+  referee.judge(shown, orders.checks).results
 }
 
 test "tennis goes as its script expects" {
-  expect verdicts(Survey(ten_seconds_of(tennis_patch, tennis_controls)), tennis_controls)
+  expect results(Survey(ten_seconds_of(tennis_patch, tennis_controls)), tennis_controls)
     == [:counted(2, true), :counted(1, true), :passed, :passed, :passed, :passed]
 }
 
 test "the hole goes as its script expects, but only once it's scaled" {
   as_written = ten_seconds_of(hole_patch, hole_controls)
-  expect verdicts(Survey(as_written), hole_controls).has(:miscounted(0))
+  expect results(Survey(as_written), hole_controls).has(:miscounted(0))
 
   cured = scaling.suggest(as_written)
-  expect verdicts(cured, hole_controls)
+  expect results(cured, hole_controls)
     == [:counted(1, true), :counted(2, true), :passed, :passed, :passed, :passed]
 }
 

@@ -102,12 +102,12 @@ fn check(file: cli.File) -> u8 {
 }
 
 fn run_trial(options: Options) -> u8 {
-  // What was found is printed, and then the account of the run that's shown. The exit code says
-  // whether an overload remains, and if none does, whether every expectation was met.
+  // What was found is printed, and then the changes and results of the run that's shown. The exit
+  // code says whether an overload remains, and if none does, whether every expectation was met.
   claim if succeeds {
     any findings.investigate(_, _) returned found {
       any referee.judge(shown, _) returned judged {
-        any report.account(_, _, worded) returned told {
+        any report.changes_and_results(_, _, worded) returned told {
           identical(shown, found.shown)
             and worded == judged
             and io.printed() is some(out)
@@ -122,7 +122,7 @@ fn run_trial(options: Options) -> u8 {
   (run, all_checks) = read_trial(options)
   found = findings.investigate(run, options.auto_scale)
   judged = referee.judge(found.shown, all_checks)
-  told = report.account(found.shown.run.written.parts, all_checks, judged)
+  told = report.changes_and_results(found.shown.run.written.parts, all_checks, judged)
   io.with_stdout(add => {
     if not found.shown.run.written.objects.is_empty() { add("{braille.draw(found.screen)}\n") }
     add(found.text)

@@ -53,7 +53,7 @@ pub fn histories(run: Trial, all: [Check]) -> List<List<Bool>> {
 fn at_tick(tick: Size) -> Text { "at tick {tick} ({fixed.seconds_text(tick)} s)" }
 
 // The end of the report, which tells of the watches and expectations.
-pub fn account(run: Trial, all: [Check]) -> Text {
+pub fn changes_and_results(run: Trial, all: [Check]) -> Text {
   var changes = Map<(Size, Size), Bool>(), results = ""
   for at, history in histories(run, all) {
     Check { text, window, wish, .. } = all[at]

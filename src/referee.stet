@@ -8,9 +8,9 @@ import ./survey { Survey }
 import ./tally { Change, Tally, changes_in, is_first, stays, times_on_in }
 
 // A change of the test of the watch that's at `check`, and the voltages of the parts that it names.
-pub data Sighting { check: Size, change: Change, named: List<(Size, Volts)> = [] }
+pub data WatchedChange { check: Size, change: Change, named: List<(Size, Volts)> = [] }
 
-pub type Verdict =
+pub type CheckResult =
   | counted(times: Size, is_all_listed: Bool)  // a watch's
   | passed
   | broken_at(tick: Size)
@@ -19,7 +19,7 @@ pub type Verdict =
   | unchecked
 
 // Whether it's what a wish deserves, for the ticks of a test's history from `start` up to `end`.
-spec fn Verdict.is_fair(self, wish: Wish, history: [Bool], start: Int, end: Int) -> Bool {
+spec fn CheckResult.is_fair(self, wish: Wish, history: [Bool], start: Int, end: Int) -> Bool {
   times = times_on_in(history, start, end)
   match (wish, self) {
     (:watch(_), :counted(count, is_all_listed)) =>
@@ -35,40 +35,40 @@ spec fn Verdict.is_fair(self, wish: Wish, history: [Bool], start: Int, end: Int)
   }
 }
 
-// The sightings are earliest first, and there's a verdict for each check.
-pub data Account { sightings: List<Sighting>, verdicts: List<Verdict> }
+// The changes are earliest first, and there's a result for each check.
+pub data ChangesAndResults { changes: List<WatchedChange>, results: List<CheckResult> }
 
-pub fn judge(shown: Survey, all: [Check]) -> Account {
-  claim result.verdicts.size == all.size
+pub fn judge(shown: Survey, all: [Check]) -> ChangesAndResults {
+  claim result.results.size == all.size
 
   tallies = lookout.tallies(shown, all)
-  var sightings = List<Sighting>(), verdicts = List<Verdict>()
+  var changes = List<WatchedChange>(), results = List<CheckResult>()
   for at, check in all {
     counted = tallies[at] else Tally(check.window.first, false)
-    verdicts.push(verdict(check, counted, shown.run.last_tick))
+    results.push(result_of(check, counted, shown.run.last_tick))
     if check.wish is :watch(_) {
-      for change in counted.listed { sightings.push(Sighting { check: at, change }) }
+      for change in counted.listed { changes.push(WatchedChange { check: at, change }) }
     }
   }
 
   // The sort is stable, so ties stay in the file's order.
-  sightings.sort_by(sighting => sighting.change.tick)
+  changes.sort_by(watched => watched.change.tick)
   spacing = survey.mark_spacing(shown.run)
-  stretches = sightings.chunks_by(sighting => sighting.change.tick / spacing)
+  stretches = changes.chunks_by(watched => watched.change.tick / spacing)
   filled = parallel.map(stretches, stretch => with_voltages(shown, all, stretch))
-  Account { sightings: filled.flatten(), verdicts }
+  ChangesAndResults { changes: filled.flatten(), results }
 }
 
 // Whether no expectation has failed or gone unchecked.
-pub fn Account.is_as_expected(self) -> Bool {
-  claim result == not any each in @verdicts {
+pub fn ChangesAndResults.is_as_expected(self) -> Bool {
+  claim result == not any each in @results {
     each is :broken_at(_) | :never_seen | :miscounted(_) | :unchecked
   }
 
-  @verdicts.all(each => each is :counted(_, _) | :passed)
+  @results.all(each => each is :counted(_, _) | :passed)
 }
 
-fn verdict(check: Check, counted: Tally, last_tick: Size) -> Verdict {
+fn result_of(check: Check, counted: Tally, last_tick: Size) -> CheckResult {
   // Every tick of the window that the run has was seen, and no other.
   require counted.start == check.window.first
   require counted.end == max(min(check.window.last else last_tick, last_tick) + 1, counted.start)
@@ -96,17 +96,17 @@ fn verdict(check: Check, counted: Tally, last_tick: Size) -> Verdict {
   }
 }
 
-// The sightings have to be in order, and to have no mark between them.
-fn with_voltages(shown: Survey, all: [Check], sightings: [Sighting]) -> List<Sighting> {
-  from = shown.bookmark(sightings[0].change.tick)
-  var replays = Map<u32, Coaster>(), filled = copy sightings
-  for edit sighting in filled {
-    :watch(named) = all[sighting.check].wish else panic("only a watch has sightings")
+// The changes have to be in order, and to have no mark between them.
+fn with_voltages(shown: Survey, all: [Check], changes: [WatchedChange]) -> List<WatchedChange> {
+  from = shown.bookmark(changes[0].change.tick)
+  var replays = Map<u32, Coaster>(), filled = copy changes
+  for edit watched in filled {
+    :watch(named) = all[watched.check].wish else panic("only a watch has changes")
     for part in named {
       home = shown.run.split.homes[part]
       edit running = replays.get_or_insert_by(home.island, () => shown.resume(from, home.island))
-      running.go_to(sighting.change.tick)
-      sighting.named.push((part, running.volts(home.part)))
+      running.go_to(watched.change.tick)
+      watched.named.push((part, running.volts(home.part)))
     }
   }
 

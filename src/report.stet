@@ -4,7 +4,7 @@ import ./checks { Check }
 import ./fixed
 import ./output { Volts }
 import ./patch { Part }
-import ./referee { Account, Verdict }
+import ./referee { ChangesAndResults, CheckResult }
 import ./scaling { Runaway }
 import ./survey { Survey }
 import ./trial { Overload }
@@ -101,26 +101,26 @@ pub fn runaway(parts: [Part], found: Runaway) -> Text {
 }
 
 // What the watches saw, and how each check came out. It's empty if there are no checks.
-pub fn account(parts: [Part], all: [Check], judged: Account) -> Text {
+pub fn changes_and_results(parts: [Part], all: [Check], judged: ChangesAndResults) -> Text {
   if all.is_empty() { return "" }
   var text = "\n"
-  for sighting in judged.sightings {
-    word = if sighting.change.is_on { "On" } else { "Off" }
-    text.add("{word}: {all[sighting.check].text}, at {tick_text(sighting.change.tick)}")
-    for (at, volts) in sighting.named {
+  for watched in judged.changes {
+    word = if watched.change.is_on { "On" } else { "Off" }
+    text.add("{word}: {all[watched.check].text}, at {tick_text(watched.change.tick)}")
+    for (at, volts) in watched.named {
       text.add(", {parts[at].name} = {value_text(parts[at], volts, 2)}")
     }
 
     text.add("\n")
   }
 
-  for at, verdict in judged.verdicts { text.add("{verdict_line(all[at].text, verdict)}\n") }
+  for at, check_result in judged.results { text.add("{result_line(all[at].text, check_result)}\n") }
 
   text
 }
 
-fn verdict_line(written: Str, verdict: Verdict) -> Text {
-  match verdict {
+fn result_line(written: Str, check_result: CheckResult) -> Text {
+  match check_result {
     :counted(times, true) => "Count: {written}, {times}"
     :counted(times, false) => "Count: {written}, {times}, not all listed"
     :passed => "Passed: {written}"
