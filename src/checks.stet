@@ -85,7 +85,7 @@ fn read_test(edit line: Line, names: Names) -> Test {
     return Test { greater: names.read_sum(edit line), lesser: left }
   }
 
-  Test { greater: left, lesser: Sum { terms: [Term { gain: fixed.one / 2, part: none }] } }
+  Test { greater: left, lesser: Sum { terms: [Term { gain: fixed.on_threshold, part: none }] } }
 }
 
 fn read_window(edit line: Line) -> Window {

@@ -6,6 +6,9 @@ pub const one = 1 << fraction_bits
 // No part's output can go further from zero than this, which is 100 V.
 pub const rail = 100 * one
 
+// A sum is on when it's above one half, midway between a comparator's outputs.
+pub const on_threshold = one / 2
+
 // This is a power of two, so that integrating needs a shift and no division.
 pub const tick_bits = 13
 pub const ticks_per_second = 1 << tick_bits

@@ -12,8 +12,8 @@ import ./wiring {
   Action, Cord, Integrator, Junction, Relay, Start, Step, Wiring, charge_bits, gain_bits,
 }
 
-// A coil or a reset is on when its sum is above one half, midway between a comparator's outputs.
-pub const threshold = (fixed.one / 2) << gain_bits
+// A coil, a reset or an object's gate is on when its junction's exact sum is above this.
+pub const threshold = fixed.on_threshold << gain_bits
 
 // This sum is beyond even the lifted rails. A start that's further still would overload just the
 // same, and its charge might not fit an i128.
