@@ -1,23 +1,15 @@
 # Analog Game Patchboard
 
-A simulated analog computer for building games the way early laboratories did. You patch
-integrators to knobs, comparators and slow relays, and script the players' hands. A trial run draws
-the round screen, reports each overload, and suggests scalings that keep every part within ±100 V.
+This is a simulated analog computer, on which students build games the way early laboratories did.
+You write a *patch*, which wires integrators to knobs, comparators and slow relays, and you script
+the players' hands. A trial run draws the round screen and reports each part that *overloads*, by
+going beyond ±100 V. It then suggests scalings that keep every part in range.
 
-    stet build -o tmp/patchboard
-    tmp/patchboard run games/tennis.patch games/tennis.controls --film tmp/tennis.gif
-    tmp/patchboard run games/hole.patch games/hole.controls
-    tmp/patchboard run games/hole.patch games/hole.controls --auto-scale --photo tmp/hole.gif
-    tmp/patchboard check games/hole.patch
-
-The first run saves a rally as an animation, which a browser can play. The second overloads, and
-the third cures it. `check` prints the order in which the parts are evaluated. `run --help` has the
-other options, which set a run's length and save its values as CSV. The exit code is 1 if an
-overload remains, and 2 if a file or an option is refused, or a result can't be saved. Failing
-those, it's 3 if an expectation is failed or unchecked.
+Most of this page is for students who are writing games. The last two sections, on how it runs
+quickly and on what's proved, are for programmers.
 
 ## A first patch
-Save this as tmp/ball.patch, and run it with `tmp/patchboard run tmp/ball.patch`.
+This patch bounces a ball along a floor. Save it in the project's folder as ball.patch.
 
     knob gravity = 90
     integrator x = 14 from -70
@@ -31,12 +23,74 @@ Save this as tmp/ball.patch, and run it with `tmp/patchboard run tmp/ball.patch`
     spot x, y
     line -80, -43 to 80, -43
 
-The ball falls faster than 100 a second, so the run ends with:
+In that folder, build the tool and run the patch:
+
+    stet build -o tmp/patchboard
+    tmp/patchboard run ball.patch
+
+The run prints the ball's path over ten seconds, and then each part's meter:
+
+                      ⣀⣀⡠⠤⠤⠤⠤⠤⠤⢄⣀⣀
+                 ⣀⠤⠖⠊⠉            ⠉⠑⠲⠤⣀
+              ⣠⠔⠋                      ⠙⠢⣄
+           ⢀⡤⠊                            ⠑⢤⡀
+          ⡠⠋                                ⠙⢄
+        ⢀⠞  ⠰⣦                                ⠳⡀
+       ⢠⠋    ⠸⡆                                ⠙⡄
+      ⢠⠇      ⢿                                 ⠸⡄
+      ⡎       ⠸⡇                                 ⢱
+     ⢸         ⣷                                  ⡇
+     ⡎         ⢹⡀                                 ⢱
+     ⡇         ⢸⡇   ⣀                             ⢸
+     ⡇          ⣧ ⢀⡾⠛⣷⡀                           ⢸
+     ⢇          ⢿ ⣸⠃ ⠸⣇ ⢠⡾⢷⡄                      ⡸
+     ⢸          ⢸⣄⡟   ⢿⣀⡿ ⠈⣿⡀⣼⠟⢷⡀⢀⣤⣄              ⡇
+      ⢇         ⠘⣿⠇   ⢸⣿⠇  ⢸⣷⡏ ⠘⣷⣾⠁⢻⣦⡾⢻⣆⣴⣦⣀⣤     ⡸
+      ⠘⡆  ⣤⣤⣤⣤⣤⣤⣤⣿⣤⣤⣤⣤⣤⣿⣤⣤⣤⣤⣿⣥⣤⣤⣿⣧⣤⣬⣿⣥⣤⣿⣧⣼⣿⣥⣤⣤  ⢰⠃
+       ⠘⣄                                      ⣠⠃
+        ⠈⢦                                    ⡴⠁
+          ⠑⣄                                ⣠⠊
+           ⠈⠓⢄                            ⡠⠚⠁
+              ⠙⠢⣄                      ⣠⠔⠋
+                 ⠉⠒⠦⢄⣀            ⣀⡠⠴⠒⠉
+                      ⠉⠉⠑⠒⠒⠒⠒⠒⠒⠊⠉⠉
+
+    At tick 81920 (10.0000 s):
+    part     kind         value  scale      peak
+    gravity  knob         90.00          90.00 V
+    x        integrator   70.00          70.00 V
+    y        integrator  -34.83          60.00 V
+    vy       integrator    2.60         100.00 V
+    is_low   comparator    0.00           1.00 V
+    squash   relay         0.00           1.75 V
 
     Overload: integrator vy, first at tick 9103 (1.1112 s)
 
     Put these scalings in the patch, or use --auto-scale:
       scale vy 1/2
+
+The ball falls faster than 100 a second, so `vy` overloads. Add the line `scale vy 1/2` to the
+patch, and it runs with no overload.
+
+## Running a game
+`run` takes a patch, and then a file of controls if the game has players. There are two sample games
+in games/ to try it on:
+
+    tmp/patchboard run games/tennis.patch games/tennis.controls --film tmp/tennis.gif
+    tmp/patchboard run games/hole.patch games/hole.controls
+    tmp/patchboard run games/hole.patch games/hole.controls --auto-scale --photo tmp/hole.gif
+
+The first run saves a rally as an animation, which a browser can play. The second overloads. The
+third cures that, and saves a long exposure of the screen.
+
+A run lasts 10 s, or until 1 s after the controls end if that's later, unless you give it a length
+such as `--for 30s`. `--trace FILE` saves the parts' values as CSV, and `run --help` lists every
+option. `tmp/patchboard check ball.patch` prints the order in which a patch's parts are evaluated,
+without running it.
+
+The exit code is 2 if a file or an option is refused, or if a picture or a trace can't be saved.
+Otherwise it's 1 if an overload remains, 3 if an expectation is failed or unchecked, and 0 if all is
+well.
 
 ## Patches
 A patch has one statement on each line, in any order, and `#` begins a comment. A SUM adds up parts
@@ -70,8 +124,9 @@ for them. Then the report still lists the overloads of the patch as it's written
 the pictures and the trace are of the scaled run.
 
 A run that overloads has up to two searches for scalings:
-1. The first plays the game with its own scales, but with room for values up to ±102,400, and picks
-   scales for the peaks that it sees. If a part still overloads with those, its scale is halved.
+1. The first plays the game with its own scales, but with room for values up to ±102,400 in the
+   game's units, and picks scales for the peaks that it sees. If a part still overloads with those,
+   its scale is halved.
 2. If that finds nothing, the second starts again from the patch as it's written. It halves the
    scale of every part that overloads and runs again, until nothing overloads. It gives up when a
    part overloads at 1/1024.
@@ -209,8 +264,8 @@ an internal error, such as an overflow.
 - The printed report has a line for each overload of the patch as it's written.
 - If halving the scale of every part that overloads, for any number of rounds, would cure the run,
   then scalings are found, and with `--auto-scale` no overload remains.
-- Unless a result can't be saved, the exit code is 1 if an overload remains. Otherwise it's 3 if an
-  expectation was judged failed or unchecked, and 0 if none was.
+- Unless a picture or a trace can't be saved, the exit code is 1 if an overload remains. Otherwise
+  it's 3 if an expectation was judged failed or unchecked, and 0 if none was.
 
 **Proved of watches and expectations.** Just the counting and the judging are proved. Finding the
 ticks at which a test is on, handing them to the count, and getting each line's count judged and
@@ -237,29 +292,33 @@ replay's voltages, opening a window, listing a change and saving a film or a tra
 - A watch's or an expectation's count covers just the ticks of its window that the run has, with no
   gap.
 
-**Only tested:**
-- Reading the files, which rounds their numbers and times, and putting the players' moves in order.
-- Working out how long a run is, and that `--auto-scale` applies just the scalings that it prints.
-- That src/ticks.stet means what this page says, with its rails at 100 V. Every voltage, peak and
-  first overload is compared with a separate plain model's, for 600 ticks of generated patches and
+**Only tested.** Tests cover each of these, but no proof does:
+- The files are read as this page says, with their numbers and times rounded, and the players' moves
+  are put in order.
+- A run has the right length, and `--auto-scale` applies just the scalings that it prints.
+- src/ticks.stet means what this page says, with its rails at 100 V. Every voltage, peak and first
+  overload is compared with a separate plain model's, for 600 ticks of generated patches and
   controls.
-- That shuffling a patch's lines changes no voltage.
-- That runs do finish, with no overflow, and that games do coast and leap. The tests play generated
-  games for ten seconds, and the sample games for ten minutes.
-- Which scalings are picked, and which parts are named if none are found.
-- That the damping above holds a spring level.
-- That a scaled game stays close to the written one. Each part stays within 0.01 V for the first
-  second of at least 40 fixed games, and for 400 ticks from a random point of a generated one,
-  unless a switch on its edge parts them first. No limit holds for the whole of every game, since a
-  ball that bounces off another multiplies any rounding.
-- Replays, which feed the pictures and the trace. Photos, films and traces are compared, byte for
-  byte, with those of a plain version that draws and writes a tick at a time.
-- The report's lines for watches and expectations, with the named parts' values. They're compared
-  with a plain version's, which takes every tick, for generated games of over six seconds. A press
-  of one tick is also found after 99,999 s.
-- That watching changes none of a run's other results.
-- That a circle is drawn where it is, and nowhere else. Every pixel of generated circles' photos and
+- Shuffling a patch's lines changes no voltage.
+- Runs do finish, with no overflow, and games do coast and leap. The tests play generated games for
+  ten seconds, and the sample games for ten minutes.
+- The searches pick the scalings that this page describes, and name the right parts if they find
+  none.
+- The damping that's given above holds a spring level.
+- A scaled game stays close to the written one. Each part stays within 0.01 V for the first second
+  of at least 40 fixed games, and for 400 ticks from a random point of a generated one, unless a
+  switch on its edge parts them first. No limit holds for the whole of every game, since a ball that
+  bounces off another multiplies any rounding.
+- Replays give the pictures and the trace the run's own voltages. Photos, films and traces are
+  compared, byte for byte, with those of a plain version that draws and writes a tick at a time.
+- The photo, the film and the trace are saved in order. None is saved after a failure, or over
+  another of the run's files.
+- The report has the right lines for watches and expectations, with the named parts' values. They're
+  compared with a plain version's, which takes every tick, for generated games of over six seconds.
+  A press of one tick is also found after 99,999 s.
+- Watching changes nothing else that a run prints or saves.
+- A circle is drawn where it is, and nowhere else. Every pixel of generated circles' photos and
   films is compared with the true outline.
-- That the beam follows its objects' sums, and that the screen's edge is a circle.
-- The meters, the order of the report's lines, and how a loop, an overload or a scaling is put into
-  words. That includes the names, ticks and scales that are printed.
+- The beam follows its objects' sums, and the screen's edge is a circle.
+- The meters are right, and the report's lines are in order. A loop, an overload or a scaling is put
+  into words with the right names, ticks and scales.
