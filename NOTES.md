@@ -19,13 +19,13 @@ These are the ones that neither SPEC.md nor README.md gives.
 
 ### Reading the files
 - A file is UTF-8, and its lines end with LF, CR LF or CR.
-- A number in a file is within ±100,000 and has at most six decimal places. It's rounded to the nearest 1/2²⁴, so the smallest gain, 0.000001, is 1.3% too large. A time is at most 100,000 s or 100,000 ms, and a relay's delay is rounded up to a whole tick like any other time.
+- A number in a file is within ±100,000 and has at most six decimal places. It's rounded to the nearest 1/2²⁴, so the smallest gain, 0.000001, is 1.3% too large. A time is at most 100,000 s or 100,000 ms, and is rounded up to a whole tick.
 - A name has ASCII letters, digits and `_`, and doesn't begin with a digit. `after`, `else`, `from`, `if`, `radius`, `reset` and `to` can't be names. `tick` and `seconds` can, and a trace then has two columns with that heading.
 
 ### The machine
 - A wire counts toward a loop even if its gain is 0, or it goes to a relay's contact that's open at tick 0. If a patch has several loops, one is named at a time.
 - Exactly ±100 V is in range. There's no margin for rounding, so `0.1 f` overloads when f is 1000, since 0.1 is held as a little more. The run goes on after an overload, and an integrator loses the excess.
-- Only a part's output can overload. A sum is exact and has no rails, whether it feeds a part, a coil, the beam or a test, and a `from` only overloads its integrator when it's used. But every sum reads the parts' outputs, so it sees a scaled part's rounding and an overloaded part's rail.
+- Only a part's output can overload. A sum is exact and has no rails, whether it feeds a part, a coil, the beam or a test, apart from README.md's limit on a line's ends. A `from` only overloads its integrator when it's used. Every sum reads the parts' outputs, so it sees a scaled part's rounding and an overloaded part's rail.
 - Overloads are listed earliest first.
 
 ### Scalings
